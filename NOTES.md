@@ -1,0 +1,21 @@
+# Notes
+
+## Open questions about the spec
+- **What is a rotation schedule?** It's taken to be a number of equal filters, called generations,
+  and the number of messages in each period between rotations. The periods repeat. Messages are
+  marked in the newest filter and looked up in all of them, and a rotation clears the oldest.
+- **What is the fullest moment when periods differ?** It's taken to be the moment with the highest
+  false-match odds, which isn't always the one with the most messages.
+- **Do generations share their hash positions?** They're taken to place marks independently, as
+  filters with a seed each do.
+- **What is smallest?** The fewest bits, with no rounding to bytes or words. A tie goes to fewer
+  marks, and then to the plain filter.
+- **May sections differ in size?** They're taken to be equal, with one for each mark.
+
+## Rules that must always hold
+1. The odds that I'm given are exact, even when two marks land on the same bit.
+2. The chances of all the occupancies total exactly one.
+3. A recommended design meets my target at every moment of its rotation.
+4. A recommended design fits in my memory, and no smaller one meets my target. I'm only told that
+   nothing fits when nothing does.
+5. The familiar approximation never decides what I'm recommended.
