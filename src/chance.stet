@@ -1,0 +1,82 @@
+// Probabilities as exact fractions.
+import big { Nat }
+import ./ratio { Ratio }
+
+// `hits` out of `total` equally likely outcomes. It isn't kept in lowest terms, so compare chances
+// with `is_at_most` and not with `==`.
+pub type Chance { pub readonly hits: Nat, pub readonly total: Nat }
+  claim @hits.value() <= @total.value() and @total.value() > 0
+
+pub spec fn Chance.ratio(self) -> Ratio {
+  claim result.is_chance()
+
+  Ratio { hits: @hits.value(), total: @total.value() }
+}
+
+pub fn Chance.new(take hits: Nat, take total: Nat) -> Chance {
+  proved require hits.value() <= total.value() and total.value() > 0
+  claim result.ratio() == Ratio { hits: old hits.value(), total: old total.value() }
+
+  Chance { hits, total }
+}
+
+pub fn Chance.one_in(outcomes: Size) -> Chance {
+  require outcomes >= 1
+  claim result.ratio() == Ratio { hits: 1, total: outcomes }
+
+  Chance { hits: nat(1), total: nat(outcomes) }
+}
+
+// The chance that this doesn't happen.
+pub fn Chance.opposite(self) -> Chance {
+  claim result.ratio() == @ratio().opposite()
+
+  misses = @total.checked_sub(@hits) else panic("a chance is at most 1")
+  Chance { hits: misses, total: @total }
+}
+
+// The chance that this and an independent event both happen.
+pub fn Chance.both(self, other: Chance) -> Chance {
+  claim result.ratio() == @ratio().both(other.ratio())
+
+  Chance { hits: @hits.mul(other.hits), total: @total.mul(other.total) }
+}
+
+// The chance that this or an independent event happens.
+pub fn Chance.either(self, other: Chance) -> Chance {
+  claim result.ratio() == @ratio().either(other.ratio())
+
+  @opposite().both(other.opposite()).opposite()
+}
+
+// The chance that this happens in every one of some independent trials.
+pub fn Chance.repeated(self, trials: Size) -> Chance {
+  claim result.ratio() == @ratio().repeated(trials)
+
+  proof power_grows_with_base(@hits.value(), @total.value(), trials)
+  Chance { hits: power(@hits, trials), total: power(@total, trials) }
+}
+
+pub fn Chance.is_at_most(self, other: Chance) -> Bool {
+  claim result == @ratio().is_at_most(other.ratio())
+
+  @hits.mul(other.total).compare(other.hits.mul(@total)) <= 0
+}
+
+pub fn nat(number: Size) -> Nat {
+  claim result.value() == number
+
+  Nat.from_u64(u64(number))
+}
+
+// `Nat.pow`, with its result stated as `Int.power`, which has more lemmas.
+pub fn power(base: Nat, exponent: Size) -> Nat {
+  claim result.value() == base.value().power(exponent)
+
+  proof powers_agree(base.value(), exponent)
+  base.pow(exponent)
+}
+
+proof fn powers_agree(base: Int, exponent: Int) {
+  claim big.power(base, exponent) == base.power(exponent)
+}
