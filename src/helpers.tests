@@ -1,5 +1,6 @@
 // What the tests of several modules share.
 import ./chance { Chance, nat }
+import ./filter { Filter }
 
 pub fn fraction(hits: Size, total: Size) -> Chance { Chance(nat(hits), nat(total)) }
 
@@ -13,4 +14,26 @@ pub fn every_placement(bits: Int, marks: Int) -> List<Int> {
   }
 
   masks
+}
+
+// Lists every way that some messages can mark a filter, each as the mask of the bits that it sets.
+pub fn every_state(filter: Filter, messages: Int) -> List<Int> {
+  width = if filter.layout is :plain { filter.bits } else { filter.bits / filter.marks }
+  var masks: List<Int> = [0]
+  for _ in 0..messages {
+    for mark in 0..filter.marks {
+      start = if filter.layout is :plain { 0 } else { mark * width }
+      masks = masks.flat_map(mask => List.filled_by(width, bit => mask | (1 << (start + bit))))
+    }
+  }
+
+  masks
+}
+
+// Tries every new message against every state of the filter.
+pub fn enumerated_false_match(filter: Filter, messages: Int) -> Chance {
+  states = every_state(filter, messages)
+  lookups = every_state(filter, 1)
+  hits = states.sum(state => lookups.count(lookup => (state & lookup) == lookup))
+  fraction(hits, states.size * lookups.size)
 }

@@ -3,7 +3,8 @@
 part proofs/occupancy
 
 import big { Nat }
-import ./chance { nat }
+import ./chance { Chance, nat, power }
+import ./ratio { Ratio }
 
 // The number of placements of `marks` marks that leave exactly `set` bits set. The last mark either
 // landed on one of the bits that were set already, or on one of those that were still clear.
@@ -60,4 +61,82 @@ fn add_mark(edit counts: [Nat], bits: Size, placed: Size) {
   }
 
   counts[0] = Nat.zero()
+}
+
+// The number of ways to place the marks and then probe some bits, so that every probe finds a set
+// bit and fewer than `end` bits are set. Probes land as marks do, so two may pick the same bit.
+pub spec fn matches_below(bits: Int, marks: Int, probes: Int, end: Int) -> Int {
+  decreases end
+  claim if bits >= 0 { result >= 0 } by {
+    if end > 0 { power_grows_with_base(0, end - 1, probes) }
+  }
+
+  if end <= 0 { return 0 }
+  set = end - 1
+  matches_below(bits, marks, probes, set) + ways(bits, marks, set) * set.power(probes)
+}
+
+pub spec fn matches(bits: Int, marks: Int, probes: Int) -> Int {
+  matches_below(bits, marks, probes, bits + 1)
+}
+
+pub spec fn match_ratio(bits: Int, marks: Int, probes: Int) -> Ratio {
+  claim if bits >= 1 and marks >= 0 and probes >= 0 { result.is_chance() } by {
+    if bits >= 1 and marks >= 0 and probes >= 0 { matches_fit(bits, marks, probes) }
+  }
+
+  Ratio { hits: matches(bits, marks, probes), total: bits.power(marks + probes) }
+}
+
+// The chance that every probe finds a set bit.
+//
+// Counting each occupancy would take `bits * marks` steps, and this takes about `probes * probes`.
+// Wherever the last probe lands, it finds a set bit unless all the marks avoided that bit, and then
+// the marks and the earlier probes matched within an array that's one bit shorter.
+pub fn match_chance(bits: Size, marks: Size, probes: Size) -> Chance {
+  require bits >= 1, probes <= bits
+  claim result.ratio() == match_ratio(bits, marks, probes)
+
+  // Each is the number of matches in an array that's shorter by its index.
+  var counts = List<Nat>()
+  for fewer in 0..probes + 1 {
+    invariant counts.size == fewer
+    invariant every at, count in counts { count.value() == matches(bits - at, marks, 0) }
+
+    proof ways_total(bits - fewer, marks)
+    counts.push(power(nat(bits - fewer), marks))
+  }
+
+  total = counts[0].mul(power(nat(bits), probes))
+  proof power_of_sum(bits, marks, probes)
+  proof ways_total(bits, marks)
+  for done in 0..probes {
+    invariant counts.size == probes - done + 1
+    invariant every at, count in counts { count.value() == matches(bits - at, marks, done) }
+
+    add_probe(edit counts, bits, proof_only(marks), proof_only(done))
+  }
+
+  Chance(counts[0], total)
+}
+
+fn add_probe(edit counts: List<Nat>, bits: Size, marks: ProofOnly<Size>, done: ProofOnly<Size>) {
+  require 1 <= counts.size <= bits + 1
+  proved require every at, count in counts { count.value() == matches(bits - at, marks, done) }
+  claim counts.size == old counts.size - 1
+  claim every at, count in counts { count.value() == matches(bits - at, marks, done + 1) }
+
+  for fewer in 0..counts.size - 1 {
+    invariant counts.size == old counts.size
+    invariant every at, count in counts {
+      count.value() == matches(bits - at, marks, if at < fewer { done + 1 } else { done })
+    }
+
+    proof one_more_probe(bits - fewer, marks, done)
+    on_one_bit =
+      counts[fewer].checked_sub(counts[fewer + 1]) else panic("a shorter array has no more matches")
+    counts[fewer] = on_one_bit.mul(nat(bits - fewer))
+  }
+
+  _ = counts.pop()
 }

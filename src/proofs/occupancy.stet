@@ -1,32 +1,24 @@
 part of occupancy
 
-// The sum of `ways * set^probes` over the occupancies below `end`.
-spec fn moment(bits: Int, marks: Int, probes: Int, end: Int) -> Int {
-  decreases end
-
-  if end <= 0 { return 0 }
-  moment(bits, marks, probes, end - 1) + ways(bits, marks, end - 1) * (end - 1).power(probes)
-}
-
 // A mark gives each placement `bits` successors. Only those that leave the range are lost.
 proof fn mark_multiplies_total(bits: Int, marks: Int, end: Int) {
   require marks >= 0, end >= 0
   decreases end
-  claim moment(bits, marks + 1, 0, end)
-    == bits * moment(bits, marks, 0, end) - (bits - end + 1) * ways(bits, marks, end - 1)
+  claim matches_below(bits, marks + 1, 0, end)
+    == bits * matches_below(bits, marks, 0, end) - (bits - end + 1) * ways(bits, marks, end - 1)
 
   if end > 0 { mark_multiplies_total(bits, marks, end - 1) }
 }
 
 proof fn no_marks_total(bits: Int, end: Int) {
   require end >= 1
-  claim moment(bits, 0, 0, end) == 1
+  claim matches_below(bits, 0, 0, end) == 1
 }
 
 proof fn ways_total(bits: Int, marks: Int) {
   require bits >= 0, marks >= 0
   decreases marks
-  claim moment(bits, marks, 0, bits + 1) == bits.power(marks)
+  claim matches_below(bits, marks, 0, bits + 1) == bits.power(marks)
 
   if marks == 0 {
     no_marks_total(bits, bits + 1)
@@ -39,7 +31,52 @@ proof fn ways_total(bits: Int, marks: Int) {
 proof fn values_sum(counts: [Nat], bits: Int, marks: Int) {
   require every set, count in counts { count.value() == ways(bits, marks, set) }
   decreases counts.size
-  claim counts.sum(count => count.value()) == moment(bits, marks, 0, counts.size)
+  claim counts.sum(count => count.value()) == matches_below(bits, marks, 0, counts.size)
 
   if counts.size > 0 { values_sum(counts[..counts.size - 1], bits, marks) }
+}
+
+// Both sides count a placement together with one bit that it leaves clear.
+proof fn ways_with_a_clear_bit(bits: Int, marks: Int, set: Int) {
+  decreases marks
+  claim ways(bits, marks, set) * (bits - set) == bits * ways(bits - 1, marks, set)
+
+  if marks > 0 {
+    ways_with_a_clear_bit(bits, marks - 1, set)
+    ways_with_a_clear_bit(bits, marks - 1, set - 1)
+  }
+}
+
+proof fn one_more_probe_below(bits: Int, marks: Int, probes: Int, end: Int) {
+  require probes >= 0
+  decreases end
+  claim matches_below(bits, marks, probes + 1, end)
+    == bits
+      * (matches_below(bits, marks, probes, end) - matches_below(bits - 1, marks, probes, end))
+
+  if end > 0 {
+    one_more_probe_below(bits, marks, probes, end - 1)
+    ways_with_a_clear_bit(bits, marks, end - 1)
+  }
+}
+
+proof fn one_more_probe(bits: Int, marks: Int, probes: Int) {
+  require bits >= 1, probes >= 0
+  claim matches(bits, marks, probes + 1)
+    == bits * (matches(bits, marks, probes) - matches(bits - 1, marks, probes))
+
+  one_more_probe_below(bits, marks, probes, bits + 1)
+}
+
+proof fn matches_fit(bits: Int, marks: Int, probes: Int) {
+  require bits >= 1, marks >= 0, probes >= 0
+  decreases probes
+  claim matches(bits, marks, probes) <= bits.power(marks + probes)
+
+  if probes == 0 {
+    ways_total(bits, marks)
+  } else {
+    matches_fit(bits, marks, probes - 1)
+    one_more_probe(bits, marks, probes - 1)
+  }
 }

@@ -1,0 +1,41 @@
+// The two kinds of Bloom filter, and the exact chance that one of them mistakes a new message for
+// one that it has seen.
+import ./chance { Chance }
+import ./occupancy { match_chance, match_ratio }
+import ./ratio { Ratio }
+
+// This keeps the product of two counts inside a Size. It's far above what can be computed.
+pub const max_count = 100_000_000
+
+pub type Count = Int where 1 <= it <= max_count
+pub type Messages = Int where 0 <= it <= max_count
+
+pub type Layout =
+  | plain      // each mark may land anywhere
+  | sectioned  // each mark has a section of its own
+
+// `marks` is the number of marks for each message.
+pub data Filter { layout: Layout, bits: Count, marks: Count } where can_build(layout, bits, marks)
+
+pub fn can_build(layout: Layout, bits: Count, marks: Count) -> Bool {
+  marks <= bits and (layout is :plain or bits % marks == 0)
+}
+
+pub spec fn Filter.false_match_ratio(self, messages: Messages) -> Ratio {
+  claim result.is_chance()
+
+  match @layout {
+    :plain => match_ratio(@bits, messages * @marks, @marks)
+    :sectioned => match_ratio(@bits / @marks, messages, 1).repeated(@marks)
+  }
+}
+
+// The chance that a new message finds all its bits set, after this many others were marked.
+pub fn Filter.false_match(self, messages: Messages) -> Chance {
+  claim result.ratio() == @false_match_ratio(messages)
+
+  match @layout {
+    :plain => match_chance(@bits, messages * @marks, @marks)
+    :sectioned => match_chance(@bits / @marks, messages, 1).repeated(@marks)
+  }
+}
