@@ -1,6 +1,6 @@
 // Probabilities as exact fractions.
 import big { Nat }
-import ./ratio { Ratio }
+import ./ratio { Ratio, any_ratio }
 
 // `hits` out of `total` equally likely outcomes. It isn't kept in lowest terms, so compare chances
 // with `is_at_most` and not with `==`.
@@ -61,6 +61,22 @@ pub fn Chance.is_at_most(self, other: Chance) -> Bool {
   claim result == @ratio().is_at_most(other.ratio())
 
   @hits.mul(other.total).compare(other.hits.mul(@total)) <= 0
+}
+
+pub spec fn ratios(chances: [Chance]) -> [Ratio] { chances.map(chance => chance.ratio()) }
+
+// The chance that at least one of some independent events happens.
+pub fn any_of(chances: [Chance]) -> Chance {
+  require chances.size >= 1
+  claim result.ratio() == any_ratio(ratios(chances))
+
+  if chances.size == 1 { return chances[0] }
+
+  // Long numbers multiply much faster when they're of similar length.
+  half = chances.size / 2
+  prove ratios(chances) == ratios(chances[..half]) + ratios(chances[half..])
+  proof ratio.any_of_joined(ratios(chances[..half]), ratios(chances[half..]))
+  any_of(chances[..half]).either(any_of(chances[half..]))
 }
 
 pub fn nat(number: Size) -> Nat {

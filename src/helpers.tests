@@ -1,6 +1,7 @@
 // What the tests of several modules share.
 import ./chance { Chance, nat }
 import ./filter { Filter }
+import ./rotation { Schedule }
 
 pub fn fraction(hits: Size, total: Size) -> Chance { Chance(nat(hits), nat(total)) }
 
@@ -36,4 +37,23 @@ pub fn enumerated_false_match(filter: Filter, messages: Int) -> Chance {
   lookups = every_state(filter, 1)
   hits = states.sum(state => lookups.count(lookup => (state & lookup) == lookup))
   fraction(hits, states.size * lookups.size)
+}
+
+// Plays a rotation from empty filters, one message at a time, for long enough that it repeats.
+// Returns the number of messages in each filter at every moment.
+pub fn every_moment(schedule: Schedule) -> List<List<Int>> {
+  var held = List.filled(schedule.generations, 0), moments = List<List<Int>>()
+  for _ in 0..=schedule.generations {
+    for messages in schedule.periods {
+      _ = held.pop()
+      held.insert(0, 0)
+      moments.push(held)
+      for _ in 0..messages {
+        held[0] += 1
+        moments.push(held)
+      }
+    }
+  }
+
+  moments
 }

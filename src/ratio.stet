@@ -33,3 +33,88 @@ pub spec fn Ratio.repeated(self, trials: Int) -> Ratio {
 
   Ratio { hits: @hits.power(trials), total: @total.power(trials) }
 }
+
+// The chance that at least one of some independent events happens.
+pub spec fn any_ratio(ratios: [Ratio]) -> Ratio {
+  claim if every ratio in ratios { ratio.is_chance() } { result.is_chance() }
+
+  last = ratios.last() else return Ratio { hits: 0, total: 1 }
+  any_ratio(ratios[..ratios.size - 1]).either(last)
+}
+
+pub proof fn any_of_joined(a: [Ratio], b: [Ratio]) {
+  decreases b.size
+  claim any_ratio(a + b) == any_ratio(a).either(any_ratio(b))
+
+  if b.size > 0 {
+    any_of_joined(a, b[..b.size - 1])
+    prove (a + b)[..a.size + b.size - 1] == a + b[..b.size - 1]
+  }
+}
+
+pub proof fn order_is_transitive(a: Ratio, b: Ratio, c: Ratio) {
+  require a.is_chance(), b.is_chance(), c.is_chance(), a.is_at_most(b), b.is_at_most(c)
+  claim a.is_at_most(c)
+
+  prove a.hits * b.total * c.total <= b.hits * a.total * c.total
+  prove b.hits * c.total * a.total <= c.hits * b.total * a.total
+}
+
+pub proof fn both_grows(a: Ratio, b: Ratio, high_a: Ratio, high_b: Ratio) {
+  require a.is_chance(), b.is_chance(), high_a.is_chance(), high_b.is_chance()
+  require a.is_at_most(high_a), b.is_at_most(high_b)
+  claim a.both(b).is_at_most(high_a.both(high_b))
+
+  product_grows(
+    a.hits * high_a.total,
+    b.hits * high_b.total,
+    high_a.hits * a.total,
+    high_b.hits * b.total,
+  )
+}
+
+pub proof fn product_grows(a: Int, b: Int, high_a: Int, high_b: Int) {
+  require 0 <= a <= high_a, 0 <= b <= high_b
+  claim a * b <= high_a * high_b
+}
+
+pub proof fn opposite_shrinks(low: Ratio, high: Ratio) {
+  require low.is_at_most(high)
+  claim high.opposite().is_at_most(low.opposite())
+}
+
+pub proof fn either_grows(a: Ratio, b: Ratio, high_a: Ratio, high_b: Ratio) {
+  require a.is_chance(), b.is_chance(), high_a.is_chance(), high_b.is_chance()
+  require a.is_at_most(high_a), b.is_at_most(high_b)
+  claim a.either(b).is_at_most(high_a.either(high_b))
+
+  opposite_shrinks(a, high_a)
+  opposite_shrinks(b, high_b)
+  both_grows(high_a.opposite(), high_b.opposite(), a.opposite(), b.opposite())
+  opposite_shrinks(high_a.opposite().both(high_b.opposite()), a.opposite().both(b.opposite()))
+}
+
+pub proof fn any_grows(low: [Ratio], high: [Ratio]) {
+  require low.size == high.size
+  require every i in 0..low.size {
+    low[i].is_chance() and high[i].is_chance() and low[i].is_at_most(high[i])
+  }
+
+  decreases low.size
+  claim any_ratio(low).is_at_most(any_ratio(high))
+
+  if low.size > 0 {
+    last = low.size - 1
+    any_grows(low[..last], high[..last])
+    either_grows(any_ratio(low[..last]), low[last], any_ratio(high[..last]), high[last])
+  }
+}
+
+pub proof fn repeated_grows(low: Ratio, high: Ratio, trials: Int) {
+  require low.is_chance(), high.is_chance(), low.is_at_most(high)
+  claim low.repeated(trials).is_at_most(high.repeated(trials))
+
+  power_grows_with_base(low.hits * high.total, high.hits * low.total, trials)
+  power_of_product(low.hits, high.total, trials)
+  power_of_product(high.hits, low.total, trials)
+}

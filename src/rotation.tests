@@ -1,0 +1,40 @@
+import ./filter { Layout }
+import ./helpers { enumerated_false_match, every_moment, fraction, is_same }
+
+test "every generation is looked up" {
+  filter = Filter { layout: :plain, bits: 2, marks: 1 }
+  expect is_same(Schedule { periods: [1], generations: 3 }.fullest(filter).chance, fraction(7, 8))
+}
+
+test "the fullest moment may span the end of the schedule" {
+  filter = Filter { layout: :plain, bits: 64, marks: 2 }
+  expect Schedule { periods: [9, 1, 1, 9], generations: 2 }.fullest(filter).period == 0
+}
+
+test "one crowded filter can be worse than more messages spread over two" {
+  schedule = Schedule { periods: [10, 10, 0, 16, 0], generations: 2 }
+  expect schedule.fullest(Filter { layout: :plain, bits: 256, marks: 4 }).period == 3
+  expect schedule.fullest(Filter { layout: :plain, bits: 256, marks: 1 }).period == 1
+}
+
+type Few = Int where 0 <= it <= 2
+type Generations = Int where 1 <= it <= 5
+type Periods = List<Few> where 1 <= it.size <= 4
+
+test "the fullest moment is the worst of a rotation that's played out" (
+  layout: Layout,
+  periods: Periods,
+  generations: Generations,
+) {
+  filter = Filter { layout, bits: 4, marks: 2 }
+  schedule = Schedule { periods: periods.map(count => Messages(count)), generations }
+  singles = List.filled_by(3, messages => enumerated_false_match(filter, messages))
+  var worst = fraction(0, 1)
+  for held in every_moment(schedule) {
+    var chance = fraction(0, 1)
+    for messages in held { chance = chance.either(singles[messages]) }
+    if worst.is_at_most(chance) { worst = chance }
+  }
+
+  expect is_same(schedule.fullest(filter).chance, worst)
+}
