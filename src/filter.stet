@@ -39,3 +39,16 @@ pub fn Filter.false_match(self, messages: Messages) -> Chance {
     :sectioned => match_chance(@bits / @marks, messages, 1).repeated(@marks)
   }
 }
+
+pub proof fn messages_raise_odds(filter: Filter, fewer: Messages, more: Messages) {
+  require fewer <= more
+  claim filter.false_match_ratio(fewer).is_at_most(filter.false_match_ratio(more))
+
+  if filter.layout is :plain {
+    occupancy.marks_raise_odds(filter.bits, fewer * filter.marks, more * filter.marks, filter.marks)
+  } else {
+    width = filter.bits / filter.marks
+    occupancy.marks_raise_odds(width, fewer, more, 1)
+    ratio.repeated_grows(match_ratio(width, fewer, 1), match_ratio(width, more, 1), filter.marks)
+  }
+}

@@ -1,7 +1,7 @@
 // Several equal filters that take turns. Messages are marked in the newest and looked up in all of
 // them. At the end of each period, the oldest is cleared and becomes the newest.
 import ./chance { Chance, any_of, ratios }
-import ./filter { Count, Filter, Messages }
+import ./filter { Count, Filter, Messages, messages_raise_odds }
 import ./ratio { Ratio, any_ratio }
 
 // `periods` has the number of messages in each period, and repeats forever. `generations` is the
@@ -45,6 +45,39 @@ pub spec fn Schedule.is_peak(self, singles: [Ratio], peak: Peak) -> Bool {
     and every period in 0..@periods.size {
       @combined(singles, period).is_at_most(peak.chance.ratio())
     }
+}
+
+// Whether the chance of a false match is within the target at the end of every period.
+pub spec fn Schedule.meets(self, filter: Filter, target: Chance) -> Bool {
+  every period in 0..@periods.size {
+    @combined(@singles(filter), period).is_at_most(target.ratio())
+  }
+}
+
+// Checking the ends of periods is enough. The target also holds partway through one, just after
+// startup, and whenever fewer messages come than were planned for. `held` has the number of
+// messages in each filter, newest first.
+pub proof fn no_moment_is_worse(
+  schedule: Schedule,
+  filter: Filter,
+  target: Chance,
+  period: Size,
+  held: [Messages],
+) {
+  require schedule.meets(filter, target), period < schedule.periods.size
+  require held.size == schedule.generations
+  require every age, messages in held { messages <= schedule.periods[schedule.source(period, age)] }
+  claim any_ratio(held.map(messages => filter.false_match_ratio(messages)))
+    .is_at_most(target.ratio())
+
+  now = held.map(messages => filter.false_match_ratio(messages))
+  full = schedule.live(schedule.singles(filter), period)
+  prove every age in 0..held.size { now[age].is_at_most(full[age]) } by {
+    messages_raise_odds(filter, held[age], schedule.periods[schedule.source(period, age)])
+  }
+
+  ratio.any_grows(now, full)
+  ratio.order_is_transitive(any_ratio(now), any_ratio(full), target.ratio())
 }
 
 // The moment at which a new message is likeliest to look like a duplicate.

@@ -80,3 +80,38 @@ proof fn matches_fit(bits: Int, marks: Int, probes: Int) {
     one_more_probe(bits, marks, probes - 1)
   }
 }
+
+proof fn one_more_mark_below(bits: Int, marks: Int, probes: Int, end: Int) {
+  require marks >= 0, 1 <= end <= bits + 1
+  decreases end
+  claim matches_below(bits, marks + 1, probes, end)
+    >= bits * matches_below(bits, marks, probes, end)
+      - (bits - end + 1) * ways(bits, marks, end - 1) * (end - 1).power(probes)
+
+  if end > 1 {
+    set = end - 1
+    moved = (bits - set + 1) * ways(bits, marks, set - 1)
+    one_more_mark_below(bits, marks, probes, set)
+    power_grows_with_base(set - 1, set, probes)
+    ratio.product_grows(moved, (set - 1).power(probes), moved, set.power(probes))
+    prove ways(bits, marks + 1, set) == set * ways(bits, marks, set) + moved
+  }
+}
+
+pub proof fn marks_raise_odds(bits: Int, fewer: Int, more: Int, probes: Int) {
+  require bits >= 1, 0 <= fewer <= more, probes >= 0
+  decreases more
+  claim match_ratio(bits, fewer, probes).is_at_most(match_ratio(bits, more, probes))
+
+  if fewer < more {
+    marks_raise_odds(bits, fewer, more - 1, probes)
+    one_more_mark_below(bits, more - 1, probes, bits + 1)
+    prove matches(bits, more, probes) >= bits * matches(bits, more - 1, probes)
+    prove bits.power(more + probes) == bits * bits.power(more - 1 + probes)
+    ratio.order_is_transitive(
+      match_ratio(bits, fewer, probes),
+      match_ratio(bits, more - 1, probes),
+      match_ratio(bits, more, probes),
+    )
+  }
+}
