@@ -1,0 +1,52 @@
+// Chances as people write them. A float would underflow on the small ones, so none is used.
+import big { Nat }
+import ./chance { Chance, nat }
+
+type Digits = Int where 2 <= it <= 18
+
+pub fn rounded(chance: Chance) -> Text { quotient(chance.hits, chance.total, 6) }
+
+pub fn in_lowest_terms(chance: Chance) -> Text {
+  common = chance.hits.gcd(chance.total)
+  "{divide(chance.hits, common)}/{divide(chance.total, common)}"
+}
+
+// Writes `top / bottom` to the nearest `digits` significant digits, as in 0.0123 or 1.23e-7. Only
+// an exact 0 or 1 is written without them.
+pub fn quotient(top: Nat, bottom: Nat, digits: Digits) -> Text {
+  require not bottom.is_zero()
+
+  if top.is_zero() { return "0" }
+  if top == bottom { return "1" }
+
+  // The lengths give the leading digit's place to within one or two, so start above that.
+  var exponent =
+    ((top.bit_length() - bottom.bit_length()) * 301_029_996).floor_div(1_000_000_000) + 2
+  while shifted(top, bottom, -exponent).is_zero() { exponent -= 1 }
+
+  with_extra_digit = shifted(top, bottom, digits - exponent)
+  figures = divide(with_extra_digit.add(nat(5)), nat(10)).decimal()
+  if figures.size > digits { exponent += 1 }  // As when 9.9996 becomes 10.00.
+  place_point(figures[..digits], exponent)
+}
+
+// `top / bottom * 10^places`, rounded down.
+fn shifted(top: Nat, bottom: Nat, places: Int) -> Nat {
+  scale = nat(10).pow(places.abs())
+  if places >= 0 { divide(top.mul(scale), bottom) } else { divide(top, bottom.mul(scale)) }
+}
+
+// The first of the figures stands for 10^exponent.
+fn place_point(figures: Str, exponent: Int) -> Text {
+  if -4 <= exponent < 0 { return "0." + "0".repeat(-exponent - 1) + figures }
+  if 0 <= exponent < figures.size - 1 {
+    return "{figures[..exponent + 1]}.{figures[exponent + 1..]}"
+  }
+
+  "{figures[..1]}.{figures[1..]}e{exponent}"
+}
+
+fn divide(top: Nat, bottom: Nat) -> Nat {
+  division = top.div_rem(bottom) else panic("a divisor is never zero")
+  division.quotient
+}

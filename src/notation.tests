@@ -1,0 +1,32 @@
+import ./helpers { fraction }
+
+test "a chance is rounded to six digits" {
+  expect rounded(fraction(2, 3)) == "0.666667"
+  expect rounded(fraction(1, 10_000)) == "0.000100000"
+  expect rounded(fraction(1, 30_000)) == "3.33333e-5"
+  expect rounded(fraction(999_996, 10_000_000)) == "0.0999996"
+  expect rounded(fraction(9_999_996, 100_000_000)) == "0.100000"
+}
+
+test "only certainty is written as 0 or 1" {
+  tiny = fraction(1, 10).repeated(5000)
+  expect rounded(fraction(0, 7)) == "0" and rounded(fraction(7, 7)) == "1"
+  expect rounded(tiny) == "1.00000e-5000" and rounded(tiny.opposite()) == "1.00000"
+}
+
+test "a quotient may be above one" {
+  expect quotient(nat(100), nat(3), 4) == "33.33"
+  expect quotient(nat(10_000), nat(3), 4) == "3.333e3"
+}
+
+test "what's written is within half a digit of the quotient" (top: u32, bottom: u32) {
+  if bottom == 0 { return }
+  written = quotient(nat(top), nat(bottom), 6).to_float() else panic("it isn't a number")
+  actual = F64(top) / F64(bottom)
+  expect (written - actual).abs() <= actual * 0.000005
+}
+
+test "a fraction is written in lowest terms" {
+  expect in_lowest_terms(fraction(52, 256)) == "13/64"
+  expect in_lowest_terms(fraction(0, 9)) == "0/1"
+}
