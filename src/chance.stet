@@ -20,6 +20,12 @@ pub fn Chance.new(take hits: Nat, take total: Nat) -> Chance {
   Chance { hits, total }
 }
 
+// Returns none unless the fraction is from 0 to 1.
+pub fn Chance.checked(take hits: Nat, take total: Nat) -> Chance? {
+  if total.is_zero() or hits.compare(total) > 0 { return none }
+  Chance { hits, total }
+}
+
 pub fn Chance.one_in(outcomes: Size) -> Chance {
   require outcomes >= 1
   claim result.ratio() == Ratio { hits: 1, total: outcomes }
