@@ -1,0 +1,35 @@
+// The command line. The comments on cases and fields are its help.
+import cli
+import ./filter { Count, Messages }
+
+// Exact false-match odds for small Bloom filters.
+pub type Command =
+  | odds(OddsOptions)  // compare plain and sectioned filters of a given size
+
+pub Command is cli.Cli
+
+pub data OddsOptions {
+  bits: Count,             // bits in each filter
+  marks: Count,            // marks for each message
+  messages: Periods,       // messages between rotations, or a repeating list such as 20,20,60
+  generations: Count = 1,  // filters in use at once
+  fractions: Bool,         // also print the odds as exact fractions
+} where marks <= bits, "--marks can't be more than --bits"
+
+OddsOptions is cli.Cli { messages as "--messages N[,N...]" }
+
+pub data Periods { counts: List<Messages> } where counts.size >= 1
+
+pub Periods is Shown {
+  fn text(self) -> Text { @counts.map(count => "{count}").join(",") }
+}
+
+pub Periods is FromText {
+  misfit = "must be counts from 0 to 100000000, with commas between them"
+
+  fn read(text: Str) -> Periods? {
+    var counts = List<Messages>()
+    for part in text.split(',') { counts.push(try Messages.of(try part.parse_digits(10))) }
+    Periods { counts }
+  }
+}
