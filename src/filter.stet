@@ -21,6 +21,16 @@ pub fn can_build(layout: Layout, bits: Count, marks: Count) -> Bool {
   marks <= bits and (layout is :plain or bits % marks == 0)
 }
 
+// The number of bits that one mark may land on.
+pub fn Filter.width(self) -> Count {
+  if @layout is :plain { @bits } else { @bits / @marks }
+}
+
+// The number of marks that these messages put among those bits.
+pub fn Filter.load(self, messages: Messages) -> Size {
+  if @layout is :plain { messages * @marks } else { messages }
+}
+
 pub spec fn Filter.false_match_ratio(self, messages: Messages) -> Ratio {
   claim result.is_chance()
 

@@ -1,6 +1,7 @@
 // smallfilter: exact false-match odds for small Bloom filters.
 import cli
 import io
+import ./filter { Filter }
 import ./options { Command }
 import ./report
 import ./rotation { Schedule }
@@ -13,6 +14,10 @@ fn main() -> u8 {
     :odds(given) => {
       schedule = Schedule { periods: given.messages.counts, generations: given.generations }
       report.odds(given.bits, given.marks, schedule, given.fractions)
+    }
+    :occupancy(given) => {
+      filter = Filter { layout: given.layout, bits: given.bits, marks: given.marks }
+      report.occupancies(filter, given.messages, given.fractions)
     }
   }
 

@@ -60,3 +60,42 @@ test "odds refuses a filter or a schedule that makes no sense" with scenarios {
     }
   })
 }
+
+test "occupancy lists each chance, and their total" with scenarios {
+  with_tool(() => {
+    expect run_command("occupancy --bits 4 --marks 3 --messages 1 --fractions") == prints("""
+      The filter has 3 marks on 4 bits.
+
+      bits set  chance     placements
+             1  0.0625000        4/64
+             2  0.562500        36/64
+             3  0.375000        24/64
+         total  1               64/64
+      """)
+    expect run_command("occupancy --bits 12 --marks 3 --messages 2 --layout sectioned")
+      == prints("""
+        Each section has 2 marks on 4 bits.
+
+        bits set  chance
+               1  0.250000
+               2  0.750000
+           total  1
+        """)
+    expect run_command("occupancy --bits 100000000 --marks 3 --messages 0") == prints("""
+      The filter has 0 marks on 100,000,000 bits.
+
+      bits set  chance
+             0  1
+         total  1
+      """)
+  })
+}
+
+test "occupancy refuses a filter that can't be built" with scenarios {
+  with_tool(() => {
+    expect run_command("occupancy --bits 2 --marks 3 --messages 1")
+      == refuses("--marks can't be more than --bits")
+    expect run_command("occupancy --bits 10 --marks 3 --messages 1 --layout sectioned")
+      == refuses("--bits must be a multiple of --marks for equal sections")
+  })
+}

@@ -4,7 +4,9 @@ import ./chance { Chance, nat }
 
 type Digits = Int where 2 <= it <= 18
 
-pub fn rounded(chance: Chance) -> Text { quotient(chance.hits, chance.total, 6) }
+pub const chance_digits = 6
+
+pub fn rounded(chance: Chance) -> Text { quotient(chance.hits, chance.total, chance_digits) }
 
 pub fn in_lowest_terms(chance: Chance) -> Text {
   common = chance.hits.gcd(chance.total)

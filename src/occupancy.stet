@@ -20,18 +20,19 @@ pub spec fn ways(bits: Int, marks: Int, set: Int) -> Int {
   set * ways(bits, marks - 1, set) + (bits - set + 1) * ways(bits, marks - 1, set - 1)
 }
 
-// Returns the number of placements that leave 0 bits set, then 1, and so on up to all of them.
+// Returns the number of placements that leave 0 bits set, then 1, and so on up to the most
+// that can be.
 pub fn count_placements(bits: Size, marks: Size) -> List<Nat> {
-  claim result.size == bits + 1
+  claim result.size == min(bits, marks) + 1
   claim every set, count in result { count.value() == ways(bits, marks, set) }
 
   // Every placement is counted once, so the chances of the occupancies total exactly one.
   claim result.sum(count => count.value()) == bits.power(marks)
 
-  var counts = List.filled(bits + 1, Nat.zero())
+  var counts = List.filled(min(bits, marks) + 1, Nat.zero())
   counts[0] = nat(1)
   for placed in 0..marks {
-    invariant counts.size == bits + 1
+    invariant counts.size == min(bits, marks) + 1
     invariant every set, count in counts { count.value() == ways(bits, placed, set) }
 
     add_mark(edit counts, bits, placed)
@@ -39,11 +40,12 @@ pub fn count_placements(bits: Size, marks: Size) -> List<Nat> {
 
   proof ways_total(bits, marks)
   proof values_sum(counts, bits, marks)
+  proof none_above_marks(bits, marks, bits + 1)
   counts
 }
 
 fn add_mark(edit counts: [Nat], bits: Size, placed: Size) {
-  proved require counts.size == bits + 1
+  require min(placed + 1, bits) < counts.size <= bits + 1
   proved require every set, count in counts { count.value() == ways(bits, placed, set) }
   claim every set, count in counts { count.value() == ways(bits, placed + 1, set) }
 

@@ -1,14 +1,16 @@
 import ./helpers { every_placement }
 
 test "two marks on four bits land together in 4 placements of 16" {
-  expect count_placements(4, 2).map(count => count.decimal()) == ["0", "4", "12", "0", "0"]
+  expect count_placements(4, 2).map(count => count.decimal()) == ["0", "4", "12"]
 }
 
 test "the counts match a list of every placement" {
   bits = each(1..6)
   marks = each(0..7)
   placements = every_placement(bits, marks)
-  for set, count in count_placements(bits, marks) {
+  counts = count_placements(bits, marks)
+  expect counts.size == min(bits, marks) + 1
+  for set, count in counts {
     expect count == nat(placements.count(mask => u64(mask).count_ones() == set))
   }
 }

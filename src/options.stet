@@ -1,10 +1,11 @@
 // The command line. The comments on cases and fields are its help.
 import cli
-import ./filter { Count, Messages }
+import ./filter { Count, Layout, Messages, can_build }
 
 // Exact false-match odds for small Bloom filters.
 pub type Command =
-  | odds(OddsOptions)  // compare plain and sectioned filters of a given size
+  | odds(OddsOptions)            // compare plain and sectioned filters of a given size
+  | occupancy(OccupancyOptions)  // list the chance of each number of set bits
 
 pub Command is cli.Cli
 
@@ -17,6 +18,18 @@ pub data OddsOptions {
 } where marks <= bits, "--marks can't be more than --bits"
 
 OddsOptions is cli.Cli { messages as "--messages N[,N...]" }
+
+pub data OccupancyOptions {
+  bits: Count,              // bits in the filter
+  marks: Count,             // marks for each message
+  messages: Messages,       // messages in the filter
+  layout: Layout = :plain,  // a sectioned filter is shown by one of its sections
+  fractions: Bool,          // also print the chances as exact fractions
+}
+  where marks <= bits, "--marks can't be more than --bits",
+    can_build(layout, bits, marks), "--bits must be a multiple of --marks for equal sections"
+
+OccupancyOptions is cli.Cli { layout as "--layout" }
 
 pub data Periods { counts: List<Messages> } where counts.size >= 1
 

@@ -1,9 +1,11 @@
 // What the commands print.
+import big { Nat }
 import unicode
 import ./approximation
-import ./chance { Chance }
-import ./filter { Count, Filter, Layout, can_build }
+import ./chance { Chance, nat }
+import ./filter { Count, Filter, Layout, Messages, can_build }
 import ./notation
+import ./occupancy { count_placements }
 import ./rotation { Peak, Schedule }
 
 // A filter, and its fullest moment.
@@ -23,6 +25,30 @@ pub fn odds(bits: Count, marks: Count, schedule: Schedule, with_fractions: Bool)
   }
 
   paragraphs([comparison(rows, schedule), notes, if with_fractions { fractions(rows) } else { "" }])
+}
+
+pub fn occupancies(filter: Filter, messages: Messages, with_fractions: Bool) -> Text {
+  (bits, marks) = (filter.width(), filter.load(messages))
+  placements = nat(bits).pow(marks)
+  var lines: List<List<Text>> = [["bits set", "chance"]], total = Nat.zero()
+  if with_fractions { lines[0].push("placements") }
+
+  for set, count in count_placements(bits, marks) {
+    if count.is_zero() { continue }
+    lines.push(occupancy_line("{set}", count, placements, with_fractions))
+    total = total.add(count)
+  }
+
+  lines.push(occupancy_line("total", total, placements, with_fractions))
+  place = if filter.layout is :plain { "The filter" } else { "Each section" }
+  heading = "{place} has {marks.with_noun("mark", "marks")} on {bits.with_noun("bit", "bits")}.\n"
+  paragraphs([heading, unicode.format_table(lines, [:right, :left, :right])])
+}
+
+fn occupancy_line(label: Str, count: Nat, placements: Nat, with_fractions: Bool) -> List<Text> {
+  var cells: List<Text> = [label, notation.quotient(count, placements, notation.chance_digits)]
+  if with_fractions { cells.push("{count}/{placements}") }
+  cells
 }
 
 fn comparison(rows: [Row], schedule: Schedule) -> Text {

@@ -28,6 +28,11 @@ proof fn ways_total(bits: Int, marks: Int) {
   }
 }
 
+proof fn none_above_marks(bits: Int, marks: Int, end: Int) {
+  require marks >= 0
+  claim matches_below(bits, marks, 0, end) == matches_below(bits, marks, 0, min(end, marks + 1))
+}
+
 proof fn values_sum(counts: [Nat], bits: Int, marks: Int) {
   require every set, count in counts { count.value() == ways(bits, marks, set) }
   decreases counts.size
