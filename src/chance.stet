@@ -28,7 +28,7 @@ pub fn Chance.checked(take hits: Nat, take total: Nat) -> Chance? {
 
 pub fn Chance.one_in(outcomes: Size) -> Chance {
   require outcomes >= 1
-  claim result.ratio() == Ratio { hits: 1, total: outcomes }
+  claim result.ratio() == ratio.one_in(outcomes)
 
   Chance { hits: nat(1), total: nat(outcomes) }
 }

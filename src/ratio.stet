@@ -34,6 +34,8 @@ pub spec fn Ratio.repeated(self, trials: Int) -> Ratio {
   Ratio { hits: @hits.power(trials), total: @total.power(trials) }
 }
 
+pub spec fn one_in(outcomes: Int) -> Ratio { Ratio { hits: 1, total: outcomes } }
+
 // The chance that at least one of some independent events happens.
 pub spec fn any_ratio(ratios: [Ratio]) -> Ratio {
   claim if every ratio in ratios { ratio.is_chance() } { result.is_chance() }
@@ -117,4 +119,12 @@ pub proof fn repeated_grows(low: Ratio, high: Ratio, trials: Int) {
   power_grows_with_base(low.hits * high.total, high.hits * low.total, trials)
   power_of_product(low.hits, high.total, trials)
   power_of_product(high.hits, low.total, trials)
+}
+
+pub proof fn trials_add(chance: Ratio, first: Int, second: Int) {
+  require first >= 0, second >= 0
+  claim chance.repeated(first + second) == chance.repeated(first).both(chance.repeated(second))
+
+  power_of_sum(chance.hits, first, second)
+  power_of_sum(chance.total, first, second)
 }
