@@ -90,6 +90,13 @@ pub spec fn match_ratio(bits: Int, marks: Int, probes: Int) -> Ratio {
   Ratio { hits: matches(bits, marks, probes), total: bits.power(marks + probes) }
 }
 
+// The chance that a given bit is set.
+pub spec fn fill_ratio(bits: Int, marks: Int) -> Ratio {
+  claim if bits >= 1 { result.is_chance() }
+
+  ratio.one_in(bits).opposite().repeated(marks).opposite()
+}
+
 // The chance that every probe finds a set bit.
 //
 // Counting each occupancy would take `bits * marks` steps, and this takes about `probes * probes`.

@@ -128,3 +128,13 @@ pub proof fn trials_add(chance: Ratio, first: Int, second: Int) {
   power_of_sum(chance.hits, first, second)
   power_of_sum(chance.total, first, second)
 }
+
+// A less likely event, which has to happen more often, is less likely still.
+pub proof fn trials_lower_odds(low: Ratio, more: Int, high: Ratio, fewer: Int) {
+  require low.is_chance(), high.is_chance(), low.is_at_most(high), 0 <= fewer <= more
+  claim low.repeated(more).is_at_most(high.repeated(fewer))
+
+  trials_add(low, fewer, more - fewer)
+  repeated_grows(low, high, fewer)
+  both_grows(low.repeated(fewer), low.repeated(more - fewer), high.repeated(fewer), one_in(1))
+}

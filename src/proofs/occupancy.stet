@@ -120,3 +120,99 @@ pub proof fn marks_raise_odds(bits: Int, fewer: Int, more: Int, probes: Int) {
     )
   }
 }
+
+proof fn one_probe_finds_fill(bits: Int, marks: Int) {
+  require bits >= 1, marks >= 0
+  claim fill_ratio(bits, marks).is_at_most(match_ratio(bits, marks, 1))
+
+  one_more_probe(bits, marks, 0)
+  ways_total(bits, marks)
+  ways_total(bits - 1, marks)
+  prove matches(bits, marks, 1) == bits * fill_ratio(bits, marks).hits
+  prove bits.power(marks + 1) == bits * fill_ratio(bits, marks).total
+}
+
+// This is Chebyshev's sum inequality, term by term. With `sum / count` as the mean occupancy, an
+// occupancy and its power are both above those of the mean, or both below.
+proof fn probes_agree_below(bits: Int, marks: Int, probes: Int, sum: Int, count: Int, end: Int) {
+  require bits >= 0, probes >= 0, sum >= 0, count >= 1
+  decreases end
+  claim count * matches_below(bits, marks, probes + 1, end)
+      - sum * matches_below(bits, marks, probes, end)
+    >= (sum / count).power(probes)
+      * (count * matches_below(bits, marks, 1, end) - sum * matches_below(bits, marks, 0, end))
+
+  if end > 0 {
+    set = end - 1
+    mean = sum / count
+    probes_agree_below(bits, marks, probes, sum, count, set)
+    if set <= mean {
+      power_grows_with_base(set, mean, probes)
+      prove count * set <= sum
+    } else {
+      power_grows_with_base(mean, set, probes)
+      prove count * set >= sum
+    }
+
+    term = (count * set - sum) * (set.power(probes) - mean.power(probes))
+    prove term >= 0
+    prove ways(bits, marks, set) * term >= 0
+    prove set.power(probes + 1) == set * set.power(probes)
+    prove set.power(1) == set and set.power(0) == 1
+  }
+}
+
+// When earlier probes have found set bits, the next is no less likely to.
+proof fn probes_agree(bits: Int, marks: Int, probes: Int) {
+  require bits >= 1, marks >= 0, probes >= 0
+  claim match_ratio(bits, marks, probes)
+    .both(match_ratio(bits, marks, 1))
+    .is_at_most(match_ratio(bits, marks, probes + 1))
+
+  (sum, count) = (matches(bits, marks, 1), matches(bits, marks, 0))
+  ways_total(bits, marks)
+  probes_agree_below(bits, marks, probes, sum, count, bits + 1)
+  prove matches(bits, marks, probes) * sum <= count * matches(bits, marks, probes + 1)
+  prove bits.power(marks + 1) == bits * count
+  prove bits.power(marks + probes + 1) == bits * bits.power(marks + probes)
+  scale = bits.power(marks + probes + 1)
+  ratio.product_grows(
+    matches(bits, marks, probes) * sum,
+    scale,
+    count * matches(bits, marks, probes + 1),
+    scale,
+  )
+}
+
+// Treating the probes as independent never overstates the odds.
+pub proof fn fill_understates(bits: Int, marks: Int, probes: Int) {
+  require bits >= 1, marks >= 0, probes >= 0
+  decreases probes
+  claim fill_ratio(bits, marks).repeated(probes).is_at_most(match_ratio(bits, marks, probes))
+
+  fill = fill_ratio(bits, marks)
+  if probes == 0 {
+    ways_total(bits, marks)
+  } else {
+    (earlier, last) = (match_ratio(bits, marks, probes - 1), match_ratio(bits, marks, 1))
+    fill_understates(bits, marks, probes - 1)
+    one_probe_finds_fill(bits, marks)
+    ratio.both_grows(fill.repeated(probes - 1), fill, earlier, last)
+    prove fill.repeated(probes) == fill.repeated(probes - 1).both(fill)
+    probes_agree(bits, marks, probes - 1)
+    ratio.order_is_transitive(
+      fill.repeated(probes),
+      earlier.both(last),
+      match_ratio(bits, marks, probes),
+    )
+  }
+}
+
+pub proof fn crowding_raises_fill(wide: Int, few: Int, narrow: Int, many: Int) {
+  require 1 <= narrow <= wide, 0 <= few <= many
+  claim fill_ratio(wide, few).is_at_most(fill_ratio(narrow, many))
+
+  (miss_narrow, miss_wide) = (ratio.one_in(narrow).opposite(), ratio.one_in(wide).opposite())
+  ratio.trials_lower_odds(miss_narrow, many, miss_wide, few)
+  ratio.opposite_shrinks(miss_narrow.repeated(many), miss_wide.repeated(few))
+}

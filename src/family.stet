@@ -1,0 +1,100 @@
+// A quick floor under the exact odds of many filters at once, so that a search can skip them all.
+import ./chance { Chance }
+import ./filter { Count, Filter, Layout, Messages }
+import ./occupancy { fill_ratio }
+import ./ratio { Ratio }
+import ./rounding
+
+// The filters of one layout that have at most `most_bits` bits, and marks in a range.
+pub data Family { layout: Layout, most_bits: Count, fewest_marks: Count, most_marks: Count }
+  where fewest_marks <= most_marks <= most_bits
+
+pub spec fn Family.has(self, filter: Filter) -> Bool {
+  filter.layout == @layout
+    and filter.bits <= @most_bits
+    and @fewest_marks <= filter.marks <= @most_marks
+}
+
+// Every filter of the family has at least these odds, when it holds this many messages. More
+// binary `places` bring the floor closer.
+pub fn Family.floor(self, messages: Messages, places: Size) -> Chance {
+  claim every filter: Filter {
+    if @has(filter) {
+      result.ratio().is_at_most(filter.false_match_ratio(messages))
+    }
+  }
+
+  // No member is emptier than one with the most bits and the fewest marks, and none asks more of a
+  // new message than one with the most marks.
+  (width, load) = match @layout {
+    :plain => (@most_bits, messages * @fewest_marks)
+    :sectioned => (@most_bits / @fewest_marks, messages)
+  }
+
+  clear = rounding.repeated(Chance.one_in(width).opposite(), load, :above, places)
+  fill = clear.opposite()
+  floor = rounding.repeated(fill, @most_marks, :below, places)
+
+  prove fill.ratio().is_at_most(fill_ratio(width, load))
+  prove every filter: Filter {
+    if @has(filter) { floor.ratio().is_at_most(filter.false_match_ratio(messages)) }
+  } by {
+    if @has(filter) {
+      prove filter.width() <= width and filter.load(messages) >= load
+      occupancy.crowding_raises_fill(width, load, filter.width(), filter.load(messages))
+      below_member(
+        filter,
+        messages,
+        fill.ratio(),
+        fill_ratio(width, load),
+        @most_marks,
+        floor.ratio(),
+      )
+    }
+  }
+
+  floor
+}
+
+proof fn below_member(
+  filter: Filter,
+  messages: Messages,
+  rough_fill: Ratio,
+  least_fill: Ratio,
+  most_marks: Int,
+  floor: Ratio,
+) {
+  require rough_fill.is_chance(),
+    least_fill.is_chance(),
+    floor.is_chance(),
+    filter.marks <= most_marks
+  require rough_fill.is_at_most(least_fill), floor.is_at_most(rough_fill.repeated(most_marks))
+  require least_fill.is_at_most(fill_ratio(filter.width(), filter.load(messages)))
+  claim floor.is_at_most(filter.false_match_ratio(messages))
+
+  fill = fill_ratio(filter.width(), filter.load(messages))
+  ratio.order_is_transitive(rough_fill, least_fill, fill)
+  ratio.trials_lower_odds(rough_fill, most_marks, fill, filter.marks)
+  ratio.order_is_transitive(floor, rough_fill.repeated(most_marks), fill.repeated(filter.marks))
+  fill_understates_odds(filter, messages)
+  ratio.order_is_transitive(floor, fill.repeated(filter.marks), filter.false_match_ratio(messages))
+}
+
+proof fn fill_understates_odds(filter: Filter, messages: Messages) {
+  claim fill_ratio(filter.width(), filter.load(messages))
+    .repeated(filter.marks)
+    .is_at_most(filter.false_match_ratio(messages))
+
+  (width, load) = (filter.width(), filter.load(messages))
+  if filter.layout is :plain {
+    occupancy.fill_understates(width, load, filter.marks)
+  } else {
+    occupancy.fill_understates(width, load, 1)
+    prove fill_ratio(width, load).repeated(1) == fill_ratio(width, load)
+    ratio.repeated_grows(
+      fill_ratio(width, load),
+      occupancy.match_ratio(width, load, 1),
+      filter.marks,
+    )
+  }
+}

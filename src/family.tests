@@ -1,0 +1,27 @@
+import ./filter { can_build }
+import ./notation { rounded }
+
+test "no member's odds are below the floor" {
+  family = Family {
+    layout: each(Layout.all),
+    most_bits: 24,
+    fewest_marks: each(1..5),
+    most_marks: each(4..7),
+  }
+
+  messages = each(0, 1, 5)
+  floor = family.floor(messages, 64)
+  for bits in 1..=family.most_bits {
+    for marks in family.fewest_marks..=family.most_marks {
+      if not can_build(family.layout, bits, marks) { continue }
+      expect floor.is_at_most(Filter { layout: family.layout, bits, marks }.false_match(messages))
+    }
+  }
+}
+
+// A floor of zero would be true as well, but a search couldn't skip anything.
+test "the floor is close to the odds of the best member" {
+  plain = Family { layout: :plain, most_bits: 64, fewest_marks: 4, most_marks: 4 }
+  expect rounded(plain.floor(11, 64)) == "0.0624451"  // The exact odds are 0.0642325.
+  expect rounded(Family { ..plain, layout: :sectioned }.floor(11, 64)) == "0.0667641"
+}
