@@ -15,6 +15,13 @@ pub spec fn Family.has(self, filter: Filter) -> Bool {
     and @fewest_marks <= filter.marks <= @most_marks
 }
 
+// Splits the range of marks in two, unless it's a single number.
+pub fn Family.halves(self) -> (Family, Family)? {
+  if @fewest_marks == @most_marks { return none }
+  middle = (@fewest_marks + @most_marks) / 2
+  (Family { ..self, most_marks: middle }, Family { ..self, fewest_marks: middle + 1 })
+}
+
 // Every filter of the family has at least these odds, when it holds this many messages. More
 // binary `places` bring the floor closer.
 pub fn Family.floor(self, messages: Messages, places: Size) -> Chance {

@@ -6,25 +6,26 @@ import ./chance { Chance, nat }
 import ./filter { Count, Filter, Layout, Messages, can_build }
 import ./notation
 import ./occupancy { count_placements }
-import ./rotation { Peak, Schedule }
-
-// A filter, and its fullest moment.
-data Row { filter: Filter, peak: Peak }
+import ./rotation { Design, Schedule }
 
 pub fn odds(bits: Count, marks: Count, schedule: Schedule, with_fractions: Bool) -> Text {
   require marks <= bits
 
-  var rows = List<Row>(), notes = ""
+  var designs = List<Design>(), notes = ""
   for layout in Layout.all {
     if can_build(layout, bits, marks) {
       filter = Filter { layout, bits, marks }
-      rows.push(Row { filter, peak: schedule.fullest(filter) })
+      designs.push(Design { filter, peak: schedule.fullest(filter) })
     } else {
       notes.add("There's no sectioned filter, as {bits} bits don't make {marks} equal sections.\n")
     }
   }
 
-  paragraphs([comparison(rows, schedule), notes, if with_fractions { fractions(rows) } else { "" }])
+  paragraphs([
+    comparison(designs, schedule),
+    notes,
+    if with_fractions { fractions(designs) } else { "" },
+  ])
 }
 
 pub fn occupancies(filter: Filter, messages: Messages, with_fractions: Bool) -> Text {
@@ -51,15 +52,15 @@ fn occupancy_line(label: Str, count: Nat, placements: Nat, with_fractions: Bool)
   cells
 }
 
-fn comparison(rows: [Row], schedule: Schedule) -> Text {
+fn comparison(designs: [Design], schedule: Schedule) -> Text {
   var lines: List<List<Text>> = [
     ["layout", "bits", "marks", "total bits", "exact odds", "approximation", "exact/approx"],
   ]
   periods_differ = schedule.periods.size > 1
   if periods_differ { lines[0].push("fullest at") }
 
-  for row in rows {
-    Row { filter, peak } = row
+  for design in designs {
+    Design { filter, peak } = design
     estimate = approximation.estimate(filter, schedule, peak.period)
     var cells: List<Text> = [
       filter.layout.name,
@@ -82,9 +83,9 @@ fn times_as_likely(exact: Chance, estimate: Chance) -> Text {
   notation.quotient(exact.hits.mul(estimate.total), estimate.hits.mul(exact.total), 4)
 }
 
-fn fractions(rows: [Row]) -> Text {
-  rows
-    .map(row => "{row.filter.layout.name}: {notation.in_lowest_terms(row.peak.chance)}\n")
+fn fractions(designs: [Design]) -> Text {
+  designs
+    .map(design => "{design.filter.layout.name}: {notation.in_lowest_terms(design.peak.chance)}\n")
     .join("")
 }
 

@@ -11,6 +11,9 @@ pub data Schedule { periods: List<Messages>, generations: Count } where periods.
 // The worst moment of a rotation, which is the end of the period with this index.
 pub data Peak { period: Size, chance: Chance }
 
+// A filter, and its fullest moment.
+pub data Design { filter: Filter, peak: Peak }
+
 // The period that filled the filter which is `age` rotations old during `period`.
 pub fn Schedule.source(self, period: Size, age: Size) -> Size {
   claim result < @periods.size
@@ -130,4 +133,41 @@ pub fn Schedule.chance_at(self, singles: [Chance], period: Size) -> Chance {
   live = List.filled_by(@generations, age => singles[@source(period, age)])
   prove ratios(live) == @live(ratios(singles), period)
   any_of(live)
+}
+
+pub proof fn peak_decides(schedule: Schedule, filter: Filter, peak: Peak, target: Chance) {
+  require schedule.is_peak(schedule.singles(filter), peak)
+  require peak.chance.ratio().is_at_most(target.ratio())
+  claim schedule.meets(filter, target)
+
+  singles = schedule.singles(filter)
+  prove every period in 0..schedule.periods.size {
+    schedule.combined(singles, period).is_at_most(target.ratio())
+  } by {
+    ratio.order_is_transitive(
+      schedule.combined(singles, period),
+      peak.chance.ratio(),
+      target.ratio(),
+    )
+  }
+}
+
+// If a filter meets the target, then so do any floors under its odds.
+pub proof fn floors_meet(
+  schedule: Schedule,
+  filter: Filter,
+  target: Chance,
+  floors: [Ratio],
+  period: Size,
+) {
+  require schedule.meets(filter, target), period < floors.size, floors.size == schedule.periods.size
+  require every at, floor in floors {
+    floor.is_chance() and floor.is_at_most(filter.false_match_ratio(schedule.periods[at]))
+  }
+
+  claim schedule.combined(floors, period).is_at_most(target.ratio())
+
+  (low, high) = (schedule.live(floors, period), schedule.live(schedule.singles(filter), period))
+  ratio.any_grows(low, high)
+  ratio.order_is_transitive(any_ratio(low), any_ratio(high), target.ratio())
 }

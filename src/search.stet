@@ -1,0 +1,144 @@
+// Finds the smallest filter that meets a target. Only exact odds accept a filter. Others are
+// skipped only when a proved floor under their exact odds is already above the target.
+import ./chance { Chance, ratios }
+import ./family { Family }
+import ./filter { Count, Filter, Layout, can_build }
+import ./rotation { Design, Schedule }
+
+// `max_bits` is for all the generations together.
+pub data Goal { schedule: Schedule, target: Chance, max_bits: Count }
+
+// The smallest design of each layout, and the smaller of those.
+pub data Advice { plain: Design?, sectioned: Design?, recommended: Design? }
+
+pub spec fn Goal.accepts(self, filter: Filter) -> Bool {
+  filter.bits * @schedule.generations <= @max_bits and @schedule.meets(filter, @target)
+}
+
+// Whether the goal accepts the design's filter, and its peak is the true one.
+pub spec fn Goal.is_met_by(self, design: Design) -> Bool {
+  @accepts(design.filter) and @schedule.is_peak(@schedule.singles(design.filter), design.peak)
+}
+
+// Whether there's a design, and it has fewer bits than `other`, or as many and no more marks.
+pub spec fn is_as_small(found: Design?, other: Filter) -> Bool {
+  found is some(design)
+    and (design.filter.bits < other.bits
+      or (design.filter.bits == other.bits and design.filter.marks <= other.marks))
+}
+
+pub fn Goal.advise(self) -> Advice {
+  claim if result.recommended is some(design) { @is_met_by(design) }
+  claim every other: Filter {
+    if @accepts(other) { is_as_small(result.recommended, other) }
+  }
+
+  plain = @smallest(:plain)
+  sectioned = @smallest(:sectioned)
+  Advice { plain, sectioned, recommended: smaller(plain, sectioned) }
+}
+
+// A tie goes to the first.
+fn smaller(take first: Design?, take second: Design?) -> Design? {
+  a = first else return second
+  b = second else return a
+  if (b.filter.bits, b.filter.marks) < (a.filter.bits, a.filter.marks) { b } else { a }
+}
+
+pub fn Goal.smallest(self, layout: Layout) -> Design? {
+  claim if result is some(design) { design.filter.layout == layout and @is_met_by(design) }
+  claim every other: Filter {
+    if other.layout == layout and @accepts(other) { is_as_small(result, other) }
+  }
+
+  most_bits = try Count.of(@max_bits / @schedule.generations)
+  @fewest_bits(layout, 1, most_bits)
+}
+
+// Searches the sizes from `low` to `high`.
+fn Goal.fewest_bits(self, layout: Layout, low: Count, high: Count) -> Design? {
+  require low <= high, high * @schedule.generations <= @max_bits
+  claim if result is some(design) {
+    design.filter.layout == layout and design.filter.bits <= high and @is_met_by(design)
+  }
+
+  claim every other: Filter {
+    if other.layout == layout and low <= other.bits <= high and @accepts(other) {
+      is_as_small(result, other)
+    }
+  }
+
+  family = Family { layout, most_bits: high, fewest_marks: 1, most_marks: high }
+  if low == high { return @fewest_marks(family) }
+  if @is_hopeless(family) { return none }
+
+  middle = (low + high) / 2
+  @fewest_bits(layout, low, middle) else @fewest_bits(layout, middle + 1, high)
+}
+
+// Searches the members that have all of the family's bits.
+fn Goal.fewest_marks(self, family: Family) -> Design? {
+  require family.most_bits * @schedule.generations <= @max_bits
+  claim if result is some(design) { family.has(design.filter) and @is_met_by(design) }
+  claim every other: Filter {
+    if family.has(other) and other.bits == family.most_bits and @accepts(other) {
+      is_as_small(result, other)
+    }
+  }
+
+  claim if result is some(design) { design.filter.bits == family.most_bits }
+
+  if @floor_is_too_high(family) { return none }
+  if family.halves() is some((fewer, more)) { return @fewest_marks(fewer) else @fewest_marks(more) }
+
+  (layout, bits, marks) = (family.layout, family.most_bits, family.most_marks)
+  if not can_build(layout, bits, marks) { return none }
+  @check(Filter { layout, bits, marks })
+}
+
+// Returns the filter's design if its exact odds meet the target.
+fn Goal.check(self, filter: Filter) -> Design? {
+  require filter.bits * @schedule.generations <= @max_bits
+  claim (result is not none) == @accepts(filter)
+  claim if result is some(design) { design.filter == filter and @is_met_by(design) }
+
+  peak = @schedule.fullest(filter)
+  if not peak.chance.is_at_most(@target) { return none }
+
+  prove @schedule.meets(filter, @target) by {
+    rotation.peak_decides(@schedule, filter, peak, @target)
+  }
+
+  Design { filter, peak }
+}
+
+// Whether floors alone rule out the whole family. A narrower family has a closer floor.
+fn Goal.is_hopeless(self, family: Family) -> Bool {
+  claim if result {
+    every filter: Filter { not (family.has(filter) and @accepts(filter)) }
+  }
+
+  if @floor_is_too_high(family) { return true }
+  (fewer, more) = family.halves() else return false
+  @is_hopeless(fewer) and @is_hopeless(more)
+}
+
+fn Goal.floor_is_too_high(self, family: Family) -> Bool {
+  claim if result {
+    every filter: Filter { not (family.has(filter) and @accepts(filter)) }
+  }
+
+  // Rounding has to stay far below the target. Too few places would cost time, and nothing else.
+  places = @target.total.bit_length() + 96
+  floors = @schedule.periods.map(messages => family.floor(messages, places))
+  peak = @schedule.peak(floors)
+  if peak.chance.is_at_most(@target) { return false }
+
+  prove every filter: Filter { not (family.has(filter) and @accepts(filter)) } by {
+    if family.has(filter) and @accepts(filter) {
+      rotation.floors_meet(@schedule, filter, @target, ratios(floors), peak.period)
+    }
+  }
+
+  true
+}

@@ -1,0 +1,61 @@
+import ./filter { Messages }
+import ./helpers { fraction }
+
+fn goal(
+  take periods: List<Messages>,
+  generations: Count,
+  take target: Chance,
+  max_bits: Count,
+) -> Goal {
+  Goal { schedule: Schedule { periods, generations }, target, max_bits }
+}
+
+fn size_of(found: Design?) -> (Int, Int)? {
+  design = try found
+  (design.filter.bits, design.filter.marks)
+}
+
+test "odds that equal the target meet it, and any above it don't" {
+  expect size_of(goal([1], 1, fraction(13, 64), 100).smallest(:plain)) == (4, 2)
+  just_below = fraction(13, 64).both(fraction(1, 2).repeated(300).opposite())
+  expect size_of(goal([1], 1, just_below, 100).smallest(:plain)) == (5, 1)
+}
+
+test "the memory limit covers every generation, to the bit" {
+  expect size_of(goal([1], 3, fraction(7, 8), 6).advise().recommended) == (2, 1)
+  expect goal([1], 3, fraction(7, 8), 5).advise().recommended is none
+  expect goal([0], 3, fraction(7, 8), 2).advise().recommended is none
+}
+
+test "a tie goes to the plain filter" {
+  advice = goal([1], 1, fraction(1, 2), 100).advise()
+  expect size_of(advice.plain) == size_of(advice.sectioned)
+  expect advice.recommended?.filter.layout == :plain
+}
+
+type Few = Int where 0 <= it <= 4
+type Generations = Int where 1 <= it <= 3
+type Periods = List<Few> where 1 <= it.size <= 3
+
+fn first_by_scanning(wanted: Goal, layout: Layout) -> (Int, Int)? {
+  for bits in 1..=wanted.max_bits / wanted.schedule.generations {
+    for marks in 1..=bits {
+      if not can_build(layout, bits, marks) { continue }
+      peak = wanted.schedule.fullest(Filter { layout, bits, marks })
+      if peak.chance.is_at_most(wanted.target) { return (bits, marks) }
+    }
+  }
+
+  none
+}
+
+test "the search finds what a scan of every filter does" (
+  layout: Layout,
+  periods: Periods,
+  generations: Generations,
+  odds_against: u8,
+) {
+  target = fraction(1, Int(odds_against) + 2)
+  wanted = goal(periods.map(count => Messages(count)), generations, target, 30 * generations)
+  expect size_of(wanted.smallest(layout)) == first_by_scanning(wanted, layout)
+}
