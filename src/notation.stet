@@ -4,6 +4,30 @@ import ./chance { Chance, nat }
 
 type Digits = Int where 2 <= it <= 18
 
+// Reads a chance exactly from a form such as 0.001, 1e-3, 0.1% or 1/1000.
+pub fn parse(text: Str) -> Chance? {
+  if text.cut('/') is (top, some(bottom)) {
+    return Chance.checked(try Nat.parse_decimal(top), try Nat.parse_decimal(bottom))
+  }
+
+  (number, percent_places) = if text.strip_suffix("%") is some(rest) {
+    (rest, 2)
+  } else {
+    (text, 0)
+  }
+
+  lower = number.lower_ascii()
+  (figures, exponent_text) = lower.cut('e')
+  exponent = try (exponent_text else "0").to_int()
+  if not (-big.max_decimal_digits <= exponent <= big.max_decimal_digits) { return none }
+
+  (whole, after_point) = figures.cut('.')
+  decimals = after_point else ""
+  top = try Nat.parse_decimal(whole + decimals)
+  places = decimals.size + percent_places - exponent
+  Chance.checked(top.mul(nat(10).pow(max(-places, 0))), nat(10).pow(max(places, 0)))
+}
+
 pub const chance_digits = 6
 
 pub fn rounded(chance: Chance) -> Text { quotient(chance.hits, chance.total, chance_digits) }

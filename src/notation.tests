@@ -1,4 +1,4 @@
-import ./helpers { fraction }
+import ./helpers { fraction, is_same }
 
 test "a chance is rounded to six digits" {
   expect rounded(fraction(2, 3)) == "0.666667"
@@ -30,3 +30,43 @@ test "a fraction is written in lowest terms" {
   expect in_lowest_terms(fraction(52, 256)) == "13/64"
   expect in_lowest_terms(fraction(0, 9)) == "0/1"
 }
+
+test "each way of writing a chance is read exactly" {
+  text = each("0.001", ".001", "1e-3", "1E-3", "0.1%", "1e-1%", "0.00001e+2", "1/1000", "0.0010")
+  expect parse(text) is some(chance) and is_same(chance, fraction(1, 1000))
+}
+
+test "what isn't a chance is refused" {
+  text = each(
+    "",
+    ".",
+    "%",
+    "e",
+    "1e",
+    "-0.1",
+    "0.-1",
+    "0.1.2",
+    "1.5",
+    "101%",
+    "1e1",
+    "1/0",
+    "0/0",
+    "3/2",
+    "1/2%",
+    "1/2/3",
+    "0,1",
+    " 0.1",
+    "nan",
+    "1e-5001",
+    "1e-9223372036854775808",
+  )
+  expect parse(text) is none
+}
+
+test "what's written reads back" (hits: u16, misses: u16) {
+  chance = fraction(hits, Int(hits) + misses + 1)
+  expect parse(in_lowest_terms(chance)) is some(read_back) and is_same(read_back, chance)
+  expect parse(rounded(chance)) is some(near) and rounded(near) == rounded(chance)
+}
+
+test "no text makes the reader panic" (text: Text) { _ = parse(text) }
