@@ -5,12 +5,22 @@ import ./filter { Filter }
 import ./options { Command }
 import ./report
 import ./rotation { Schedule }
+import ./search { Goal }
 
+const no_design = 1
 const output_lost = 3
 
 fn main() -> u8 {
   command = cli.read<Command>("smallfilter", reject_repeats: true) catch e { return cli.report(e) }
+  var exit_code: u8 = 0
   output = match command {
+    :design(given) => {
+      schedule = Schedule { periods: given.messages.counts, generations: given.generations }
+      goal = Goal { schedule, target: given.target.chance, max_bits: given.max_bits }
+      advice = goal.advise()
+      if advice.recommended is none { exit_code = no_design }
+      report.advice(goal, advice, given.fractions)
+    }
     :odds(given) => {
       schedule = Schedule { periods: given.messages.counts, generations: given.generations }
       report.odds(given.bits, given.marks, schedule, given.fractions)
@@ -25,5 +35,5 @@ fn main() -> u8 {
     return io.report(output_lost, "smallfilter: the output is incomplete: {e}")
   }
 
-  0
+  exit_code
 }

@@ -99,3 +99,47 @@ test "occupancy refuses a filter that can't be built" with scenarios {
       == refuses("--bits must be a multiple of --marks for equal sections")
   })
 }
+
+test "design sizes both layouts for the fullest moment" with scenarios {
+  with_tool(() => {
+    result = run_command("design --target 0.1% --max-bits 4096 --messages 20,20,60 --generations 2")
+    expect result == prints("""
+      Recommended: 2 plain filters of 866 bits, with 10 marks for each message.
+
+      layout     bits  marks  total bits  exact odds   approximation  exact/approx  fullest at
+      plain       866     10        1732  0.000993269  0.000973712    1.020         end of period 1
+      sectioned   870     10        1740  0.000981617  0.000943067    1.041         end of period 1
+      """)
+    expect run_command("design --target 13/64 --max-bits 4 --messages 1 --fractions") == prints("""
+      Recommended: 1 plain filter of 4 bits, with 2 marks for each message.
+
+      layout  bits  marks  total bits  exact odds  approximation  exact/approx
+      plain      4      2           4  0.203125    0.154818       1.312
+
+      No sectioned design meets the target within the memory limit.
+
+      plain: 13/64
+      """)
+  })
+}
+
+test "a design that only the approximation likes isn't recommended" with scenarios {
+  with_tool(() => {
+    rotation = "--messages 2 --generations 3"
+    expect run_command("odds --bits 63 --marks 22 {rotation}").stdout
+      .contains("189  2.45212e-6  8.02614e-7")
+    expect run_command("design --target 1e-6 --max-bits 200 {rotation}")
+      == CommandResult { exit_code: 1, stdout: "No design meets the target within 200 bits.\n" }
+    expect run_command("design --target 1e-6 --max-bits 201 {rotation}").stdout
+      .starts_with("Recommended: 3 plain filters of 67 bits, with 17 marks")
+  })
+}
+
+test "design refuses a target that isn't between 0 and 1" with scenarios {
+  with_tool(() => {
+    for bad in ["0", "0%", "1", "100%", "2", "-0.1", "often"] {
+      expect run_command("design --target {bad} --max-bits 64 --messages 1")
+        == refuses("--target must be above 0 and below 1, such as 0.001, 1e-3, 0.1% or 1/1000")
+    }
+  })
+}

@@ -1,13 +1,28 @@
 // The command line. The comments on cases and fields are its help.
 import cli
+import ./chance { Chance }
 import ./filter { Count, Layout, Messages, can_build }
+import ./notation
 
 // Exact false-match odds for small Bloom filters.
 pub type Command =
+  | design(DesignOptions)        // find the smallest filters that meet an error target
   | odds(OddsOptions)            // compare plain and sectioned filters of a given size
   | occupancy(OccupancyOptions)  // list the chance of each number of set bits
 
 pub Command is cli.Cli
+
+pub data DesignOptions {
+  target: Target,          // the highest chance of a false match, such as 0.001, 0.1% or 1/1000
+  max_bits: Count,         // the memory limit, for all the filters together
+  messages: Periods,       // messages between rotations, or a repeating list such as 20,20,60
+  generations: Count = 1,  // filters in use at once
+  fractions: Bool,         // also print the odds as exact fractions
+}
+
+DesignOptions is cli.Cli {
+  target as "--target CHANCE", messages as "--messages N[,N...]"
+}
 
 pub data OddsOptions {
   bits: Count,             // bits in each filter
@@ -44,5 +59,22 @@ pub Periods is FromText {
     var counts = List<Messages>()
     for part in text.split(',') { counts.push(try Messages.of(try part.parse_digits(10))) }
     Periods { counts }
+  }
+}
+
+pub data Target { chance: Chance }
+
+pub Target is Shown {
+  fn text(self) -> Text { notation.in_lowest_terms(@chance) }
+}
+
+pub Target is FromText {
+  misfit = "must be above 0 and below 1, such as 0.001, 1e-3, 0.1% or 1/1000"
+
+  // No filter with a message in it meets 0, and 1 is more likely a slip for 1%.
+  fn read(text: Str) -> Target? {
+    chance = try notation.parse(text)
+    if chance.hits.is_zero() or chance.hits == chance.total { return none }
+    Target { chance }
   }
 }

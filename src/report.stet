@@ -7,6 +7,35 @@ import ./filter { Count, Filter, Layout, Messages, can_build }
 import ./notation
 import ./occupancy { count_placements }
 import ./rotation { Design, Schedule }
+import ./search { Advice, Goal }
+
+pub fn advice(goal: Goal, found: Advice, with_fractions: Bool) -> Text {
+  best = found.recommended
+    else return "No design meets the target within {goal.max_bits.with_noun("bit", "bits")}.\n"
+
+  var designs = List<Design>(), notes = ""
+  for layout in Layout.all {
+    match found.of_layout(layout) {
+      some(design) => designs.push(design)
+      none => notes.add("No {layout.name} design meets the target within the memory limit.\n")
+    }
+  }
+
+  paragraphs([
+    recommendation(best.filter, goal.schedule.generations),
+    comparison(designs, goal.schedule),
+    notes,
+    if with_fractions { fractions(designs) } else { "" },
+  ])
+}
+
+fn recommendation(filter: Filter, generations: Count) -> Text {
+  kind = "{filter.layout.name} filter"
+  filters = generations.with_noun(kind, "{kind}s")
+  bits = filter.bits.with_noun("bit", "bits")
+  marks = filter.marks.with_noun("mark", "marks")
+  "Recommended: {filters} of {bits}, with {marks} for each message.\n"
+}
 
 pub fn odds(bits: Count, marks: Count, schedule: Schedule, with_fractions: Bool) -> Text {
   require marks <= bits

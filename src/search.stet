@@ -11,6 +11,13 @@ pub data Goal { schedule: Schedule, target: Chance, max_bits: Count }
 // The smallest design of each layout, and the smaller of those.
 pub data Advice { plain: Design?, sectioned: Design?, recommended: Design? }
 
+pub fn Advice.of_layout(self, layout: Layout) -> Design? {
+  match layout {
+    :plain => @plain
+    :sectioned => @sectioned
+  }
+}
+
 pub spec fn Goal.accepts(self, filter: Filter) -> Bool {
   filter.bits * @schedule.generations <= @max_bits and @schedule.meets(filter, @target)
 }

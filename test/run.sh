@@ -21,6 +21,15 @@ expect_text() {
 expect_exit 0 "$PROGRAM" odds --bits 30000 --marks 20 --messages 1000 --generations 4
 expect_text out 2.21901e-6
 
+expect_exit 0 "$PROGRAM" design --target 1e-6 --max-bits 100000000 --messages 10000 --generations 2
+expect_text out '2 plain filters of 301,985 bits, with 21 marks'
+
+expect_exit 1 "$PROGRAM" design --target 1e-5000 --max-bits 100000000 --messages 100000000
+expect_text out 'No design meets the target'
+
+expect_exit 0 "$PROGRAM" occupancy --bits 4096 --marks 7 --messages 400
+expect_text out 'total  1'
+
 expect_exit 2 "$PROGRAM" odds --bits 64
 expect_text err 'is needed'
 
