@@ -80,11 +80,8 @@ proof fn below_member(
   claim floor.is_at_most(filter.false_match_ratio(messages))
 
   fill = fill_ratio(filter.width(), filter.load(messages))
-  ratio.order_is_transitive(rough_fill, least_fill, fill)
   ratio.trials_lower_odds(rough_fill, most_marks, fill, filter.marks)
-  ratio.order_is_transitive(floor, rough_fill.repeated(most_marks), fill.repeated(filter.marks))
   fill_understates_odds(filter, messages)
-  ratio.order_is_transitive(floor, fill.repeated(filter.marks), filter.false_match_ratio(messages))
 }
 
 proof fn fill_understates_odds(filter: Filter, messages: Messages) {
@@ -96,8 +93,8 @@ proof fn fill_understates_odds(filter: Filter, messages: Messages) {
   if filter.layout is :plain {
     occupancy.fill_understates(width, load, filter.marks)
   } else {
+    // Each section is a plain filter with one probe.
     occupancy.fill_understates(width, load, 1)
-    prove fill_ratio(width, load).repeated(1) == fill_ratio(width, load)
     ratio.repeated_grows(
       fill_ratio(width, load),
       occupancy.match_ratio(width, load, 1),

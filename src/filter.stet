@@ -58,6 +58,8 @@ pub proof fn messages_raise_odds(filter: Filter, fewer: Messages, more: Messages
     occupancy.marks_raise_odds(filter.bits, fewer * filter.marks, more * filter.marks, filter.marks)
   } else {
     width = filter.bits / filter.marks
+
+    // Each section is a plain filter with one probe.
     occupancy.marks_raise_odds(width, fewer, more, 1)
     ratio.repeated_grows(match_ratio(width, fewer, 1), match_ratio(width, more, 1), filter.marks)
   }

@@ -31,12 +31,7 @@ pub fn count_placements(bits: Size, marks: Size) -> List<Nat> {
 
   var counts = List.filled(min(bits, marks) + 1, Nat.zero())
   counts[0] = nat(1)
-  for placed in 0..marks {
-    invariant counts.size == min(bits, marks) + 1
-    invariant every set, count in counts { count.value() == ways(bits, placed, set) }
-
-    add_mark(edit counts, bits, placed)
-  }
+  for placed in 0..marks { add_mark(edit counts, bits, placed) }
 
   proof ways_total(bits, marks)
   proof values_sum(counts, bits, marks)
@@ -109,9 +104,9 @@ pub fn match_chance(bits: Size, marks: Size, probes: Size) -> Chance {
   // Each is the number of matches in an array that's shorter by its index.
   var counts = List<Nat>()
   for fewer in 0..probes + 1 {
-    invariant counts.size == fewer
     invariant every at, count in counts { count.value() == matches(bits - at, marks, 0) }
 
+    // With no probes, every placement matches.
     proof ways_total(bits - fewer, marks)
     counts.push(power(nat(bits - fewer), marks))
   }
@@ -120,7 +115,6 @@ pub fn match_chance(bits: Size, marks: Size, probes: Size) -> Chance {
   proof power_of_sum(bits, marks, probes)
   proof ways_total(bits, marks)
   for done in 0..probes {
-    invariant counts.size == probes - done + 1
     invariant every at, count in counts { count.value() == matches(bits - at, marks, done) }
 
     add_probe(edit counts, bits, proof_only(marks), proof_only(done))
@@ -136,7 +130,6 @@ fn add_probe(edit counts: List<Nat>, bits: Size, marks: ProofOnly<Size>, done: P
   claim every at, count in counts { count.value() == matches(bits - at, marks, done + 1) }
 
   for fewer in 0..counts.size - 1 {
-    invariant counts.size == old counts.size
     invariant every at, count in counts {
       count.value() == matches(bits - at, marks, if at < fewer { done + 1 } else { done })
     }

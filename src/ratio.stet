@@ -57,22 +57,12 @@ pub proof fn any_of_joined(a: [Ratio], b: [Ratio]) {
 pub proof fn order_is_transitive(a: Ratio, b: Ratio, c: Ratio) {
   require a.is_chance(), b.is_chance(), c.is_chance(), a.is_at_most(b), b.is_at_most(c)
   claim a.is_at_most(c)
-
-  prove a.hits * b.total * c.total <= b.hits * a.total * c.total
-  prove b.hits * c.total * a.total <= c.hits * b.total * a.total
 }
 
 pub proof fn both_grows(a: Ratio, b: Ratio, high_a: Ratio, high_b: Ratio) {
   require a.is_chance(), b.is_chance(), high_a.is_chance(), high_b.is_chance()
   require a.is_at_most(high_a), b.is_at_most(high_b)
   claim a.both(b).is_at_most(high_a.both(high_b))
-
-  product_grows(
-    a.hits * high_a.total,
-    b.hits * high_b.total,
-    high_a.hits * a.total,
-    high_b.hits * b.total,
-  )
 }
 
 pub proof fn product_grows(a: Int, b: Int, high_a: Int, high_b: Int) {
@@ -91,9 +81,7 @@ pub proof fn either_grows(a: Ratio, b: Ratio, high_a: Ratio, high_b: Ratio) {
   claim a.either(b).is_at_most(high_a.either(high_b))
 
   opposite_shrinks(a, high_a)
-  opposite_shrinks(b, high_b)
   both_grows(high_a.opposite(), high_b.opposite(), a.opposite(), b.opposite())
-  opposite_shrinks(high_a.opposite().both(high_b.opposite()), a.opposite().both(b.opposite()))
 }
 
 pub proof fn any_grows(low: [Ratio], high: [Ratio]) {
@@ -118,7 +106,6 @@ pub proof fn repeated_grows(low: Ratio, high: Ratio, trials: Int) {
 
   power_grows_with_base(low.hits * high.total, high.hits * low.total, trials)
   power_of_product(low.hits, high.total, trials)
-  power_of_product(high.hits, low.total, trials)
 }
 
 pub proof fn trials_add(chance: Ratio, first: Int, second: Int) {
@@ -136,5 +123,4 @@ pub proof fn trials_lower_odds(low: Ratio, more: Int, high: Ratio, fewer: Int) {
 
   trials_add(low, fewer, more - fewer)
   repeated_grows(low, high, fewer)
-  both_grows(low.repeated(fewer), low.repeated(more - fewer), high.repeated(fewer), one_in(1))
 }

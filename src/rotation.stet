@@ -80,7 +80,6 @@ pub proof fn no_moment_is_worse(
   }
 
   ratio.any_grows(now, full)
-  ratio.order_is_transitive(any_ratio(now), any_ratio(full), target.ratio())
 }
 
 // The moment at which a new message is likeliest to look like a duplicate.
@@ -88,7 +87,6 @@ pub fn Schedule.fullest(self, filter: Filter) -> Peak {
   claim @is_peak(@singles(filter), result)
 
   singles = @periods.map(messages => filter.false_match(messages))
-  prove ratios(singles) == @singles(filter)
   @peak(singles)
 }
 
@@ -100,26 +98,13 @@ pub fn Schedule.peak(self, singles: [Chance]) -> Peak {
 
   var worst = Peak { period: 0, chance: @chance_at(singles, 0) }
   for period in 1..@periods.size {
-    invariant worst.period < @periods.size
     invariant worst.chance.ratio() == @combined(ratios(singles), worst.period)
     invariant every earlier in 0..period {
       @combined(ratios(singles), earlier).is_at_most(worst.chance.ratio())
     }
 
     chance = @chance_at(singles, period)
-    if not chance.is_at_most(worst.chance) {
-      prove every earlier in 0..period {
-        @combined(ratios(singles), earlier).is_at_most(chance.ratio())
-      } by {
-        ratio.order_is_transitive(
-          @combined(ratios(singles), earlier),
-          worst.chance.ratio(),
-          chance.ratio(),
-        )
-      }
-
-      worst = Peak { period, chance }
-    }
+    if not chance.is_at_most(worst.chance) { worst = Peak { period, chance } }
   }
 
   worst
@@ -133,23 +118,6 @@ pub fn Schedule.chance_at(self, singles: [Chance], period: Size) -> Chance {
   live = List.filled_by(@generations, age => singles[@source(period, age)])
   prove ratios(live) == @live(ratios(singles), period)
   any_of(live)
-}
-
-pub proof fn peak_decides(schedule: Schedule, filter: Filter, peak: Peak, target: Chance) {
-  require schedule.is_peak(schedule.singles(filter), peak)
-  require peak.chance.ratio().is_at_most(target.ratio())
-  claim schedule.meets(filter, target)
-
-  singles = schedule.singles(filter)
-  prove every period in 0..schedule.periods.size {
-    schedule.combined(singles, period).is_at_most(target.ratio())
-  } by {
-    ratio.order_is_transitive(
-      schedule.combined(singles, period),
-      peak.chance.ratio(),
-      target.ratio(),
-    )
-  }
 }
 
 // If a filter meets the target, then so do any floors under its odds.

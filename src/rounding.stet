@@ -47,16 +47,13 @@ proof fn doubling_keeps_side(chance: Ratio, trials: Int, side: Side, half: Ratio
 
   exact = chance.repeated(trials / 2)
   odd = chance.repeated(trials % 2)
+
+  // The trials are two halves, and perhaps one more.
   ratio.trials_add(chance, trials / 2, trials / 2)
   ratio.trials_add(chance, trials / 2 + trials / 2, trials % 2)
-  prove chance.repeated(trials) == exact.both(exact).both(odd)
   if side is :below {
-    ratio.both_grows(half, half, exact, exact)
     ratio.both_grows(half.both(half), odd, exact.both(exact), odd)
-    ratio.order_is_transitive(rounded, half.both(half).both(odd), chance.repeated(trials))
   } else {
-    ratio.both_grows(exact, exact, half, half)
     ratio.both_grows(exact.both(exact), odd, half.both(half), odd)
-    ratio.order_is_transitive(chance.repeated(trials), half.both(half).both(odd), rounded)
   }
 }

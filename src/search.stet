@@ -112,10 +112,6 @@ fn Goal.check(self, filter: Filter) -> Design? {
   peak = @schedule.fullest(filter)
   if not peak.chance.is_at_most(@target) { return none }
 
-  prove @schedule.meets(filter, @target) by {
-    rotation.peak_decides(@schedule, filter, peak, @target)
-  }
-
   Design { filter, peak }
 }
 

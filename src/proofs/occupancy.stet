@@ -99,7 +99,6 @@ proof fn one_more_mark_below(bits: Int, marks: Int, probes: Int, end: Int) {
     one_more_mark_below(bits, marks, probes, set)
     power_grows_with_base(set - 1, set, probes)
     ratio.product_grows(moved, (set - 1).power(probes), moved, set.power(probes))
-    prove ways(bits, marks + 1, set) == set * ways(bits, marks, set) + moved
   }
 }
 
@@ -112,7 +111,6 @@ pub proof fn marks_raise_odds(bits: Int, fewer: Int, more: Int, probes: Int) {
     marks_raise_odds(bits, fewer, more - 1, probes)
     one_more_mark_below(bits, more - 1, probes, bits + 1)
     prove matches(bits, more, probes) >= bits * matches(bits, more - 1, probes)
-    prove bits.power(more + probes) == bits * bits.power(more - 1 + probes)
     ratio.order_is_transitive(
       match_ratio(bits, fewer, probes),
       match_ratio(bits, more - 1, probes),
@@ -127,9 +125,6 @@ proof fn one_probe_finds_fill(bits: Int, marks: Int) {
 
   one_more_probe(bits, marks, 0)
   ways_total(bits, marks)
-  ways_total(bits - 1, marks)
-  prove matches(bits, marks, 1) == bits * fill_ratio(bits, marks).hits
-  prove bits.power(marks + 1) == bits * fill_ratio(bits, marks).total
 }
 
 // This is Chebyshev's sum inequality, term by term. With `sum / count` as the mean occupancy, an
@@ -148,17 +143,12 @@ proof fn probes_agree_below(bits: Int, marks: Int, probes: Int, sum: Int, count:
     probes_agree_below(bits, marks, probes, sum, count, set)
     if set <= mean {
       power_grows_with_base(set, mean, probes)
-      prove count * set <= sum
     } else {
       power_grows_with_base(mean, set, probes)
-      prove count * set >= sum
     }
 
     term = (count * set - sum) * (set.power(probes) - mean.power(probes))
-    prove term >= 0
     prove ways(bits, marks, set) * term >= 0
-    prove set.power(probes + 1) == set * set.power(probes)
-    prove set.power(1) == set and set.power(0) == 1
   }
 }
 
@@ -200,11 +190,6 @@ pub proof fn fill_understates(bits: Int, marks: Int, probes: Int) {
     ratio.both_grows(fill.repeated(probes - 1), fill, earlier, last)
     prove fill.repeated(probes) == fill.repeated(probes - 1).both(fill)
     probes_agree(bits, marks, probes - 1)
-    ratio.order_is_transitive(
-      fill.repeated(probes),
-      earlier.both(last),
-      match_ratio(bits, marks, probes),
-    )
   }
 }
 
