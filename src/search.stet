@@ -40,6 +40,8 @@ pub fn Goal.advise(self) -> Advice {
     if @accepts(other) { is_as_small(result.recommended, other) }
   }
 
+  claim result.plain == @smallest(:plain) and result.sectioned == @smallest(:sectioned)
+
   plain = @smallest(:plain)
   sectioned = @smallest(:sectioned)
   Advice { plain, sectioned, recommended: smaller(plain, sectioned) }
