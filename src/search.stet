@@ -34,13 +34,24 @@ pub spec fn is_as_small(found: Design?, other: Filter) -> Bool {
       or (design.filter.bits == other.bits and design.filter.marks <= other.marks))
 }
 
+// Whether `found` is the smallest design of this layout that meets the goal, or none if none does.
+pub spec fn Goal.is_smallest(self, layout: Layout, found: Design?) -> Bool {
+  if found is some(design) and not (design.filter.layout == layout and @is_met_by(design)) {
+    return false
+  }
+
+  every other: Filter {
+    if other.layout == layout and @accepts(other) { is_as_small(found, other) }
+  }
+}
+
 pub fn Goal.advise(self) -> Advice {
   claim if result.recommended is some(design) { @is_met_by(design) }
   claim every other: Filter {
     if @accepts(other) { is_as_small(result.recommended, other) }
   }
 
-  claim result.plain == @smallest(:plain) and result.sectioned == @smallest(:sectioned)
+  claim @is_smallest(:plain, result.plain) and @is_smallest(:sectioned, result.sectioned)
 
   plain = @smallest(:plain)
   sectioned = @smallest(:sectioned)
@@ -55,10 +66,7 @@ fn smaller(take first: Design?, take second: Design?) -> Design? {
 }
 
 pub fn Goal.smallest(self, layout: Layout) -> Design? {
-  claim if result is some(design) { design.filter.layout == layout and @is_met_by(design) }
-  claim every other: Filter {
-    if other.layout == layout and @accepts(other) { is_as_small(result, other) }
-  }
+  claim @is_smallest(layout, result)
 
   most_bits = try Count.of(@max_bits / @schedule.generations)
   @fewest_bits(layout, 1, most_bits)
