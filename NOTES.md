@@ -19,3 +19,17 @@
 4. A recommended design fits in my memory, and no smaller one meets my target. I'm only told that
    nothing fits when nothing does.
 5. The familiar approximation never decides what I'm recommended.
+
+## Other rules
+- Odds that equal the target meet it. A target has to be above 0 and below 1.
+- Bits, marks, messages and generations are each at most 100,000,000, so that their products can't
+  overflow. A target has at most 5,000 digits, and an exponent of at most that size.
+- A period may have no messages.
+- Every message counts as marked, even one that was mistaken for a duplicate. The fullest moment is
+  after a period's last message, and before its rotation.
+- Of periods that end with equally bad odds, the first is named. The approximation is shown for
+  that same moment, and is the same formula for both layouts.
+- Printed chances are rounded to the nearest. Only an exact 0 or 1 is printed as `0` or `1`.
+- `occupancy` leaves out the occupancies that can't happen, and shows a sectioned filter by one of
+  its sections.
+- An option that's given twice is refused.
