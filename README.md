@@ -52,7 +52,8 @@ its odds can be much worse than these.
 
 Exact numbers get long. A design for 10,000 messages a period at 1e-6 takes about a second, and one
 for a week of hourly periods with 24 generations about ten. A target of 1e-100, or the occupancies
-of 10,000 bits, takes a minute or more. Far larger inputs are accepted, and may run out of memory.
+of 7,000 marks on 10,000 bits, takes a minute or more. Far larger inputs are accepted, and may run
+out of memory.
 
 ## What's proved
 These hold for every input on which the calculation finishes.
