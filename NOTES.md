@@ -29,7 +29,9 @@
   after a period's last message, and before its rotation.
 - Of periods that end with equally bad odds, the first is named. The approximation is shown for
   that same moment, and is the same formula for both layouts.
-- Printed chances are rounded to the nearest. Only an exact 0 or 1 is printed as `0` or `1`.
+- Printed chances are rounded to the nearest. Only an exact 0 or 1 is printed as `0` or `1`. The
+  approximation never reaches 1, so a flooded filter's is printed as `1.00000`.
+- `exact/approx` always has four digits, or is `-` if there are no messages.
 - `occupancy` leaves out the occupancies that can't happen, and shows a sectioned filter by one of
   its sections.
 - An option that's given twice is refused.

@@ -12,6 +12,7 @@ test "it's the textbook formula" {
 
 test "it holds for an empty filter, a flooded one and odds too small for a float" {
   expect shown(64, 4, [0]) == "0"
-  expect shown(1, 1, [100_000_000]) == "1"
+  expect shown(1, 1, [100_000_000]) == "1.00000"
+  expect shown(8, 8, [0, 1000, 1000]) == "1.00000"
   expect shown(1_000_000, 200, [1]) == "1.57512e-740"
 }

@@ -32,6 +32,30 @@ test "odds compares both layouts with the approximation" with scenarios {
   })
 }
 
+test "a flooded filter's approximation isn't printed as a certainty" with scenarios {
+  with_tool(() => {
+    expect run_command("odds --bits 8 --marks 1 --messages 1000") == prints("""
+      layout     bits  marks  total bits  exact odds  approximation  exact/approx
+      plain         8      1           8  1.00000     1.00000        1.000
+      sectioned     8      1           8  1.00000     1.00000        1.000
+      """)
+
+    // Sections of one bit really are certain to match.
+    expect run_command("odds --bits 8 --marks 8 --messages 40") == prints("""
+      layout     bits  marks  total bits  exact odds  approximation  exact/approx
+      plain         8      8           8  1.00000     1.00000        1.000
+      sectioned     8      8           8  1           1.00000        1.000
+      """)
+
+    // These odds are 1 - 2^-80, which happens to be what stands in for the approximation.
+    expect run_command("odds --bits 2 --marks 1 --messages 80") == prints("""
+      layout     bits  marks  total bits  exact odds  approximation  exact/approx
+      plain         2      1           2  1.00000     1.00000        1.000
+      sectioned     2      1           2  1.00000     1.00000        1.000
+      """)
+  })
+}
+
 test "odds names the fullest moment, and a layout that can't be built" with scenarios {
   with_tool(() => {
     result = run_command("odds --bits 256 --marks 3 --messages 10,10,0,16,0 --generations 2")

@@ -28,22 +28,27 @@ pub fn parse(text: Str) -> Chance? {
   Chance.checked(top.mul(nat(10).pow(max(-places, 0))), nat(10).pow(max(places, 0)))
 }
 
-pub const chance_digits = 6
+const chance_digits = 6
 
-pub fn rounded(chance: Chance) -> Text { quotient(chance.hits, chance.total, chance_digits) }
+pub fn rounded(chance: Chance) -> Text {
+  // Only an exact 0 or 1 is written as one.
+  claim (result == "0") == (chance.hits.value() == 0)
+  claim (result == "1") == (chance.hits.value() == chance.total.value())
+
+  if chance.hits.is_zero() { return "0" }
+  if chance.hits.compare(chance.total) == 0 { return "1" }
+  quotient(chance.hits, chance.total, chance_digits)
+}
 
 pub fn in_lowest_terms(chance: Chance) -> Text {
   common = chance.hits.gcd(chance.total)
   "{divide(chance.hits, common)}/{divide(chance.total, common)}"
 }
 
-// Writes `top / bottom` to the nearest `digits` significant digits, as in 0.0123 or 1.23e-7. Only
-// an exact 0 or 1 is written without them.
+// Writes `top / bottom` to the nearest `digits` significant digits, as in 0.0123 or 1.23e-7.
 pub fn quotient(top: Nat, bottom: Nat, digits: Digits) -> Text {
-  require not bottom.is_zero()
-
-  if top.is_zero() { return "0" }
-  if top == bottom { return "1" }
+  require not top.is_zero(), not bottom.is_zero()
+  claim result.size > 1
 
   // The lengths give the leading digit's place to within one or two, so start above that.
   var exponent =

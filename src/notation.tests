@@ -17,11 +17,13 @@ test "only certainty is written as 0 or 1" {
 test "a quotient may be above one" {
   expect quotient(nat(100), nat(3), 4) == "33.33"
   expect quotient(nat(10_000), nat(3), 4) == "3.333e3"
+  expect quotient(nat(3), nat(3), 4) == "1.000"
 }
 
 test "what's written is within half a digit of the quotient" (top: u32, bottom: u32) {
   if bottom == 0 { return }
-  written = quotient(nat(top), nat(bottom), 6).to_float() else panic("it isn't a number")
+  text = if top == 0 { rounded(fraction(0, bottom)) } else { quotient(nat(top), nat(bottom), 6) }
+  written = text.to_float() else panic("it isn't a number")
   actual = F64(top) / F64(bottom)
   expect (written - actual).abs() <= actual * 0.000005
 }

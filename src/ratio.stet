@@ -4,6 +4,8 @@ pub spec data Ratio { hits: Int, total: Int }
 
 pub spec fn Ratio.is_chance(self) -> Bool { 0 <= @hits <= @total and @total > 0 }
 
+pub spec fn Ratio.is_uncertain(self) -> Bool { 0 <= @hits < @total }
+
 pub spec fn Ratio.is_at_most(self, other: Ratio) -> Bool {
   @hits * other.total <= other.hits * @total
 }
@@ -123,4 +125,19 @@ pub proof fn trials_lower_odds(low: Ratio, more: Int, high: Ratio, fewer: Int) {
 
   trials_add(low, fewer, more - fewer)
   repeated_grows(low, high, fewer)
+}
+
+pub proof fn repeated_stays_uncertain(chance: Ratio, trials: Int) {
+  require chance.is_uncertain(), trials >= 1
+  claim chance.repeated(trials).is_uncertain()
+
+  power_grows_with_base(chance.hits, chance.total, trials - 1)
+}
+
+pub proof fn any_stays_uncertain(ratios: [Ratio]) {
+  require every ratio in ratios { ratio.is_uncertain() }
+  decreases ratios.size
+  claim any_ratio(ratios).is_uncertain()
+
+  if ratios.size > 0 { any_stays_uncertain(ratios[..ratios.size - 1]) }
 }

@@ -76,7 +76,8 @@ pub fn occupancies(filter: Filter, messages: Messages, with_fractions: Bool) -> 
 }
 
 fn occupancy_line(label: Str, count: Nat, placements: Nat, with_fractions: Bool) -> List<Text> {
-  var cells: List<Text> = [label, notation.quotient(count, placements, notation.chance_digits)]
+  chance = Chance.checked(count, placements) else panic("a count is at most all the placements")
+  var cells: List<Text> = [label, notation.rounded(chance)]
   if with_fractions { cells.push("{count}/{placements}") }
   cells
 }
