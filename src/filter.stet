@@ -18,16 +18,25 @@ pub type Layout =
 pub data Filter { layout: Layout, bits: Count, marks: Count } where can_build(layout, bits, marks)
 
 pub fn can_build(layout: Layout, bits: Count, marks: Count) -> Bool {
+  // Only a shortage of bits, or sections of unequal size, rule a filter out.
+  claim if layout is :plain { result == (marks <= bits) }
+  claim if layout is :sectioned { result == (bits / marks * marks == bits) }
+
   marks <= bits and (layout is :plain or bits % marks == 0)
 }
 
 // The number of bits that one mark may land on.
 pub fn Filter.width(self) -> Count {
+  claim @bits == if @layout is :plain { result } else { result * @marks }
+
   if @layout is :plain { @bits } else { @bits / @marks }
 }
 
 // The number of marks that these messages put among those bits.
 pub fn Filter.load(self, messages: Messages) -> Size {
+  // Every part of the filter gets an equal share of all the marks.
+  claim result * @bits == messages * @marks * @width()
+
   if @layout is :plain { messages * @marks } else { messages }
 }
 

@@ -12,6 +12,8 @@ pub data Goal { schedule: Schedule, target: Chance, max_bits: Count }
 pub data Advice { plain: Design?, sectioned: Design?, recommended: Design? }
 
 pub fn Advice.of_layout(self, layout: Layout) -> Design? {
+  claim result == if layout is :plain { @plain } else { @sectioned }
+
   match layout {
     :plain => @plain
     :sectioned => @sectioned
@@ -53,9 +55,40 @@ pub fn Goal.advise(self) -> Advice {
 
   claim @is_smallest(:plain, result.plain) and @is_smallest(:sectioned, result.sectioned)
 
+  // A tie goes to the plain filter, which leaves just one right answer.
+  claim if result.sectioned is some(rival) and not is_as_small(result.plain, rival.filter) {
+    result.recommended == result.sectioned
+  } else {
+    result.recommended == result.plain
+  }
+
   plain = @smallest(:plain)
   sectioned = @smallest(:sectioned)
   Advice { plain, sectioned, recommended: smaller(plain, sectioned) }
+}
+
+// The claims above range over the values of `Filter`, so they'd still hold if that type, or
+// `can_build`, left a filter out. These two start from bare numbers, and would not.
+pub proof fn no_plain_filter_is_missed(goal: Goal, bits: Int, marks: Int) {
+  require 1 <= marks <= bits, bits * goal.schedule.generations <= goal.max_bits
+  claim if goal.advise() returns advice {
+    goal.is_answered(advice, Filter { layout: :plain, bits, marks })
+  }
+}
+
+pub proof fn no_sectioned_filter_is_missed(goal: Goal, sections: Int, width: Int) {
+  require sections >= 1, width >= 1, sections * width * goal.schedule.generations <= goal.max_bits
+  claim if goal.advise() returns advice {
+    goal.is_answered(advice, Filter { layout: :sectioned, bits: sections * width, marks: sections })
+  }
+}
+
+// Whether `other` misses the target, or else is no smaller than the recommendation and the design
+// that's shown for its layout.
+pub spec fn Goal.is_answered(self, advice: Advice, other: Filter) -> Bool {
+  not @schedule.meets(other, @target)
+    or (is_as_small(advice.recommended, other)
+      and is_as_small(advice.of_layout(other.layout), other))
 }
 
 // A tie goes to the first.

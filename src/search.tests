@@ -40,7 +40,8 @@ type Periods = List<Few> where 1 <= it.size <= 3
 fn first_by_scanning(wanted: Goal, layout: Layout) -> (Int, Int)? {
   for bits in 1..=wanted.max_bits / wanted.schedule.generations {
     for marks in 1..=bits {
-      if not can_build(layout, bits, marks) { continue }
+      // This doesn't ask `can_build`, so that a filter which it wrongly refuses fails the test.
+      if layout is :sectioned and bits % marks != 0 { continue }
       peak = wanted.schedule.fullest(Filter { layout, bits, marks })
       if peak.chance.is_at_most(wanted.target) { return (bits, marks) }
     }

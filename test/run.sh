@@ -24,6 +24,11 @@ expect_text out 2.21901e-6
 expect_exit 0 "$PROGRAM" design --target 1e-6 --max-bits 100000000 --messages 10000 --generations 2
 expect_text out '2 plain filters of 301,985 bits, with 21 marks'
 
+# Both layouts need far more marks than usual here.
+expect_exit 0 "$PROGRAM" design --target 1e-30 --max-bits 100000 --messages 10
+expect_text out 'plain      1460     94        1460  9.98007e-31'
+expect_text out 'sectioned  1488     93        1488  9.51384e-31'
+
 expect_exit 1 "$PROGRAM" design --target 1e-5000 --max-bits 100000000 --messages 100000000
 expect_text out 'No design meets the target'
 
