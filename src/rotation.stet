@@ -1,5 +1,7 @@
 // Several equal filters that take turns. Messages are marked in the newest and looked up in all of
 // them. At the end of each period, the oldest is cleared and becomes the newest.
+part proofs/rotation
+
 import ./chance { Chance, any_of, ratios }
 import ./filter { Count, Filter, Messages, messages_raise_odds }
 import ./ratio { Ratio, any_ratio }
@@ -13,6 +15,60 @@ pub data Peak { period: Size, chance: Chance }
 
 // A filter, and its fullest moment.
 pub data Design { filter: Filter, peak: Peak }
+
+// A rotation from its start, with empty filters, up to some moment. `arrivals` has the number of
+// messages that came in each period so far, and the last period needn't be over.
+pub spec data Run { arrivals: [Messages] }
+
+// The number of messages in each filter, newest first.
+pub spec fn Schedule.held_after(self, arrivals: [Messages]) -> [Messages] {
+  claim result.size == @generations
+
+  newest = arrivals.last() else return range_list(0, @generations).map(_ => Messages(0))
+  earlier = @held_after(arrivals[..arrivals.size - 1])
+  [newest] + earlier[..@generations - 1]
+}
+
+// The chance that the next message looks like a duplicate.
+pub spec fn Schedule.odds_after(self, filter: Filter, run: Run) -> Ratio {
+  claim result.is_chance()
+
+  any_ratio(@held_after(run.arrivals).map(messages => filter.false_match_ratio(messages)))
+}
+
+// Whether no period brought more messages than were planned for.
+pub spec fn Schedule.allows(self, run: Run) -> Bool {
+  every turn, messages in run.arrivals { messages <= @periods[turn % @periods.size] }
+}
+
+// A run in which every planned message came, for long enough that all the filters are in use, up
+// to the end of `period`.
+pub spec fn Schedule.busiest(self, period: Size) -> Run {
+  turns = @generations * @periods.size + period + 1
+  Run { arrivals: range_list(0, turns).map(turn => @periods[turn % @periods.size]) }
+}
+
+// Whether the chance of a false match is within the target at every moment of every run.
+pub spec fn Schedule.meets(self, filter: Filter, target: Chance) -> Bool {
+  every run: Run {
+    if @allows(run) { @odds_after(filter, run).is_at_most(target.ratio()) }
+  }
+}
+
+// Whether a run reaches the peak's chance at the end of its period and of no earlier one, and no
+// run ever goes above it.
+pub spec fn Schedule.is_fullest(self, filter: Filter, peak: Peak) -> Bool {
+  peak.period < @periods.size
+    and @allows(@busiest(peak.period))
+    and peak.chance.ratio() == @odds_after(filter, @busiest(peak.period))
+    and @meets(filter, peak.chance)
+    and every earlier in 0..peak.period {
+      not peak.chance.ratio().is_at_most(@odds_after(filter, @busiest(earlier)))
+    }
+}
+
+// The definitions above play a rotation out. The rest of this file takes a shortcut through
+// `source`, which they mustn't use, or a slip in it would change the claims along with the code.
 
 // The period that filled the filter which is `age` rotations old during `period`.
 pub fn Schedule.source(self, period: Size, age: Size) -> Size {
@@ -40,7 +96,7 @@ pub spec fn Schedule.singles(self, filter: Filter) -> [Ratio] {
   @periods.map(messages => filter.false_match_ratio(messages))
 }
 
-// Whether `peak` has the chance at the end of its period, and no period ends with a higher one.
+// Whether `peak` has the chance at the end of its period, and is the first of the highest.
 pub spec fn Schedule.is_peak(self, singles: [Ratio], peak: Peak) -> Bool {
   singles.size == @periods.size
     and peak.period < @periods.size
@@ -48,46 +104,20 @@ pub spec fn Schedule.is_peak(self, singles: [Ratio], peak: Peak) -> Bool {
     and every period in 0..@periods.size {
       @combined(singles, period).is_at_most(peak.chance.ratio())
     }
-}
-
-// Whether the chance of a false match is within the target at the end of every period.
-pub spec fn Schedule.meets(self, filter: Filter, target: Chance) -> Bool {
-  every period in 0..@periods.size {
-    @combined(@singles(filter), period).is_at_most(target.ratio())
-  }
-}
-
-// Checking the ends of periods is enough. The target also holds partway through one, just after
-// startup, and whenever fewer messages come than were planned for. `held` has the number of
-// messages in each filter, newest first.
-pub proof fn no_moment_is_worse(
-  schedule: Schedule,
-  filter: Filter,
-  target: Chance,
-  period: Size,
-  held: [Messages],
-) {
-  require schedule.meets(filter, target), period < schedule.periods.size
-  require held.size == schedule.generations
-  require every age, messages in held { messages <= schedule.periods[schedule.source(period, age)] }
-  claim any_ratio(held.map(messages => filter.false_match_ratio(messages)))
-    .is_at_most(target.ratio())
-
-  now = held.map(messages => filter.false_match_ratio(messages))
-  full = schedule.live(schedule.singles(filter), period)
-  prove every age in 0..held.size { now[age].is_at_most(full[age]) } by {
-    messages_raise_odds(filter, held[age], schedule.periods[schedule.source(period, age)])
-  }
-
-  ratio.any_grows(now, full)
+    and every earlier in 0..peak.period {
+      not peak.chance.ratio().is_at_most(@combined(singles, earlier))
+    }
 }
 
 // The moment at which a new message is likeliest to look like a duplicate.
 pub fn Schedule.fullest(self, filter: Filter) -> Peak {
-  claim @is_peak(@singles(filter), result)
+  claim @is_fullest(filter, result)
 
   singles = @periods.map(messages => filter.false_match(messages))
-  @peak(singles)
+  peak = @peak(singles)
+  prove ratios(singles) == @singles(filter)
+  proof peak_is_fullest(self, filter, peak)
+  peak
 }
 
 // `singles` has the chance of a match for a filter that holds each period's messages. Of equally
@@ -101,6 +131,10 @@ pub fn Schedule.peak(self, singles: [Chance]) -> Peak {
     invariant worst.chance.ratio() == @combined(ratios(singles), worst.period)
     invariant every earlier in 0..period {
       @combined(ratios(singles), earlier).is_at_most(worst.chance.ratio())
+    }
+
+    invariant every earlier in 0..worst.period {
+      not worst.chance.ratio().is_at_most(@combined(ratios(singles), earlier))
     }
 
     chance = @chance_at(singles, period)
@@ -136,6 +170,18 @@ pub proof fn floors_meet(
   claim schedule.combined(floors, period).is_at_most(target.ratio())
 
   (low, high) = (schedule.live(floors, period), schedule.live(schedule.singles(filter), period))
+  period_end_is_reached(schedule, filter, period)
+  meets_at(schedule, filter, target, schedule.busiest(period))
   ratio.any_grows(low, high)
   ratio.order_is_transitive(any_ratio(low), any_ratio(high), target.ratio())
+}
+
+// The fullest moment alone decides whether a filter meets a target.
+pub proof fn peak_decides(schedule: Schedule, filter: Filter, peak: Peak, target: Chance) {
+  require schedule.is_fullest(filter, peak)
+  claim schedule.meets(filter, target) == peak.chance.ratio().is_at_most(target.ratio())
+
+  if schedule.meets(filter, target) {
+    meets_at(schedule, filter, target, schedule.busiest(peak.period))
+  }
 }

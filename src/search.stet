@@ -26,7 +26,7 @@ pub spec fn Goal.accepts(self, filter: Filter) -> Bool {
 
 // Whether the goal accepts the design's filter, and its peak is the true one.
 pub spec fn Goal.is_met_by(self, design: Design) -> Bool {
-  @accepts(design.filter) and @schedule.is_peak(@schedule.singles(design.filter), design.peak)
+  @accepts(design.filter) and @schedule.is_fullest(design.filter, design.peak)
 }
 
 // Whether there's a design, and it has fewer bits than `other`, or as many and no more marks.
@@ -153,6 +153,7 @@ fn Goal.check(self, filter: Filter) -> Design? {
   claim if result is some(design) { design.filter == filter and @is_met_by(design) }
 
   peak = @schedule.fullest(filter)
+  proof rotation.peak_decides(@schedule, filter, peak, @target)
   if not peak.chance.is_at_most(@target) { return none }
 
   Design { filter, peak }

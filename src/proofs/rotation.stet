@@ -1,0 +1,88 @@
+part of rotation
+
+// Each filter holds the messages of one period, or none if it hasn't had its first turn.
+proof fn held_by_age(schedule: Schedule, arrivals: [Messages]) {
+  decreases arrivals.size
+  claim every age, messages in schedule.held_after(arrivals) {
+    messages == if age < arrivals.size { arrivals[arrivals.size - 1 - age] } else { 0 }
+  }
+
+  if arrivals.size > 0 { held_by_age(schedule, arrivals[..arrivals.size - 1]) }
+}
+
+proof fn source_counts_back(schedule: Schedule, turn: Int, age: Size) {
+  require age <= turn
+  claim schedule.source(turn % schedule.periods.size, age) == (turn - age) % schedule.periods.size
+}
+
+// No moment is worse than the end of its period in the busiest run.
+proof fn period_end_is_worst(schedule: Schedule, filter: Filter, run: Run, period: Size) {
+  require schedule.allows(run), period == max(run.arrivals.size - 1, 0) % schedule.periods.size
+  claim schedule.odds_after(filter, run)
+    .is_at_most(schedule.combined(schedule.singles(filter), period))
+
+  held = schedule.held_after(run.arrivals)
+  now = held.map(messages => filter.false_match_ratio(messages))
+  full = schedule.live(schedule.singles(filter), period)
+  held_by_age(schedule, run.arrivals)
+  prove every age in 0..held.size { now[age].is_at_most(full[age]) } by {
+    if age < run.arrivals.size { source_counts_back(schedule, run.arrivals.size - 1, age) }
+    messages_raise_odds(filter, held[age], schedule.periods[schedule.source(period, age)])
+  }
+
+  ratio.any_grows(now, full)
+}
+
+proof fn period_end_is_reached(schedule: Schedule, filter: Filter, period: Size) {
+  require period < schedule.periods.size
+  claim schedule.allows(schedule.busiest(period))
+  claim schedule.odds_after(filter, schedule.busiest(period))
+    == schedule.combined(schedule.singles(filter), period)
+
+  run = schedule.busiest(period)
+  held = schedule.held_after(run.arrivals)
+  held_by_age(schedule, run.arrivals)
+  prove run.arrivals.size > schedule.generations
+  prove (run.arrivals.size - 1) % schedule.periods.size == period
+  prove every age in 0..held.size {
+    held[age] == schedule.periods[schedule.source(period, age)]
+  } by {
+    source_counts_back(schedule, run.arrivals.size - 1, age)
+  }
+
+  prove held.map(messages => filter.false_match_ratio(messages))
+    == schedule.live(schedule.singles(filter), period)
+}
+
+proof fn peak_is_fullest(schedule: Schedule, filter: Filter, peak: Peak) {
+  require schedule.is_peak(schedule.singles(filter), peak)
+  claim schedule.is_fullest(filter, peak)
+
+  period_end_is_reached(schedule, filter, peak.period)
+  prove every earlier in 0..peak.period {
+    not peak.chance.ratio().is_at_most(schedule.odds_after(filter, schedule.busiest(earlier)))
+  } by {
+    period_end_is_reached(schedule, filter, earlier)
+  }
+
+  prove every run: Run {
+    if schedule.allows(run) {
+      schedule.odds_after(filter, run).is_at_most(peak.chance.ratio())
+    }
+  } by {
+    if schedule.allows(run) {
+      period = max(run.arrivals.size - 1, 0) % schedule.periods.size
+      period_end_is_worst(schedule, filter, run, period)
+      ratio.order_is_transitive(
+        schedule.odds_after(filter, run),
+        schedule.combined(schedule.singles(filter), period),
+        peak.chance.ratio(),
+      )
+    }
+  }
+}
+
+proof fn meets_at(schedule: Schedule, filter: Filter, target: Chance, run: Run) {
+  require schedule.meets(filter, target), schedule.allows(run)
+  claim schedule.odds_after(filter, run).is_at_most(target.ratio())
+}
