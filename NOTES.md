@@ -23,14 +23,16 @@
 ## Other rules
 - Odds that equal the target meet it. A target has to be above 0 and below 1.
 - Bits, marks, messages and generations are each at most 100,000,000, so that their products can't
-  overflow. A target has at most 5,000 digits, and an exponent of at most that size.
+  overflow. Each number in a target has at most 5,000 digits, and its exponent is at most that size.
 - A period may have no messages.
 - Every message counts as marked, even one that was mistaken for a duplicate. The fullest moment is
   after a period's last message, and before its rotation.
 - Of periods that end with equally bad odds, the first is named. The approximation is shown for
   that same moment, and is the same formula for both layouts.
-- Printed chances are rounded to the nearest. Only an exact 0 or 1 is printed as `0` or `1`. The
-  approximation never reaches 1, so a flooded filter's is printed as `1.00000`.
+- Printed chances are rounded to the nearest, and a tie goes up. So a design's odds can look just
+  above a target of more than six digits, though they're within it.
+- Only an exact 0 or 1 is printed as `0` or `1`. The approximation never reaches 1, so a flooded
+  filter's is printed as `1.00000`.
 - `exact/approx` always has four digits, or is `-` if there are no messages.
 - `occupancy` leaves out the occupancies that can't happen, and shows a sectioned filter by one of
   its sections.

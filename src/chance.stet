@@ -22,6 +22,10 @@ pub fn Chance.new(take hits: Nat, take total: Nat) -> Chance {
 
 // Returns none unless the fraction is from 0 to 1.
 pub fn Chance.checked(take hits: Nat, take total: Nat) -> Chance? {
+  spec given = Ratio { hits: old hits.value(), total: old total.value() }
+  claim (result is not none) == given.is_chance()
+  claim if result is some(chance) { chance.ratio() == given }
+
   if total.is_zero() or hits.compare(total) > 0 { return none }
   Chance { hits, total }
 }

@@ -1,3 +1,4 @@
+import ./fractions { Form, Fraction, whole }
 import ./helpers { fraction, is_same }
 
 test "a chance is rounded to six digits" {
@@ -28,6 +29,31 @@ test "what's written is within half a digit of the quotient" (top: u32, bottom: 
   expect (written - actual).abs() <= actual * 0.000005
 }
 
+type Length = Int where 0 <= it <= 1200
+
+test "a long quotient is written with exactly the nearest digits" (
+  top: u64,
+  bottom: u64,
+  top_length: Length,
+  bottom_length: Length,
+) {
+  exact = Fraction {
+    top: Nat.from_u64(top).shl(top_length).add(whole(1)),
+    bottom: Nat.from_u64(bottom).shl(bottom_length).add(whole(1)),
+  }
+
+  for digits in [4, 6] {
+    expect exact.rounds_to(quotient(exact.top, exact.bottom, digits), digits)
+  }
+}
+
+test "rounding turns exactly halfway between two answers, at any size" {
+  halfway = whole(each(1_000_005, 1_234_565, 9_999_995)).mul(whole(10).pow(40))
+  top = halfway.add(whole(each(0..3))).checked_sub(whole(1)) else panic("it's large")
+  bottom = whole(10).pow(each(38..55))
+  expect Fraction { top, bottom }.rounds_to(quotient(top, bottom, 6), 6)
+}
+
 test "a fraction is written in lowest terms" {
   expect in_lowest_terms(fraction(52, 256)) == "13/64"
   expect in_lowest_terms(fraction(0, 9)) == "0/1"
@@ -36,6 +62,25 @@ test "a fraction is written in lowest terms" {
 test "each way of writing a chance is read exactly" {
   text = each("0.001", ".001", "1e-3", "1E-3", "0.1%", "1e-1%", "0.00001e+2", "1/1000", "0.0010")
   expect parse(text) is some(chance) and is_same(chance, fraction(1, 1000))
+}
+
+test "any decimal is read exactly, in each form" (form: Form, figures: u64, places: Length) {
+  typed = Fraction { top: Nat.from_u64(figures), bottom: whole(10).pow(places) }
+  found = parse(form.write(typed.top, places))
+  if typed.top.compare(typed.bottom) > 0 {
+    expect found is none
+  } else {
+    expect found is some(chance)
+      and Fraction { top: chance.hits, bottom: chance.total }.equals(typed)
+  }
+}
+
+test "a number may have 5,000 digits, and no more" {
+  expect parse("1e-5000") is not none
+  for digits in [5000, 5001] {
+    nines = "9".repeat(digits)
+    for text in [".{nines}", "1/{nines}"] { expect (parse(text) is not none) == (digits == 5000) }
+  }
 }
 
 test "what isn't a chance is refused" {
