@@ -1,5 +1,7 @@
 // These tests run the real main on a simulated machine.
 import server/scenarios { CommandResult, run_command }
+import ./fractions { Fraction, read_fraction, whole }
+import ./model { Few, Shape, Traffic }
 
 fn with_tool(scene: fn()) { scenarios.run(main, autostart: false, scene) }
 
@@ -165,5 +167,107 @@ test "design refuses a target that isn't between 0 and 1" with scenarios {
       expect run_command("design --target {bad} --max-bits 64 --messages 1")
         == refuses("--target must be above 0 and below 1, such as 0.001, 1e-3, 0.1% or 1/1000")
     }
+  })
+}
+
+// The tests below draw a command line, and check all that's printed against the model.
+
+type Bits = Int where 1 <= it <= 40
+
+// The words of the line that begins with this one, after it.
+fn line_of(output: Str, first_word: Str) -> List<Text>? {
+  found = output.lines().filter(line => line.words().first() == first_word)
+  expect found.size <= 1
+  words: List<Text> = (try found.first()).words().map(word => "{word}")
+  words[1..]
+}
+
+fn number(text: Str) -> F64 { text.to_float() else panic("it isn't a number") }
+
+// Checks a layout's row of the table, and its fraction.
+fn expect_row(output: Str, shape: Shape, traffic: Traffic, with_fractions: Bool) {
+  worst = traffic.worst(shape)
+  cells = line_of(output, shape.layout) else panic("a row is missing")
+  expect cells[..3].join(" ") == "{shape.bits} {shape.marks} {shape.bits * traffic.generations}"
+  expect worst.odds.is_printed_as(cells[3])
+  expect cells[6..].join(" ")
+    == if traffic.periods.size > 1 { "end of period {worst.period}" } else { "" }
+
+  if worst.odds.top.is_zero() {
+    expect cells[4] == "0" and cells[5] == "-"
+  } else {
+    // These allow just for rounding, to six digits and to four.
+    approximation = shape.approximation(worst.held)
+    expect (number(cells[4]) / approximation - 1.0).abs() <= 0.0000051
+    expect (number(cells[5]) * approximation / number(cells[3]) - 1.0).abs() <= 0.00051
+    expect cells[4] != "1" and cells[5] != "1"
+  }
+
+  written = line_of(output, "{shape.layout}:")
+  expect (written is not none) == with_fractions
+  if written is some(words) {
+    exact = read_fraction(words.join(" ")) else panic("it isn't a fraction")
+    expect exact.equals(worst.odds) and exact.top.gcd(exact.bottom) == whole(1)
+  }
+}
+
+fn output_of(command: Str, with_fractions: Bool) -> Text {
+  result = run_command(if with_fractions { "{command} --fractions" } else { "{command}" })
+  expect result.exit_code == 0 and result.stderr == ""
+  result.stdout
+}
+
+test "odds prints the model's odds" (
+  first: Bits,
+  second: Bits,
+  traffic: Traffic,
+  with_fractions: Bool,
+) with scenarios {
+  (bits, marks) = (max(first, second), min(first, second))
+  with_tool(() => {
+    output = output_of("odds --bits {bits} --marks {marks} {traffic.options()}", with_fractions)
+    expect_row(output, Shape { layout: "plain", bits, marks }, traffic, with_fractions)
+
+    sectioned = Shape { layout: "sectioned", bits, marks }
+    expect output.contains("There's no sectioned filter") == not sectioned.exists()
+    if sectioned.exists() {
+      expect_row(output, sectioned, traffic, with_fractions)
+    } else {
+      expect line_of(output, "sectioned") is none
+    }
+  })
+}
+
+type Marks = Int where 1 <= it <= 12
+
+test "occupancy prints the model's chances, which total one" (
+  is_plain: Bool,
+  width: Bits,
+  marks: Marks,
+  messages: Few,
+) with scenarios {
+  (layout, bits, spread, load) = if is_plain {
+    ("plain", max(width, marks), max(width, marks), messages * marks)
+  } else {
+    ("sectioned", width * marks, width, messages)
+  }
+
+  with_tool(() => {
+    command = "occupancy --bits {bits} --marks {marks} --messages {messages} --layout {layout}"
+    output = output_of(command, true)
+    expect output.contains("has {load.with_noun("mark", "marks")} on {spread} bit")
+
+    bottom = whole(spread).pow(load)
+    var sum = whole(0), rows = 0
+    for set, top in model.placements(spread, load) {
+      if top.is_zero() { continue }
+      cells = line_of(output, "{set}") else panic("a row is missing")
+      expect Fraction { top, bottom }.is_printed_as(cells[0]) and cells[1] == "{top}/{bottom}"
+      sum = sum.add(top)
+      rows += 1
+    }
+
+    expect sum == bottom and output.lines().size == rows + 4
+    expect line_of(output, "total") == ["1", "{bottom}/{bottom}"]
   })
 }
