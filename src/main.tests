@@ -1,6 +1,6 @@
 // These tests run the real main on a simulated machine.
 import server/scenarios { CommandResult, run_command }
-import ./fractions { Fraction, read_fraction, whole }
+import ./fractions { Form, Fraction, read_fraction, whole }
 import ./model { Few, Shape, Traffic }
 
 fn with_tool(scene: fn()) { scenarios.run(main, autostart: false, scene) }
@@ -269,5 +269,101 @@ test "occupancy prints the model's chances, which total one" (
 
     expect sum == bottom and output.lines().size == rows + 4
     expect line_of(output, "total") == ["1", "{bottom}/{bottom}"]
+  })
+}
+
+// Reads the first line of design's output, and returns the number of filters and their shape.
+fn read_recommendation(output: Str) -> (Int, Shape)? {
+  words = try line_of(output, "Recommended:")
+  (bits, marks) = (try words[4].to_int(), try words[7].to_int())
+  (try words[0].to_int(), Shape { layout: words[1], bits, marks })
+}
+
+// Runs design with a target that's `typed` as given, and returns the bits that it recommends.
+fn expect_design(
+  typed: Str,
+  target: Fraction,
+  max_bits: Int,
+  traffic: Traffic,
+  with_fractions: Bool,
+) -> Int? {
+  command = "design --target {typed} --max-bits {max_bits} {traffic.options()}"
+  candidates =
+    ["plain", "sectioned"].filter_map(layout => traffic.smallest(layout, target, max_bits))
+  if candidates.is_empty() {
+    refusal = "No design meets the target within {max_bits.with_noun("bit", "bits")}.\n"
+    expect run_command(command) == CommandResult { exit_code: 1, stdout: refusal }
+    return none
+  }
+
+  output = output_of(command, with_fractions)
+  (filters, shape) = read_recommendation(output) else panic("nothing was recommended")
+  expect filters == traffic.generations and filters * shape.bits <= max_bits
+  expect shape.exists() and traffic.worst(shape).odds.is_at_most(target)
+  expect candidates.min_by(other => (other.bits, other.marks, other.layout != "plain")) == shape
+
+  for layout in ["plain", "sectioned"] {
+    smallest = candidates.first_where(other => other.layout == layout)
+    expect output.contains("No {layout} design meets") == (smallest is none)
+    match smallest {
+      some(shown) => expect_row(output, shown, traffic, with_fractions)
+      none => expect line_of(output, layout) is none
+    }
+  }
+
+  filters * shape.bits
+}
+
+type Figures = Int where 1 <= it <= 99
+type Places = Int where 2 <= it <= 4
+type Memory = Int where 1 <= it <= 32
+
+test "design prints the smallest filters for the target and the memory as they were typed" (
+  form: Form,
+  figures: Figures,
+  places: Places,
+  spare: Memory,
+  traffic: Traffic,
+  with_fractions: Bool,
+) with scenarios {
+  typed = form.write(whole(figures), places)
+  target = Fraction { top: whole(figures), bottom: whole(10).pow(places) }
+  with_tool(() => {
+    // Drawn numbers lean small, and this makes the limits lean large, so that most have a design.
+    max_bits = 33 * traffic.generations - spare
+    needed = expect_design(typed, target, max_bits, traffic, with_fractions) else return
+    expect expect_design(typed, target, needed, traffic, with_fractions) == needed
+    if needed > 1 {
+      expect expect_design(typed, target, needed - 1, traffic, false) is none
+    }
+  })
+}
+
+type FewBits = Int where 2 <= it <= 20
+
+test "design tells a filter's own odds from a target that's a hair below them" (
+  is_plain: Bool,
+  bits: FewBits,
+  traffic: Traffic,
+) with scenarios {
+  // The best filter of its size, since it's the one that the search has to decide on.
+  var odds = Fraction { top: whole(1), bottom: whole(1) }
+  for marks in 1..=bits {
+    shape = Shape { layout: if is_plain { "plain" } else { "sectioned" }, bits, marks }
+    if not shape.exists() { continue }
+    worst = traffic.worst(shape).odds
+    if worst.is_at_most(odds) { odds = worst }
+  }
+
+  if odds.top.is_zero() { return }
+  just_below = Fraction {
+    top: odds.top.shl(200).checked_sub(whole(1)) else panic("it's above zero"),
+    bottom: odds.bottom.shl(200),
+  }
+
+  max_bits = bits * traffic.generations
+  with_tool(() => {
+    expect expect_design("{odds.top}/{odds.bottom}", odds, max_bits, traffic, true) is not none
+    _ = expect_design("{just_below.top}/{just_below.bottom}", just_below, max_bits, traffic, true)
   })
 }

@@ -99,3 +99,16 @@ pub fn Shape.approximation(self, held: [Int]) -> F64 {
 
   chance
 }
+
+// Tries every filter that fits, smallest first. That includes plain ones with a few more marks than
+// bits, which the program doesn't consider.
+pub fn Traffic.smallest(self, layout: Str, target: Fraction, max_bits: Int) -> Shape? {
+  for bits in 1..=max_bits / @generations {
+    for marks in 1..=bits + 3 {
+      shape = Shape { layout, bits, marks }
+      if shape.exists() and @worst(shape).odds.is_at_most(target) { return shape }
+    }
+  }
+
+  none
+}

@@ -38,5 +38,11 @@ expect_text out 'total  1'
 expect_exit 2 "$PROGRAM" odds --bits 64
 expect_text err 'is needed'
 
+# Output that can't be written mustn't pass for an answer.
+if [ -w /dev/full ]; then
+  expect_exit 3 sh -c '"$PROGRAM" odds --bits 64 --marks 8 --messages 5 > /dev/full'
+  expect_text err 'the output is incomplete'
+fi
+
 expect_exit 0 "$PROGRAM" --help
 expect_text out usage
