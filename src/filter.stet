@@ -2,6 +2,7 @@
 // one that it has seen.
 import ./chance { Chance }
 import ./occupancy { match_chance, match_ratio }
+import ./placement { tried_ratio }
 import ./ratio { Ratio }
 
 // This keeps the product of two counts inside a Size. It's far above what can be computed.
@@ -53,6 +54,14 @@ pub spec fn Filter.false_match_ratio(self, messages: Messages) -> Ratio {
 pub fn Filter.false_match(self, messages: Messages) -> Chance {
   claim result.ratio() == @false_match_ratio(messages)
 
+  // It's what trying every bit for every mark would find, in the whole filter or in each section.
+  claim result.ratio() == match @layout {
+    :plain => tried_ratio(@bits, messages * @marks, @marks)
+    :sectioned => tried_ratio(@bits / @marks, messages, 1).repeated(@marks)
+  }
+
+  proof placement.odds_are_exact(@bits, messages * @marks, @marks)
+  proof placement.odds_are_exact(@bits / @marks, messages, 1)
   match @layout {
     :plain => match_chance(@bits, messages * @marks, @marks)
     :sectioned => match_chance(@bits / @marks, messages, 1).repeated(@marks)
