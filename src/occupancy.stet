@@ -23,6 +23,8 @@ pub spec fn ways(bits: Int, marks: Int, set: Int) -> Int {
 // Returns the number of placements that leave 0 bits set, then 1, and so on up to the most
 // that can be.
 pub fn count_placements(bits: Size, marks: Size) -> List<Nat> {
+  claim terminates
+  claim never panics except ["deep recursion"]
   claim result.size == min(bits, marks) + 1
   claim every set, count in result { count.value() == ways(bits, marks, set) }
 
@@ -135,6 +137,7 @@ fn add_probe(edit counts: List<Nat>, bits: Size, marks: ProofOnly<Size>, done: P
     }
 
     proof one_more_probe(bits - fewer, marks, done)
+    proof shorter_array_has_fewer_matches(bits - fewer, marks, done)
     on_one_bit =
       counts[fewer].checked_sub(counts[fewer + 1]) else panic("a shorter array has no more matches")
     counts[fewer] = on_one_bit.mul(nat(bits - fewer))

@@ -111,6 +111,8 @@ pub spec fn Schedule.is_peak(self, singles: [Ratio], peak: Peak) -> Bool {
 
 // The moment at which a new message is likeliest to look like a duplicate.
 pub fn Schedule.fullest(self, filter: Filter) -> Peak {
+  claim terminates
+  claim never panics except ["deep recursion"]
   claim @is_fullest(filter, result)
 
   singles = @periods.map(messages => filter.false_match(messages))

@@ -48,6 +48,8 @@ pub spec fn Goal.is_smallest(self, layout: Layout, found: Design?) -> Bool {
 }
 
 pub fn Goal.advise(self) -> Advice {
+  claim terminates
+  claim never panics except ["deep recursion"]
   claim if result.recommended is some(design) { @is_met_by(design) }
   claim every other: Filter {
     if @accepts(other) { is_as_small(result.recommended, other) }
@@ -108,6 +110,7 @@ pub fn Goal.smallest(self, layout: Layout) -> Design? {
 // Searches the sizes from `low` to `high`.
 fn Goal.fewest_bits(self, layout: Layout, low: Count, high: Count) -> Design? {
   require low <= high, high * @schedule.generations <= @max_bits
+  decreases high - low
   claim if result is some(design) {
     design.filter.layout == layout and design.filter.bits <= high and @is_met_by(design)
   }
@@ -129,6 +132,7 @@ fn Goal.fewest_bits(self, layout: Layout, low: Count, high: Count) -> Design? {
 // Searches the members that have all of the family's bits.
 fn Goal.fewest_marks(self, family: Family) -> Design? {
   require family.most_bits * @schedule.generations <= @max_bits
+  decreases family.most_marks - family.fewest_marks
   claim if result is some(design) { family.has(design.filter) and @is_met_by(design) }
   claim every other: Filter {
     if family.has(other) and other.bits == family.most_bits and @accepts(other) {
@@ -161,6 +165,7 @@ fn Goal.check(self, filter: Filter) -> Design? {
 
 // Whether floors alone rule out the whole family. A narrower family has a closer floor.
 fn Goal.is_hopeless(self, family: Family) -> Bool {
+  decreases family.most_marks - family.fewest_marks
   claim if result {
     every filter: Filter { not (family.has(filter) and @accepts(filter)) }
   }

@@ -73,6 +73,14 @@ proof fn one_more_probe(bits: Int, marks: Int, probes: Int) {
   one_more_probe_below(bits, marks, probes, bits + 1)
 }
 
+proof fn shorter_array_has_fewer_matches(bits: Int, marks: Int, probes: Int) {
+  require bits >= 1, probes >= 0
+  claim matches(bits - 1, marks, probes) <= matches(bits, marks, probes)
+
+  one_more_probe(bits, marks, probes)
+  prove matches(bits, marks, probes + 1) >= 0
+}
+
 proof fn matches_fit(bits: Int, marks: Int, probes: Int) {
   require bits >= 1, marks >= 0, probes >= 0
   decreases probes
