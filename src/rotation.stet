@@ -74,6 +74,9 @@ pub spec fn Schedule.is_fullest(self, filter: Filter, peak: Peak) -> Bool {
 pub fn Schedule.source(self, period: Size, age: Size) -> Size {
   claim result < @periods.size
 
+  // That many rotations later, it's `period`.
+  claim (result + age) % @periods.size == period % @periods.size
+
   (period - age).floor_mod(@periods.size)
 }
 
