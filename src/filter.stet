@@ -61,6 +61,8 @@ pub fn Filter.false_match(self, messages: Messages) -> Chance {
   }
 
   proof placement.odds_are_exact(@bits, messages * @marks, @marks)
+
+  // Each section is a plain filter with one probe.
   proof placement.odds_are_exact(@bits / @marks, messages, 1)
   match @layout {
     :plain => match_chance(@bits, messages * @marks, @marks)

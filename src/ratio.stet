@@ -130,8 +130,6 @@ pub proof fn trials_lower_odds(low: Ratio, more: Int, high: Ratio, fewer: Int) {
 pub proof fn repeated_stays_uncertain(chance: Ratio, trials: Int) {
   require chance.is_uncertain(), trials >= 1
   claim chance.repeated(trials).is_uncertain()
-
-  power_grows_with_base(chance.hits, chance.total, trials - 1)
 }
 
 pub proof fn any_stays_uncertain(ratios: [Ratio]) {

@@ -120,7 +120,6 @@ pub fn Schedule.fullest(self, filter: Filter) -> Peak {
 
   singles = @periods.map(messages => filter.false_match(messages))
   peak = @peak(singles)
-  prove ratios(singles) == @singles(filter)
   proof peak_is_fullest(self, filter, peak)
   peak
 }
@@ -176,7 +175,6 @@ pub proof fn floors_meet(
 
   (low, high) = (schedule.live(floors, period), schedule.live(schedule.singles(filter), period))
   period_end_is_reached(schedule, filter, period)
-  meets_at(schedule, filter, target, schedule.busiest(period))
   ratio.any_grows(low, high)
   ratio.order_is_transitive(any_ratio(low), any_ratio(high), target.ratio())
 }
@@ -185,8 +183,4 @@ pub proof fn floors_meet(
 pub proof fn peak_decides(schedule: Schedule, filter: Filter, peak: Peak, target: Chance) {
   require schedule.is_fullest(filter, peak)
   claim schedule.meets(filter, target) == peak.chance.ratio().is_at_most(target.ratio())
-
-  if schedule.meets(filter, target) {
-    meets_at(schedule, filter, target, schedule.busiest(peak.period))
-  }
 }

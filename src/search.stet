@@ -157,6 +157,8 @@ fn Goal.check(self, filter: Filter) -> Design? {
   claim if result is some(design) { design.filter == filter and @is_met_by(design) }
 
   peak = @schedule.fullest(filter)
+
+  // Checking this one moment is checking them all.
   proof rotation.peak_decides(@schedule, filter, peak, @target)
   if not peak.chance.is_at_most(@target) { return none }
 

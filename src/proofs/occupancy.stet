@@ -78,7 +78,6 @@ proof fn shorter_array_has_fewer_matches(bits: Int, marks: Int, probes: Int) {
   claim matches(bits - 1, marks, probes) <= matches(bits, marks, probes)
 
   one_more_probe(bits, marks, probes)
-  prove matches(bits, marks, probes + 1) >= 0
 }
 
 proof fn matches_fit(bits: Int, marks: Int, probes: Int) {
@@ -118,7 +117,6 @@ pub proof fn marks_raise_odds(bits: Int, fewer: Int, more: Int, probes: Int) {
   if fewer < more {
     marks_raise_odds(bits, fewer, more - 1, probes)
     one_more_mark_below(bits, more - 1, probes, bits + 1)
-    prove matches(bits, more, probes) >= bits * matches(bits, more - 1, probes)
     ratio.order_is_transitive(
       match_ratio(bits, fewer, probes),
       match_ratio(bits, more - 1, probes),

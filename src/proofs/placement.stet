@@ -31,8 +31,6 @@ proof fn sum_by_kind_of_bit(array: [Bool], terms: [Int], on_set: Int, on_clear: 
   if array.size > 0 {
     last = array.size - 1
     sum_by_kind_of_bit(array[..last], terms[..last], on_set, on_clear)
-    prove occupancy_of(array) == occupancy_of(array[..last]) + Int(array[last])
-    prove terms.sum() == terms[..last].sum() + terms[last]
   }
 }
 
@@ -86,12 +84,7 @@ proof fn lookups_are_a_power(array: [Bool], probes: Int) {
   decreases probes
   claim matching_lookups(array, probes) == occupancy_of(array).power(probes)
 
-  if probes > 0 {
-    lookups_are_a_power(array, probes - 1)
-    terms = range_list(0, array.size)
-      .map(bit => if array[bit] { matching_lookups(array, probes - 1) } else { 0 })
-    sum_by_kind_of_bit(array, terms, matching_lookups(array, probes - 1), 0)
-  }
+  if probes > 0 { lookups_are_a_power(array, probes - 1) }
 }
 
 proof fn matches_without_marks(bits: Int, start: Int, probes: Int, end: Int) {

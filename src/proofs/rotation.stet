@@ -26,6 +26,7 @@ proof fn period_end_is_worst(schedule: Schedule, filter: Filter, run: Run, perio
   full = schedule.live(schedule.singles(filter), period)
   held_by_age(schedule, run.arrivals)
   prove every age in 0..held.size { now[age].is_at_most(full[age]) } by {
+    // A filter that's had a turn holds at most what was planned for the period that `source` names.
     if age < run.arrivals.size { source_counts_back(schedule, run.arrivals.size - 1, age) }
     messages_raise_odds(filter, held[age], schedule.periods[schedule.source(period, age)])
   }
@@ -42,8 +43,6 @@ proof fn period_end_is_reached(schedule: Schedule, filter: Filter, period: Size)
   run = schedule.busiest(period)
   held = schedule.held_after(run.arrivals)
   held_by_age(schedule, run.arrivals)
-  prove run.arrivals.size > schedule.generations
-  prove (run.arrivals.size - 1) % schedule.periods.size == period
   prove every age in 0..held.size {
     held[age] == schedule.periods[schedule.source(period, age)]
   } by {
@@ -73,16 +72,6 @@ proof fn peak_is_fullest(schedule: Schedule, filter: Filter, peak: Peak) {
     if schedule.allows(run) {
       period = max(run.arrivals.size - 1, 0) % schedule.periods.size
       period_end_is_worst(schedule, filter, run, period)
-      ratio.order_is_transitive(
-        schedule.odds_after(filter, run),
-        schedule.combined(schedule.singles(filter), period),
-        peak.chance.ratio(),
-      )
     }
   }
-}
-
-proof fn meets_at(schedule: Schedule, filter: Filter, target: Chance, run: Run) {
-  require schedule.meets(filter, target), schedule.allows(run)
-  claim schedule.odds_after(filter, run).is_at_most(target.ratio())
 }
