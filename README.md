@@ -43,7 +43,8 @@ The approximation, (1 - e^(-kn/m))^k, says that 63 bits would meet that target. 
        total  1               64/64
 
 Chances are printed to six digits, and every command takes `--fractions` to print them exactly.
-The exit code is 1 if no design fits, 2 for a wrong command line, and 3 if output was lost.
+The exit code is 1 if no design fits, 2 for a wrong command line, and 3 if output was lost. A
+pipe that closes early, as with `| head`, ends it quietly with 141.
 
 ## What it assumes
 Placement is ideal: every mark is uniform and independent of the others, even in other generations.
@@ -56,20 +57,39 @@ of 7,000 marks on 10,000 bits, takes a minute or more. Far larger inputs are acc
 out of memory.
 
 ## What's proved
-These hold for every input on which the calculation finishes.
-- The occupancy counts follow the rule for adding a mark, which lands on a set bit or a clear one,
-  and their chances total exactly one.
-- A filter's odds are exactly those that its occupancies give, including when marks coincide.
-- A recommended design fits the memory limit, and meets the target at the end of every period. It
-  also does when any of its filters hold fewer messages, as they do partway through a period.
-- No design of either layout meets the target with fewer bits, or with as many bits and fewer marks.
-  None is recommended only if none fits. The design shown for each layout is its smallest. Designs
-  with more marks than bits, or with unequal sections, aren't considered.
-- Those statements are about exact odds alone, so the approximation can't affect them.
+These hold for every input, and they start and stop at numbers. Getting those from the command line,
+and printing them, is only tested.
+- The occupancy counts are those that trying every bit for every mark would give, so two marks on
+  the same bit are counted correctly. Their chances total exactly one.
+- A plain filter's odds are those that trying every placement and every lookup would give. So are
+  the odds of each section of a sectioned filter.
+- A recommended design fits the memory limit, and meets the target at every moment of a rotation
+  that starts empty and runs for any length of time, as long as no period brings more messages than
+  planned.
+- The odds that are given for a rotation are its worst. No moment is above them, and a rotation with
+  all the planned messages reaches them, at the end of the period that's named.
+- No design of either layout meets the target with fewer bits, or with as many bits and fewer marks,
+  and a tie goes to the plain filter. None is recommended only if none fits. The design shown for
+  each layout is its smallest. That covers every plain filter with no more marks than bits, and
+  every sectioned one with equal sections.
+- Those statements leave one right answer, and are about exact odds alone, so the approximation
+  can't affect it.
+- A chance is rounded to `0` or `1` only if it's exactly that, and the approximation is never 1.
+- The search, the exact odds and the occupancy counts finish without a panic, unless memory or the
+  stack runs out. Nothing is proved about how long they take.
+
+The proofs take it as given that separate sections, and separate generations, are independent, so
+that their chances multiply. They also rely on the claims of Stet's library of big numbers.
 
 ## What's only tested
-- That the definitions in the proofs describe real filters. They're compared with a trial of every
-  placement in tiny filters, and with rotations that are played out one message at a time.
-- Reading the command line and the target, the approximation, the tie between layouts, and all
-  printing, which includes rounding and reducing fractions.
-- That the program finishes and doesn't panic. Ranges and indexes are checked at run time.
+- That the commands print what was proved. Drawn command lines for all three, on small filters, are
+  read back and compared with a model that shares no code with the program. A printed design is
+  checked against the target and the memory limit as they were typed, also at their very edges.
+  Large filters are tried on a few fixed command lines.
+- That multiplying the sections' chances is right, by a trial of every placement in tiny filters.
+- That a plain filter with more marks than bits is never the smallest. The model tries up to three
+  more, on filters of up to 32 bits.
+- Reading the target, rounding to the nearest, reducing fractions, the approximation's value, the
+  exit codes and the refusal of wrong command lines.
+- That reading, printing and the approximation finish and don't panic. Their ranges and indexes are
+  checked at run time.
