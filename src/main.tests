@@ -170,6 +170,13 @@ test "design refuses a target that isn't between 0 and 1" with scenarios {
   })
 }
 
+test "ten thousand messages, written with a comma, aren't sized as ten" with scenarios {
+  with_tool(() => {
+    result = run_command("design --target 1e-6 --max-bits 1000000 --messages 10,000")
+    expect result.exit_code == 2 and result.stdout == ""
+  })
+}
+
 // The tests below draw a command line, and check all that's printed against the model.
 
 type Bits = Int where 1 <= it <= 40
