@@ -279,6 +279,36 @@ test "occupancy prints the model's chances, which total one" (
   })
 }
 
+type Thousands = Int where 1 <= it <= 999
+type Group = Int where 0 <= it <= 999
+type Grouped = List<(Thousands, Group)> where 1 <= it.size <= 3
+
+test "counts with commas in them are refused, or else the output says how they were read" (
+  is_design: Bool,
+  counts: Grouped,
+) with scenarios {
+  typed = counts.map(((thousands, rest)) => (thousands * 1000 + rest).with_commas()).join(",")
+  command = if is_design {
+    "design --target 0.99 --max-bits 999"
+  } else {
+    "odds --bits 9 --marks 1"
+  }
+
+  with_tool(() => {
+    result = run_command("{command} --messages {typed}")
+
+    // Nobody would write a period's count as 000 or 024, but 1,500 may well be two periods.
+    if counts.any(((_, rest)) => rest < 100) {
+      expect result.exit_code == 2 and result.stdout == ""
+    } else {
+      most = counts.map(((thousands, rest)) => max(thousands, rest)).max() else 0
+      expect result.stdout.contains(
+        "{counts.size * 2} periods that repeat, and the busiest has {most} messages."
+      )
+    }
+  })
+}
+
 // Reads the first line of design's output, and returns the number of filters and their shape.
 fn read_recommendation(output: Str) -> (Int, Shape)? {
   words = try line_of(output, "Recommended:")
