@@ -11,6 +11,8 @@
 - **What is smallest?** The fewest bits, with no rounding to bytes or words. A tie goes to fewer
   marks, and then to the plain filter.
 - **May sections differ in size?** They're taken to be equal, with one for each mark.
+- **Is `--messages 1,500` one count or two?** It's taken to be two periods, as `100,200` would be, and
+  the output says so. Another separator for periods would remove the doubt, but break today's lists.
 
 ## Rules that must always hold
 1. The odds that I'm given are exact, even when two marks land on the same bit.
@@ -24,7 +26,8 @@
 - Odds that equal the target meet it. A target has to be above 0 and below 1.
 - Bits, marks, messages and generations are each at most 100,000,000, so that their products can't
   overflow. Each number in a target has at most 5,000 digits, and its exponent is at most that size.
-- A period may have no messages.
+- A period may have no messages. A count that follows a comma can't have a leading zero, so
+  `--messages 10,000` is refused.
 - Every message counts as marked, even one that was mistaken for a duplicate. The fullest moment is
   after a period's last message, and before its rotation.
 - Of periods that end with equally bad odds, the first is named. The approximation is shown for

@@ -17,7 +17,8 @@ examples call `smallfilter`.
   all of them, and each rotation clears the oldest. So with 3, a message is remembered for at least
   2 whole periods, and with 1 it may be forgotten at once.
 - `--messages` is the most that arrive between two rotations. For uneven traffic, give a list that
-  repeats, such as `20,20,60`. The output then names the period that ends with the worst odds.
+  repeats, such as `20,20,60`. The output then says how the list was read, and names the period
+  that ends with the worst odds. Write a count without commas, since `1,500` is two periods.
 - `--max-bits` is the memory for all the filters together.
 - `--target` can be written as `0.001`, `1e-3`, `0.1%` or `1/1000`.
 - In a *plain* filter, each mark may land on any bit. A *sectioned* one gives each mark an equal

@@ -65,6 +65,7 @@ test "odds names the fullest moment, and a layout that can't be built" with scen
       layout  bits  marks  total bits  exact odds  approximation  exact/approx  fullest at
       plain    256      3         512  0.00504979  0.00499766     1.010         end of period 4
 
+      The schedule has 5 periods that repeat, and the busiest has 16 messages.
       There's no sectioned filter, as 256 bits don't make 3 equal sections.
       """)
   })
@@ -81,8 +82,9 @@ test "odds refuses a filter or a schedule that makes no sense" with scenarios {
     expect run_command("odds --bits 8 --marks 1 --messages 1 --messages 2")
       == refuses("--messages was given twice")
     for bad in ["1,,2", "1,", "-1", "x", "100000001", "99999999999999999999"] {
-      expect run_command("odds --bits 8 --marks 2 --messages {bad}")
-        == refuses("--messages must be counts from 0 to 100000000, with commas between them")
+      expect run_command("odds --bits 8 --marks 2 --messages {bad}") == refuses(
+        "--messages must be counts from 0 to 100000000, with commas between them and none inside one"
+      )
     }
   })
 }
@@ -135,6 +137,8 @@ test "design sizes both layouts for the fullest moment" with scenarios {
       layout     bits  marks  total bits  exact odds   approximation  exact/approx  fullest at
       plain       866     10        1732  0.000993269  0.000973712    1.020         end of period 1
       sectioned   870     10        1740  0.000981617  0.000943067    1.041         end of period 1
+
+      The schedule has 3 periods that repeat, and the busiest has 60 messages.
       """)
     expect run_command("design --target 13/64 --max-bits 4 --messages 1 --fractions") == prints("""
       Recommended: 1 plain filter of 4 bits, with 2 marks for each message.

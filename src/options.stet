@@ -53,11 +53,16 @@ pub Periods is Shown {
 }
 
 pub Periods is FromText {
-  misfit = "must be counts from 0 to 100000000, with commas between them"
+  misfit = "must be counts from 0 to 100000000, with commas between them and none inside one"
 
   fn read(text: Str) -> Periods? {
     var counts = List<Messages>()
-    for part in text.split(',') { counts.push(try Messages.of(try part.parse_digits(10))) }
+    for part in text.split(',') {
+      // The 000 of 10,000 is the rest of a count, and not a period.
+      if not counts.is_empty() and part.size > 1 and part.starts_with("0") { return none }
+      counts.push(try Messages.of(try part.parse_digits(10)))
+    }
+
     Periods { counts }
   }
 }

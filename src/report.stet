@@ -13,7 +13,7 @@ pub fn advice(goal: Goal, found: Advice, with_fractions: Bool) -> Text {
   best = found.recommended
     else return "No design meets the target within {goal.max_bits.with_noun("bit", "bits")}.\n"
 
-  var designs = List<Design>(), notes = ""
+  var designs = List<Design>(), notes = schedule_note(goal.schedule)
   for layout in Layout.all {
     match found.of_layout(layout) {
       some(design) => designs.push(design)
@@ -37,10 +37,18 @@ fn recommendation(filter: Filter, generations: Count) -> Text {
   "Recommended: {filters} of {bits}, with {marks} for each message.\n"
 }
 
+// Says how a list was read, since 1,500 may have been meant as one count.
+fn schedule_note(schedule: Schedule) -> Text {
+  if schedule.periods.size == 1 { return "" }
+  most = schedule.periods.max() else panic("a schedule has a period")
+  busiest = most.with_noun("message", "messages")
+  "The schedule has {schedule.periods.size} periods that repeat, and the busiest has {busiest}.\n"
+}
+
 pub fn odds(bits: Count, marks: Count, schedule: Schedule, with_fractions: Bool) -> Text {
   require marks <= bits
 
-  var designs = List<Design>(), notes = ""
+  var designs = List<Design>(), notes = schedule_note(schedule)
   for layout in Layout.all {
     if can_build(layout, bits, marks) {
       filter = Filter { layout, bits, marks }
