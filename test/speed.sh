@@ -13,3 +13,20 @@ expect_soon() {
 
 expect_soon 'plain: ' design --target 1e-6 --max-bits 1000000 --messages 10000 --generations 2 \
   --fractions
+
+# Writing the odds as a fraction shouldn't take far longer than finding them. A fraction gets long
+# by messages, marks or generations, and its terms may share a large factor, as when the bits are a
+# power of two, a period is empty or a section has one bit.
+for question in \
+  '--bits 450000 --marks 20 --messages 15000' \
+  '--bits 65536 --marks 16 --messages 2000,0,1500 --generations 6' \
+  '--bits 60 --marks 6 --messages 100000' \
+  '--bits 450 --marks 30 --messages 10 --generations 1000' \
+  '--bits 200 --marks 200 --messages 1,0 --generations 600'
+do
+  started=$(date +%s)
+  expect_soon sectioned odds $question
+  limit=$((10 * ($(date +%s) - started) + 8))
+  timeout $limit "$PROGRAM" odds $question --fractions > out ||
+    { echo "odds $question: --fractions failed or took over $limit s"; exit 1; }
+done
