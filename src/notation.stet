@@ -40,9 +40,19 @@ pub fn rounded(chance: Chance) -> Text {
   quotient(chance.hits, chance.total, chance_digits)
 }
 
-pub fn in_lowest_terms(chance: Chance) -> Text {
-  common = chance.hits.gcd(chance.total)
-  "{divide(chance.hits, common)}/{divide(chance.total, common)}"
+// Every prime that divides the chance's total has to divide `base`. The gcd of two long numbers
+// takes minutes, and a short base gets to it in a few divisions.
+pub fn in_lowest_terms(chance: Chance, base: Nat) -> Text {
+  var top = chance.hits, bottom = chance.total, common = base.gcd(top).gcd(bottom)
+  while common != nat(1) {
+    top = divide(top, common)
+    bottom = divide(bottom, common)
+
+    // Any prime that they still share was in `common`. Squaring it takes more of each next time.
+    common = common.mul(common).gcd(top).gcd(bottom)
+  }
+
+  "{top}/{bottom}"
 }
 
 // Writes `top / bottom` to the nearest `digits` significant digits, as in 0.0123 or 1.23e-7.

@@ -55,8 +55,24 @@ test "rounding turns exactly halfway between two answers, at any size" {
 }
 
 test "a fraction is written in lowest terms" {
-  expect in_lowest_terms(fraction(52, 256)) == "13/64"
-  expect in_lowest_terms(fraction(0, 9)) == "0/1"
+  expect in_lowest_terms(fraction(52, 256), nat(4)) == "13/64"
+  expect in_lowest_terms(fraction(0, 9), nat(3)) == "0/1"
+}
+
+type Base = Int where 1 <= it <= 60
+
+test "a fraction over a power is reduced as its gcd would reduce it" (
+  base: Base,
+  length: u8,
+  factor: Base,
+  repeats: u8,
+  rest: u8,
+) {
+  total = nat(base).pow(length)
+  chance = Chance.checked(nat(factor).pow(repeats).mul(nat(rest)), total) else Chance(total, total)
+  common = chance.hits.gcd(total)
+  expect in_lowest_terms(chance, nat(base))
+    == "{divide(chance.hits, common)}/{divide(total, common)}"
 }
 
 test "each way of writing a chance is read exactly" {
@@ -112,7 +128,8 @@ test "what isn't a chance is refused" {
 
 test "what's written reads back" (hits: u16, misses: u16) {
   chance = fraction(hits, Int(hits) + misses + 1)
-  expect parse(in_lowest_terms(chance)) is some(read_back) and is_same(read_back, chance)
+  expect parse(in_lowest_terms(chance, chance.total)) is some(read_back)
+    and is_same(read_back, chance)
   expect parse(rounded(chance)) is some(near) and rounded(near) == rounded(chance)
 }
 

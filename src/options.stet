@@ -70,7 +70,7 @@ pub Periods is FromText {
 pub data Target { chance: Chance }
 
 pub Target is Shown {
-  fn text(self) -> Text { notation.in_lowest_terms(@chance) }
+  fn text(self) -> Text { notation.in_lowest_terms(@chance, @chance.total) }
 }
 
 pub Target is FromText {

@@ -122,9 +122,14 @@ fn times_as_likely(exact: Chance, estimate: Chance) -> Text {
 }
 
 fn fractions(designs: [Design]) -> Text {
-  designs
-    .map(design => "{design.filter.layout.name}: {notation.in_lowest_terms(design.peak.chance)}\n")
-    .join("")
+  var lines = ""
+  for design in designs {
+    // The total counts the ways to choose bits, so it's a power of the number to choose from.
+    fraction = notation.in_lowest_terms(design.peak.chance, nat(design.filter.width()))
+    lines.add("{design.filter.layout.name}: {fraction}\n")
+  }
+
+  lines
 }
 
 // Puts a blank line between the parts that aren't empty.
