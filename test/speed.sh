@@ -11,6 +11,16 @@ expect_soon() {
   grep -qF -- "$expected" out || { echo "$*: expected '$expected' in: $(cut -c -99 out)"; exit 1; }
 }
 
+# Prints a list of this many uneven periods, each with at least $2 messages and under five times that.
+periods() {
+  seq 0 $(($1 - 1)) | awk -v least="$2" '{ print least + $1 * 371 % (4 * least) }' | paste -sd, -
+}
+
+design='design --target 1e-6 --max-bits 100000000'
+
+# A week of hours, of which a day is remembered.
+expect_soon '24 plain filters of 30,834 bits' $design --messages "$(periods 168 200)" --generations 24
+
 expect_soon 'plain: ' design --target 1e-6 --max-bits 1000000 --messages 10000 --generations 2 \
   --fractions
 
