@@ -21,8 +21,15 @@ design='design --target 1e-6 --max-bits 100000000'
 # A week of hours, of which a day is remembered.
 expect_soon '24 plain filters of 30,834 bits' $design --messages "$(periods 168 200)" --generations 24
 
-expect_soon 'plain: ' design --target 1e-6 --max-bits 1000000 --messages 10000 --generations 2 \
-  --fractions
+# Each of the other ways in which a rotation gets large: periods that all tie, many generations,
+# many messages, and odds with no search.
+expect_soon '168 plain filters of 3,376 bits' $design --messages "$(periods 168 20)" --generations 168
+expect_soon '1,440 plain filters of 4,397 bits' $design --messages 100 --generations 1440
+expect_soon '10,080 plain filters of 54 bits' $design --messages 1 --generations 10080
+expect_soon '1 plain filter of 2,875,533 bits' $design --messages 100000
+expect_soon sectioned odds --bits 35000 --marks 25 --messages "$(periods 168 200)" --generations 72
+
+expect_soon 'plain: ' $design --messages 10000 --generations 2 --fractions
 
 # Writing the odds as a fraction shouldn't take far longer than finding them. A fraction gets long
 # by messages, marks or generations, and its terms may share a large factor, as when the bits are a
