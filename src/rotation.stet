@@ -5,6 +5,7 @@ part proofs/rotation
 import ./chance { Chance, any_of, ratios }
 import ./filter { Count, Filter, Messages, messages_raise_odds }
 import ./ratio { Ratio, any_ratio }
+import ./rounding { Side, lies, round }
 
 // `periods` has the number of messages in each period, and repeats forever. `generations` is the
 // number of filters.
@@ -157,6 +158,29 @@ pub fn Schedule.chance_at(self, singles: [Chance], period: Size) -> Chance {
   prove ratios(live) == @live(ratios(singles), period)
   any_of(live)
 }
+
+// A short chance for the end of each period, on one side of what `chance_at` would give. It doubles
+// the generations at each step, so it's quick for any number of them.
+pub fn Schedule.bounds(self, singles: [Chance], side: Side, places: Size) -> List<Chance> {
+  require singles.size == @periods.size
+  decreases @generations
+  claim result.size == @periods.size
+  claim every period, bound in result {
+    lies(side, bound.ratio(), @combined(ratios(singles), period))
+  }
+
+  if @generations == 1 { return singles.map(single => round(single, side, places)) }
+
+  is_even = @generations % 2 == 0
+  split = if is_even { @generations / 2 } else { @generations - 1 }
+  newer = @keeping(split).bounds(singles, side, places)
+  older = if is_even { copy newer } else { @keeping(1).bounds(singles, side, places) }
+  List.filled_by(@periods.size, period => {
+    round(newer[period].either(older[@source(period, split)]), side, places)
+  })
+}
+
+fn Schedule.keeping(self, generations: Count) -> Schedule { Schedule { ..self, generations } }
 
 // If a filter meets the target, then so do any floors under its odds.
 pub proof fn floors_meet(

@@ -38,3 +38,20 @@ test "the fullest moment is the worst of a rotation that's played out" (
 
   expect is_same(schedule.fullest(filter).chance, worst)
 }
+
+type ManyGenerations = Int where 1 <= it <= 100
+type Singles = List<u8> where 1 <= it.size <= 8
+
+test "the bounds of each period are close to its chance, on the side that was asked for" (
+  hits: Singles,
+  generations: ManyGenerations,
+) {
+  singles = hits.map(count => fraction(count, 3000))
+  schedule = Schedule { periods: hits.map(count => Messages(count)), generations }
+  (low, high) = (schedule.bounds(singles, :below, 64), schedule.bounds(singles, :above, 64))
+  for period in 0..singles.size {
+    exact = schedule.chance_at(singles, period)
+    expect low[period].is_at_most(exact) and exact.is_at_most(high[period])
+    expect high[period].is_at_most(low[period].either(fraction(1, 1 << 40)))
+  }
+}

@@ -9,7 +9,7 @@ pub spec fn lies(side: Side, rough: Ratio, exact: Ratio) -> Bool {
 }
 
 // Rounds to this many binary places.
-fn round(exact: Chance, side: Side, places: Size) -> Chance {
+pub fn round(exact: Chance, side: Side, places: Size) -> Chance {
   claim lies(side, result.ratio(), exact.ratio())
 
   match side {

@@ -185,14 +185,24 @@ fn Goal.floor_is_too_high(self, family: Family) -> Bool {
   // Rounding has to stay far below the target. Too few places would cost time, and nothing else.
   places = @target.total.bit_length() + 96
   floors = @schedule.periods.map(messages => family.floor(messages, places))
-  peak = @schedule.peak(floors)
-  if peak.chance.is_at_most(@target) { return false }
+  period = @period_above_target(floors, places) else return false
 
   prove every filter: Filter { not (family.has(filter) and @accepts(filter)) } by {
     if family.has(filter) and @accepts(filter) {
-      rotation.floors_meet(@schedule, filter, @target, ratios(floors), peak.period)
+      rotation.floors_meet(@schedule, filter, @target, ratios(floors), period)
     }
   }
 
   true
+}
+
+// Looks for a period that ends above the target, when each filter has the odds in `singles`.
+fn Goal.period_above_target(self, singles: [Chance], places: Size) -> Size? {
+  require singles.size == @schedule.periods.size
+  claim if result is some(period) {
+    period < singles.size
+      and not @schedule.combined(ratios(singles), period).is_at_most(@target.ratio())
+  }
+
+  @schedule.bounds(singles, :below, places).find_where(floor => not floor.is_at_most(@target))
 }
