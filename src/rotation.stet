@@ -2,7 +2,7 @@
 // them. At the end of each period, the oldest is cleared and becomes the newest.
 part proofs/rotation
 
-import ./chance { Chance, any_of, ratios }
+import ./chance { Chance, any_of, find_likeliest, ratios }
 import ./filter { Count, Filter, Messages, messages_raise_odds }
 import ./ratio { Ratio, any_ratio }
 import ./rounding { Side, lies, round }
@@ -131,16 +131,30 @@ pub fn Schedule.peak(self, singles: [Chance]) -> Peak {
   require singles.size == @periods.size
   claim @is_peak(ratios(singles), result)
 
+  // Exact chances are long, so bounds pick out the periods that may be the worst. Too few places
+  // would cost time, and nothing else.
+  zeros = singles.map(single => single.total.bit_length() - single.hits.bit_length())
+  places = (zeros.min() else panic("a schedule has a period")) + rounding.spare_places
+  (floors, ceilings) = (@bounds(singles, :below, places), @bounds(singles, :above, places))
+  bar = floors[find_likeliest(floors)]
+
   var worst = Peak { period: 0, chance: @chance_at(singles, 0) }
   for period in 1..@periods.size {
     invariant worst.chance.ratio() == @combined(ratios(singles), worst.period)
     invariant every earlier in 0..period {
       @combined(ratios(singles), earlier).is_at_most(worst.chance.ratio())
+        or not bar.ratio().is_at_most(@combined(ratios(singles), earlier))
     }
 
     invariant every earlier in 0..worst.period {
       not worst.chance.ratio().is_at_most(@combined(ratios(singles), earlier))
+        or not bar.ratio().is_at_most(@combined(ratios(singles), earlier))
     }
+
+    if not bar.is_at_most(ceilings[period]) { continue }
+
+    // A period that only refills what its rotation cleared is no worse than the one before it.
+    if singles[period].is_at_most(singles[@source(period, @generations)]) { continue }
 
     chance = @chance_at(singles, period)
     if not chance.is_at_most(worst.chance) { worst = Peak { period, chance } }

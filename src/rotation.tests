@@ -55,3 +55,10 @@ test "the bounds of each period are close to its chance, on the side that was as
     expect high[period].is_at_most(low[period].either(fraction(1, 1 << 40)))
   }
 }
+
+test "the worst period is found even when rounding can't tell it from the others" {
+  half = fraction(1, 2)
+  a_little_more = half.either(half.repeated(2000))
+  schedule = Schedule { periods: [1, 1, 1, 1, 1], generations: 2 }
+  expect schedule.peak([half, half, a_little_more, a_little_more, half]).period == 3
+}

@@ -4,6 +4,9 @@ import ./ratio { Ratio }
 
 pub type Side = below | above
 
+// The binary places to keep beyond those of the chance that a stand-in is compared with.
+pub const spare_places = 96
+
 pub spec fn lies(side: Side, rough: Ratio, exact: Ratio) -> Bool {
   if side is :below { rough.is_at_most(exact) } else { exact.is_at_most(rough) }
 }

@@ -4,6 +4,7 @@ import ./chance { Chance, ratios }
 import ./family { Family }
 import ./filter { Count, Filter, Layout, can_build }
 import ./rotation { Design, Schedule }
+import ./rounding
 
 // `max_bits` is for all the generations together.
 pub data Goal { schedule: Schedule, target: Chance, max_bits: Count }
@@ -183,7 +184,7 @@ fn Goal.floor_is_too_high(self, family: Family) -> Bool {
   }
 
   // Rounding has to stay far below the target. Too few places would cost time, and nothing else.
-  places = @target.total.bit_length() + 96
+  places = @target.total.bit_length() + rounding.spare_places
   floors = @schedule.periods.map(messages => family.floor(messages, places))
   period = @period_above_target(floors, places) else return false
 
