@@ -3,6 +3,7 @@
 import ./chance { Chance, ratios }
 import ./family { Family }
 import ./filter { Count, Filter, Layout, can_build }
+import ./floor
 import ./rotation { Design, Schedule }
 import ./rounding
 
@@ -157,6 +158,18 @@ fn Goal.check(self, filter: Filter) -> Design? {
   claim (result is not none) == @accepts(filter)
   claim if result is some(design) { design.filter == filter and @is_met_by(design) }
 
+  // Exact odds are slow, and a floor that's this close turns away nearly all that would fail.
+  floors = @schedule.periods.map(messages => floor.under_false_match(filter, messages, @places()))
+  if @period_above_target(floors) is some(period) {
+    prove not @accepts(filter) by {
+      if @accepts(filter) {
+        rotation.floors_meet(@schedule, filter, @target, ratios(floors), period)
+      }
+    }
+
+    return none
+  }
+
   peak = @schedule.fullest(filter)
 
   // Checking this one moment is checking them all.
@@ -183,10 +196,8 @@ fn Goal.floor_is_too_high(self, family: Family) -> Bool {
     every filter: Filter { not (family.has(filter) and @accepts(filter)) }
   }
 
-  // Rounding has to stay far below the target. Too few places would cost time, and nothing else.
-  places = @target.total.bit_length() + rounding.spare_places
-  floors = @schedule.periods.map(messages => family.floor(messages, places))
-  period = @period_above_target(floors, places) else return false
+  floors = @schedule.periods.map(messages => family.floor(messages, @places()))
+  period = @period_above_target(floors) else return false
 
   prove every filter: Filter { not (family.has(filter) and @accepts(filter)) } by {
     if family.has(filter) and @accepts(filter) {
@@ -198,12 +209,15 @@ fn Goal.floor_is_too_high(self, family: Family) -> Bool {
 }
 
 // Looks for a period that ends above the target, when each filter has the odds in `singles`.
-fn Goal.period_above_target(self, singles: [Chance], places: Size) -> Size? {
+fn Goal.period_above_target(self, singles: [Chance]) -> Size? {
   require singles.size == @schedule.periods.size
   claim if result is some(period) {
     period < singles.size
       and not @schedule.combined(ratios(singles), period).is_at_most(@target.ratio())
   }
 
-  @schedule.bounds(singles, :below, places).find_where(floor => not floor.is_at_most(@target))
+  @schedule.bounds(singles, :below, @places()).find_where(bound => not bound.is_at_most(@target))
 }
+
+// Rounding has to stay far below the target. Too few places would cost time, and nothing else.
+fn Goal.places(self) -> Size { @target.total.bit_length() + rounding.spare_places }
