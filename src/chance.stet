@@ -73,6 +73,14 @@ pub fn Chance.is_at_most(self, other: Chance) -> Bool {
   @hits.mul(other.total).compare(other.hits.mul(@total)) <= 0
 }
 
+// About how many binary places come before the first 1.
+pub fn Chance.leading_zeros(self) -> Int {
+  claim 0 <= result <= @total.bit_length()
+
+  proof big.bit_size_at_most(@hits.value(), @total.bit_length())
+  @total.bit_length() - @hits.bit_length()
+}
+
 pub spec fn ratios(chances: [Chance]) -> [Ratio] { chances.map(chance => chance.ratio()) }
 
 // The chance that at least one of some independent events happens.

@@ -133,7 +133,7 @@ pub fn Schedule.peak(self, singles: [Chance]) -> Peak {
 
   // Exact chances are long, so bounds pick out the periods that may be the worst. Too few places
   // would cost time, and nothing else.
-  zeros = singles.map(single => single.total.bit_length() - single.hits.bit_length())
+  zeros = singles.map(single => single.leading_zeros())
   places = (zeros.min() else panic("a schedule has a period")) + rounding.spare_places
   (floors, ceilings) = (@bounds(singles, :below, places), @bounds(singles, :above, places))
   bar = floors[find_likeliest(floors)]
@@ -154,6 +154,7 @@ pub fn Schedule.peak(self, singles: [Chance]) -> Peak {
     if not bar.is_at_most(ceilings[period]) { continue }
 
     // A period that only refills what its rotation cleared is no worse than the one before it.
+    proof refilling_is_no_worse(self, ratios(singles), period)
     if singles[period].is_at_most(singles[@source(period, @generations)]) { continue }
 
     chance = @chance_at(singles, period)
@@ -189,9 +190,27 @@ pub fn Schedule.bounds(self, singles: [Chance], side: Side, places: Size) -> Lis
   split = if is_even { @generations / 2 } else { @generations - 1 }
   newer = @keeping(split).bounds(singles, side, places)
   older = if is_even { copy newer } else { @keeping(1).bounds(singles, side, places) }
-  List.filled_by(@periods.size, period => {
-    round(newer[period].either(older[@source(period, split)]), side, places)
-  })
+  var bounds = List<Chance>()
+  for period in 0..@periods.size {
+    invariant every at, bound in bounds {
+      lies(side, bound.ratio(), @combined(ratios(singles), at))
+    }
+
+    earlier = @source(period, split)
+    bound = round(newer[period].either(older[earlier]), side, places)
+    proof generations_split(self, ratios(singles), period, split)
+    proof rounding.either_keeps_side(
+      side,
+      newer[period].ratio(),
+      older[earlier].ratio(),
+      @keeping(split).combined(ratios(singles), period),
+      @keeping(@generations - split).combined(ratios(singles), earlier),
+      bound.ratio(),
+    )
+    bounds.push(bound)
+  }
+
+  bounds
 }
 
 fn Schedule.keeping(self, generations: Count) -> Schedule { Schedule { ..self, generations } }

@@ -1,4 +1,5 @@
 // Short stand-ins for long chances, each known to lie on one side of the real one.
+import big
 import ./chance { Chance, nat }
 import ./ratio { Ratio }
 
@@ -14,6 +15,7 @@ pub spec fn lies(side: Side, rough: Ratio, exact: Ratio) -> Bool {
 // Rounds to this many binary places.
 pub fn round(exact: Chance, side: Side, places: Size) -> Chance {
   claim lies(side, result.ratio(), exact.ratio())
+  claim result.total.value() == big.power(2, places)
 
   match side {
     :below => round_down(exact, places)
@@ -58,5 +60,32 @@ proof fn doubling_keeps_side(chance: Ratio, trials: Int, side: Side, half: Ratio
     ratio.both_grows(half.both(half), odd, exact.both(exact), odd)
   } else {
     ratio.both_grows(exact.both(exact), odd, half.both(half), odd)
+  }
+}
+
+pub proof fn either_keeps_side(
+  side: Side,
+  rough_a: Ratio,
+  rough_b: Ratio,
+  a: Ratio,
+  b: Ratio,
+  rounded: Ratio,
+) {
+  require rough_a.is_chance(),
+    rough_b.is_chance(),
+    a.is_chance(),
+    b.is_chance(),
+    rounded.is_chance()
+  require lies(side, rough_a, a),
+    lies(side, rough_b, b),
+    lies(side, rounded, rough_a.either(rough_b))
+  claim lies(side, rounded, a.either(b))
+
+  if side is :below {
+    ratio.either_grows(rough_a, rough_b, a, b)
+    ratio.order_is_transitive(rounded, rough_a.either(rough_b), a.either(b))
+  } else {
+    ratio.either_grows(a, b, rough_a, rough_b)
+    ratio.order_is_transitive(a.either(b), rough_a.either(rough_b), rounded)
   }
 }

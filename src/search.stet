@@ -220,4 +220,4 @@ fn Goal.period_above_target(self, singles: [Chance]) -> Size? {
 }
 
 // Rounding has to stay far below the target. Too few places would cost time, and nothing else.
-fn Goal.places(self) -> Size { @target.total.bit_length() + rounding.spare_places }
+fn Goal.places(self) -> floor.Places { @target.total.bit_length() + rounding.spare_places }

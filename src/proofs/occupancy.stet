@@ -15,7 +15,7 @@ proof fn no_marks_total(bits: Int, end: Int) {
   claim matches_below(bits, 0, 0, end) == 1
 }
 
-proof fn ways_total(bits: Int, marks: Int) {
+pub proof fn ways_total(bits: Int, marks: Int) {
   require bits >= 0, marks >= 0
   decreases marks
   claim matches_below(bits, marks, 0, bits + 1) == bits.power(marks)
@@ -65,7 +65,7 @@ proof fn one_more_probe_below(bits: Int, marks: Int, probes: Int, end: Int) {
   }
 }
 
-proof fn one_more_probe(bits: Int, marks: Int, probes: Int) {
+pub proof fn one_more_probe(bits: Int, marks: Int, probes: Int) {
   require bits >= 1, probes >= 0
   claim matches(bits, marks, probes + 1)
     == bits * (matches(bits, marks, probes) - matches(bits - 1, marks, probes))
@@ -73,7 +73,7 @@ proof fn one_more_probe(bits: Int, marks: Int, probes: Int) {
   one_more_probe_below(bits, marks, probes, bits + 1)
 }
 
-proof fn shorter_array_has_fewer_matches(bits: Int, marks: Int, probes: Int) {
+pub proof fn shorter_array_has_fewer_matches(bits: Int, marks: Int, probes: Int) {
   require bits >= 1, probes >= 0
   claim matches(bits - 1, marks, probes) <= matches(bits, marks, probes)
 

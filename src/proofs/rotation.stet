@@ -75,3 +75,53 @@ proof fn peak_is_fullest(schedule: Schedule, filter: Filter, peak: Peak) {
     }
   }
 }
+
+proof fn sources_chain(schedule: Schedule, period: Size, first: Count, second: Messages) {
+  claim schedule.source(schedule.source(period, first), second)
+    == schedule.source(period, first + second)
+}
+
+// The older filters are those of a shorter rotation, as it stood that many periods ago.
+proof fn generations_split(schedule: Schedule, singles: [Ratio], period: Size, split: Count) {
+  require singles.size == schedule.periods.size, split < schedule.generations
+
+  spec newer = schedule.keeping(split)
+  spec older = schedule.keeping(schedule.generations - split)
+  spec earlier = schedule.source(period, split)
+  claim schedule.combined(singles, period)
+    == newer.combined(singles, period).either(older.combined(singles, earlier))
+
+  prove every age in 0..older.generations {
+    older.source(earlier, age) == schedule.source(period, split + age)
+  } by {
+    sources_chain(schedule, period, split, age)
+  }
+
+  prove schedule.live(singles, period) == newer.live(singles, period) + older.live(singles, earlier)
+  ratio.any_of_joined(newer.live(singles, period), older.live(singles, earlier))
+}
+
+// Two periods in a row share all their filters but one.
+proof fn refilling_is_no_worse(schedule: Schedule, singles: [Ratio], period: Size) {
+  require singles.size == schedule.periods.size, 1 <= period < singles.size
+  require every single in singles { single.is_chance() }
+
+  spec cleared = singles[schedule.source(period, schedule.generations)]
+  claim if singles[period].is_at_most(cleared) {
+    schedule.combined(singles, period).is_at_most(schedule.combined(singles, period - 1))
+  }
+
+  (now, before) = (schedule.live(singles, period), schedule.live(singles, period - 1))
+  kept = before[..before.size - 1]
+  prove every age in 0..before.size {
+    schedule.source(period - 1, age) == schedule.source(period, age + 1)
+  }
+
+  prove now == [singles[period]] + kept
+  prove any_ratio(before) == any_ratio(kept).either(cleared)
+  ratio.any_of_joined([singles[period]], kept)
+  prove any_ratio(now) == any_ratio(kept).either(singles[period])
+  if singles[period].is_at_most(cleared) {
+    ratio.either_grows(any_ratio(kept), singles[period], any_ratio(kept), cleared)
+  }
+}
