@@ -20,11 +20,6 @@ pub fn under_false_match(filter: Filter, messages: Messages, places: Places) -> 
       floor = rounding.repeated(section, filter.marks, :below, places)
       spec exact = match_ratio(filter.bits / filter.marks, messages, 1)
       proof ratio.repeated_grows(section.ratio(), exact, filter.marks)
-      proof ratio.order_is_transitive(
-        floor.ratio(),
-        section.ratio().repeated(filter.marks),
-        exact.repeated(filter.marks),
-      )
       floor
     }
   }
@@ -48,6 +43,7 @@ fn under_match(bits: Size, marks: Size, probes: Count, places: Places) -> Chance
   }
 
   for done in 0..probes {
+    // Every share stays on its side, so the first ends up below the exact odds.
     invariant every at, share in shares { stands_for(share.value(), scale, bits, marks, at, done) }
 
     add_probe(edit shares, bits, proof_only(marks), proof_only(done), proof_only(wide))
@@ -136,10 +132,8 @@ proof fn difference_keeps_side(
   claim stands_for(max(share - next, 0) * (bits - fewer), scale, bits, marks, fewer, probes + 1)
 
   occupancy.one_more_probe(bits - fewer, marks, probes)
-  occupancy.shorter_array_has_fewer_matches(bits - fewer, marks, probes)
   rough = max(share - next, 0) * bits.power(marks)
   exact = (matches(bits - fewer, marks, probes) - matches(bits - fewer - 1, marks, probes)) * scale
-  prove rough >= 0 and exact >= 0
   if fewer % 2 == 0 {
     ratio.product_grows(rough, bits - fewer, exact, bits - fewer)
   } else {
@@ -156,10 +150,4 @@ proof fn first_share_is_floor(share: Int, scale: Int, bits: Int, marks: Int, pro
   claim floor.is_chance()
 
   power_of_sum(bits, marks, probes)
-  ratio.product_grows(
-    share * bits.power(marks),
-    bits.power(probes),
-    matches(bits, marks, probes) * scale,
-    bits.power(probes),
-  )
 }

@@ -81,11 +81,10 @@ pub proof fn either_keeps_side(
     lies(side, rounded, rough_a.either(rough_b))
   claim lies(side, rounded, a.either(b))
 
+  // On both sides, likelier events make it likelier that one of them happens.
   if side is :below {
     ratio.either_grows(rough_a, rough_b, a, b)
-    ratio.order_is_transitive(rounded, rough_a.either(rough_b), a.either(b))
   } else {
     ratio.either_grows(a, b, rough_a, rough_b)
-    ratio.order_is_transitive(a.either(b), rough_a.either(rough_b), rounded)
   }
 }

@@ -73,7 +73,7 @@ pub proof fn one_more_probe(bits: Int, marks: Int, probes: Int) {
   one_more_probe_below(bits, marks, probes, bits + 1)
 }
 
-pub proof fn shorter_array_has_fewer_matches(bits: Int, marks: Int, probes: Int) {
+proof fn shorter_array_has_fewer_matches(bits: Int, marks: Int, probes: Int) {
   require bits >= 1, probes >= 0
   claim matches(bits - 1, marks, probes) <= matches(bits, marks, probes)
 

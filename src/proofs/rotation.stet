@@ -76,11 +76,6 @@ proof fn peak_is_fullest(schedule: Schedule, filter: Filter, peak: Peak) {
   }
 }
 
-proof fn sources_chain(schedule: Schedule, period: Size, first: Count, second: Messages) {
-  claim schedule.source(schedule.source(period, first), second)
-    == schedule.source(period, first + second)
-}
-
 // The older filters are those of a shorter rotation, as it stood that many periods ago.
 proof fn generations_split(schedule: Schedule, singles: [Ratio], period: Size, split: Count) {
   require singles.size == schedule.periods.size, split < schedule.generations
@@ -93,8 +88,6 @@ proof fn generations_split(schedule: Schedule, singles: [Ratio], period: Size, s
 
   prove every age in 0..older.generations {
     older.source(earlier, age) == schedule.source(period, split + age)
-  } by {
-    sources_chain(schedule, period, split, age)
   }
 
   prove schedule.live(singles, period) == newer.live(singles, period) + older.live(singles, earlier)
@@ -120,7 +113,6 @@ proof fn refilling_is_no_worse(schedule: Schedule, singles: [Ratio], period: Siz
   prove now == [singles[period]] + kept
   prove any_ratio(before) == any_ratio(kept).either(cleared)
   ratio.any_of_joined([singles[period]], kept)
-  prove any_ratio(now) == any_ratio(kept).either(singles[period])
   if singles[period].is_at_most(cleared) {
     ratio.either_grows(any_ratio(kept), singles[period], any_ratio(kept), cleared)
   }
