@@ -11,23 +11,25 @@ expect_soon() {
   grep -qF -- "$expected" out || { echo "$*: expected '$expected' in: $(cut -c -99 out)"; exit 1; }
 }
 
-# Prints a list of this many uneven periods, each with at least $2 messages and under five times that.
+# Prints a list of $1 uneven periods, each with at least $2 messages and under five times that.
 periods() {
   seq 0 $(($1 - 1)) | awk -v least="$2" '{ print least + $1 * 371 % (4 * least) }' | paste -sd, -
 }
 
 design='design --target 1e-6 --max-bits 100000000'
+busy_week=$(periods 168 200)
+quiet_week=$(periods 168 20)
 
 # A week of hours, of which a day is remembered.
-expect_soon '24 plain filters of 30,834 bits' $design --messages "$(periods 168 200)" --generations 24
+expect_soon '24 plain filters of 30,834 bits' $design --messages "$busy_week" --generations 24
 
 # Each of the other ways in which a rotation gets large: periods that all tie, many generations,
 # many messages, and odds with no search.
-expect_soon '168 plain filters of 3,376 bits' $design --messages "$(periods 168 20)" --generations 168
+expect_soon '168 plain filters of 3,376 bits' $design --messages "$quiet_week" --generations 168
 expect_soon '1,440 plain filters of 4,397 bits' $design --messages 100 --generations 1440
 expect_soon '10,080 plain filters of 54 bits' $design --messages 1 --generations 10080
 expect_soon '1 plain filter of 2,875,533 bits' $design --messages 100000
-expect_soon sectioned odds --bits 35000 --marks 25 --messages "$(periods 168 200)" --generations 72
+expect_soon sectioned odds --bits 35000 --marks 25 --messages "$busy_week" --generations 72
 
 expect_soon 'plain: ' $design --messages 10000 --generations 2 --fractions
 
