@@ -10,9 +10,13 @@
   filters with a seed each do.
 - **What is smallest?** The fewest bits, with no rounding to bytes or words. A tie goes to fewer
   marks, and then to the plain filter.
-- **May sections differ in size?** They're taken to be equal, with one for each mark.
-- **Is `--messages 1,500` one count or two?** It's taken to be two periods, as `100,200` would be, and
-  the output says so. Another separator for periods would remove the doubt, but break today's lists.
+- **May sections differ in size?** They're taken to be equal, with one for each mark. Unequal ones
+  can save a few bits: 73 and not 75 in README.md's first example, where the plain filter has 67.
+- **How large a filter is small?** Everything is exact, so `occupancy` takes a minute for a filter
+  of 10,000 bits, and far longer above that. Rounded chances would be quicker, but wouldn't total
+  exactly one.
+- **Is `--messages 1,500` one count or two?** It's taken to be two periods, as `100,200` would be,
+  and the output says so. Another separator would remove the doubt, but break today's lists.
 
 ## Rules that must always hold
 1. The odds that I'm given are exact, even when two marks land on the same bit.
@@ -39,4 +43,4 @@
 - `exact/approx` always has four digits, or is `-` if there are no messages.
 - `occupancy` leaves out the occupancies that can't happen, and shows a sectioned filter by one of
   its sections.
-- An option that's given twice is refused.
+- An option that takes a value is refused if it's given twice.

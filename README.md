@@ -44,18 +44,18 @@ The approximation, (1 - e^(-kn/m))^k, says that 63 bits would meet that target. 
        total  1               64/64
 
 Chances are printed to six digits, and every command takes `--fractions` to print them exactly.
-The exit code is 1 if no design fits, 2 for a wrong command line, and 3 if output was lost. A
-pipe that closes early, as with `| head`, ends it quietly with 141.
+The exit code is 1 if no design fits, 2 for a wrong command line, and 3 if an answer was lost.
+A pipe that closes early, as with `| head`, ends it quietly with 141.
 
 ## What it assumes
 Placement is ideal: every mark is uniform and independent of the others, even in other generations.
 Deriving a message's marks from two hashes, as many libraries do, isn't ideal, and on a small filter
 its odds can be much worse than these.
 
-Exact numbers get long. A design for 10,000 messages a period at 1e-6 takes about a second, and one
-for a week of hourly periods with 24 generations about ten. A target of 1e-100, or the occupancies
-of 7,000 marks on 10,000 bits, takes a minute or more. Far larger inputs are accepted, and may run
-out of memory.
+Exact numbers get long. A design for 10,000 messages a period at 1e-6 takes under a second, and one
+for a week of hourly periods, with up to 1,000 messages each and 24 generations, about five. These
+take about a minute or more: a million messages a period, a target of 1e-100, or the occupancies of
+7,000 marks on 10,000 bits. Far larger inputs are accepted, and may run out of memory.
 
 ## What's proved
 These hold for every input, and they start and stop at numbers. Getting those from the command line,
@@ -92,5 +92,6 @@ that their chances multiply. They also rely on the claims of Stet's library of b
   more, on filters of up to 32 bits.
 - Reading the target, rounding to the nearest, reducing fractions, the approximation's value, the
   exit codes and the refusal of wrong command lines.
+- That large rotations and long fractions take seconds, on a dozen fixed command lines.
 - That reading, printing and the approximation finish and don't panic. Their ranges and indexes are
   checked at run time.
