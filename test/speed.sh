@@ -25,7 +25,7 @@ expect_soon '24 plain filters of 30,834 bits' $design --messages "$busy_week" --
 
 # Each of the other ways in which a rotation gets large: periods that all tie, many generations,
 # many messages, and odds with no search.
-expect_soon '168 plain filters of 3,376 bits' $design --messages "$quiet_week" --generations 168
+expect_soon '168 plain filters of 3,374 bits' $design --messages "$quiet_week" --generations 168
 expect_soon '1,440 plain filters of 4,397 bits' $design --messages 100 --generations 1440
 expect_soon '10,080 plain filters of 54 bits' $design --messages 1 --generations 10080
 expect_soon '1 plain filter of 2,875,533 bits' $design --messages 100000
