@@ -1,22 +1,7 @@
 # Notes
 
 ## Open questions about the spec
-- **What is a rotation schedule?** It's taken to be a number of equal filters, called generations,
-  and the number of messages in each period between rotations. The periods repeat. Messages are
-  marked in the newest filter and looked up in all of them, and a rotation clears the oldest.
-- **What is the fullest moment when periods differ?** It's taken to be the moment with the highest
-  false-match odds, which isn't always the one with the most messages.
-- **Do generations share their hash positions?** They're taken to place marks independently, as
-  filters with a seed each do.
-- **What is smallest?** The fewest bits, with no rounding to bytes or words. A tie goes to fewer
-  marks, and then to the plain filter.
-- **May sections differ in size?** They're taken to be equal, with one for each mark. Unequal ones
-  can save a few bits: 73 and not 75 in README.md's first example, where the plain filter has 67.
-- **How large a filter is small?** Everything is exact, so `occupancy` takes a minute for a filter
-  of 10,000 bits, and far longer above that. Rounded chances would be quicker, but wouldn't total
-  exactly one.
-- **Is `--messages 1,500` one count or two?** It's taken to be two periods, as `100,200` would be,
-  and the output says so. Another separator would remove the doubt, but break today's lists.
+None.
 
 ## Rules that must always hold
 1. The odds that I'm given are exact, even when two marks land on the same bit.
@@ -25,8 +10,23 @@
 4. A recommended design fits in my memory, and no smaller one meets my target. I'm only told that
    nothing fits when nothing does.
 5. The familiar approximation never decides what I'm recommended.
+6. A recommended plan never forgets a message within the steps that I asked for, wherever in a
+   period it arrived.
+7. A recommended plan meets my target at every moment, whichever step it starts on.
+8. A recommended plan keeps my limits, and no qualifying plan is smaller. I'm only told that nothing
+   fits when nothing does.
 
 ## Other rules
+- A rotation schedule is a number of equal filters, called generations, and the number of messages
+  in each period between rotations. The periods repeat.
+- The fullest moment is the one with the highest false-match odds, which isn't always the one with
+  the most messages.
+- Generations place their marks independently, as filters with a seed each do.
+- The smallest design has the fewest bits, with no rounding to bytes or words. A tie goes to fewer
+  marks, and then to the plain filter.
+- Sections are equal, with one for each mark.
+- Occupancies are exact, however long that takes.
+- Commas separate periods or steps, so `--messages 1,500` is two of them, and the output says so.
 - Odds that equal the target meet it. A target has to be above 0 and below 1.
 - Bits, marks, messages and generations are each at most 100,000,000, so that their products can't
   overflow. Each number in a target has at most 5,000 digits, and its exponent is at most that size.
@@ -44,3 +44,17 @@
 - `occupancy` leaves out the occupancies that can't happen, and shows a sectioned filter by one of
   its sections.
 - An option that takes a value is refused if it's given twice.
+
+### Plans
+- A plan qualifies if (generations - 1) x period is at least `--remember`, it meets the target
+  whichever step its first period starts on, and it keeps `--max-bits` and `--max-generations`.
+- The smallest plan has the fewest total bits. Ties go to fewer generations, then fewer marks, then
+  plain, then the shorter period. A period may be longer than remembering needs, if that saves bits.
+- The table has the best plan for each number of generations, if it needs fewer total bits than
+  every row above. `--fractions` gives the odds of the last row alone, which is the recommendation.
+- "fullest at" names the first step of the list whose end can have the worst odds. That may be in
+  the middle of a period, if the rest of the period brings no messages.
+- If nothing qualifies, `plan` exits with 1 and gives the largest `--remember` that would fit, with
+  no commas, or says that not even 1 does. As with `design`, it doesn't then say how a list was read.
+- `--remember` is 1 to 100,000,000, `--max-generations` is 2 to 100,000,000, and `--remember` times
+  the busiest step's messages is at most 100,000,000.
