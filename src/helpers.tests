@@ -39,12 +39,15 @@ pub fn enumerated_false_match(filter: Filter, messages: Int) -> Chance {
   fraction(hits, states.size * lookups.size)
 }
 
-// Plays a rotation from empty filters, one message at a time, for long enough that it repeats.
+// Plays a rotation from each start, one message at a time, for long enough that it repeats.
 // Returns the number of messages in each filter at every moment.
 pub fn every_moment(schedule: Schedule) -> List<List<Int>> {
-  var held = List.filled(schedule.generations, 0), moments = List<List<Int>>()
-  for _ in 0..=schedule.generations {
-    for messages in schedule.periods {
+  var moments = List<List<Int>>()
+  size = schedule.periods.size
+  for start in 0..schedule.stride {
+    var held = List.filled(schedule.generations, 0)
+    for turn in 0..(schedule.generations + 1) * size {
+      messages = schedule.periods[(start + turn * schedule.stride) % size]
       _ = held.pop()
       held.insert(0, 0)
       moments.push(held)

@@ -3,13 +3,15 @@
 part proofs/rotation
 
 import ./chance { Chance, any_of, find_likeliest, ratios }
-import ./filter { Count, Filter, Messages, messages_raise_odds }
+import ./filter { Count, Filter, Messages, max_count, messages_raise_odds }
 import ./ratio { Ratio, any_ratio }
 import ./rounding { Side, lies, round }
 
 // `periods` has the number of messages in each period, and repeats forever. `generations` is the
-// number of filters.
-pub data Schedule { periods: List<Messages>, generations: Count } where periods.size >= 1
+// number of filters. A rotation moves `stride` places along the list, and may start at any of the
+// first `stride`, so one schedule can cover several ways for the periods to fall.
+pub data Schedule { periods: List<Messages>, generations: Count, stride: Count = 1 }
+  where periods.size >= 1
 
 // The worst moment of a rotation, which is the end of the period with this index.
 pub data Peak { period: Size, chance: Chance }
@@ -18,8 +20,9 @@ pub data Peak { period: Size, chance: Chance }
 pub data Design { filter: Filter, peak: Peak }
 
 // A rotation from its start, with empty filters, up to some moment. `arrivals` has the number of
-// messages that came in each period so far, and the last period needn't be over.
-pub spec data Run { arrivals: [Messages] }
+// messages that came in each period so far, and the last period needn't be over. `start` is the
+// place of its first period in the schedule.
+pub spec data Run { start: Int, arrivals: [Messages] }
 
 // The number of messages in each filter, newest first.
 pub spec fn Schedule.held_after(self, arrivals: [Messages]) -> [Messages] {
@@ -39,14 +42,20 @@ pub spec fn Schedule.odds_after(self, filter: Filter, run: Run) -> Ratio {
 
 // Whether no period brought more messages than were planned for.
 pub spec fn Schedule.allows(self, run: Run) -> Bool {
-  every turn, messages in run.arrivals { messages <= @periods[turn % @periods.size] }
+  0 <= run.start < @stride
+    and every turn, messages in run.arrivals { messages <= @planned(run.start, turn) }
+}
+
+pub spec fn Schedule.planned(self, start: Int, turn: Int) -> Messages {
+  @periods[(start + turn * @stride).floor_mod(@periods.size)]
 }
 
 // A run in which every planned message came, for long enough that all the filters are in use, up
 // to the end of `period`.
 pub spec fn Schedule.busiest(self, period: Size) -> Run {
-  turns = @generations * @periods.size + period + 1
-  Run { arrivals: range_list(0, turns).map(turn => @periods[turn % @periods.size]) }
+  start = period % @stride
+  turns = @generations * @periods.size + period / @stride + 1
+  Run { start, arrivals: range_list(0, turns).map(turn => @planned(start, turn)) }
 }
 
 // Whether the chance of a false match is within the target at every moment of every run.
@@ -71,14 +80,16 @@ pub spec fn Schedule.is_fullest(self, filter: Filter, peak: Peak) -> Bool {
 // The definitions above play a rotation out. The rest of this file takes a shortcut through
 // `source`, which they mustn't use, or a slip in it would change the claims along with the code.
 
+type Age = Int where 0 <= it <= max_count
+
 // The period that filled the filter which is `age` rotations old during `period`.
-pub fn Schedule.source(self, period: Size, age: Size) -> Size {
+pub fn Schedule.source(self, period: Size, age: Age) -> Size {
   claim result < @periods.size
 
   // That many rotations later, it's `period`.
-  claim (result + age) % @periods.size == period % @periods.size
+  claim (result + age * @stride) % @periods.size == period % @periods.size
 
-  (period - age).floor_mod(@periods.size)
+  (period - age * @stride).floor_mod(@periods.size)
 }
 
 // The chance that any filter matches at the end of a period, given the chance for a filter that
@@ -155,7 +166,8 @@ pub fn Schedule.peak(self, singles: [Chance]) -> Peak {
 
     // A period that only refills what its rotation cleared is no worse than the one before it.
     proof refilling_is_no_worse(self, ratios(singles), period)
-    if singles[period].is_at_most(singles[@source(period, @generations)]) { continue }
+    cleared = singles[@source(period, @generations)]
+    if @source(period, 1) < period and singles[period].is_at_most(cleared) { continue }
 
     chance = @chance_at(singles, period)
     if not chance.is_at_most(worst.chance) { worst = Peak { period, chance } }

@@ -17,6 +17,13 @@ test "one crowded filter can be worse than more messages spread over two" {
   expect schedule.fullest(Filter { layout: :plain, bits: 256, marks: 1 }).period == 1
 }
 
+test "with a stride, the filters hold periods that are that far apart in the list" {
+  filter = Filter { layout: :plain, bits: 64, marks: 2 }
+  expect Schedule { periods: [1, 9, 1, 9], generations: 2, stride: 2 }.fullest(filter).period == 1
+  expect Schedule { periods: [9, 1, 1, 9], generations: 2, stride: 3 }.fullest(filter).period == 3
+}
+
+type Stride = Int where 1 <= it <= 5
 type Few = Int where 0 <= it <= 2
 type Generations = Int where 1 <= it <= 5
 type Periods = List<Few> where 1 <= it.size <= 4
@@ -25,9 +32,10 @@ test "the fullest moment is the worst of a rotation that's played out" (
   layout: Layout,
   periods: Periods,
   generations: Generations,
+  stride: Stride,
 ) {
   filter = Filter { layout, bits: 4, marks: 2 }
-  schedule = Schedule { periods: periods.map(count => Messages(count)), generations }
+  schedule = Schedule { periods: periods.map(count => Messages(count)), generations, stride }
   singles = List.filled_by(3, messages => enumerated_false_match(filter, messages))
   var worst = fraction(0, 1)
   for held in every_moment(schedule) {
@@ -45,9 +53,10 @@ type Singles = List<u8> where 1 <= it.size <= 8
 test "the bounds of each period are close to its chance, on the side that was asked for" (
   hits: Singles,
   generations: ManyGenerations,
+  stride: Stride,
 ) {
   singles = hits.map(count => fraction(count, 3000))
-  schedule = Schedule { periods: hits.map(count => Messages(count)), generations }
+  schedule = Schedule { periods: hits.map(count => Messages(count)), generations, stride }
   (low, high) = (schedule.bounds(singles, :below, 64), schedule.bounds(singles, :above, 64))
   for period in 0..singles.size {
     exact = schedule.chance_at(singles, period)

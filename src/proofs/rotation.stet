@@ -10,7 +10,7 @@ proof fn held_by_age(schedule: Schedule, arrivals: [Messages]) {
   if arrivals.size > 0 { held_by_age(schedule, arrivals[..arrivals.size - 1]) }
 }
 
-proof fn source_counts_back(schedule: Schedule, turn: Int, age: Size) {
+proof fn source_counts_back(schedule: Schedule, turn: Int, age: Age) {
   require age <= turn
   claim schedule.source(turn % schedule.periods.size, age) == (turn - age) % schedule.periods.size
 }
