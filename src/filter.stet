@@ -41,8 +41,8 @@ pub fn Filter.load(self, messages: Messages) -> Size {
   if @layout is :plain { messages * @marks } else { messages }
 }
 
-pub spec fn Filter.false_match_ratio(self, messages: Messages) -> Ratio {
-  claim result.is_chance()
+pub spec fn Filter.false_match_ratio(self, messages: Int) -> Ratio {
+  claim if messages >= 0 { result.is_chance() }
 
   match @layout {
     :plain => match_ratio(@bits, messages * @marks, @marks)
@@ -70,8 +70,8 @@ pub fn Filter.false_match(self, messages: Messages) -> Chance {
   }
 }
 
-pub proof fn messages_raise_odds(filter: Filter, fewer: Messages, more: Messages) {
-  require fewer <= more
+pub proof fn messages_raise_odds(filter: Filter, fewer: Int, more: Int) {
+  require 0 <= fewer <= more
   claim filter.false_match_ratio(fewer).is_at_most(filter.false_match_ratio(more))
 
   if filter.layout is :plain {

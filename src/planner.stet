@@ -1,0 +1,124 @@
+// Chooses a rotation, by sizing a filter for each one that could be the best.
+import ./chance { Chance }
+import ./filter { Count, max_count }
+import ./plan { Plan }
+import ./search { Goal }
+import ./traffic { Traffic }
+
+// A plan with one filter forgets everything at each rotation.
+pub type Generations = Int where 2 <= it <= max_count
+
+// `remember` is a number of steps, and `max_bits` is for all the generations together.
+pub data Request {
+  traffic: Traffic,
+  remember: Count,
+  target: Chance,
+  max_bits: Count,
+  max_generations: Generations,
+} where traffic.can_count(remember)
+
+// Whether the plan keeps the limits and meets the target, however long it remembers.
+pub spec fn Request.allows(self, plan: Plan) -> Bool {
+  plan.filter.bits * plan.generations <= @max_bits
+    and plan.generations <= @max_generations
+    and plan.meets(@traffic, @target)
+}
+
+pub spec fn Request.qualifies(self, plan: Plan) -> Bool {
+  @allows(plan) and plan.reach() >= @remember
+}
+
+// Whether `plan` is `other`, or is to be recommended over it.
+pub spec fn is_as_good(plan: Plan, other: Plan) -> Bool {
+  (total, other_total) =
+    (plan.filter.bits * plan.generations, other.filter.bits * other.generations)
+  if total != other_total { return total < other_total }
+  if plan.generations != other.generations { return plan.generations < other.generations }
+  if plan.filter.marks != other.filter.marks { return plan.filter.marks < other.filter.marks }
+  if plan.filter.layout != other.filter.layout { return plan.filter.layout is :plain }
+  plan.period <= other.period
+}
+
+// Whether one of the plans is as good as `other`, and has no more generations.
+pub spec fn covers(plans: [Plan], other: Plan) -> Bool {
+  any plan in plans {
+    plan.generations <= other.generations and is_as_good(plan, other)
+  }
+}
+
+// Whether each plan has more generations and fewer total bits than those before it.
+pub spec fn each_saves_bits(plans: [Plan]) -> Bool {
+  every at, plan in plans {
+    every earlier in plans[..at] {
+      earlier.generations < plan.generations and plan.total_bits() < earlier.total_bits()
+    }
+  }
+}
+
+// The best plan for each number of generations, if it needs fewer bits than those before it.
+pub fn Request.plans(self) -> List<Plan> {
+  claim terminates
+  claim never panics except ["deep recursion"]
+  claim every plan in result { @qualifies(plan) }
+  claim each_saves_bits(result)
+  claim every other: Plan {
+    if @qualifies(other) { covers(result, other) }
+  }
+
+  // So the last is the best of all, and there's one if any plan qualifies.
+  claim every other: Plan {
+    if @qualifies(other) { result.last() is some(best) and is_as_good(best, other) }
+  }
+
+  @plans_between(2, @max_generations, @max_bits)
+}
+
+// Searches from `fewest` to `most` generations, for plans of at most `limit` bits.
+fn Request.plans_between(self, fewest: Generations, most: Generations, limit: Count) -> List<Plan> {
+  require fewest <= most
+  decreases most - fewest
+
+  if @shortest_period(most) > @longest_period(fewest) { return [] }
+  if fewest == most {
+    best = @best_with(fewest, limit) else return []
+    return [best]
+  }
+
+  middle = (fewest + most) / 2
+  earlier = @plans_between(fewest, middle, limit)
+  to_beat = if earlier.last() is some(plan) { plan.total_bits() - 1 } else { limit }
+  earlier + @plans_between(middle + 1, most, to_beat)
+}
+
+// The shortest period is usually the best, but a longer one can spread bursts over the filters more
+// evenly, or catch fewer of them whole.
+fn Request.best_with(self, generations: Generations, limit: Count) -> Plan? {
+  var best: Plan? = none
+  for period in @shortest_period(generations)..@longest_period(generations) + 1 {
+    schedule = @traffic.schedule(generations, period)
+    max_bits = if best is some(plan) { plan.total_bits() } else { limit }
+    design = Goal { schedule, target: copy @target, max_bits }.advise().recommended else continue
+    found = Plan { filter: design.filter, generations, period }
+    if best is some(plan) and rank(plan) <= rank(found) { continue }
+    best = found
+  }
+
+  best
+}
+
+// Orders plans that have the same number of generations.
+fn rank(plan: Plan) -> (Int, Int, Bool, Int) {
+  (plan.filter.bits, plan.filter.marks, plan.filter.layout is :sectioned, plan.period)
+}
+
+// The shortest period that remembers for long enough.
+fn Request.shortest_period(self, generations: Generations) -> Count {
+  @remember.ceil_div(generations - 1)
+}
+
+// The longest period that's worth trying. With a longer one, either a generation is spare, or every
+// filter just holds more messages than it would with a shorter one.
+fn Request.longest_period(self, generations: Generations) -> Int {
+  if generations == 2 { return @remember }
+  min(@shortest_period(generations - 1), @shortest_period(generations) + @traffic.steps.size) - 1
+}

@@ -1,0 +1,45 @@
+import ./filter { Filter, Messages }
+import ./helpers { fraction }
+
+fn request(take steps: List<Messages>, remember: Count, odds_against: Size) -> Request {
+  Request {
+    traffic: Traffic { steps },
+    remember,
+    target: fraction(1, odds_against),
+    max_bits: max_count,
+    max_generations: max_count,
+  }
+}
+
+// The generations, the period and the total bits of each plan.
+fn outline(wanted: Request) -> List<(Int, Int, Int)> {
+  wanted.plans().map(plan => (Int(plan.generations), Int(plan.period), plan.total_bits()))
+}
+
+test "a plan is listed only if it saves bits" {
+  expect outline(request([1], 24, 1000))
+    == [(2, 24, 766), (3, 12, 609), (4, 8, 564), (5, 6, 550), (7, 4, 539)]
+}
+
+test "the limits are kept, to the bit and to the generation" {
+  wanted = request([1], 24, 1000)
+  expect outline(Request { ..wanted, max_bits: 539 }) == [(7, 4, 539)]
+  expect outline(Request { ..wanted, max_bits: 538 }) == []
+  expect outline(Request { ..wanted, max_bits: 608, max_generations: 6 })
+    == [(4, 8, 564), (5, 6, 550)]
+}
+
+test "traffic with no messages needs two filters of a bit" {
+  expect outline(request([0, 0], max_count, 1000)) == [(2, max_count, 2)]
+}
+
+test "a longer period than remembering needs can take fewer bits" {
+  // Periods of 3 can catch two bursts whole, in 69 bits each. Periods of 4 split every other one.
+  expect request([2, 2, 2, 0, 0, 0], 6, 100).best_with(3, max_count)
+    == Plan { filter: Filter { layout: :plain, bits: 61, marks: 7 }, generations: 3, period: 4 }
+}
+
+test "a tie goes to the shorter period" {
+  // Periods of 7 need the same filter.
+  expect request([1, 1, 1, 1, 1, 0, 0, 0, 0, 0], 10, 100).best_with(3, max_count)?.period == 6
+}
