@@ -21,6 +21,16 @@ fn main() -> u8 {
       if advice.recommended is none { exit_code = no_design }
       report.advice(goal, advice, given.fractions)
     }
+    :plan(given) => {
+      request = given.request()
+      plans = request.plans()
+      if plans.is_empty() {
+        exit_code = no_design
+        report.no_plan(request)
+      } else {
+        report.plans(request.traffic, plans, given.fractions)
+      }
+    }
     :odds(given) => {
       schedule = Schedule { periods: given.messages.counts, generations: given.generations }
       report.odds(given.bits, given.marks, schedule, given.fractions)

@@ -181,6 +181,106 @@ test "ten thousand messages, written with a comma, aren't sized as ten" with sce
   })
 }
 
+test "plan lists each number of generations that saves bits, within the limits" with scenarios {
+  with_tool(() => {
+    free = run_command("plan --target 1e-3 --max-bits 2000 --remember 24")
+    expect free == prints("""
+      Recommended: 7 plain filters of 77 bits, with 11 marks for each message.
+      Rotate every 4 steps. A message is remembered for at least 24 more steps.
+
+      generations  period  layout  bits  marks  total bits  exact odds   approximation  exact/approx
+                2      24  plain    383     11         766  0.000987289  0.000935674    1.055
+                3      12  plain    203     11         609  0.000991665  0.000894388    1.109
+                4       8  plain    141     12         564  0.000996753  0.000840783    1.186
+                5       6  plain    110     11         550  0.000957258  0.000788442    1.214
+                7       4  plain     77     11         539  0.000982095  0.000743765    1.320
+      """)
+
+    limited = run_command("plan --target 1e-3 --max-bits 660 --remember 25 --max-generations 4")
+    expect limited == prints("""
+      Recommended: 4 plain filters of 159 bits, with 11 marks for each message.
+      Rotate every 9 steps. A message is remembered for at least 27 more steps.
+
+      generations  period  layout  bits  marks  total bits  exact odds   approximation  exact/approx
+                3      13  plain    220     11         660  0.000981017  0.000891747    1.100
+                4       9  plain    159     11         636  0.000968812  0.000847633    1.143
+      """)
+  })
+}
+
+test "plan sizes uneven traffic for its worst start, and names the step" with scenarios {
+  with_tool(() => {
+    short = run_command("plan --target 1% --max-bits 2000 --remember 4 --messages 5,0,1,5,3,2")
+    expect short == prints("""
+      Recommended: 3 plain filters of 86 bits, with 7 marks for each message.
+      Rotate every 2 steps. A message is remembered for at least 4 more steps.
+
+      generations  period  layout  bits  marks  total bits  exact odds  approximation  exact/approx  fullest at
+                2       4  plain    148      7         296  0.00990837  0.00933798     1.061         end of step 5
+                3       2  plain     86      7         258  0.00961018  0.00864812     1.111         end of step 1
+
+      The traffic has 6 steps that repeat, and the busiest has 5 messages.
+      """)
+
+    long = run_command("plan --target 0.01 --max-bits 2000 --remember 9 --messages 3,5,3,5,0,2")
+    expect long == prints("""
+      Recommended: 4 plain filters of 146 bits, with 7 marks for each message.
+      Rotate every 3 steps. A message is remembered for at least 9 more steps.
+
+      generations  period  layout  bits  marks  total bits  exact odds  approximation  exact/approx  fullest at
+                2       9  plain    312      7         624  0.00994105  0.00965863     1.029         end of step 1
+                3       5  plain    199      8         597  0.00979873  0.00925657     1.059         end of step 4
+                4       3  plain    146      7         584  0.00985394  0.00925430     1.065         end of step 1
+
+      The traffic has 6 steps that repeat, and the busiest has 5 messages.
+      """)
+  })
+}
+
+test "plan gives the fraction of the recommendation alone" with scenarios {
+  with_tool(() => {
+    result = run_command("plan --target 1/10 --max-bits 100 --remember 2 --fractions")
+    expect result == prints("""
+      Recommended: 3 plain filters of 9 bits, with 3 marks for each message.
+      Rotate every 1 step. A message is remembered for at least 2 more steps.
+
+      generations  period  layout  bits  marks  total bits  exact odds  approximation  exact/approx
+                2       2  plain     14      3          28  0.0965541   0.0829033      1.165
+                3       1  plain      9      3          27  0.0841459   0.0667893      1.260
+
+      plain: 17324887931065/205891132094649
+      """)
+  })
+}
+
+test "plan refuses what's outside its limits, and what design refuses" with scenarios {
+  with_tool(() => {
+    plan = "plan --target 1e-3 --max-bits 2000"
+    for bad in ["0", "100000001"] {
+      expect run_command("{plan} --remember {bad}") == refuses("--remember must be 1 to 100000000")
+    }
+
+    for bad in ["1", "100000001"] {
+      expect run_command("{plan} --remember 24 --max-generations {bad}")
+        == refuses("--max-generations must be 2 to 100000000")
+    }
+
+    expect run_command("{plan} --remember 25000000 --messages 1,4").exit_code == 1
+    expect run_command("{plan} --remember 25000001 --messages 1,4")
+      == refuses("--remember times the busiest step's --messages can't be more than 100000000")
+
+    for shared in [
+      "--target 1 --max-bits 9 --messages 1",
+      "--target 1% --max-bits 0 --messages 1",
+      "--target 1% --max-bits 9 --messages 10,000",
+      "--target 1% --max-bits 9 --messages 1 --messages 2",
+    ] {
+      refusal = run_command("design {shared}")
+      expect refusal.exit_code == 2 and run_command("plan --remember 1 {shared}") == refusal
+    }
+  })
+}
+
 // The tests below draw a command line, and check all that's printed against the model.
 
 type Bits = Int where 1 <= it <= 40

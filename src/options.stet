@@ -1,12 +1,15 @@
 // The command line. The comments on cases and fields are its help.
 import cli
 import ./chance { Chance }
-import ./filter { Count, Layout, Messages, can_build }
+import ./filter { Count, Layout, Messages, can_build, max_count }
 import ./notation
+import ./planner { Generations, Request }
+import ./traffic { Traffic, can_count }
 
 // Exact false-match odds for small Bloom filters.
 pub type Command =
   | design(DesignOptions)        // find the smallest filters that meet an error target
+  | plan(PlanOptions)            // choose the rotation too, for how long to remember a message
   | odds(OddsOptions)            // compare plain and sectioned filters of a given size
   | occupancy(OccupancyOptions)  // list the chance of each number of set bits
 
@@ -22,6 +25,34 @@ pub data DesignOptions {
 
 DesignOptions is cli.Cli {
   target as "--target CHANCE", messages as "--messages N[,N...]"
+}
+
+pub data PlanOptions {
+  target: Target,  // the highest chance of a false match, such as 0.001, 0.1% or 1/1000
+  max_bits: Count,  // the memory limit, for all the filters together
+  remember: Count,  // steps after its own that a message has to be remembered for
+  messages: Periods = Periods { counts: [1] },  // the most in each step, or a repeating list
+  max_generations: Generations?,  // the most filters to use at once
+  fractions: Bool,  // also print the recommendation's odds as an exact fraction
+}
+  where can_count(messages.counts, remember),
+    "--remember times the busiest step's --messages can't be more than 100000000"
+
+PlanOptions is cli.Cli {
+  target as "--target CHANCE",
+  remember as "--remember R",
+  messages as "--messages N[,N...]",
+  max_generations as "--max-generations G"
+}
+
+pub fn PlanOptions.request(self) -> Request {
+  Request {
+    traffic: Traffic { steps: @messages.counts },
+    remember: @remember,
+    target: @target.chance,
+    max_bits: @max_bits,
+    max_generations: @max_generations else max_count,  // No more could fit, at a bit each.
+  }
 }
 
 pub data OddsOptions {

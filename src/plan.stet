@@ -12,7 +12,7 @@ pub data Plan { filter: Filter, generations: Count, period: Period }
 pub fn Plan.total_bits(self) -> Int { @filter.bits * @generations }
 
 // The number of steps after its own that a message is sure to be remembered for.
-pub spec fn Plan.reach(self) -> Int { (@generations - 1) * @period }
+pub fn Plan.reach(self) -> Int { (@generations - 1) * @period }
 
 // An app from its start, with empty filters, up to some moment. It began at step `start` of the
 // traffic, `arrivals` has the messages of each step so far, and the last step needn't be over.

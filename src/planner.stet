@@ -3,7 +3,7 @@ import ./chance { Chance }
 import ./filter { Count, max_count }
 import ./plan { Plan }
 import ./search { Goal }
-import ./traffic { Traffic }
+import ./traffic { Traffic, can_count }
 
 // A plan with one filter forgets everything at each rotation.
 pub type Generations = Int where 2 <= it <= max_count
@@ -15,7 +15,7 @@ pub data Request {
   target: Chance,
   max_bits: Count,
   max_generations: Generations,
-} where traffic.can_count(remember)
+} where can_count(traffic.steps, remember)
 
 // Whether the plan keeps the limits and meets the target, however long it remembers.
 pub spec fn Request.allows(self, plan: Plan) -> Bool {

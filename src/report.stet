@@ -6,8 +6,11 @@ import ./chance { Chance, nat }
 import ./filter { Count, Filter, Layout, Messages, can_build }
 import ./notation
 import ./occupancy { count_placements }
+import ./plan { Plan }
+import ./planner { Request }
 import ./rotation { Design, Schedule }
 import ./search { Advice, Goal }
+import ./traffic { Traffic }
 
 pub fn advice(goal: Goal, found: Advice, with_fractions: Bool) -> Text {
   best = found.recommended
@@ -37,12 +40,53 @@ fn recommendation(filter: Filter, generations: Count) -> Text {
   "Recommended: {filters} of {bits}, with {marks} for each message.\n"
 }
 
+fn schedule_note(schedule: Schedule) -> Text { list_note("schedule", "periods", schedule.periods) }
+
 // Says how a list was read, since 1,500 may have been meant as one count.
-fn schedule_note(schedule: Schedule) -> Text {
-  if schedule.periods.size == 1 { return "" }
-  most = schedule.periods.max() else panic("a schedule has a period")
+fn list_note(name: Str, parts: Str, counts: [Messages]) -> Text {
+  if counts.size == 1 { return "" }
+  most = counts.max() else panic("a list has a count")
   busiest = most.with_noun("message", "messages")
-  "The schedule has {schedule.periods.size} periods that repeat, and the busiest has {busiest}.\n"
+  "The {name} has {counts.size} {parts} that repeat, and the busiest has {busiest}.\n"
+}
+
+// The last of the plans is the recommendation.
+pub fn plans(traffic: Traffic, found: [Plan], with_fractions: Bool) -> Text {
+  require not found.is_empty()
+
+  var lines: List<List<Text>> = [["generations", "period"]], designs = List<Design>()
+  lines[0].extend(design_headings)
+  steps_differ = traffic.steps.size > 1
+  if steps_differ { lines[0].push("fullest at") }
+
+  for plan in found {
+    schedule = traffic.schedule(plan.generations, plan.period)
+    design = Design { filter: plan.filter, peak: schedule.fullest(plan.filter) }
+    var cells: List<Text> = ["{plan.generations}", "{plan.period}"]
+    cells.append(design_cells(design, schedule))
+    step = traffic.first_as_full(plan.period, design.peak.period)
+    if steps_differ { cells.push("end of step {step + 1}") }
+    lines.push(cells)
+    designs.push(design)
+  }
+
+  best = found[found.size - 1]
+  paragraphs([
+    recommendation(best.filter, best.generations) + rotation_note(best),
+    unicode.format_table(lines, [:right, :right, :left, :right, :right, :right]),
+    list_note("traffic", "steps", traffic.steps),
+    if with_fractions { fractions(designs.last_items(1)) } else { "" },
+  ])
+}
+
+fn rotation_note(plan: Plan) -> Text {
+  period = plan.period.with_noun("step", "steps")
+  reach = plan.reach().with_noun("more step", "more steps")
+  "Rotate every {period}. A message is remembered for at least {reach}.\n"
+}
+
+pub fn no_plan(request: Request) -> Text {
+  "No plan meets the target within {request.max_bits.with_noun("bit", "bits")}.\n"
 }
 
 pub fn odds(bits: Count, marks: Count, schedule: Schedule, with_fractions: Bool) -> Text {
@@ -91,29 +135,35 @@ fn occupancy_line(label: Str, count: Nat, placements: Nat, with_fractions: Bool)
 }
 
 fn comparison(designs: [Design], schedule: Schedule) -> Text {
-  var lines: List<List<Text>> = [
-    ["layout", "bits", "marks", "total bits", "exact odds", "approximation", "exact/approx"],
-  ]
+  var lines: List<List<Text>> = [design_headings]
   periods_differ = schedule.periods.size > 1
   if periods_differ { lines[0].push("fullest at") }
 
   for design in designs {
-    Design { filter, peak } = design
-    estimate = approximation.estimate(filter, schedule, peak.period)
-    var cells: List<Text> = [
-      filter.layout.name,
-      "{filter.bits}",
-      "{filter.marks}",
-      "{filter.bits * schedule.generations}",
-      notation.rounded(peak.chance),
-      notation.rounded(estimate),
-      times_as_likely(peak.chance, estimate),
-    ]
-    if periods_differ { cells.push("end of period {peak.period + 1}") }
+    var cells = design_cells(design, schedule)
+    if periods_differ { cells.push("end of period {design.peak.period + 1}") }
     lines.push(cells)
   }
 
   unicode.format_table(lines, [:left, :right, :right, :right])
+}
+
+const design_headings: List<Text> = [
+  "layout", "bits", "marks", "total bits", "exact odds", "approximation", "exact/approx",
+]
+
+fn design_cells(design: Design, schedule: Schedule) -> List<Text> {
+  Design { filter, peak } = design
+  estimate = approximation.estimate(filter, schedule, peak.period)
+  [
+    filter.layout.name,
+    "{filter.bits}",
+    "{filter.marks}",
+    "{filter.bits * schedule.generations}",
+    notation.rounded(peak.chance),
+    notation.rounded(estimate),
+    times_as_likely(peak.chance, estimate),
+  ]
 }
 
 fn times_as_likely(exact: Chance, estimate: Chance) -> Text {

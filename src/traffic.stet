@@ -5,15 +5,15 @@ import ./rotation { Schedule }
 // `steps` has the most messages that arrive in each step, and repeats forever.
 pub data Traffic { steps: List<Messages> } where steps.size >= 1
 
-pub fn Traffic.busiest(self) -> Messages { @steps.max() else panic("traffic has a step") }
-
 // Whether the messages of any `length` steps in a row are few enough to count.
-pub fn Traffic.can_count(self, length: Count) -> Bool { length * @busiest() <= max_count }
+pub fn can_count(steps: [Messages], length: Count) -> Bool {
+  steps.all(messages => length * messages <= max_count)
+}
 
 // The schedule of a rotation that may start on any step. Each of its periods is the one that ends
 // with the step at that index.
 pub fn Traffic.schedule(self, generations: Count, period: Count) -> Schedule {
-  require @can_count(period)
+  require can_count(@steps, period)
 
   periods = List.filled_by(@steps.size, last => @messages_in(period, last))
   Schedule { periods, generations, stride: period }
@@ -21,7 +21,7 @@ pub fn Traffic.schedule(self, generations: Count, period: Count) -> Schedule {
 
 // The messages in the `length` steps that end with `last`.
 fn Traffic.messages_in(self, length: Count, last: Size) -> Messages {
-  require @can_count(length)
+  require can_count(@steps, length)
 
   if length <= @steps.size { return @add_up(length, last) }
   length / @steps.size * @add_up(@steps.size, last) + @add_up(length % @steps.size, last)

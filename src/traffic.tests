@@ -8,7 +8,7 @@ test "a period holds the steps that lead up to its last, around the end of the l
 
 test "a period may be as long as its messages can be counted" {
   traffic = Traffic { steps: [4, 1] }
-  expect traffic.can_count(25_000_000) and not traffic.can_count(25_000_001)
+  expect can_count(traffic.steps, 25_000_000) and not can_count(traffic.steps, 25_000_001)
   expect traffic.schedule(2, 24_999_999).periods == [62_499_999, 62_499_996]
 }
 
