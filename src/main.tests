@@ -253,6 +253,28 @@ test "plan gives the fraction of the recommendation alone" with scenarios {
   })
 }
 
+test "when no plan qualifies, plan says how much could be remembered" with scenarios {
+  with_tool(() => {
+    expect run_command("plan --target 1e-3 --max-bits 500 --remember 24") == CommandResult {
+      exit_code: 1,
+      stdout: "No plan meets the target within 500 bits.\nThe most that fits is --remember 21.\n",
+    }
+
+    expect run_command("plan --target 1e-3 --max-bits 20 --remember 5 --messages 2")
+      == CommandResult {
+        exit_code: 1,
+        stdout: "No plan meets the target within 20 bits.\nNot even --remember 1 fits.\n",
+      }
+
+    // The number can be typed back in, and the cap on generations counts too.
+    capped = "plan --target 1/2 --max-bits 6000 --max-generations 2"
+    expect run_command("{capped} --remember 5000").stdout.lines()
+      == ["No plan meets the target within 6,000 bits.", "The most that fits is --remember 1168."]
+    expect run_command("{capped} --remember 1168").exit_code == 0
+    expect run_command("{capped} --remember 1169").exit_code == 1
+  })
+}
+
 test "plan refuses what's outside its limits, and what design refuses" with scenarios {
   with_tool(() => {
     plan = "plan --target 1e-3 --max-bits 2000"

@@ -73,6 +73,31 @@ pub fn Request.plans(self) -> List<Plan> {
   @plans_between(2, @max_generations, @max_bits)
 }
 
+// For a request that no plan qualifies for, the most steps that one could remember, or else 0.
+pub fn Request.most_that_fits(self) -> Size {
+  proved require every plan: Plan { not @qualifies(plan) }
+  claim terminates
+  claim never panics except ["deep recursion"]
+  claim result == 0 or any plan: Plan { @allows(plan) and plan.reach() >= result }
+  claim every plan: Plan {
+    if @allows(plan) { plan.reach() <= result }
+  }
+
+  var fits = 0, too_many = @remember
+  while too_many - fits > 1 {
+    decreases too_many - fits
+
+    remember = (fits + too_many) / 2
+    if Request { ..self, remember }.plans().is_empty() {
+      too_many = remember
+    } else {
+      fits = remember
+    }
+  }
+
+  fits
+}
+
 // Searches from `fewest` to `most` generations, for plans of at most `limit` bits.
 fn Request.plans_between(self, fewest: Generations, most: Generations, limit: Count) -> List<Plan> {
   require fewest <= most

@@ -7,7 +7,6 @@ import ./filter { Count, Filter, Layout, Messages, can_build }
 import ./notation
 import ./occupancy { count_placements }
 import ./plan { Plan }
-import ./planner { Request }
 import ./rotation { Design, Schedule }
 import ./search { Advice, Goal }
 import ./traffic { Traffic }
@@ -85,8 +84,10 @@ fn rotation_note(plan: Plan) -> Text {
   "Rotate every {period}. A message is remembered for at least {reach}.\n"
 }
 
-pub fn no_plan(request: Request) -> Text {
-  "No plan meets the target within {request.max_bits.with_noun("bit", "bits")}.\n"
+pub fn no_plan(max_bits: Count, most_that_fits: Size) -> Text {
+  refusal = "No plan meets the target within {max_bits.with_noun("bit", "bits")}.\n"
+  if most_that_fits == 0 { return refusal + "Not even --remember 1 fits.\n" }
+  refusal + "The most that fits is --remember {most_that_fits}.\n"
 }
 
 pub fn odds(bits: Count, marks: Count, schedule: Schedule, with_fractions: Bool) -> Text {
