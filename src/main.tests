@@ -1,7 +1,7 @@
 // These tests run the real main on a simulated machine.
 import server/scenarios { CommandResult, run_command }
 import ./fractions { Form, Fraction, read_fraction, whole }
-import ./model { Few, Shape, Traffic }
+import ./model { Choice, Few, Instant, Shape, Traffic, Wish }
 
 fn with_tool(scene: fn()) { scenarios.run(main, autostart: false, scene) }
 
@@ -321,11 +321,16 @@ fn number(text: Str) -> F64 { text.to_float() else panic("it isn't a number") }
 fn expect_row(output: Str, shape: Shape, traffic: Traffic, with_fractions: Bool) {
   worst = traffic.worst(shape)
   cells = line_of(output, shape.layout) else panic("a row is missing")
-  expect cells[..3].join(" ") == "{shape.bits} {shape.marks} {shape.bits * traffic.generations}"
-  expect worst.odds.is_printed_as(cells[3])
+  expect_figures(cells, shape, traffic.generations, worst)
   expect cells[6..].join(" ")
     == if traffic.periods.size > 1 { "end of period {worst.period}" } else { "" }
+  expect_fraction(output, shape, worst, with_fractions)
+}
 
+// Checks the six cells that follow a row's layout.
+fn expect_figures(cells: [Text], shape: Shape, generations: Int, worst: Instant) {
+  expect cells[..3].join(" ") == "{shape.bits} {shape.marks} {shape.bits * generations}"
+  expect worst.odds.is_printed_as(cells[3])
   if worst.odds.top.is_zero() {
     expect cells[4] == "0" and cells[5] == "-"
   } else {
@@ -335,7 +340,9 @@ fn expect_row(output: Str, shape: Shape, traffic: Traffic, with_fractions: Bool)
     expect (number(cells[5]) * approximation / number(cells[3]) - 1.0).abs() <= 0.00051
     expect cells[4] != "1" and cells[5] != "1"
   }
+}
 
+fn expect_fraction(output: Str, shape: Shape, worst: Instant, with_fractions: Bool) {
   written = line_of(output, "{shape.layout}:")
   expect (written is not none) == with_fractions
   if written is some(words) {
@@ -529,4 +536,99 @@ test "design tells a filter's own odds from a target that's a hair below them" (
     expect expect_design("{odds.top}/{odds.bottom}", odds, max_bits, traffic, true) is not none
     _ = expect_design("{just_below.top}/{just_below.bottom}", just_below, max_bits, traffic, true)
   })
+}
+
+// Runs plan, and returns the total bits that it recommends.
+fn expect_plan(wish: Wish, remember: Int, with_fractions: Bool) -> Int? {
+  command = "plan --target {wish.target.top}/{wish.target.bottom} --max-bits {wish.max_bits}"
+    + " --remember {remember} --max-generations {wish.max_generations}"
+    + " --messages {wish.steps.map(count => "{count}").join(",")}"
+  rows = wish.choices(remember)
+  best = rows.last() else {
+    expect run_command(command) == CommandResult { exit_code: 1, stdout: no_plan(wish, remember) }
+    return none
+  }
+
+  output = output_of(command, with_fractions)
+  Choice { shape, rotation } = best
+  expect read_recommendation(output) == (rotation.generations, shape)
+  expect output.lines()[1]
+    == "Rotate every {rotation.period.with_noun("step", "steps")}. A message"
+      + " is remembered for at least {rotation.remembers().with_noun("more step", "more steps")}."
+  expect_fraction(output, shape, shape.worst_of(rotation.step_ends(wish.steps)), with_fractions)
+
+  has_list = wish.steps.size > 1
+  expect output.lines().size == 4 + rows.size + 2 * (Int(has_list) + Int(with_fractions))
+  for row in rows {
+    worst = row.shape.worst_of(row.rotation.step_ends(wish.steps))
+    cells = line_of(output, "{row.rotation.generations}") else panic("a row is missing")
+    expect cells[..2].join(" ") == "{row.rotation.period} {row.shape.layout}"
+    expect_figures(cells[2..], row.shape, row.rotation.generations, worst)
+    expect cells[8..].join(" ") == if has_list { "end of step {worst.period}" } else { "" }
+  }
+
+  rotation.generations * shape.bits
+}
+
+fn no_plan(wish: Wish, remember: Int) -> Text {
+  refusal = "No plan meets the target within {wish.max_bits.with_noun("bit", "bits")}.\n"
+  for fewer in reverse 1..remember {
+    if wish.choices(fewer).is_empty() { continue }
+    return refusal + "The most that fits is --remember {fewer}.\n"
+  }
+
+  refusal + "Not even --remember 1 fits.\n"
+}
+
+type Arrivals = Int where 0 <= it <= 2
+type Steps = List<Arrivals> where 1 <= it.size <= 5
+type Remember = Int where 1 <= it <= 6
+type Spare = Int where 0 <= it <= 5
+type OddsAgainst = Int where 2 <= it <= 12
+
+test "plan prints the model's plans, also at the very edge of the memory" (
+  steps: Steps,
+  remember: Remember,
+  odds_against: OddsAgainst,
+  unused_generations: Spare,
+  with_fractions: Bool,
+) with scenarios {
+  wish = Wish {
+    steps: steps.map(count => Int(count)),
+    target: Fraction { top: whole(1), bottom: whole(odds_against) },
+    max_bits: 56,
+    max_generations: 7 - unused_generations,
+  }
+
+  with_tool(() => {
+    needed = expect_plan(wish, remember, with_fractions) else return
+    expect expect_plan(Wish { ..wish, max_bits: needed }, remember, false) == needed
+    expect expect_plan(Wish { ..wish, max_bits: needed - 1 }, remember, false) is none
+  })
+}
+
+test "plan recommends a longer period than remembering needs, if it's smaller" with scenarios {
+  steps = List.filled(5, 1) + List.filled(7, 0)
+  wish = Wish {
+    steps,
+    target: Fraction { top: whole(1), bottom: whole(4) },
+    max_bits: 64,
+    max_generations: 3,
+  }
+
+  expect wish.choices(14).last()?.rotation.period == 8
+  with_tool(() => { _ = expect_plan(wish, 14, false) })
+}
+
+// With 0,0,1,1, the worst period ends with step 2, but its odds are there by the end of step 1.
+test "plan names the first step with the worst odds, even inside a period" with scenarios {
+  wish = Wish {
+    steps: [each(0, 1), each(0, 1), each(0, 1), each(0..3)],
+    target: Fraction { top: whole(1), bottom: whole(4) },
+    max_bits: 56,
+    max_generations: 4,
+  }
+
+  remember = each(2, 3)
+  with_tool(() => { expect expect_plan(wish, remember, false) is not none })
 }

@@ -112,3 +112,110 @@ pub fn Traffic.smallest(self, layout: Str, target: Fraction, max_bits: Int) -> S
 
   none
 }
+
+// A way to rotate, for traffic that comes in steps.
+pub data Rotation { generations: Int, period: Int }
+
+// The end of a step, which counts from 1, with the number of messages in each filter.
+pub data StepEnd { step: Int, held: List<Int> }
+
+// Plays the rotation from each start, with empty filters, for long enough that it repeats.
+pub fn Rotation.step_ends(self, steps: [Int]) -> List<StepEnd> {
+  var ends = Set<StepEnd>()
+  for start in 0..steps.size {
+    var held = List.filled(@generations, 0)
+    for time in 0..(@generations + steps.size) * @period {
+      if time % @period == 0 {
+        _ = held.pop()
+        held.insert(0, 0)
+      }
+
+      step = (start + time) % steps.size
+      held[0] += steps[step]
+      ends.add(StepEnd { step: step + 1, held })
+    }
+  }
+
+  ends.keys()
+}
+
+// Follows a message from each step of a period to the rotation that clears it, and returns the
+// fewest steps after its own that any lasts through.
+pub fn Rotation.remembers(self) -> Int {
+  lives = List.filled_by(@period, arrived => {
+    var time = arrived, rotations = 0
+    while rotations < @generations {
+      time += 1
+      if time % @period == 0 { rotations += 1 }
+    }
+
+    time - 1 - arrived
+  })
+
+  lives.min() else panic("a period has a step")
+}
+
+// The first of the worst moments, whose `period` is its step.
+pub fn Shape.worst_of(self, ends: [StepEnd]) -> Instant {
+  var worst: Instant? = none
+  for end in ends.sorted_by(each_end => each_end.step) {
+    odds = any_hit(end.held.map(count => @odds(count)))
+    if worst is some(earlier) and odds.is_at_most(earlier.odds) { continue }
+    worst = Instant { period: end.step, held: end.held, odds }
+  }
+
+  worst else panic("there's a step")
+}
+
+pub data Choice { shape: Shape, rotation: Rotation }
+
+pub data Wish { steps: List<Int>, target: Fraction, max_bits: Int, max_generations: Int }
+
+// The rows of plan's table.
+pub fn Wish.choices(self, remember: Int) -> List<Choice> {
+  var rows = List<Choice>(), limit = @max_bits
+  for generations in 2..=@max_generations {
+    row = @best(generations, remember, limit) else continue
+    limit = row.shape.bits * generations - 1
+    rows.push(row)
+  }
+
+  rows
+}
+
+// Tries every filter in order, with every period up to well past those that the program tries.
+fn Wish.best(self, generations: Int, remember: Int, limit: Int) -> Choice? {
+  rotations = List
+    .filled_by(remember + @steps.size, at => Rotation { generations, period: at + 1 })
+    .filter(rotation => rotation.remembers() >= remember)
+  played = rotations.map(rotation => rotation.step_ends(@steps))
+  for bits in 1..=limit / generations {
+    for marks in 1..=bits {
+      for layout in ["plain", "sectioned"] {
+        shape = Shape { layout, bits, marks }
+        if not shape.exists() { continue }
+        singles = shape.odds_up_to(@target)
+        if played.find_where(ends => ends.all(end => @is_met(singles, end))) is some(at) {
+          return Choice { shape, rotation: rotations[at] }
+        }
+      }
+    }
+  }
+
+  none
+}
+
+// The odds with no messages, then one, and so on for as long as they meet the target.
+fn Shape.odds_up_to(self, target: Fraction) -> List<Fraction> {
+  var singles = List<Fraction>()
+  loop {
+    odds = @odds(singles.size)
+    if not odds.is_at_most(target) { return singles }
+    singles.push(odds)
+  }
+}
+
+fn Wish.is_met(self, singles: [Fraction], end: StepEnd) -> Bool {
+  end.held.all(count => count < singles.size)
+    and any_hit(end.held.map(count => singles[count])).is_at_most(@target)
+}
