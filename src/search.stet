@@ -1,9 +1,9 @@
 // Finds the smallest filter that meets a target. Only exact odds accept a filter. Others are
 // skipped only when a proved floor under their exact odds is already above the target.
 import ./chance { Chance, ratios }
+import ./close
 import ./family { Family }
 import ./filter { Count, Filter, Layout, can_build }
-import ./floor
 import ./rotation { Design, Schedule }
 import ./rounding
 
@@ -159,7 +159,7 @@ fn Goal.check(self, filter: Filter) -> Design? {
   claim if result is some(design) { design.filter == filter and @is_met_by(design) }
 
   // Exact odds are slow, and a floor that's this close turns away nearly all that would fail.
-  floors = @schedule.periods.map(messages => floor.under_false_match(filter, messages, @places()))
+  floors = @schedule.periods.map(messages => close.false_match(filter, messages, :below, @places()))
   if @period_above_target(floors) is some(period) {
     prove not @accepts(filter) by {
       if @accepts(filter) {
@@ -220,4 +220,4 @@ fn Goal.period_above_target(self, singles: [Chance]) -> Size? {
 }
 
 // Rounding has to stay far below the target. Too few places would cost time, and nothing else.
-fn Goal.places(self) -> floor.Places { @target.total.bit_length() + rounding.spare_places }
+fn Goal.places(self) -> close.Places { @target.total.bit_length() + rounding.spare_places }

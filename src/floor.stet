@@ -1,153 +1,0 @@
-// A close floor under one filter's exact odds, in short numbers, however many messages it holds.
-import big { Nat }
-import ./chance { Chance, nat, power }
-import ./filter { Count, Filter, Messages }
-import ./occupancy { match_ratio, matches }
-import ./ratio { Ratio }
-import ./rounding { Side }
-
-// Half of a Size's range, which leaves room to add a place for each probe.
-pub type Places = Int where 0 <= it <= 1 << 55
-
-// More binary `places` bring the floor closer.
-pub fn under_false_match(filter: Filter, messages: Messages, places: Places) -> Chance {
-  claim result.ratio().is_at_most(filter.false_match_ratio(messages))
-
-  match filter.layout {
-    :plain => under_match(filter.bits, messages * filter.marks, filter.marks, places)
-    :sectioned => {
-      section = under_match(filter.bits / filter.marks, messages, 1, places)
-      floor = rounding.repeated(section, filter.marks, :below, places)
-      spec exact = match_ratio(filter.bits / filter.marks, messages, 1)
-      proof ratio.repeated_grows(section.ratio(), exact, filter.marks)
-      floor
-    }
-  }
-}
-
-// This takes the differences that `occupancy.match_chance` does, but of rounded shares of the
-// placements, and not of their counts. Each share is rounded the opposite way to its neighbors, so
-// a difference stays on the side of its first term.
-fn under_match(bits: Size, marks: Size, probes: Count, places: Places) -> Chance {
-  require bits >= 1, probes <= bits
-  claim result.ratio().is_at_most(match_ratio(bits, marks, probes))
-
-  // Each probe may double the error.
-  wide = places + probes
-  spec scale = big.power(2, wide)
-  var shares = List<Nat>()
-  for fewer in 0..probes + 1 {
-    invariant every at, share in shares { stands_for(share.value(), scale, bits, marks, at, 0) }
-
-    shares.push(share_avoiding(bits, marks, fewer, wide))
-  }
-
-  for done in 0..probes {
-    // Every share stays on its side, so the first ends up below the exact odds.
-    invariant every at, share in shares { stands_for(share.value(), scale, bits, marks, at, done) }
-
-    add_probe(edit shares, bits, proof_only(marks), proof_only(done), proof_only(wide))
-  }
-
-  proof first_share_is_floor(shares[0].value(), scale, bits, marks, probes)
-  Chance(shares[0], nat(1).shl(wide).mul(power(nat(bits), probes)))
-}
-
-fn side_of(fewer: Size) -> Side {
-  if fewer % 2 == 0 { :below } else { :above }
-}
-
-// Whether `share / scale` is on its side of the matches for each placement, in an array that's
-// shorter by `fewer`.
-spec fn stands_for(share: Int, scale: Int, bits: Int, marks: Int, fewer: Int, probes: Int) -> Bool {
-  (rough, exact) = (share * bits.power(marks), matches(bits - fewer, marks, probes) * scale)
-  if fewer % 2 == 0 { rough <= exact } else { exact <= rough }
-}
-
-// The share of the placements that avoid the last few bits, out of `2^places`.
-fn share_avoiding(bits: Size, marks: Size, fewer: Size, places: Size) -> Nat {
-  require bits >= 1, fewer <= bits
-  claim stands_for(result.value(), big.power(2, places), bits, marks, fewer, 0)
-
-  side = side_of(fewer)
-  once = Chance(nat(bits - fewer), nat(bits))
-  always = rounding.repeated(once, marks, side, places)
-  rounded = rounding.round(always, side, places)
-  prove rounding.lies(side, rounded.ratio(), once.ratio().repeated(marks))
-  proof occupancy.ways_total(bits - fewer, marks)
-  rounded.hits
-}
-
-fn add_probe(
-  edit shares: List<Nat>,
-  bits: Size,
-  marks: ProofOnly<Size>,
-  done: ProofOnly<Size>,
-  places: ProofOnly<Size>,
-) {
-  require 1 <= shares.size <= bits + 1
-  spec scale = big.power(2, places)
-  proved require every at, share in shares {
-    stands_for(share.value(), scale, bits, marks, at, done)
-  }
-
-  claim shares.size == old shares.size - 1
-  claim every at, share in shares { stands_for(share.value(), scale, bits, marks, at, done + 1) }
-
-  for fewer in 0..shares.size - 1 {
-    invariant every at, share in shares {
-      stands_for(share.value(), scale, bits, marks, at, if at < fewer { done + 1 } else { done })
-    }
-
-    proof difference_keeps_side(
-      shares[fewer].value(),
-      shares[fewer + 1].value(),
-      scale,
-      bits,
-      marks,
-      fewer,
-      done,
-    )
-
-    // Rounding may take a tiny difference below zero, where no real one is.
-    on_one_bit = shares[fewer].checked_sub(shares[fewer + 1]) else Nat.zero()
-    shares[fewer] = on_one_bit.mul(nat(bits - fewer))
-  }
-
-  _ = shares.pop()
-}
-
-proof fn difference_keeps_side(
-  share: Int,
-  next: Int,
-  scale: Int,
-  bits: Int,
-  marks: Int,
-  fewer: Int,
-  probes: Int,
-) {
-  require 0 <= fewer < bits, marks >= 0, probes >= 0, scale >= 1
-  require stands_for(share, scale, bits, marks, fewer, probes),
-    stands_for(next, scale, bits, marks, fewer + 1, probes)
-  claim stands_for(max(share - next, 0) * (bits - fewer), scale, bits, marks, fewer, probes + 1)
-
-  occupancy.one_more_probe(bits - fewer, marks, probes)
-  rough = max(share - next, 0) * bits.power(marks)
-  exact = (matches(bits - fewer, marks, probes) - matches(bits - fewer - 1, marks, probes)) * scale
-  if fewer % 2 == 0 {
-    ratio.product_grows(rough, bits - fewer, exact, bits - fewer)
-  } else {
-    ratio.product_grows(exact, bits - fewer, rough, bits - fewer)
-  }
-}
-
-proof fn first_share_is_floor(share: Int, scale: Int, bits: Int, marks: Int, probes: Int) {
-  require bits >= 1, marks >= 0, probes >= 0, scale >= 1, share >= 0
-  require stands_for(share, scale, bits, marks, 0, probes)
-
-  spec floor = Ratio { hits: share, total: scale * bits.power(probes) }
-  claim floor.is_at_most(match_ratio(bits, marks, probes))
-  claim floor.is_chance()
-
-  power_of_sum(bits, marks, probes)
-}
