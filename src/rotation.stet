@@ -6,6 +6,7 @@ import ./chance { Chance, any_of, find_likeliest, ratios }
 import ./filter { Count, Filter, Messages, max_count, messages_raise_odds }
 import ./ratio { Ratio, any_ratio }
 import ./rounding { Side, lies, round }
+import ./singles { Singles }
 
 // `periods` has the number of messages in each period, and repeats forever. `generations` is the
 // number of filters. A rotation moves `stride` places along the list, and may start at any of the
@@ -124,56 +125,57 @@ pub spec fn Schedule.is_peak(self, singles: [Ratio], peak: Peak) -> Bool {
     }
 }
 
-// The moment at which a new message is likeliest to look like a duplicate.
+// The moment at which a new message is likeliest to look like a duplicate. Of equally bad periods,
+// this returns the first.
 pub fn Schedule.fullest(self, filter: Filter) -> Peak {
   claim terminates
   claim never panics except ["deep recursion"]
   claim @is_fullest(filter, result)
 
-  singles = @periods.map(messages => filter.false_match(messages))
-  peak = @peak(singles)
+  peak = @peak(filter)
   proof peak_is_fullest(self, filter, peak)
   peak
 }
 
-// `singles` has the chance of a match for a filter that holds each period's messages. Of equally
-// bad periods, this returns the first.
-pub fn Schedule.peak(self, singles: [Chance]) -> Peak {
-  require singles.size == @periods.size
-  claim @is_peak(ratios(singles), result)
+fn Schedule.peak(self, filter: Filter) -> Peak {
+  claim @is_peak(@singles(filter), result)
 
   // Exact chances are long, so bounds pick out the periods that may be the worst. Too few places
   // would cost time, and nothing else.
-  zeros = singles.map(single => single.leading_zeros())
-  places = (zeros.min() else panic("a schedule has a period")) + rounding.spare_places
-  (floors, ceilings) = (@bounds(singles, :below, places), @bounds(singles, :above, places))
+  var singles = Singles(filter)
+  most = @periods.max() else panic("a schedule has a period")
+  places = singles.exact(most).leading_zeros() + rounding.spare_places
+  floors = @bounds(singles.close_for_each(@periods, :below, places), :below, places)
+  ceilings = @bounds(singles.close_for_each(@periods, :above, places), :above, places)
   bar = floors[find_likeliest(floors)]
 
-  var worst = Peak { period: 0, chance: @chance_at(singles, 0) }
-  for period in 1..@periods.size {
-    invariant worst.chance.ratio() == @combined(ratios(singles), worst.period)
-    invariant every earlier in 0..period {
-      @combined(ratios(singles), earlier).is_at_most(worst.chance.ratio())
-        or not bar.ratio().is_at_most(@combined(ratios(singles), earlier))
-    }
+  var worst: Peak? = none
+  for period in 0..@periods.size {
+    if not bar.is_at_most(ceilings[period]) or @only_refills(period) { continue }
 
-    invariant every earlier in 0..worst.period {
-      not worst.chance.ratio().is_at_most(@combined(ratios(singles), earlier))
-        or not bar.ratio().is_at_most(@combined(ratios(singles), earlier))
-    }
+    // Bounds can't tell equal odds apart, and it doesn't matter which filter holds which count.
+    held = @held_at(period)
+    if worst is some(peak) and held.sorted() == @held_at(peak.period).sorted() { continue }
 
-    if not bar.is_at_most(ceilings[period]) { continue }
-
-    // A period that only refills what its rotation cleared is no worse than the one before it.
-    proof refilling_is_no_worse(self, ratios(singles), period)
-    cleared = singles[@source(period, @generations)]
-    if @source(period, 1) < period and singles[period].is_at_most(cleared) { continue }
-
-    chance = @chance_at(singles, period)
-    if not chance.is_at_most(worst.chance) { worst = Peak { period, chance } }
+    chance = any_of(singles.exact_for_each(held))
+    if worst is some(peak) and chance.is_at_most(peak.chance) { continue }
+    worst = Peak { period, chance }
   }
 
-  worst
+  worst else panic("some period reaches the bar")
+}
+
+// Whether a period follows one that's earlier in the list, and puts back no more than its rotation
+// cleared. It's then no worse than that one.
+fn Schedule.only_refills(self, period: Size) -> Bool {
+  require period < @periods.size
+
+  @source(period, 1) < period and @periods[period] <= @periods[@source(period, @generations)]
+}
+
+// The number of messages in each filter at the end of `period`, newest first.
+fn Schedule.held_at(self, period: Size) -> List<Messages> {
+  List.filled_by(@generations, age => @periods[@source(period, age)])
 }
 
 // The chance that any filter matches at the end of `period`.

@@ -48,10 +48,10 @@ test "the fullest moment is the worst of a rotation that's played out" (
 }
 
 type ManyGenerations = Int where 1 <= it <= 100
-type Singles = List<u8> where 1 <= it.size <= 8
+type Hits = List<u8> where 1 <= it.size <= 8
 
 test "the bounds of each period are close to its chance, on the side that was asked for" (
-  hits: Singles,
+  hits: Hits,
   generations: ManyGenerations,
   stride: Stride,
 ) {
@@ -66,8 +66,24 @@ test "the bounds of each period are close to its chance, on the side that was as
 }
 
 test "the worst period is found even when rounding can't tell it from the others" {
-  half = fraction(1, 2)
-  a_little_more = half.either(half.repeated(2000))
-  schedule = Schedule { periods: [1, 1, 1, 1, 1], generations: 2 }
-  expect schedule.peak([half, half, a_little_more, a_little_more, half]).period == 3
+  // Beside 60 messages, one or two add less than 2^-150 of the odds.
+  filter = Filter { layout: :plain, bits: 4000, marks: 40 }
+  expect Schedule { periods: [1, 60, 1, 60, 2], generations: 2 }.fullest(filter).period == 4
+}
+
+type Crowd = Int where 0 <= it <= 9
+type Crowds = List<Crowd> where 1 <= it.size <= 6
+
+test "skipping periods by close odds finds what the exact odds of every period do" (
+  layout: Layout,
+  crowds: Crowds,
+  generations: Generations,
+  stride: Stride,
+) {
+  filter = Filter { layout, bits: 900, marks: 3 }
+  schedule = Schedule { periods: crowds.map(crowd => Messages(crowd * 30)), generations, stride }
+  exact = schedule.periods.map(messages => filter.false_match(messages))
+  chances = List.filled_by(crowds.size, period => schedule.chance_at(exact, period))
+  period = find_likeliest(chances)
+  expect schedule.fullest(filter) == Peak { period, chance: chances[period] }
 }

@@ -95,25 +95,26 @@ proof fn generations_split(schedule: Schedule, singles: [Ratio], period: Size, s
 }
 
 // Two periods in a row share all their filters but one.
-proof fn refilling_is_no_worse(schedule: Schedule, singles: [Ratio], period: Size) {
-  require singles.size == schedule.periods.size, 1 <= period < singles.size
-  require every single in singles { single.is_chance() }
+proof fn refilling_is_no_worse(schedule: Schedule, filter: Filter, period: Size) {
+  require period < schedule.periods.size
 
-  spec cleared = singles[schedule.source(period, schedule.generations)]
-  claim if singles[period].is_at_most(cleared) {
-    schedule.combined(singles, period).is_at_most(schedule.combined(singles, period - 1))
-  }
+  spec singles = schedule.singles(filter)
+  spec previous = schedule.source(period, 1)
+  spec oldest = schedule.source(period, schedule.generations)
 
-  (now, before) = (schedule.live(singles, period), schedule.live(singles, period - 1))
+  require schedule.periods[period] <= schedule.periods[oldest]
+
+  claim schedule.combined(singles, period).is_at_most(schedule.combined(singles, previous))
+
+  (now, before) = (schedule.live(singles, period), schedule.live(singles, previous))
   kept = before[..before.size - 1]
   prove every age in 0..before.size {
-    schedule.source(period - 1, age) == schedule.source(period, age + 1)
+    schedule.source(previous, age) == schedule.source(period, age + 1)
   }
 
   prove now == [singles[period]] + kept
-  prove any_ratio(before) == any_ratio(kept).either(cleared)
+  prove any_ratio(before) == any_ratio(kept).either(singles[oldest])
   ratio.any_of_joined([singles[period]], kept)
-  if singles[period].is_at_most(cleared) {
-    ratio.either_grows(any_ratio(kept), singles[period], any_ratio(kept), cleared)
-  }
+  messages_raise_odds(filter, schedule.periods[period], schedule.periods[oldest])
+  ratio.either_grows(any_ratio(kept), singles[period], any_ratio(kept), singles[oldest])
 }
