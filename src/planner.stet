@@ -1,6 +1,6 @@
 // Chooses a rotation, by sizing a filter for each one that could be the best.
 import ./chance { Chance }
-import ./filter { Count, max_count }
+import ./filter { Count, Layout, max_count }
 import ./plan { Plan }
 import ./search { Goal }
 import ./traffic { Traffic, can_count }
@@ -120,15 +120,28 @@ fn Request.plans_between(self, fewest: Generations, most: Generations, limit: Co
 fn Request.best_with(self, generations: Generations, limit: Count) -> Plan? {
   var best: Plan? = none
   for period in @shortest_period(generations)..@longest_period(generations) + 1 {
-    schedule = @traffic.schedule(generations, period)
-    max_bits = if best is some(plan) { plan.total_bits() } else { limit }
-    design = Goal { schedule, target: copy @target, max_bits }.advise().recommended else continue
-    found = Plan { filter: design.filter, generations, period }
-    if best is some(plan) and rank(plan) <= rank(found) { continue }
-    best = found
+    for layout in Layout.all {
+      to_match = if best is some(plan) { plan.total_bits() } else { limit }
+      found = @smallest(generations, period, layout, to_match) else continue
+      if best is some(plan) and rank(plan) <= rank(found) { continue }
+      best = found
+    }
   }
 
   best
+}
+
+fn Request.smallest(
+  self,
+  generations: Count,
+  period: Count,
+  layout: Layout,
+  limit: Count,
+) -> Plan? {
+  require period <= @remember
+
+  goal = Goal { schedule: @traffic.schedule(generations, period), target: @target, max_bits: limit }
+  Plan { filter: try goal.smallest_filter(layout), generations, period }
 }
 
 // Orders plans that have the same number of generations.

@@ -1,5 +1,6 @@
-// Finds the smallest filter that meets a target. Only exact odds accept a filter. Others are
-// skipped only when a proved floor under their exact odds is already above the target.
+// Finds the smallest filter that meets a target. A filter is accepted by its exact odds, or a
+// proved ceiling over them. Others are skipped only when a proved floor is already above the
+// target.
 import ./chance { Chance, ratios }
 import ./close
 import ./family { Family }
@@ -33,9 +34,11 @@ pub spec fn Goal.is_met_by(self, design: Design) -> Bool {
 
 // Whether there's a design, and it has fewer bits than `other`, or as many and no more marks.
 pub spec fn is_as_small(found: Design?, other: Filter) -> Bool {
-  found is some(design)
-    and (design.filter.bits < other.bits
-      or (design.filter.bits == other.bits and design.filter.marks <= other.marks))
+  found is some(design) and is_no_larger(design.filter, other)
+}
+
+pub spec fn is_no_larger(filter: Filter, other: Filter) -> Bool {
+  filter.bits < other.bits or (filter.bits == other.bits and filter.marks <= other.marks)
 }
 
 // Whether `found` is the smallest design of this layout that meets the goal, or none if none does.
@@ -105,21 +108,34 @@ fn smaller(take first: Design?, take second: Design?) -> Design? {
 pub fn Goal.smallest(self, layout: Layout) -> Design? {
   claim @is_smallest(layout, result)
 
+  filter = try @smallest_filter(layout)
+  Design { filter, peak: @schedule.fullest(filter) }
+}
+
+// This is far quicker than `smallest`, as it seldom needs exact odds.
+pub fn Goal.smallest_filter(self, layout: Layout) -> Filter? {
+  claim if result is some(filter) { filter.layout == layout and @accepts(filter) }
+  claim every other: Filter {
+    if other.layout == layout and @accepts(other) {
+      result is some(filter) and is_no_larger(filter, other)
+    }
+  }
+
   most_bits = try Count.of(@max_bits / @schedule.generations)
   @fewest_bits(layout, 1, most_bits)
 }
 
 // Searches the sizes from `low` to `high`.
-fn Goal.fewest_bits(self, layout: Layout, low: Count, high: Count) -> Design? {
+fn Goal.fewest_bits(self, layout: Layout, low: Count, high: Count) -> Filter? {
   require low <= high, high * @schedule.generations <= @max_bits
   decreases high - low
-  claim if result is some(design) {
-    design.filter.layout == layout and design.filter.bits <= high and @is_met_by(design)
+  claim if result is some(filter) {
+    filter.layout == layout and filter.bits <= high and @accepts(filter)
   }
 
   claim every other: Filter {
     if other.layout == layout and low <= other.bits <= high and @accepts(other) {
-      is_as_small(result, other)
+      result is some(filter) and is_no_larger(filter, other)
     }
   }
 
@@ -132,31 +148,31 @@ fn Goal.fewest_bits(self, layout: Layout, low: Count, high: Count) -> Design? {
 }
 
 // Searches the members that have all of the family's bits.
-fn Goal.fewest_marks(self, family: Family) -> Design? {
+fn Goal.fewest_marks(self, family: Family) -> Filter? {
   require family.most_bits * @schedule.generations <= @max_bits
   decreases family.most_marks - family.fewest_marks
-  claim if result is some(design) { family.has(design.filter) and @is_met_by(design) }
+  claim if result is some(filter) { family.has(filter) and @accepts(filter) }
   claim every other: Filter {
     if family.has(other) and other.bits == family.most_bits and @accepts(other) {
-      is_as_small(result, other)
+      result is some(filter) and is_no_larger(filter, other)
     }
   }
 
-  claim if result is some(design) { design.filter.bits == family.most_bits }
+  claim if result is some(filter) { filter.bits == family.most_bits }
 
   if @floor_is_too_high(family) { return none }
   if family.halves() is some((fewer, more)) { return @fewest_marks(fewer) else @fewest_marks(more) }
 
   (layout, bits, marks) = (family.layout, family.most_bits, family.most_marks)
   if not can_build(layout, bits, marks) { return none }
-  @check(Filter { layout, bits, marks })
+  filter = Filter { layout, bits, marks }
+  if @check(filter) { filter } else { none }
 }
 
-// Returns the filter's design if its exact odds meet the target.
-fn Goal.check(self, filter: Filter) -> Design? {
+// Whether the filter's exact odds meet the target.
+fn Goal.check(self, filter: Filter) -> Bool {
   require filter.bits * @schedule.generations <= @max_bits
-  claim (result is not none) == @accepts(filter)
-  claim if result is some(design) { design.filter == filter and @is_met_by(design) }
+  claim result == @accepts(filter)
 
   // Exact odds are slow, and a floor that's this close turns away nearly all that would fail.
   floors = @schedule.periods.map(messages => close.false_match(filter, messages, :below, @places()))
@@ -167,16 +183,21 @@ fn Goal.check(self, filter: Filter) -> Design? {
       }
     }
 
-    return none
+    return false
+  }
+
+  // A ceiling that's as close lets through nearly all that would pass.
+  ceilings =
+    @schedule.periods.map(messages => close.false_match(filter, messages, :above, @places()))
+  if @schedule.bounds(ceilings, :above, @places()).all(bound => bound.is_at_most(@target)) {
+    return true
   }
 
   peak = @schedule.fullest(filter)
 
   // Checking this one moment is checking them all.
   proof rotation.peak_decides(@schedule, filter, peak, @target)
-  if not peak.chance.is_at_most(@target) { return none }
-
-  Design { filter, peak }
+  peak.chance.is_at_most(@target)
 }
 
 // Whether floors alone rule out the whole family. A narrower family has a closer floor.
