@@ -2,6 +2,7 @@
 import ./chance { Chance }
 import ./filter { Count, Layout, max_count }
 import ./plan { Plan }
+import ./rotation { Schedule }
 import ./search { Goal }
 import ./traffic { Traffic, can_count }
 
@@ -109,10 +110,23 @@ fn Request.plans_between(self, fewest: Generations, most: Generations, limit: Co
     return [best]
   }
 
+  if @is_ruled_out(fewest, @shortest_period(most), limit) { return [] }
+
   middle = (fewest + most) / 2
   earlier = @plans_between(fewest, middle, limit)
   to_beat = if earlier.last() is some(plan) { plan.total_bits() - 1 } else { limit }
   earlier + @plans_between(middle + 1, most, to_beat)
+}
+
+// Whether no plan fits with this many generations or more, and this period or a longer one. Each of
+// their filters comes to hold at least the messages of the quietest such period.
+fn Request.is_ruled_out(self, generations: Count, period: Count, limit: Count) -> Bool {
+  require period <= @remember
+
+  periods = @traffic.schedule(generations, period).periods
+  quietest = periods.min() else panic("a schedule has a period")
+  schedule = Schedule { periods: [quietest], generations }
+  Goal { schedule, target: @target, max_bits: limit }.is_ruled_out()
 }
 
 // The shortest period is usually the best, but a longer one can spread bursts over the filters more

@@ -43,3 +43,18 @@ test "a tie goes to the shorter period" {
   // Periods of 7 need the same filter.
   expect request([1, 1, 1, 1, 1, 0, 0, 0, 0, 0], 10, 100).best_with(3, max_count)?.period == 6
 }
+
+type Few = Int where 0 <= it <= 3
+type Steps = List<Few> where 1 <= it.size <= 4
+type Remember = Int where 1 <= it <= 40
+
+test "ruling out many generations at once loses no plan" (steps: Steps, remember: Remember) {
+  wanted = request(steps.map(count => Messages(count)), remember, 100)
+  var scanned = List<Plan>()
+  for generations in 2..=remember + 1 {
+    best = wanted.best_with(generations, max_count) else continue
+    if scanned.all(plan => best.total_bits() < plan.total_bits()) { scanned.push(best) }
+  }
+
+  expect wanted.plans() == scanned
+}

@@ -125,6 +125,18 @@ pub fn Goal.smallest_filter(self, layout: Layout) -> Filter? {
   @fewest_bits(layout, 1, most_bits)
 }
 
+// Whether floors alone show that no filter meets the goal. It's far quicker than a search.
+pub fn Goal.is_ruled_out(self) -> Bool {
+  claim if result {
+    every filter: Filter { not @accepts(filter) }
+  }
+
+  most_bits = Count.of(@max_bits / @schedule.generations) else return true
+  Layout.all.all(layout => {
+    @is_hopeless(Family { layout, most_bits, fewest_marks: 1, most_marks: most_bits })
+  })
+}
+
 // Searches the sizes from `low` to `high`.
 fn Goal.fewest_bits(self, layout: Layout, low: Count, high: Count) -> Filter? {
   require low <= high, high * @schedule.generations <= @max_bits
