@@ -32,6 +32,14 @@ expect_text out 'sectioned  1488     93        1488  9.51384e-31'
 expect_exit 1 "$PROGRAM" design --target 1e-5000 --max-bits 100000000 --messages 100000000
 expect_text out 'No design meets the target'
 
+expect_exit 0 "$PROGRAM" plan --target 1e-6 --max-bits 100000 --remember 1200
+expect_text out '2    1200  plain   36243     21       72486'
+expect_text out '17      75  plain    2605     24       44285'
+
+# The longest that may be asked for, in the most memory.
+expect_exit 1 timeout 90 "$PROGRAM" plan --target 1e-6 --max-bits 100000000 --remember 100000000
+expect_text out 'The most that fits is --remember 2716158.'
+
 expect_exit 0 "$PROGRAM" occupancy --bits 4096 --marks 7 --messages 400
 expect_text out 'total  1'
 

@@ -49,3 +49,11 @@ do
   timeout $limit "$PROGRAM" odds $question --fractions > out ||
     { echo "odds $question: --fractions failed or took over $limit s"; exit 1; }
 done
+
+# Plans for the last 10,000 messages, and for a day of uneven hours. When the hours are nearly
+# level, many starts tie for the worst.
+plan='plan --target 1e-6 --max-bits 100000000'
+level_day="999$(printf ',1000%.0s' $(seq 23))"
+expect_soon '17 plain filters of 21,664 bits' $plan --remember 10000
+expect_soon '13 plain filters of 48,273 bits' $plan --remember 24 --messages "$(periods 24 200)"
+expect_soon '13 plain filters of 68,196 bits' $plan --remember 24 --messages "$level_day"
