@@ -1,8 +1,11 @@
 // A filter and a way to rotate it, and what they do as the steps of some traffic go by.
+part proofs/plan
+
 import ./chance { Chance }
-import ./filter { Count, Filter }
+import ./filter { Count, Filter, max_count, messages_raise_odds }
 import ./ratio { Ratio, any_ratio }
-import ./traffic { Traffic }
+import ./rotation { Peak, Schedule }
+import ./traffic { Traffic, can_count, windows_join, windows_repeat, windows_wrap }
 
 // A number of steps between rotations. It has no upper limit, so that claims cover every one.
 pub type Period = Int where it >= 1
@@ -49,4 +52,40 @@ pub spec fn Plan.meets(self, traffic: Traffic, target: Chance) -> Bool {
   every history: History {
     if history.follows(traffic) { @odds_after(history).is_at_most(target.ratio()) }
   }
+}
+
+// Whether, at every moment, the filters still have all the messages of the current step and of this
+// many before it. Messages are only counted, but the arrivals may be just one, in any step.
+pub spec fn Plan.remembers(self, steps: Int) -> Bool {
+  every history: History {
+    if every messages in history.arrivals { messages >= 0 } {
+      recent = history.arrivals[max(history.arrivals.size - 1 - max(steps, 0), 0)..]
+      recent.sum() <= @held_after(history.arrivals).sum()
+    }
+  }
+}
+
+// Every message came, for just long enough to fill all the filters by the end of step `last`.
+pub spec fn Plan.busiest(self, traffic: Traffic, last: Int) -> History {
+  length = @generations * @period
+  start = last - length + 1
+  History { start, arrivals: range_list(0, length).map(step => Int(traffic.at(start + step))) }
+}
+
+// The worst moment over all starts. The peak's `period` is the step that ends that period.
+pub fn Plan.fullest(self, traffic: Traffic) -> Peak {
+  require @period <= max_count, can_count(traffic.steps, @period)
+  claim terminates
+  claim never panics except ["deep recursion"]
+  claim @meets(traffic, result.chance)
+  claim @busiest(traffic, result.period).follows(traffic)
+  claim result.chance.ratio() == @odds_after(@busiest(traffic, result.period))
+
+  schedule = traffic.schedule(@generations, @period)
+  peak = schedule.fullest(@filter)
+  proof schedule_decides(self, traffic, schedule, peak.chance)
+  proof rotation.period_end_is_reached(schedule, @filter, peak.period)
+  proof schedule_agrees(self, traffic, schedule, peak.period)
+  proof period_end_is_reached(self, traffic, peak.period)
+  peak
 }

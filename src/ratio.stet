@@ -56,6 +56,32 @@ pub proof fn any_of_joined(a: [Ratio], b: [Ratio]) {
   }
 }
 
+pub proof fn any_ignores_order(a: [Ratio], b: [Ratio]) {
+  require is_permutation(a, b)
+  decreases a.size
+  claim any_ratio(a) == any_ratio(b)
+
+  if a.last() is some(last) {
+    prove b.has(last)
+    if b.find(last) is some(at) {
+      prove is_permutation(a[..a.size - 1], b.without(at))
+      any_ignores_order(a[..a.size - 1], b.without(at))
+      any_without(b, at)
+    }
+  }
+}
+
+proof fn any_without(ratios: [Ratio], at: Int) {
+  require 0 <= at < ratios.size
+  claim any_ratio(ratios) == any_ratio(ratios.without(at)).either(ratios[at])
+
+  prove ratios == ratios[..at + 1] + ratios[at + 1..]
+  prove ratios.without(at) == ratios[..at] + ratios[at + 1..]
+
+  any_of_joined(ratios[..at + 1], ratios[at + 1..])
+  any_of_joined(ratios[..at], ratios[at + 1..])
+}
+
 pub proof fn order_is_transitive(a: Ratio, b: Ratio, c: Ratio) {
   require a.is_chance(), b.is_chance(), c.is_chance(), a.is_at_most(b), b.is_at_most(c)
   claim a.is_at_most(c)
@@ -100,6 +126,17 @@ pub proof fn any_grows(low: [Ratio], high: [Ratio]) {
     any_grows(low[..last], high[..last])
     either_grows(any_ratio(low[..last]), low[last], any_ratio(high[..last]), high[last])
   }
+}
+
+pub proof fn more_events_are_likelier(ratios: [Ratio], fewer: Int) {
+  require 0 <= fewer <= ratios.size, every ratio in ratios { ratio.is_chance() }
+  claim any_ratio(ratios[..fewer]).is_at_most(any_ratio(ratios))
+
+  prove ratios == ratios[..fewer] + ratios[fewer..]
+
+  any_of_joined(ratios[..fewer], ratios[fewer..])
+  some_of = any_ratio(ratios[..fewer])
+  either_grows(some_of, Ratio { hits: 0, total: 1 }, some_of, any_ratio(ratios[fewer..]))
 }
 
 pub proof fn repeated_grows(low: Ratio, high: Ratio, trials: Int) {

@@ -60,7 +60,7 @@ pub fn plans(traffic: Traffic, found: [Plan], with_fractions: Bool) -> Text {
 
   for plan in found {
     schedule = traffic.schedule(plan.generations, plan.period)
-    design = Design { filter: plan.filter, peak: schedule.fullest(plan.filter) }
+    design = Design { filter: plan.filter, peak: plan.fullest(traffic) }
     var cells: List<Text> = ["{plan.generations}", "{plan.period}"]
     cells.append(design_cells(design, schedule))
     step = traffic.first_as_full(plan.period, design.peak.period)

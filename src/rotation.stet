@@ -3,6 +3,7 @@
 part proofs/rotation
 
 import ./chance { Chance, any_of, find_likeliest, ratios }
+import ./close { Places }
 import ./filter { Count, Filter, Messages, max_count, messages_raise_odds }
 import ./ratio { Ratio, any_ratio }
 import ./rounding { Side, lies, round }
@@ -145,24 +146,65 @@ fn Schedule.peak(self, filter: Filter) -> Peak {
   var singles = Singles(filter)
   most = @periods.max() else panic("a schedule has a period")
   places = singles.exact(most).leading_zeros() + rounding.spare_places
-  floors = @bounds(singles.close_for_each(@periods, :below, places), :below, places)
-  ceilings = @bounds(singles.close_for_each(@periods, :above, places), :above, places)
+  floors = @close_bounds(edit singles, :below, places)
+  ceilings = @close_bounds(edit singles, :above, places)
   bar = floors[find_likeliest(floors)]
 
   var worst: Peak? = none
   for period in 0..@periods.size {
-    if not bar.is_at_most(ceilings[period]) or @only_refills(period) { continue }
+    invariant singles.filter == filter
+    invariant if worst is some(peak) { @leads(@singles(filter), bar, peak, period) }
+    invariant if worst is none {
+      every earlier in 0..period {
+        not bar.ratio().is_at_most(@combined(@singles(filter), earlier))
+      }
+    }
+
+    if not bar.is_at_most(ceilings[period]) { continue }
+    if @only_refills(period) {
+      proof refilling_is_no_worse(self, filter, period)
+      continue
+    }
 
     // Bounds can't tell equal odds apart, and it doesn't matter which filter holds which count.
     held = @held_at(period)
-    if worst is some(peak) and held.sorted() == @held_at(peak.period).sorted() { continue }
+    if worst is some(peak) and is_reordered(held, @held_at(peak.period)) {
+      proof same_counts_tie(self, filter, period, peak.period)
+      continue
+    }
 
     chance = any_of(singles.exact_for_each(held))
+    proof held_counts_give_odds(self, filter, period)
     if worst is some(peak) and chance.is_at_most(peak.chance) { continue }
     worst = Peak { period, chance }
   }
 
   worst else panic("some period reaches the bar")
+}
+
+// Bounds for the end of each period, from odds that are close and not exact.
+fn Schedule.close_bounds(self, edit singles: Singles, side: Side, places: Places) -> List<Chance> {
+  claim singles.filter == old singles.filter
+  claim result.size == @periods.size
+  claim every period, bound in result {
+    lies(side, bound.ratio(), @combined(@singles(singles.filter), period))
+  }
+
+  rough = singles.close_for_each(@periods, side, places)
+  bounds = @bounds(rough, side, places)
+  prove every period, bound in bounds {
+    lies(side, bound.ratio(), @combined(@singles(singles.filter), period))
+  } by {
+    combining_keeps_side(self, singles.filter, side, ratios(rough), period, bound.ratio())
+  }
+
+  bounds
+}
+
+fn is_reordered(counts: [Messages], others: [Messages]) -> Bool {
+  claim if result { is_permutation(counts, others) }
+
+  counts.sorted() == others.sorted()
 }
 
 // Whether a period follows one that's earlier in the list, and puts back no more than its rotation
@@ -175,6 +217,8 @@ fn Schedule.only_refills(self, period: Size) -> Bool {
 
 // The number of messages in each filter at the end of `period`, newest first.
 fn Schedule.held_at(self, period: Size) -> List<Messages> {
+  claim result == @counts_at(period)
+
   List.filled_by(@generations, age => @periods[@source(period, age)])
 }
 
@@ -248,6 +292,52 @@ pub proof fn floors_meet(
   period_end_is_reached(schedule, filter, period)
   ratio.any_grows(low, high)
   ratio.order_is_transitive(any_ratio(low), any_ratio(high), target.ratio())
+}
+
+// If ceilings over a filter's odds meet the target, then so does the filter.
+pub proof fn ceilings_meet(schedule: Schedule, filter: Filter, target: Chance, ceilings: [Ratio]) {
+  require ceilings.size == schedule.periods.size
+  require every at, ceiling in ceilings {
+    ceiling.is_chance() and filter.false_match_ratio(schedule.periods[at]).is_at_most(ceiling)
+  }
+
+  require every period in 0..ceilings.size {
+    schedule.combined(ceilings, period).is_at_most(target.ratio())
+  }
+
+  claim schedule.meets(filter, target)
+
+  prove every period in 0..ceilings.size {
+    schedule.combined(schedule.singles(filter), period).is_at_most(target.ratio())
+  } by {
+    combining_keeps_side(schedule, filter, :above, ceilings, period, target.ratio())
+  }
+
+  period_ends_decide(schedule, filter, target)
+}
+
+pub proof fn period_ends_decide(schedule: Schedule, filter: Filter, target: Chance) {
+  spec ends_meet = every period in 0..schedule.periods.size {
+    schedule.combined(schedule.singles(filter), period).is_at_most(target.ratio())
+  }
+
+  claim schedule.meets(filter, target) == ends_meet
+
+  if ends_meet {
+    prove every run: Run {
+      if schedule.allows(run) { schedule.odds_after(filter, run).is_at_most(target.ratio()) }
+    } by {
+      period_end_is_worst(schedule, filter, run, schedule.last_period(run))
+    }
+  }
+
+  if schedule.meets(filter, target) {
+    prove every period in 0..schedule.periods.size {
+      schedule.combined(schedule.singles(filter), period).is_at_most(target.ratio())
+    } by {
+      period_end_is_reached(schedule, filter, period)
+    }
+  }
 }
 
 // The fullest moment alone decides whether a filter meets a target.

@@ -202,6 +202,7 @@ fn Goal.check(self, filter: Filter) -> Bool {
   ceilings =
     @schedule.periods.map(messages => close.false_match(filter, messages, :above, @places()))
   if @schedule.bounds(ceilings, :above, @places()).all(bound => bound.is_at_most(@target)) {
+    proof rotation.ceilings_meet(@schedule, filter, @target, ratios(ceilings))
     return true
   }
 

@@ -1,9 +1,26 @@
 // Messages that arrive step by step, and the periods that they make.
+part proofs/traffic
+
 import ./filter { Count, Messages, max_count }
 import ./rotation { Schedule }
 
 // `steps` has the most messages that arrive in each step, and repeats forever.
 pub data Traffic { steps: List<Messages> } where steps.size >= 1
+
+pub spec fn Traffic.at(self, step: Int) -> Messages { @steps[step.floor_mod(@steps.size)] }
+
+// The most messages in the `length` steps that end with `last`.
+pub spec fn Traffic.window(self, length: Int, last: Int) -> Int {
+  decreases length
+  claim result >= 0
+
+  if length <= 0 { 0 } else { @window(length - 1, last) + @at(last - length + 1) }
+}
+
+pub spec fn Traffic.has_periods(self, periods: [Messages], length: Int) -> Bool {
+  periods.size == @steps.size
+    and every last, messages in periods { messages == @window(length, last) }
+}
 
 // Whether the messages of any `length` steps in a row are few enough to count.
 pub fn can_count(steps: [Messages], length: Count) -> Bool {
@@ -14,22 +31,37 @@ pub fn can_count(steps: [Messages], length: Count) -> Bool {
 // with the step at that index.
 pub fn Traffic.schedule(self, generations: Count, period: Count) -> Schedule {
   require can_count(@steps, period)
+  claim result.generations == generations and result.stride == period
+  claim @has_periods(result.periods, period)
 
   periods = List.filled_by(@steps.size, last => @messages_in(period, last))
   Schedule { periods, generations, stride: period }
 }
 
-// The messages in the `length` steps that end with `last`.
 fn Traffic.messages_in(self, length: Count, last: Size) -> Messages {
   require can_count(@steps, length)
+  claim result == @window(length, last)
 
+  proof windows_fit(self, length, last)
   if length <= @steps.size { return @add_up(length, last) }
-  length / @steps.size * @add_up(@steps.size, last) + @add_up(length % @steps.size, last)
+
+  (rounds, rest) = (length / @steps.size, length % @steps.size)
+  proof rounds_add_up(self, rounds, rest, last)
+  rounds * @add_up(@steps.size, last) + @add_up(rest, last)
 }
 
 fn Traffic.add_up(self, length: Size, last: Size) -> Messages {
+  proved require @window(length, last) <= max_count
+  claim result == @window(length, last)
+
   var total: Messages = 0
-  for back in 0..length { total += @steps[(last - back).floor_mod(@steps.size)] }
+  for back in 0..length {
+    invariant total == @window(back, last)
+
+    proof windows_join(self, back + 1, length - back - 1, last)
+    total += @steps[(last - back).floor_mod(@steps.size)]
+  }
+
   total
 }
 

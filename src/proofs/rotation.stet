@@ -10,14 +10,41 @@ proof fn held_by_age(schedule: Schedule, arrivals: [Messages]) {
   if arrivals.size > 0 { held_by_age(schedule, arrivals[..arrivals.size - 1]) }
 }
 
-proof fn source_counts_back(schedule: Schedule, turn: Int, age: Age) {
-  require age <= turn
-  claim schedule.source(turn % schedule.periods.size, age) == (turn - age) % schedule.periods.size
+proof fn source_counts_back(schedule: Schedule, start: Int, turn: Int, age: Age) {
+  spec period = (start + turn * schedule.stride).floor_mod(schedule.periods.size)
+  claim schedule.periods[schedule.source(period, age)] == schedule.planned(start, turn - age)
+
+  wraps_once(start + turn * schedule.stride, age * schedule.stride, schedule.periods.size)
+}
+
+proof fn sources_add(schedule: Schedule, period: Size, age: Age, more: Age) {
+  require age + more <= max_count
+  claim schedule.source(schedule.source(period, age), more) == schedule.source(period, age + more)
+
+  wraps_once(period - age * schedule.stride, more * schedule.stride, schedule.periods.size)
+}
+
+pub proof fn wraps_once(place: Int, back: Int, size: Int) {
+  require size >= 1
+  claim (place.floor_mod(size) - back).floor_mod(size) == (place - back).floor_mod(size)
+
+  rounds_vanish(place.floor_mod(size) - back, place.floor_div(size), size)
+}
+
+pub proof fn rounds_vanish(place: Int, rounds: Int, size: Int) {
+  require size >= 1
+  claim (place + rounds * size).floor_mod(size) == place.floor_mod(size)
+}
+
+spec fn Schedule.last_period(self, run: Run) -> Size {
+  claim result < @periods.size
+
+  (run.start + (run.arrivals.size - 1) * @stride).floor_mod(@periods.size)
 }
 
 // No moment is worse than the end of its period in the busiest run.
 proof fn period_end_is_worst(schedule: Schedule, filter: Filter, run: Run, period: Size) {
-  require schedule.allows(run), period == max(run.arrivals.size - 1, 0) % schedule.periods.size
+  require schedule.allows(run), period == schedule.last_period(run)
   claim schedule.odds_after(filter, run)
     .is_at_most(schedule.combined(schedule.singles(filter), period))
 
@@ -27,14 +54,14 @@ proof fn period_end_is_worst(schedule: Schedule, filter: Filter, run: Run, perio
   held_by_age(schedule, run.arrivals)
   prove every age in 0..held.size { now[age].is_at_most(full[age]) } by {
     // A filter that's had a turn holds at most what was planned for the period that `source` names.
-    if age < run.arrivals.size { source_counts_back(schedule, run.arrivals.size - 1, age) }
+    source_counts_back(schedule, run.start, run.arrivals.size - 1, age)
     messages_raise_odds(filter, held[age], schedule.periods[schedule.source(period, age)])
   }
 
   ratio.any_grows(now, full)
 }
 
-proof fn period_end_is_reached(schedule: Schedule, filter: Filter, period: Size) {
+pub proof fn period_end_is_reached(schedule: Schedule, filter: Filter, period: Size) {
   require period < schedule.periods.size
   claim schedule.allows(schedule.busiest(period))
   claim schedule.odds_after(filter, schedule.busiest(period))
@@ -43,10 +70,12 @@ proof fn period_end_is_reached(schedule: Schedule, filter: Filter, period: Size)
   run = schedule.busiest(period)
   held = schedule.held_after(run.arrivals)
   held_by_age(schedule, run.arrivals)
+  rounds_vanish(period, schedule.generations * schedule.stride, schedule.periods.size)
+  prove schedule.last_period(run) == period
   prove every age in 0..held.size {
     held[age] == schedule.periods[schedule.source(period, age)]
   } by {
-    source_counts_back(schedule, run.arrivals.size - 1, age)
+    source_counts_back(schedule, run.start, run.arrivals.size - 1, age)
   }
 
   prove held.map(messages => filter.false_match_ratio(messages))
@@ -70,8 +99,7 @@ proof fn peak_is_fullest(schedule: Schedule, filter: Filter, peak: Peak) {
     }
   } by {
     if schedule.allows(run) {
-      period = max(run.arrivals.size - 1, 0) % schedule.periods.size
-      period_end_is_worst(schedule, filter, run, period)
+      period_end_is_worst(schedule, filter, run, schedule.last_period(run))
     }
   }
 }
@@ -88,6 +116,8 @@ proof fn generations_split(schedule: Schedule, singles: [Ratio], period: Size, s
 
   prove every age in 0..older.generations {
     older.source(earlier, age) == schedule.source(period, split + age)
+  } by {
+    sources_add(schedule, period, split, age)
   }
 
   prove schedule.live(singles, period) == newer.live(singles, period) + older.live(singles, earlier)
@@ -110,6 +140,8 @@ proof fn refilling_is_no_worse(schedule: Schedule, filter: Filter, period: Size)
   kept = before[..before.size - 1]
   prove every age in 0..before.size {
     schedule.source(previous, age) == schedule.source(period, age + 1)
+  } by {
+    sources_add(schedule, period, 1, age)
   }
 
   prove now == [singles[period]] + kept
@@ -117,4 +149,69 @@ proof fn refilling_is_no_worse(schedule: Schedule, filter: Filter, period: Size)
   ratio.any_of_joined([singles[period]], kept)
   messages_raise_odds(filter, schedule.periods[period], schedule.periods[oldest])
   ratio.either_grows(any_ratio(kept), singles[period], any_ratio(kept), singles[oldest])
+}
+
+proof fn combining_keeps_side(
+  schedule: Schedule,
+  filter: Filter,
+  side: Side,
+  rough: [Ratio],
+  period: Size,
+  bound: Ratio,
+) {
+  require rough.size == schedule.periods.size, bound.is_chance()
+  require every at, single in rough {
+    single.is_chance() and lies(side, single, filter.false_match_ratio(schedule.periods[at]))
+  }
+
+  require lies(side, bound, schedule.combined(rough, period))
+  claim lies(side, bound, schedule.combined(schedule.singles(filter), period))
+
+  (near, exact) = (schedule.live(rough, period), schedule.live(schedule.singles(filter), period))
+  if side is :below {
+    ratio.any_grows(near, exact)
+    ratio.order_is_transitive(bound, any_ratio(near), any_ratio(exact))
+  } else {
+    ratio.any_grows(exact, near)
+    ratio.order_is_transitive(any_ratio(exact), any_ratio(near), bound)
+  }
+}
+
+// Whether `peak` is the first of the worst periods before `end`, leaving out any below the bar.
+spec fn Schedule.leads(self, singles: [Ratio], bar: Chance, peak: Peak, end: Size) -> Bool {
+  singles.size == @periods.size
+    and peak.period < end
+    and peak.chance.ratio() == @combined(singles, peak.period)
+    and every earlier in 0..end {
+      @combined(singles, earlier).is_at_most(peak.chance.ratio())
+        or not bar.ratio().is_at_most(@combined(singles, earlier))
+    }
+    and every earlier in 0..peak.period {
+      not peak.chance.ratio().is_at_most(@combined(singles, earlier))
+        or not bar.ratio().is_at_most(@combined(singles, earlier))
+    }
+}
+
+spec fn Schedule.counts_at(self, period: Size) -> [Messages] {
+  range_list(0, @generations).map(age => @periods[@source(period, age)])
+}
+
+proof fn held_counts_give_odds(schedule: Schedule, filter: Filter, period: Size) {
+  claim schedule.counts_at(period).map(messages => filter.false_match_ratio(messages))
+    == schedule.live(schedule.singles(filter), period)
+}
+
+proof fn same_counts_tie(schedule: Schedule, filter: Filter, period: Size, other: Size) {
+  require is_permutation(schedule.counts_at(period), schedule.counts_at(other))
+
+  spec singles = schedule.singles(filter)
+  claim schedule.combined(singles, period) == schedule.combined(singles, other)
+
+  held_counts_give_odds(schedule, filter, period)
+  held_counts_give_odds(schedule, filter, other)
+  permutation_map(schedule.counts_at(period), schedule.counts_at(other), messages => {
+    filter.false_match_ratio(messages)
+  })
+
+  ratio.any_ignores_order(schedule.live(singles, period), schedule.live(singles, other))
 }
