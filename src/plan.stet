@@ -15,7 +15,7 @@ pub data Plan { filter: Filter, generations: Count, period: Period }
 pub fn Plan.total_bits(self) -> Int { @filter.bits * @generations }
 
 // The number of steps after its own that a message is sure to be remembered for.
-pub fn Plan.reach(self) -> Int { (@generations - 1) * @period }
+pub spec fn Plan.reach(self) -> Int { (@generations - 1) * @period }
 
 // An app from its start, with empty filters, up to some moment. It began at step `start` of the
 // traffic, `arrivals` has the messages of each step so far, and the last step needn't be over.
@@ -56,10 +56,10 @@ pub spec fn Plan.meets(self, traffic: Traffic, target: Chance) -> Bool {
 
 // Whether, at every moment, the filters still have all the messages of the current step and of this
 // many before it. Messages are only counted, but the arrivals may be just one, in any step.
-pub spec fn Plan.remembers(self, steps: Int) -> Bool {
+pub spec fn Plan.remembers(self, steps: Size) -> Bool {
   every history: History {
     if every messages in history.arrivals { messages >= 0 } {
-      recent = history.arrivals[max(history.arrivals.size - 1 - max(steps, 0), 0)..]
+      recent = history.arrivals[max(history.arrivals.size - 1 - steps, 0)..]
       recent.sum() <= @held_after(history.arrivals).sum()
     }
   }

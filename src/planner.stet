@@ -1,7 +1,12 @@
 // Chooses a rotation, by sizing a filter for each one that could be the best.
+part proofs/planner
+
 import ./chance { Chance }
 import ./filter { Count, Layout, max_count }
-import ./plan { Plan }
+import ./plan {
+  Plan, quieter_schedule_meets, reach_is_remembered, schedule_decides, shorter_pair_meets,
+  trimmed_meets,
+}
 import ./rotation { Schedule }
 import ./search { Goal }
 import ./traffic { Traffic, can_count }
@@ -50,8 +55,11 @@ pub spec fn covers(plans: [Plan], other: Plan) -> Bool {
 // Whether each plan has more generations and fewer total bits than those before it.
 pub spec fn each_saves_bits(plans: [Plan]) -> Bool {
   every at, plan in plans {
-    every earlier in plans[..at] {
-      earlier.generations < plan.generations and plan.total_bits() < earlier.total_bits()
+    every before, earlier in plans {
+      if before < at {
+        earlier.generations < plan.generations
+          and plan.filter.bits * plan.generations < earlier.filter.bits * earlier.generations
+      }
     }
   }
 }
@@ -61,6 +69,7 @@ pub fn Request.plans(self) -> List<Plan> {
   claim terminates
   claim never panics except ["deep recursion"]
   claim every plan in result { @qualifies(plan) }
+  claim every plan in result { plan.remembers(@remember) }
   claim each_saves_bits(result)
   claim every other: Plan {
     if @qualifies(other) { covers(result, other) }
@@ -71,7 +80,24 @@ pub fn Request.plans(self) -> List<Plan> {
     if @qualifies(other) { result.last() is some(best) and is_as_good(best, other) }
   }
 
-  @plans_between(2, @max_generations, @max_bits)
+  plans = @plans_between(2, @max_generations, @max_bits)
+  prove every plan in plans { plan.remembers(@remember) } by {
+    reach_is_remembered(plan, @remember)
+  }
+
+  prove every other: Plan {
+    if @qualifies(other) { covers(plans, other) }
+  } by {
+    tried_plans_cover_all(self, plans, other)
+  }
+
+  prove every other: Plan {
+    if @qualifies(other) { plans.last() is some(best) and is_as_good(best, other) }
+  } by {
+    last_is_best(plans, other)
+  }
+
+  plans
 }
 
 // For a request that no plan qualifies for, the most steps that one could remember, or else 0.
@@ -87,6 +113,10 @@ pub fn Request.most_that_fits(self) -> Size {
   var fits = 0, too_many = @remember
   while too_many - fits > 1 {
     decreases too_many - fits
+    invariant fits == 0 or any plan: Plan { @allows(plan) and plan.reach() >= fits }
+    invariant every plan: Plan {
+      if @allows(plan) { plan.reach() < too_many }
+    }
 
     remember = (fits + too_many) / 2
     if Request { ..self, remember }.plans().is_empty() {
@@ -101,8 +131,22 @@ pub fn Request.most_that_fits(self) -> Size {
 
 // Searches from `fewest` to `most` generations, for plans of at most `limit` bits.
 fn Request.plans_between(self, fewest: Generations, most: Generations, limit: Count) -> List<Plan> {
-  require fewest <= most
+  require fewest <= most <= @max_generations, limit <= @max_bits
   decreases most - fewest
+  claim every plan in result { @is_candidate(plan, fewest, most, limit) }
+  claim each_saves_bits(result)
+  claim every other: Plan {
+    if @is_candidate(other, fewest, most, limit) { covers(result, other) }
+  }
+
+  prove every other: Plan {
+    if @is_candidate(other, fewest, most, limit) {
+      @shortest_period(most) <= other.period <= @longest_period(fewest)
+    }
+  } by {
+    periods_shrink(self, fewest, other.generations)
+    periods_shrink(self, other.generations, most)
+  }
 
   if @shortest_period(most) > @longest_period(fewest) { return [] }
   if fewest == most {
@@ -115,47 +159,105 @@ fn Request.plans_between(self, fewest: Generations, most: Generations, limit: Co
   middle = (fewest + most) / 2
   earlier = @plans_between(fewest, middle, limit)
   to_beat = if earlier.last() is some(plan) { plan.total_bits() - 1 } else { limit }
-  earlier + @plans_between(middle + 1, most, to_beat)
+  later = @plans_between(middle + 1, most, to_beat)
+  proof halves_join(self, earlier, later, fewest, middle, most, limit, to_beat)
+  earlier + later
 }
 
 // Whether no plan fits with this many generations or more, and this period or a longer one. Each of
 // their filters comes to hold at least the messages of the quietest such period.
 fn Request.is_ruled_out(self, generations: Count, period: Count, limit: Count) -> Bool {
   require period <= @remember
+  claim if result {
+    every plan: Plan {
+      if plan.generations >= generations and plan.period >= period and plan.total_bits() <= limit {
+        not plan.meets(@traffic, @target)
+      }
+    }
+  }
 
+  proof shorter_periods_count(self, period)
   periods = @traffic.schedule(generations, period).periods
   quietest = periods.min() else panic("a schedule has a period")
   schedule = Schedule { periods: [quietest], generations }
-  Goal { schedule, target: @target, max_bits: limit }.is_ruled_out()
+  goal = Goal { schedule, target: @target, max_bits: limit }
+  prove every plan: Plan {
+    if plan.generations >= generations
+        and plan.period >= period
+        and plan.total_bits() <= limit
+        and plan.meets(@traffic, @target) {
+      goal.accepts(plan.filter)
+    }
+  } by {
+    quieter_schedule_meets(plan, @traffic, @target, goal.schedule, period)
+  }
+
+  goal.is_ruled_out()
 }
 
 // The shortest period is usually the best, but a longer one can spread bursts over the filters more
 // evenly, or catch fewer of them whole.
 fn Request.best_with(self, generations: Generations, limit: Count) -> Plan? {
+  require generations <= @max_generations, limit <= @max_bits
+  claim if result is some(plan) { @is_candidate(plan, generations, generations, limit) }
+  claim every other: Plan {
+    if @is_candidate(other, generations, generations, limit) {
+      result is some(plan) and is_as_good(plan, other)
+    }
+  }
+
   var best: Plan? = none
   for period in @shortest_period(generations)..@longest_period(generations) + 1 {
-    for layout in Layout.all {
-      to_match = if best is some(plan) { plan.total_bits() } else { limit }
-      found = @smallest(generations, period, layout, to_match) else continue
-      if best is some(plan) and rank(plan) <= rank(found) { continue }
-      best = found
+    invariant if best is some(plan) { @is_candidate(plan, generations, generations, limit) }
+    invariant every other: Plan {
+      if @is_candidate(other, generations, generations, limit) and other.period < period {
+        best is some(plan) and is_as_good(plan, other)
+      }
     }
+
+    best = @improve(best, generations, period, :plain, limit)
+    best = @improve(best, generations, period, :sectioned, limit)
   }
 
   best
 }
 
-fn Request.smallest(
+// Returns the smallest plan with this period and layout, unless `best` is as good.
+fn Request.improve(
   self,
-  generations: Count,
+  best: Plan?,
+  generations: Generations,
   period: Count,
   layout: Layout,
   limit: Count,
 ) -> Plan? {
-  require period <= @remember
+  require generations <= @max_generations, limit <= @max_bits
+  require @shortest_period(generations) <= period <= @longest_period(generations)
+  proved require if best is some(plan) { @is_candidate(plan, generations, generations, limit) }
+  claim if result is some(plan) { @is_candidate(plan, generations, generations, limit) }
+  claim if best is some(other) { result is some(plan) and is_as_good(plan, other) }
+  claim every other: Plan {
+    if @is_candidate(other, generations, generations, limit)
+        and other.period == period
+        and other.filter.layout == layout {
+      result is some(plan) and is_as_good(plan, other)
+    }
+  }
 
-  goal = Goal { schedule: @traffic.schedule(generations, period), target: @target, max_bits: limit }
-  Plan { filter: try goal.smallest_filter(layout), generations, period }
+  proof shorter_periods_count(self, period)
+  max_bits = if best is some(plan) { plan.total_bits() } else { limit }
+  goal = Goal { schedule: @traffic.schedule(generations, period), target: @target, max_bits }
+  prove every other: Plan {
+    if other.generations == generations and other.period == period {
+      goal.schedule.meets(other.filter, @target) == other.meets(@traffic, @target)
+    }
+  } by {
+    schedule_decides(other, @traffic, goal.schedule, @target)
+  }
+
+  filter = goal.smallest_filter(layout) else return best
+  found = Plan { filter, generations, period }
+  if best is some(plan) and rank(plan) <= rank(found) { best } else { found }
 }
 
 // Orders plans that have the same number of generations.
@@ -165,6 +267,9 @@ fn rank(plan: Plan) -> (Int, Int, Bool, Int) {
 
 // The shortest period that remembers for long enough.
 fn Request.shortest_period(self, generations: Generations) -> Count {
+  claim (result - 1) * (generations - 1) < @remember <= result * (generations - 1)
+  claim result <= @remember
+
   @remember.ceil_div(generations - 1)
 }
 

@@ -80,7 +80,7 @@ pub fn plans(traffic: Traffic, found: [Plan], with_fractions: Bool) -> Text {
 
 fn rotation_note(plan: Plan) -> Text {
   period = plan.period.with_noun("step", "steps")
-  reach = plan.reach().with_noun("more step", "more steps")
+  reach = ((plan.generations - 1) * plan.period).with_noun("more step", "more steps")
   "Rotate every {period}. A message is remembered for at least {reach}.\n"
 }
 

@@ -64,8 +64,8 @@ proof fn newest_add_up(plan: Plan, arrivals: [Int], count: Int) {
   }
 }
 
-pub proof fn reach_is_remembered(plan: Plan, steps: Int) {
-  require 0 <= steps <= (plan.generations - 1) * plan.period
+pub proof fn reach_is_remembered(plan: Plan, steps: Size) {
+  require steps <= plan.reach()
   claim plan.remembers(steps)
 
   prove every history: History {
