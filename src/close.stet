@@ -20,6 +20,8 @@ pub fn false_match(filter: Filter, messages: Messages, side: Side, places: Place
       section = match_chance(filter.bits / filter.marks, messages, 1, side, places)
       whole = rounding.repeated(section, filter.marks, side, places)
       spec exact = match_ratio(filter.bits / filter.marks, messages, 1)
+
+      // On both sides, a likelier section makes a likelier filter.
       proof if side is :below {
         ratio.repeated_grows(section.ratio(), exact, filter.marks)
       } else {
@@ -42,13 +44,7 @@ fn match_chance(bits: Size, marks: Size, probes: Count, side: Side, places: Plac
   wide = places + probes
   spec scale = big.power(2, wide)
   var shares = List<Nat>()
-  for fewer in 0..probes + 1 {
-    invariant every at, share in shares {
-      stands_for(side, share.value(), scale, bits, marks, at, 0)
-    }
-
-    shares.push(share_avoiding(bits, marks, fewer, side, wide))
-  }
+  for fewer in 0..probes + 1 { shares.push(share_avoiding(bits, marks, fewer, side, wide)) }
 
   for done in 0..probes {
     // Every share stays on its side, so the first ends up on that of the exact odds.
@@ -183,6 +179,8 @@ proof fn difference_keeps_side(
   occupancy.one_more_probe(bits - fewer, marks, probes)
   rough = max(share - next, 0) * bits.power(marks)
   exact = (matches(bits - fewer, marks, probes) - matches(bits - fewer - 1, marks, probes)) * scale
+
+  // On both sides, multiplying by the number of bits keeps the order.
   if (side is :below) == (fewer % 2 == 0) {
     ratio.product_grows(rough, bits - fewer, exact, bits - fewer)
   } else {

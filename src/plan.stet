@@ -78,8 +78,9 @@ pub fn Plan.fullest(self, traffic: Traffic) -> Peak {
   claim terminates
   claim never panics except ["deep recursion"]
   claim @meets(traffic, result.chance)
-  claim @busiest(traffic, result.period).follows(traffic)
-  claim result.chance.ratio() == @odds_after(@busiest(traffic, result.period))
+
+  spec worst = @busiest(traffic, result.period)
+  claim worst.follows(traffic) and result.chance.ratio() == @odds_after(worst)
 
   schedule = traffic.schedule(@generations, @period)
   peak = schedule.fullest(@filter)

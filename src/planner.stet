@@ -91,12 +91,6 @@ pub fn Request.plans(self) -> List<Plan> {
     tried_plans_cover_all(self, plans, other)
   }
 
-  prove every other: Plan {
-    if @qualifies(other) { plans.last() is some(best) and is_as_good(best, other) }
-  } by {
-    last_is_best(plans, other)
-  }
-
   plans
 }
 
@@ -113,10 +107,6 @@ pub fn Request.most_that_fits(self) -> Size {
   var fits = 0, too_many = @remember
   while too_many - fits > 1 {
     decreases too_many - fits
-    invariant fits == 0 or any plan: Plan { @allows(plan) and plan.reach() >= fits }
-    invariant every plan: Plan {
-      if @allows(plan) { plan.reach() < too_many }
-    }
 
     remember = (fits + too_many) / 2
     if Request { ..self, remember }.plans().is_empty() {
@@ -144,6 +134,7 @@ fn Request.plans_between(self, fewest: Generations, most: Generations, limit: Co
       @shortest_period(most) <= other.period <= @longest_period(fewest)
     }
   } by {
+    // More generations take shorter periods.
     periods_shrink(self, fewest, other.generations)
     periods_shrink(self, other.generations, most)
   }
@@ -159,9 +150,7 @@ fn Request.plans_between(self, fewest: Generations, most: Generations, limit: Co
   middle = (fewest + most) / 2
   earlier = @plans_between(fewest, middle, limit)
   to_beat = if earlier.last() is some(plan) { plan.total_bits() - 1 } else { limit }
-  later = @plans_between(middle + 1, most, to_beat)
-  proof halves_join(self, earlier, later, fewest, middle, most, limit, to_beat)
-  earlier + later
+  earlier + @plans_between(middle + 1, most, to_beat)
 }
 
 // Whether no plan fits with this many generations or more, and this period or a longer one. Each of
@@ -176,7 +165,6 @@ fn Request.is_ruled_out(self, generations: Count, period: Count, limit: Count) -
     }
   }
 
-  proof shorter_periods_count(self, period)
   periods = @traffic.schedule(generations, period).periods
   quietest = periods.min() else panic("a schedule has a period")
   schedule = Schedule { periods: [quietest], generations }
@@ -208,7 +196,6 @@ fn Request.best_with(self, generations: Generations, limit: Count) -> Plan? {
 
   var best: Plan? = none
   for period in @shortest_period(generations)..@longest_period(generations) + 1 {
-    invariant if best is some(plan) { @is_candidate(plan, generations, generations, limit) }
     invariant every other: Plan {
       if @is_candidate(other, generations, generations, limit) and other.period < period {
         best is some(plan) and is_as_good(plan, other)
@@ -244,7 +231,6 @@ fn Request.improve(
     }
   }
 
-  proof shorter_periods_count(self, period)
   max_bits = if best is some(plan) { plan.total_bits() } else { limit }
   goal = Goal { schedule: @traffic.schedule(generations, period), target: @target, max_bits }
   prove every other: Plan {

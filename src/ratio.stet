@@ -62,9 +62,7 @@ pub proof fn any_ignores_order(a: [Ratio], b: [Ratio]) {
   claim any_ratio(a) == any_ratio(b)
 
   if a.last() is some(last) {
-    prove b.has(last)
     if b.find(last) is some(at) {
-      prove is_permutation(a[..a.size - 1], b.without(at))
       any_ignores_order(a[..a.size - 1], b.without(at))
       any_without(b, at)
     }
@@ -131,8 +129,6 @@ pub proof fn any_grows(low: [Ratio], high: [Ratio]) {
 pub proof fn more_events_are_likelier(ratios: [Ratio], fewer: Int) {
   require 0 <= fewer <= ratios.size, every ratio in ratios { ratio.is_chance() }
   claim any_ratio(ratios[..fewer]).is_at_most(any_ratio(ratios))
-
-  prove ratios == ratios[..fewer] + ratios[fewer..]
 
   any_of_joined(ratios[..fewer], ratios[fewer..])
   some_of = any_ratio(ratios[..fewer])

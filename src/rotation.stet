@@ -152,7 +152,6 @@ fn Schedule.peak(self, filter: Filter) -> Peak {
 
   var worst: Peak? = none
   for period in 0..@periods.size {
-    invariant singles.filter == filter
     invariant if worst is some(peak) { @leads(@singles(filter), bar, peak, period) }
     invariant if worst is none {
       every earlier in 0..period {

@@ -25,7 +25,6 @@ proof fn held_by_age(plan: Plan, arrivals: [Int], age: Int) {
     earlier = arrivals[..arrivals.size - 1]
     last_step_adds(arrivals, end)
     last_step_adds(arrivals, end - plan.period)
-    rotation_comes(plan, earlier.size)
     if earlier.size % plan.period != 0 {
       held_by_age(plan, earlier, age)
     } else if age > 0 {
@@ -40,15 +39,6 @@ proof fn last_step_adds(arrivals: [Int], step: Int) {
   spec last = arrivals.size - 1
   claim came_before(arrivals, step)
     == came_before(arrivals[..last], step) + if step > last { arrivals[last] } else { 0 }
-}
-
-proof fn rotation_comes(plan: Plan, steps: Int) {
-  require steps >= 0
-  claim if steps % plan.period == 0 {
-    plan.next_rotation(steps) == steps and plan.next_rotation(steps + 1) == steps + plan.period
-  } else {
-    plan.next_rotation(steps + 1) == plan.next_rotation(steps)
-  }
 }
 
 proof fn newest_add_up(plan: Plan, arrivals: [Int], count: Int) {
@@ -85,10 +75,7 @@ proof fn recent_are_held(plan: Plan, arrivals: [Int], steps: Int) {
   spec first = max(arrivals.size - 1 - steps, 0)
   claim arrivals[first..].sum() <= plan.held_after(arrivals).sum()
 
-  oldest = max(plan.next_rotation(arrivals.size) - plan.generations * plan.period, 0)
   newest_add_up(plan, arrivals, plan.generations)
-  prove oldest <= first
-  prove arrivals[..oldest].sum() <= arrivals[..first].sum()
 }
 
 proof fn arrivals_fit_window(history: History, traffic: Traffic, length: Int, end: Int) {
@@ -98,10 +85,7 @@ proof fn arrivals_fit_window(history: History, traffic: Traffic, length: Int, en
   spec came = came_before(history.arrivals, end) - came_before(history.arrivals, end - length)
   claim 0 <= came <= traffic.window(length, history.start + end - 1)
 
-  if length > 0 {
-    arrivals_fit_window(history, traffic, length - 1, end)
-    one_step_adds(history.arrivals, end - length)
-  }
+  if length > 0 { arrivals_fit_window(history, traffic, length - 1, end) }
 }
 
 proof fn arrivals_fill_window(history: History, traffic: Traffic, length: Int, end: Int) {
@@ -111,15 +95,7 @@ proof fn arrivals_fill_window(history: History, traffic: Traffic, length: Int, e
   claim came_before(history.arrivals, end) - came_before(history.arrivals, end - length)
     == traffic.window(length, history.start + end - 1)
 
-  if length > 0 {
-    arrivals_fill_window(history, traffic, length - 1, end)
-    one_step_adds(history.arrivals, end - length)
-  }
-}
-
-proof fn one_step_adds(arrivals: [Int], step: Int) {
-  claim came_before(arrivals, step + 1)
-    == came_before(arrivals, step) + if 0 <= step < arrivals.size { arrivals[step] } else { 0 }
+  if length > 0 { arrivals_fill_window(history, traffic, length - 1, end) }
 }
 
 // The most messages that a filter of this age can hold, when a period ends with step `last`.
@@ -157,8 +133,6 @@ proof fn emptier_meets(plan: Plan, traffic: Traffic, last: Int, target: Chance, 
 
   ratio.any_grows(singles, full[..held.size])
   ratio.more_events_are_likelier(full, held.size)
-  ratio.order_is_transitive(any_ratio(singles), any_ratio(full[..held.size]), any_ratio(full))
-  ratio.order_is_transitive(any_ratio(singles), any_ratio(full), target.ratio())
 }
 
 // The step that will end the period that's now running.
@@ -191,9 +165,6 @@ proof fn period_end_is_reached(plan: Plan, traffic: Traffic, last: Int) {
     held_by_age(plan, history.arrivals, age)
     arrivals_fill_window(history, traffic, plan.period, (plan.generations - age) * plan.period)
   }
-
-  prove held.map(messages => plan.filter.false_match_ratio(messages))
-    == plan.full_singles(traffic, last)
 }
 
 proof fn every_end_meets(plan: Plan, traffic: Traffic, last: Int, target: Chance) {
@@ -258,7 +229,6 @@ pub proof fn schedule_decides(plan: Plan, traffic: Traffic, schedule: Schedule, 
     prove every last in 0..traffic.steps.size {
       schedule.combined(schedule.singles(plan.filter), last).is_at_most(target.ratio())
     } by {
-      schedule_agrees(plan, traffic, schedule, last)
       every_end_meets(plan, traffic, last, target)
     }
   }
@@ -279,7 +249,6 @@ proof fn lighter_meets(lighter: Plan, plan: Plan, traffic: Traffic, target: Chan
 
   prove every last in 0..traffic.steps.size { lighter.end_meets(traffic, last, target) } by {
     held = range_list(0, lighter.generations).map(age => lighter.most_held(traffic, last, age))
-    prove is_lighter(lighter, plan, traffic, last, shift)
     every_end_meets(plan, traffic, last + shift, target)
     emptier_meets(plan, traffic, last + shift, target, held)
     prove held.map(messages => plan.filter.false_match_ratio(messages))
@@ -307,7 +276,6 @@ pub proof fn trimmed_meets(
       trimmed.most_held(traffic, last, age) <= plan.most_held(traffic, last, age)
     } by {
       windows_repeat(traffic, trimmed.period, last - age * plan.period, age * rounds)
-      windows_join(traffic, trimmed.period, rounds * traffic.steps.size, last - age * plan.period)
     }
   }
 
@@ -322,10 +290,9 @@ pub proof fn shorter_pair_meets(pair: Plan, plan: Plan, traffic: Traffic, target
 
   extra = plan.period - pair.period
   prove every last in 0..traffic.steps.size { is_lighter(pair, plan, traffic, last, extra) } by {
+    // The newer period ends later, and the older one begins earlier.
     windows_join(traffic, extra, pair.period, last + extra)
     windows_join(traffic, pair.period, extra, last - pair.period)
-    prove pair.most_held(traffic, last, 0) <= plan.most_held(traffic, last + extra, 0)
-    prove pair.most_held(traffic, last, 1) <= plan.most_held(traffic, last + extra, 1)
   }
 
   lighter_meets(pair, plan, traffic, target, extra)
@@ -347,13 +314,11 @@ pub proof fn quieter_schedule_meets(
   held = range_list(0, level.generations).map(_ => Int(level.periods[0]))
   prove every age in 0..held.size { held[age] <= plan.most_held(traffic, 0, age) } by {
     windows_wrap(traffic, length, -age * plan.period, 0)
-    windows_join(traffic, length, plan.period - length, -age * plan.period)
   }
 
   every_end_meets(plan, traffic, 0, target)
   emptier_meets(plan, traffic, 0, target, held)
   prove held.map(messages => plan.filter.false_match_ratio(messages))
     == level.live(level.singles(plan.filter), 0)
-  prove level.combined(level.singles(plan.filter), 0).is_at_most(target.ratio())
   rotation.period_ends_decide(level, plan.filter, target)
 }

@@ -24,14 +24,12 @@ proof fn sources_add(schedule: Schedule, period: Size, age: Age, more: Age) {
   wraps_once(period - age * schedule.stride, more * schedule.stride, schedule.periods.size)
 }
 
-pub proof fn wraps_once(place: Int, back: Int, size: Int) {
+proof fn wraps_once(place: Int, back: Int, size: Int) {
   require size >= 1
   claim (place.floor_mod(size) - back).floor_mod(size) == (place - back).floor_mod(size)
-
-  rounds_vanish(place.floor_mod(size) - back, place.floor_div(size), size)
 }
 
-pub proof fn rounds_vanish(place: Int, rounds: Int, size: Int) {
+proof fn rounds_vanish(place: Int, rounds: Int, size: Int) {
   require size >= 1
   claim (place + rounds * size).floor_mod(size) == place.floor_mod(size)
 }
@@ -168,13 +166,7 @@ proof fn combining_keeps_side(
   claim lies(side, bound, schedule.combined(schedule.singles(filter), period))
 
   (near, exact) = (schedule.live(rough, period), schedule.live(schedule.singles(filter), period))
-  if side is :below {
-    ratio.any_grows(near, exact)
-    ratio.order_is_transitive(bound, any_ratio(near), any_ratio(exact))
-  } else {
-    ratio.any_grows(exact, near)
-    ratio.order_is_transitive(any_ratio(exact), any_ratio(near), bound)
-  }
+  if side is :below { ratio.any_grows(near, exact) } else { ratio.any_grows(exact, near) }
 }
 
 // Whether `peak` is the first of the worst periods before `end`, leaving out any below the bar.
@@ -207,6 +199,7 @@ proof fn same_counts_tie(schedule: Schedule, filter: Filter, period: Size, other
   spec singles = schedule.singles(filter)
   claim schedule.combined(singles, period) == schedule.combined(singles, other)
 
+  // The odds at both ends come from their counts alone.
   held_counts_give_odds(schedule, filter, period)
   held_counts_give_odds(schedule, filter, other)
   permutation_map(schedule.counts_at(period), schedule.counts_at(other), messages => {

@@ -13,10 +13,7 @@ pub proof fn windows_repeat(traffic: Traffic, length: Int, last: Int, rounds: In
   decreases length
   claim traffic.window(length, last + rounds * traffic.steps.size) == traffic.window(length, last)
 
-  if length > 0 {
-    windows_repeat(traffic, length - 1, last, rounds)
-    rotation.rounds_vanish(last - length + 1, rounds, traffic.steps.size)
-  }
+  if length > 0 { windows_repeat(traffic, length - 1, last, rounds) }
 }
 
 pub proof fn windows_wrap(traffic: Traffic, length: Int, last: Int, back: Int) {
@@ -36,7 +33,6 @@ proof fn rounds_add_up(traffic: Traffic, rounds: Int, rest: Int, last: Int) {
 
   if rounds > 0 {
     rounds_add_up(traffic, rounds - 1, rest, last)
-    windows_join(traffic, size, (rounds - 1) * size + rest, last)
     windows_repeat(traffic, (rounds - 1) * size + rest, last, -1)
   }
 }
