@@ -24,6 +24,30 @@ examples call `smallfilter`.
 - In a *plain* filter, each mark may land on any bit. A *sectioned* one gives each mark an equal
   section of its own.
 
+## Have the rotation chosen
+If you know how long a message must be remembered, but not how to rotate:
+
+    $ smallfilter plan --target 1e-3 --max-bits 2000 --remember 24
+    Recommended: 7 plain filters of 77 bits, with 11 marks for each message.
+    Rotate every 4 steps. A message is remembered for at least 24 more steps.
+
+    generations  period  layout  bits  marks  total bits  exact odds   approximation  exact/approx
+              2      24  plain    383     11         766  0.000987289  0.000935674    1.055
+              3      12  plain    203     11         609  0.000991665  0.000894388    1.109
+              4       8  plain    141     12         564  0.000996753  0.000840783    1.186
+              5       6  plain    110     11         550  0.000957258  0.000788442    1.214
+              7       4  plain     77     11         539  0.000982095  0.000743765    1.320
+
+- Time passes in steps, such as hours. A message is remembered through the `--remember` steps after
+  its own, and the *period* is the number of steps between rotations.
+- `--messages` is the most that arrive in a step, and is 1 unless you give it. So this example
+  remembers the last 24 messages. With a repeating list, a plan meets the target whichever step it
+  starts on, and the table names the first step whose end can have the worst odds.
+- Each generation costs a lookup, so the table has the best plan for each number of them that saves
+  bits. `--max-generations` sets a limit.
+- When traffic comes in bursts, the best period may be longer than remembering needs.
+- If nothing fits, it gives the largest `--remember` that would.
+
 ## Check a filter that you have
 The approximation, (1 - e^(-kn/m))^k, says that 63 bits would meet that target. They don't:
 
@@ -44,7 +68,7 @@ The approximation, (1 - e^(-kn/m))^k, says that 63 bits would meet that target. 
        total  1               64/64
 
 Chances are printed to six digits, and every command takes `--fractions` to print them exactly.
-The exit code is 1 if no design fits, 2 for a wrong command line, and 3 if an answer was lost.
+The exit code is 1 if nothing fits, 2 for a wrong command line, and 3 if an answer was lost.
 A pipe that closes early, as with `| head`, ends it quietly with 141.
 
 ## What it assumes
@@ -53,9 +77,11 @@ Deriving a message's marks from two hashes, as many libraries do, isn't ideal, a
 its odds can be much worse than these.
 
 Exact numbers get long. A design for 10,000 messages a period at 1e-6 takes under a second, and one
-for a week of hourly periods, with up to 1,000 messages each and 24 generations, about five. These
-take about a minute or more: a million messages a period, a target of 1e-100, or the occupancies of
-7,000 marks on 10,000 bits. Far larger inputs are accepted, and may run out of memory.
+for a week of hourly periods, with up to 1,000 messages each and 24 generations, about three. A plan
+for the last 10,000 messages takes about two, and one for a day of hours with up to 1,000 messages
+each, five to ten. These take about a minute or more: a million messages a period, a plan that
+remembers 200,000 messages, a target of 1e-100, or the occupancies of 7,000 marks on 10,000 bits.
+Far larger inputs are accepted, and may run out of memory.
 
 ## What's proved
 These hold for every input, and they start and stop at numbers. Getting those from the command line,
@@ -73,25 +99,36 @@ and printing them, is only tested.
   and a tie goes to the plain filter. None is recommended only if none fits. The design shown for
   each layout is its smallest. That covers every plain filter with no more marks than bits, and
   every sectioned one with equal sections.
+- Every plan in the table keeps a message through the steps that were asked for, wherever in a period
+  it arrived. It keeps the limits on memory and generations, and meets the target at every moment,
+  whichever step it starts on, as long as no step brings more messages than planned.
+- The odds that are given for a plan are its worst over all starts, and some start reaches them.
+- No qualifying plan beats the recommended one, on total bits and then on generations, marks, layout
+  and period. That covers periods of any length, with the same filters as above. The table has the
+  best plan for just those numbers of generations that need fewer bits than any smaller number does.
+- No plan is recommended only if none qualifies. The `--remember` that's then given fits, and no
+  larger one does. "Not even 1" is said only if that's so.
 - Those statements leave one right answer, and are about exact odds alone, so the approximation
   can't affect it.
 - A chance is rounded to `0` or `1` only if it's exactly that, and the approximation is never 1.
-- The search, the exact odds and the occupancy counts finish without a panic, unless memory or the
+- The searches, the exact odds and the occupancy counts finish without a panic, unless memory or the
   stack runs out. Nothing is proved about how long they take.
 
 The proofs take it as given that separate sections, and separate generations, are independent, so
 that their chances multiply. They also rely on the claims of Stet's library of big numbers.
 
 ## What's only tested
-- That the commands print what was proved. Drawn command lines for all three, on small filters, are
+- That the commands print what was proved. Drawn command lines for all four, on small filters, are
   read back and compared with a model that shares no code with the program. A printed design is
   checked against the target and the memory limit as they were typed, also at their very edges.
   Large filters are tried on a few fixed command lines.
+- The step that a plan's "fullest at" names, and the number of steps that it's said to remember. The
+  model plays every start, step by step, and follows a message from each step of a period.
 - That multiplying the sections' chances is right, by a trial of every placement in tiny filters.
-- That a plain filter with more marks than bits is never the smallest. The model tries up to three
-  more, on filters of up to 32 bits.
+- That a plain filter with more marks than bits is never the smallest. For `design`, the model tries
+  up to three more, on filters of up to 32 bits.
 - Reading the target, rounding to the nearest, reducing fractions, the approximation's value, the
   exit codes and the refusal of wrong command lines.
-- That large rotations and long fractions take seconds, on a dozen fixed command lines.
+- That large rotations, plans and long fractions take seconds, on some fixed command lines.
 - That reading, printing and the approximation finish and don't panic. Their ranges and indexes are
   checked at run time.
