@@ -55,6 +55,7 @@ None.
 - "fullest at" names the first step of the list whose end can have the worst odds. That may be in
   the middle of a period, if the rest of the period brings no messages.
 - If nothing qualifies, `plan` exits with 1 and gives the largest `--remember` that would fit, with
-  no commas, or says that not even 1 does. As with `design`, it doesn't then say how a list was read.
+  no commas, or says that not even 1 does. As with `design`, it doesn't then say how a list was
+  read.
 - `--remember` is 1 to 100,000,000, `--max-generations` is 2 to 100,000,000, and `--remember` times
   the busiest step's messages is at most 100,000,000.

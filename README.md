@@ -99,14 +99,14 @@ and printing them, is only tested.
   and a tie goes to the plain filter. None is recommended only if none fits. The design shown for
   each layout is its smallest. That covers every plain filter with no more marks than bits, and
   every sectioned one with equal sections.
-- Every plan in the table keeps a message through the steps that were asked for, wherever in a period
-  it arrived. It keeps the limits on memory and generations, and meets the target at every moment,
-  whichever step it starts on, as long as no step brings more messages than planned.
+- Every plan in the table keeps a message through the steps that were asked for, wherever in a
+  period it arrived. It keeps the limits on memory and generations, and meets the target at every
+  moment, whichever step it starts on, as long as no step brings more messages than planned.
 - The odds that are given for a plan are its worst over all starts, and some start reaches them.
 - No qualifying plan beats the recommended one, on total bits and then on generations, marks, layout
   and period. That covers periods of any length, with the same filters as above. The table has the
   best plan for just those numbers of generations that need fewer bits than any smaller number does.
-- No plan is recommended only if none qualifies. The `--remember` that's then given fits, and no
+- A plan is recommended whenever one qualifies. Otherwise the `--remember` that's given fits, and no
   larger one does. "Not even 1" is said only if that's so.
 - Those statements leave one right answer, and are about exact odds alone, so the approximation
   can't affect it.
