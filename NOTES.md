@@ -15,6 +15,9 @@ None.
 7. A recommended plan meets my target at every moment, whichever step it starts on.
 8. A recommended plan keeps my limits, and no qualifying plan is smaller. I'm only told that nothing
    fits when nothing does.
+9. With `--word-bits`, every filter that I'm shown is a whole number of words. I can build no
+   others, so rules 4 and 8 are then about those filters alone.
+10. Without `--word-bits`, every answer is as it was before that option, and no slower.
 
 ## Other rules
 - A rotation schedule is a number of equal filters, called generations, and the number of messages
@@ -22,9 +25,9 @@ None.
 - The fullest moment is the one with the highest false-match odds, which isn't always the one with
   the most messages.
 - Generations place their marks independently, as filters with a seed each do.
-- The smallest design has the fewest bits, with no rounding to bytes or words. A tie goes to fewer
-  marks, and then to the plain filter.
-- Sections are equal, with one for each mark.
+- The smallest design has the fewest bits, with no rounding unless `--word-bits` asks for it. A tie
+  goes to fewer marks, and then to the plain filter.
+- Sections are equal, with one for each mark. A plain filter has no more marks than bits.
 - Occupancies are exact, however long that takes.
 - Commas separate periods or steps, so `--messages 1,500` is two of them, and the output says so.
 - Odds that equal the target meet it. A target has to be above 0 and below 1.
@@ -59,3 +62,13 @@ None.
   read.
 - `--remember` is 1 to 100,000,000, `--max-generations` is 2 to 100,000,000, and `--remember` times
   the busiest step's messages is at most 100,000,000.
+
+### Whole words
+- `--word-bits` is 1 to 100,000,000, and only `design` and `plan` take it.
+- Each generation is whole words by itself, and has the fewest marks that meet the target at that
+  size. Its sections needn't be whole words, but they fill it, with no bits left over.
+- If no filter of a layout meets the target at the rounded size, as when it can't be cut into enough
+  equal sections, that layout gets the next whole number of words at which one does.
+- `--max-bits` limits the rounded sizes. They also decide the layout, the rotation, the table's rows
+  and the largest `--remember` that fits, so these may differ from those without the option.
+- The "Each filter is" line goes with a recommendation, so it isn't printed when nothing fits.
