@@ -5,7 +5,6 @@ import ./filter { Filter }
 import ./options { Command }
 import ./report
 import ./rotation { Schedule }
-import ./search { Goal }
 
 const no_design = 1
 const output_lost = 3
@@ -15,11 +14,10 @@ fn main() -> u8 {
   var exit_code: u8 = 0
   output = match command {
     :design(given) => {
-      schedule = Schedule { periods: given.messages.counts, generations: given.generations }
-      goal = Goal { schedule, target: given.target.chance, max_bits: given.max_bits }
+      goal = given.goal()
       advice = goal.advise()
       if advice.recommended is none { exit_code = no_design }
-      report.advice(goal, advice, given.fractions)
+      report.advice(goal, advice, given.word_bits, given.fractions)
     }
     :plan(given) => {
       request = given.request()

@@ -303,6 +303,109 @@ test "plan refuses what's outside its limits, and what design refuses" with scen
   })
 }
 
+test "design rounds each filter up to whole words, and gives it the fewest marks" with scenarios {
+  with_tool(() => {
+    bytes =
+      run_command("design --target 1e-6 --max-bits 256 --messages 2 --generations 3 --word-bits 8")
+    expect bytes == prints("""
+      Recommended: 3 plain filters of 72 bits, with 13 marks for each message.
+      Each filter is 9 words of 8 bits.
+
+      layout     bits  marks  total bits  exact odds  approximation  exact/approx
+      plain        72     13         216  8.51986e-7  5.46650e-7     1.559
+      sectioned    80     16         240  2.38760e-7  5.84254e-8     4.087
+      """)
+
+    one_word = run_command(
+      "design --target 1% --max-bits 1000 --messages 3 --generations 2 --word-bits 64 --fractions"
+    )
+    expect one_word == prints("""
+      Recommended: 2 plain filters of 64 bits, with 3 marks for each message.
+      Each filter is 1 word of 64 bits.
+
+      layout     bits  marks  total bits  exact odds  approximation  exact/approx
+      plain        64      3         128  0.00469669  0.00451015     1.041
+      sectioned    64      4         128  0.00191921  0.00170818     1.124
+
+      plain: 25571226429301481653095886265315787727/5444517870735015415413993718908291383296
+      sectioned: 152055565458443254985059711/79228162514264337593543950336
+      """)
+  })
+}
+
+test "design says how many words a filter is, even if they're of one bit" with scenarios {
+  with_tool(() => {
+    uneven = run_command(
+      "design --target 1e-3 --max-bits 8000 --messages 20,20,80 --generations 2 --word-bits 32"
+    )
+    expect uneven == prints("""
+      Recommended: 2 plain filters of 1,184 bits, with 8 marks for each message.
+      Each filter is 37 words of 32 bits.
+
+      layout     bits  marks  total bits  exact odds   approximation  exact/approx  fullest at
+      plain      1184      8        2368  0.000934236  0.000924351    1.011         end of period 1
+      sectioned  1184      8        2368  0.000943426  0.000924351    1.021         end of period 1
+
+      The schedule has 3 periods that repeat, and the busiest has 80 messages.
+      """)
+
+    single_bits = run_command("design --target 1/10 --max-bits 100 --messages 2 --word-bits 1")
+    expect single_bits == prints("""
+      Recommended: 1 plain filter of 11 bits, with 3 marks for each message.
+      Each filter is 11 words of 1 bit.
+
+      layout     bits  marks  total bits  exact odds  approximation  exact/approx
+      plain        11      3          11  0.0895611   0.0743114      1.205
+      sectioned    12      2          12  0.0933642   0.0803545      1.162
+      """)
+
+    grouped = run_command("design --target 1% --max-bits 9999 --messages 1 --word-bits 1024")
+    expect grouped.stdout.lines()[1] == "Each filter is 1 word of 1,024 bits."
+    many = run_command("design --target 1% --max-bits 9999 --messages 300 --word-bits 2")
+    expect many.stdout.lines()[1] == "Each filter is 1,440 words of 2 bits."
+  })
+}
+
+test "the memory limit is for the rounded filters" with scenarios {
+  with_tool(() => {
+    design = "design --target 1e-6 --messages 2 --generations 3 --word-bits 8"
+    expect run_command("{design} --max-bits 215")
+      == CommandResult { exit_code: 1, stdout: "No design meets the target within 215 bits.\n" }
+    expect run_command("{design} --max-bits 216").stdout
+      .ends_with("No sectioned design meets the target within the memory limit.\n")
+
+    // Even a filter that holds nothing takes a word.
+    empty = "design --target 1% --messages 0 --generations 2 --word-bits 64"
+    expect run_command("{empty} --max-bits 127").exit_code == 1
+    expect read_recommendation(run_command("{empty} --max-bits 128").stdout)
+      == (2, Shape { layout: "plain", bits: 64, marks: 1 })
+  })
+}
+
+test "a sectioned filter takes more words if the rounded size can't be cut well" with scenarios {
+  with_tool(() => {
+    // 75 bits would round up to 77, but neither 7 sections nor 11 meet the target there.
+    design = "design --target 1e-6 --max-bits 999 --messages 2 --generations 3 --word-bits 7"
+    cells = line_of(run_command(design).stdout, "sectioned") else panic("a row is missing")
+    expect cells[..2] == ["84", "12"]
+  })
+}
+
+test "a word has 1 to 100,000,000 bits, and odds and occupancy don't take one" with scenarios {
+  with_tool(() => {
+    for bad in ["0", "-8", "100000001"] {
+      expect run_command("design --target 1e-3 --max-bits 2000 --messages 2 --word-bits {bad}")
+        == refuses("--word-bits must be 1 to 100000000")
+    }
+
+    expect run_command("design --help").stdout.contains("--word-bits W")
+    for command in ["odds", "occupancy"] {
+      expect run_command("{command} --bits 8 --marks 2 --messages 1 --word-bits 8")
+        == refuses("unknown option --word-bits")
+    }
+  })
+}
+
 // The tests below draw a command line, and check all that's printed against the model.
 
 type Bits = Int where 1 <= it <= 40
@@ -449,6 +552,22 @@ fn read_recommendation(output: Str) -> (Int, Shape)? {
   (try words[0].to_int(), Shape { layout: words[1], bits, marks })
 }
 
+fn word_option(word_bits: Int?) -> Text {
+  if word_bits is some(bits) { " --word-bits {bits}" } else { "" }
+}
+
+// Checks the line below the recommendation, which is there only if words were asked for.
+fn expect_words(output: Str, shape: Shape, word_bits: Int?) {
+  bits = word_bits else {
+    expect line_of(output, "Each") is none
+    return
+  }
+
+  expect shape.bits % bits == 0
+  words = (shape.bits / bits).with_noun("word", "words")
+  expect output.lines()[1] == "Each filter is {words} of {bits.with_noun("bit", "bits")}."
+}
+
 // Runs design with a target that's `typed` as given, and returns the bits that it recommends.
 fn expect_design(
   typed: Str,
@@ -456,10 +575,13 @@ fn expect_design(
   max_bits: Int,
   traffic: Traffic,
   with_fractions: Bool,
+  word_bits: Int? = none,
 ) -> Int? {
-  command = "design --target {typed} --max-bits {max_bits} {traffic.options()}"
-  candidates =
-    ["plain", "sectioned"].filter_map(layout => traffic.smallest(layout, target, max_bits))
+  command =
+    "design --target {typed} --max-bits {max_bits} {traffic.options()}" + word_option(word_bits)
+  candidates = ["plain", "sectioned"].filter_map(
+    layout => traffic.smallest(layout, target, max_bits, word_bits)
+  )
   if candidates.is_empty() {
     refusal = "No design meets the target within {max_bits.with_noun("bit", "bits")}.\n"
     expect run_command(command) == CommandResult { exit_code: 1, stdout: refusal }
@@ -471,6 +593,7 @@ fn expect_design(
   expect filters == traffic.generations and filters * shape.bits <= max_bits
   expect shape.exists() and traffic.worst(shape).odds.is_at_most(target)
   expect candidates.min_by(other => (other.bits, other.marks, other.layout != "plain")) == shape
+  expect_words(output, shape, word_bits)
 
   for layout in ["plain", "sectioned"] {
     smallest = candidates.first_where(other => other.layout == layout)
@@ -505,6 +628,26 @@ test "design prints the smallest filters for the target and the memory as they w
     expect expect_design(typed, target, needed, traffic, with_fractions) == needed
     if needed > 1 {
       expect expect_design(typed, target, needed - 1, traffic, false) is none
+    }
+  })
+}
+
+type WordBits = Int where 1 <= it <= 13
+
+test "design prints the smallest filters of whole words, also at the very edge of the memory" (
+  word_bits: WordBits,
+  figures: Figures,
+  spare: Memory,
+  traffic: Traffic,
+  with_fractions: Bool,
+) with scenarios {
+  (typed, target) = ("{figures}/200", Fraction { top: whole(figures), bottom: whole(200) })
+  with_tool(() => {
+    max_bits = 40 * traffic.generations - spare
+    needed = expect_design(typed, target, max_bits, traffic, with_fractions, word_bits) else return
+    expect expect_design(typed, target, needed, traffic, false, word_bits) == needed
+    if needed > 1 {
+      expect expect_design(typed, target, needed - 1, traffic, false, word_bits) is none
     }
   })
 }

@@ -100,10 +100,28 @@ pub fn Shape.approximation(self, held: [Int]) -> F64 {
   chance
 }
 
+// The sizes up to `most_bits` that can be built, adding a word at a time if there are words.
+fn sizes(most_bits: Int, word_bits: Int?) -> List<Int> {
+  step = word_bits else 1
+  var found = List<Int>(), bits = step
+  while bits <= most_bits {
+    found.push(bits)
+    bits += step
+  }
+
+  found
+}
+
 // Tries every filter that fits, smallest first. That includes plain ones with a few more marks than
 // bits, which the program doesn't consider.
-pub fn Traffic.smallest(self, layout: Str, target: Fraction, max_bits: Int) -> Shape? {
-  for bits in 1..=max_bits / @generations {
+pub fn Traffic.smallest(
+  self,
+  layout: Str,
+  target: Fraction,
+  max_bits: Int,
+  word_bits: Int?,
+) -> Shape? {
+  for bits in sizes(max_bits / @generations, word_bits) {
     for marks in 1..=bits + 3 {
       shape = Shape { layout, bits, marks }
       if shape.exists() and @worst(shape).odds.is_at_most(target) { return shape }

@@ -4,6 +4,8 @@ import ./chance { Chance }
 import ./filter { Count, Layout, Messages, can_build, max_count }
 import ./notation
 import ./planner { Generations, Request }
+import ./rotation { Schedule }
+import ./search { Goal }
 import ./traffic { Traffic, can_count }
 
 // Exact false-match odds for small Bloom filters.
@@ -20,11 +22,21 @@ pub data DesignOptions {
   max_bits: Count,         // the memory limit, for all the filters together
   messages: Periods,       // messages between rotations, or a repeating list such as 20,20,60
   generations: Count = 1,  // filters in use at once
+  word_bits: Count?,       // make each filter whole words of this many bits, such as 8 or 64
   fractions: Bool,         // also print the odds as exact fractions
 }
 
 DesignOptions is cli.Cli {
-  target as "--target CHANCE", messages as "--messages N[,N...]"
+  target as "--target CHANCE", messages as "--messages N[,N...]", word_bits as "--word-bits W"
+}
+
+pub fn DesignOptions.goal(self) -> Goal {
+  Goal {
+    schedule: Schedule { periods: @messages.counts, generations: @generations },
+    target: @target.chance,
+    max_bits: @max_bits,
+    word_bits: @word_bits else 1,
+  }
 }
 
 pub data PlanOptions {

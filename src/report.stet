@@ -11,7 +11,7 @@ import ./rotation { Design, Schedule }
 import ./search { Advice, Goal }
 import ./traffic { Traffic }
 
-pub fn advice(goal: Goal, found: Advice, with_fractions: Bool) -> Text {
+pub fn advice(goal: Goal, found: Advice, word_bits: Count?, with_fractions: Bool) -> Text {
   best = found.recommended
     else return "No design meets the target within {goal.max_bits.with_noun("bit", "bits")}.\n"
 
@@ -24,7 +24,7 @@ pub fn advice(goal: Goal, found: Advice, with_fractions: Bool) -> Text {
   }
 
   paragraphs([
-    recommendation(best.filter, goal.schedule.generations),
+    recommendation(best.filter, goal.schedule.generations) + words_note(best.filter, word_bits),
     comparison(designs, goal.schedule),
     notes,
     if with_fractions { fractions(designs) } else { "" },
@@ -37,6 +37,13 @@ fn recommendation(filter: Filter, generations: Count) -> Text {
   bits = filter.bits.with_noun("bit", "bits")
   marks = filter.marks.with_noun("mark", "marks")
   "Recommended: {filters} of {bits}, with {marks} for each message.\n"
+}
+
+// `word_bits` is none if the option wasn't given.
+fn words_note(filter: Filter, word_bits: Count?) -> Text {
+  bits = word_bits else return ""
+  words = (filter.bits / bits).with_noun("word", "words")
+  "Each filter is {words} of {bits.with_noun("bit", "bits")}.\n"
 }
 
 fn schedule_note(schedule: Schedule) -> Text { list_note("schedule", "periods", schedule.periods) }

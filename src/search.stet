@@ -8,8 +8,8 @@ import ./filter { Count, Filter, Layout, can_build }
 import ./rotation { Design, Schedule }
 import ./rounding
 
-// `max_bits` is for all the generations together.
-pub data Goal { schedule: Schedule, target: Chance, max_bits: Count }
+// `max_bits` is for all the generations together, and each is a whole number of words.
+pub data Goal { schedule: Schedule, target: Chance, max_bits: Count, word_bits: Count = 1 }
 
 // The smallest design of each layout, and the smaller of those.
 pub data Advice { plain: Design?, sectioned: Design?, recommended: Design? }
@@ -24,7 +24,9 @@ pub fn Advice.of_layout(self, layout: Layout) -> Design? {
 }
 
 pub spec fn Goal.accepts(self, filter: Filter) -> Bool {
-  filter.bits * @schedule.generations <= @max_bits and @schedule.meets(filter, @target)
+  filter.bits % @word_bits == 0
+    and filter.bits * @schedule.generations <= @max_bits
+    and @schedule.meets(filter, @target)
 }
 
 // Whether the goal accepts the design's filter, and its peak is the true one.
@@ -62,6 +64,11 @@ pub fn Goal.advise(self) -> Advice {
 
   claim @is_smallest(:plain, result.plain) and @is_smallest(:sectioned, result.sectioned)
 
+  // Whatever is accepted, nothing is shown that can't be allocated.
+  claim every shown in [result.plain, result.sectioned, result.recommended] {
+    if shown is some(design) { design.filter.bits % @word_bits == 0 }
+  }
+
   // A tie goes to the plain filter, which leaves just one right answer.
   claim if result.sectioned is some(rival) and not is_as_small(result.plain, rival.filter) {
     result.recommended == result.sectioned
@@ -78,6 +85,7 @@ pub fn Goal.advise(self) -> Advice {
 // `can_build`, left a filter out. These two start from bare numbers, and would not.
 pub proof fn no_plain_filter_is_missed(goal: Goal, bits: Int, marks: Int) {
   require 1 <= marks <= bits, bits * goal.schedule.generations <= goal.max_bits
+  require bits % goal.word_bits == 0
   claim if goal.advise() returns advice {
     goal.is_answered(advice, Filter { layout: :plain, bits, marks })
   }
@@ -85,6 +93,7 @@ pub proof fn no_plain_filter_is_missed(goal: Goal, bits: Int, marks: Int) {
 
 pub proof fn no_sectioned_filter_is_missed(goal: Goal, sections: Int, width: Int) {
   require sections >= 1, width >= 1, sections * width * goal.schedule.generations <= goal.max_bits
+  require sections * width % goal.word_bits == 0
   claim if goal.advise() returns advice {
     goal.is_answered(advice, Filter { layout: :sectioned, bits: sections * width, marks: sections })
   }
@@ -121,9 +130,11 @@ pub fn Goal.smallest_filter(self, layout: Layout) -> Filter? {
     }
   }
 
-  most_bits = try Count.of(@max_bits / @schedule.generations)
-  @fewest_bits(layout, 1, most_bits)
+  @fewest_words(layout, 1, try @most_words())
 }
+
+// The most words that each filter has room for, or none if there's no room for one.
+fn Goal.most_words(self) -> Count? { Count.of(@max_bits / @schedule.generations / @word_bits) }
 
 // Whether floors alone show that no filter meets the goal. It's far quicker than a search.
 pub fn Goal.is_ruled_out(self) -> Bool {
@@ -131,37 +142,39 @@ pub fn Goal.is_ruled_out(self) -> Bool {
     every filter: Filter { not @accepts(filter) }
   }
 
-  most_bits = Count.of(@max_bits / @schedule.generations) else return true
+  most_words = @most_words() else return true
+  most_bits = most_words * @word_bits
   Layout.all.all(layout => {
     @is_hopeless(Family { layout, most_bits, fewest_marks: 1, most_marks: most_bits })
   })
 }
 
-// Searches the sizes from `low` to `high`.
-fn Goal.fewest_bits(self, layout: Layout, low: Count, high: Count) -> Filter? {
-  require low <= high, high * @schedule.generations <= @max_bits
+// Searches the sizes from `low` to `high` words.
+fn Goal.fewest_words(self, layout: Layout, low: Count, high: Count) -> Filter? {
+  require low <= high, high * @word_bits * @schedule.generations <= @max_bits
   decreases high - low
   claim if result is some(filter) {
-    filter.layout == layout and filter.bits <= high and @accepts(filter)
+    filter.layout == layout and filter.bits <= high * @word_bits and @accepts(filter)
   }
 
   claim every other: Filter {
-    if other.layout == layout and low <= other.bits <= high and @accepts(other) {
+    if other.layout == layout and low <= other.bits / @word_bits <= high and @accepts(other) {
       result is some(filter) and is_no_larger(filter, other)
     }
   }
 
-  family = Family { layout, most_bits: high, fewest_marks: 1, most_marks: high }
+  most_bits = high * @word_bits
+  family = Family { layout, most_bits, fewest_marks: 1, most_marks: most_bits }
   if low == high { return @fewest_marks(family) }
   if @is_hopeless(family) { return none }
 
   middle = (low + high) / 2
-  @fewest_bits(layout, low, middle) else @fewest_bits(layout, middle + 1, high)
+  @fewest_words(layout, low, middle) else @fewest_words(layout, middle + 1, high)
 }
 
 // Searches the members that have all of the family's bits.
 fn Goal.fewest_marks(self, family: Family) -> Filter? {
-  require family.most_bits * @schedule.generations <= @max_bits
+  require family.most_bits % @word_bits == 0, family.most_bits * @schedule.generations <= @max_bits
   decreases family.most_marks - family.fewest_marks
   claim if result is some(filter) { family.has(filter) and @accepts(filter) }
   claim every other: Filter {
@@ -183,7 +196,7 @@ fn Goal.fewest_marks(self, family: Family) -> Filter? {
 
 // Whether the filter's exact odds meet the target.
 fn Goal.check(self, filter: Filter) -> Bool {
-  require filter.bits * @schedule.generations <= @max_bits
+  require filter.bits % @word_bits == 0, filter.bits * @schedule.generations <= @max_bits
   claim result == @accepts(filter)
 
   // Exact odds are slow, and a floor that's this close turns away nearly all that would fail.

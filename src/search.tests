@@ -50,6 +50,21 @@ fn first_by_scanning(wanted: Goal, layout: Layout) -> (Int, Int)? {
   none
 }
 
+type WordBits = Int where 1 <= it <= 200
+type Many = Int where 0 <= it <= 60
+
+test "a plain filter of whole words is the smallest one, rounded up, with no more marks" (
+  word_bits: WordBits,
+  messages: Many,
+  generations: Generations,
+  odds_against: u16,
+) {
+  wanted = goal([messages], generations, fraction(1, Int(odds_against) + 2), 100_000)
+  exact = wanted.smallest_filter(:plain) else panic("there's room")
+  rounded = Goal { ..wanted, word_bits }.smallest_filter(:plain) else panic("there's room")
+  expect rounded.bits == exact.bits.round_up(word_bits) and rounded.marks <= exact.marks
+}
+
 test "the search finds what a scan of every filter does" (
   layout: Layout,
   periods: Periods,
