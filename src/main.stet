@@ -26,7 +26,7 @@ fn main() -> u8 {
         exit_code = no_design
         report.no_plan(request.max_bits, request.most_that_fits())
       } else {
-        report.plans(request.traffic, plans, given.fractions)
+        report.plans(request.traffic, plans, given.word_bits, given.fractions)
       }
     }
     :odds(given) => {

@@ -391,14 +391,50 @@ test "a sectioned filter takes more words if the rounded size can't be cut well"
   })
 }
 
+test "plan rounds the filter of every row up to whole words" with scenarios {
+  with_tool(() => {
+    level = run_command(
+      "plan --target 1e-3 --max-bits 2000 --remember 24 --max-generations 4 --word-bits 16"
+    )
+    expect level == prints("""
+      Recommended: 4 plain filters of 144 bits, with 10 marks for each message.
+      Each filter is 9 words of 16 bits.
+      Rotate every 8 steps. A message is remembered for at least 24 more steps.
+
+      generations  period  layout  bits  marks  total bits  exact odds   approximation  exact/approx
+                2      24  plain    384     10         768  0.000984761  0.000939756    1.048
+                3      12  plain    208      9         624  0.000948620  0.000879632    1.078
+                4       8  plain    144     10         576  0.000900370  0.000791663    1.137
+      """)
+
+    uneven = run_command(
+      "plan --target 1% --max-bits 2000 --remember 4 --messages 5,0,1,5,3,2 --word-bits 32"
+    )
+    expect uneven == prints("""
+      Recommended: 3 plain filters of 96 bits, with 5 marks for each message.
+      Each filter is 3 words of 32 bits.
+      Rotate every 2 steps. A message is remembered for at least 4 more steps.
+
+      generations  period  layout  bits  marks  total bits  exact odds  approximation  exact/approx  fullest at
+                2       4  plain    160      5         320  0.00850912  0.00821770     1.035         end of step 5
+                3       2  plain     96      5         288  0.00768686  0.00724429     1.061         end of step 1
+
+      The traffic has 6 steps that repeat, and the busiest has 5 messages.
+      """)
+  })
+}
+
 test "a word has 1 to 100,000,000 bits, and odds and occupancy don't take one" with scenarios {
   with_tool(() => {
     for bad in ["0", "-8", "100000001"] {
       expect run_command("design --target 1e-3 --max-bits 2000 --messages 2 --word-bits {bad}")
         == refuses("--word-bits must be 1 to 100000000")
+      expect run_command("plan --target 1e-3 --max-bits 2000 --remember 24 --word-bits {bad}")
+        == refuses("--word-bits must be 1 to 100000000")
     }
 
     expect run_command("design --help").stdout.contains("--word-bits W")
+    expect run_command("plan --help").stdout.contains("--word-bits W")
     for command in ["odds", "occupancy"] {
       expect run_command("{command} --bits 8 --marks 2 --messages 1 --word-bits 8")
         == refuses("unknown option --word-bits")
@@ -686,6 +722,7 @@ fn expect_plan(wish: Wish, remember: Int, with_fractions: Bool) -> Int? {
   command = "plan --target {wish.target.top}/{wish.target.bottom} --max-bits {wish.max_bits}"
     + " --remember {remember} --max-generations {wish.max_generations}"
     + " --messages {wish.steps.map(count => "{count}").join(",")}"
+    + word_option(wish.word_bits)
   rows = wish.choices(remember)
   best = rows.last() else {
     expect run_command(command) == CommandResult { exit_code: 1, stdout: no_plan(wish, remember) }
@@ -695,13 +732,16 @@ fn expect_plan(wish: Wish, remember: Int, with_fractions: Bool) -> Int? {
   output = output_of(command, with_fractions)
   Choice { shape, rotation } = best
   expect read_recommendation(output) == (rotation.generations, shape)
-  expect output.lines()[1]
+  expect_words(output, shape, wish.word_bits)
+  word_lines = Int(wish.word_bits is not none)
+  expect output.lines()[1 + word_lines]
     == "Rotate every {rotation.period.with_noun("step", "steps")}. A message"
       + " is remembered for at least {rotation.remembers().with_noun("more step", "more steps")}."
   expect_fraction(output, shape, shape.worst_of(rotation.step_ends(wish.steps)), with_fractions)
 
   has_list = wish.steps.size > 1
-  expect output.lines().size == 4 + rows.size + 2 * (Int(has_list) + Int(with_fractions))
+  expect output.lines().size
+    == 4 + word_lines + rows.size + 2 * (Int(has_list) + Int(with_fractions))
   for row in rows {
     worst = row.shape.worst_of(row.rotation.step_ends(wish.steps))
     cells = line_of(output, "{row.rotation.generations}") else panic("a row is missing")
@@ -741,6 +781,28 @@ test "plan prints the model's plans, also at the very edge of the memory" (
     target: Fraction { top: whole(1), bottom: whole(odds_against) },
     max_bits: 56,
     max_generations: 7 - unused_generations,
+  }
+
+  with_tool(() => {
+    needed = expect_plan(wish, remember, with_fractions) else return
+    expect expect_plan(Wish { ..wish, max_bits: needed }, remember, false) == needed
+    expect expect_plan(Wish { ..wish, max_bits: needed - 1 }, remember, false) is none
+  })
+}
+
+test "plan prints the model's plans of whole words, also at the very edge of the memory" (
+  word_bits: WordBits,
+  steps: Steps,
+  remember: Remember,
+  odds_against: OddsAgainst,
+  with_fractions: Bool,
+) with scenarios {
+  wish = Wish {
+    steps: steps.map(count => Int(count)),
+    target: Fraction { top: whole(1), bottom: whole(odds_against) },
+    max_bits: 72,
+    max_generations: 7,
+    word_bits,
   }
 
   with_tool(() => {

@@ -187,7 +187,13 @@ pub fn Shape.worst_of(self, ends: [StepEnd]) -> Instant {
 
 pub data Choice { shape: Shape, rotation: Rotation }
 
-pub data Wish { steps: List<Int>, target: Fraction, max_bits: Int, max_generations: Int }
+pub data Wish {
+  steps: List<Int>,
+  target: Fraction,
+  max_bits: Int,
+  max_generations: Int,
+  word_bits: Int? = none,
+}
 
 // The rows of plan's table.
 pub fn Wish.choices(self, remember: Int) -> List<Choice> {
@@ -207,7 +213,7 @@ fn Wish.best(self, generations: Int, remember: Int, limit: Int) -> Choice? {
     .filled_by(remember + @steps.size, at => Rotation { generations, period: at + 1 })
     .filter(rotation => rotation.remembers() >= remember)
   played = rotations.map(rotation => rotation.step_ends(@steps))
-  for bits in 1..=limit / generations {
+  for bits in sizes(limit / generations, @word_bits) {
     for marks in 1..=bits {
       for layout in ["plain", "sectioned"] {
         shape = Shape { layout, bits, marks }

@@ -45,6 +45,7 @@ pub data PlanOptions {
   remember: Count,  // steps after its own that a message has to be remembered for
   messages: Periods = Periods { counts: [1] },  // the most in each step, or a repeating list
   max_generations: Generations?,  // the most filters to use at once
+  word_bits: Count?,  // make each filter whole words of this many bits, such as 8 or 64
   fractions: Bool,  // also print the recommendation's odds as an exact fraction
 }
   where can_count(messages.counts, remember),
@@ -54,7 +55,8 @@ PlanOptions is cli.Cli {
   target as "--target CHANCE",
   remember as "--remember R",
   messages as "--messages N[,N...]",
-  max_generations as "--max-generations G"
+  max_generations as "--max-generations G",
+  word_bits as "--word-bits W"
 }
 
 pub fn PlanOptions.request(self) -> Request {
@@ -64,6 +66,7 @@ pub fn PlanOptions.request(self) -> Request {
     target: @target.chance,
     max_bits: @max_bits,
     max_generations: @max_generations else max_count,  // No more could fit, at a bit each.
+    word_bits: @word_bits else 1,
   }
 }
 

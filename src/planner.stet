@@ -14,18 +14,21 @@ import ./traffic { Traffic, can_count }
 // A plan with one filter forgets everything at each rotation.
 pub type Generations = Int where 2 <= it <= max_count
 
-// `remember` is a number of steps, and `max_bits` is for all the generations together.
+// `remember` is a number of steps. `max_bits` is for all the generations together, and each is a
+// whole number of words.
 pub data Request {
   traffic: Traffic,
   remember: Count,
   target: Chance,
   max_bits: Count,
   max_generations: Generations,
+  word_bits: Count = 1,
 } where can_count(traffic.steps, remember)
 
 // Whether the plan keeps the limits and meets the target, however long it remembers.
 pub spec fn Request.allows(self, plan: Plan) -> Bool {
-  plan.filter.bits * plan.generations <= @max_bits
+  plan.filter.bits % @word_bits == 0
+    and plan.filter.bits * plan.generations <= @max_bits
     and plan.generations <= @max_generations
     and plan.meets(@traffic, @target)
 }
@@ -70,6 +73,7 @@ pub fn Request.plans(self) -> List<Plan> {
   claim never panics except ["deep recursion"]
   claim every plan in result { @qualifies(plan) }
   claim every plan in result { plan.remembers(@remember) }
+  claim every plan in result { plan.filter.bits % @word_bits == 0 }
   claim each_saves_bits(result)
   claim every other: Plan {
     if @qualifies(other) { covers(result, other) }
@@ -160,7 +164,7 @@ fn Request.is_ruled_out(self, generations: Count, period: Count, limit: Count) -
   claim if result {
     every plan: Plan {
       if plan.generations >= generations and plan.period >= period and plan.total_bits() <= limit {
-        not plan.meets(@traffic, @target)
+        not @allows(plan)
       }
     }
   }
@@ -168,12 +172,12 @@ fn Request.is_ruled_out(self, generations: Count, period: Count, limit: Count) -
   periods = @traffic.schedule(generations, period).periods
   quietest = periods.min() else panic("a schedule has a period")
   schedule = Schedule { periods: [quietest], generations }
-  goal = Goal { schedule, target: @target, max_bits: limit }
+  goal = Goal { schedule, target: @target, max_bits: limit, word_bits: @word_bits }
   prove every plan: Plan {
     if plan.generations >= generations
         and plan.period >= period
         and plan.total_bits() <= limit
-        and plan.meets(@traffic, @target) {
+        and @allows(plan) {
       goal.accepts(plan.filter)
     }
   } by {
@@ -232,7 +236,8 @@ fn Request.improve(
   }
 
   max_bits = if best is some(plan) { plan.total_bits() } else { limit }
-  goal = Goal { schedule: @traffic.schedule(generations, period), target: @target, max_bits }
+  schedule = @traffic.schedule(generations, period)
+  goal = Goal { schedule, target: @target, max_bits, word_bits: @word_bits }
   prove every other: Plan {
     if other.generations == generations and other.period == period {
       goal.schedule.meets(other.filter, @target) == other.meets(@traffic, @target)

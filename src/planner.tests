@@ -29,6 +29,12 @@ test "the limits are kept, to the bit and to the generation" {
     == [(4, 8, 564), (5, 6, 550)]
 }
 
+test "whole words can change which rotation is best" {
+  // The 7 filters of 77 bits would round up to 896 in all, and 4 of 141 bits only tie with 2.
+  expect outline(Request { ..request([1], 24, 1000), word_bits: 64 })
+    == [(2, 24, 768), (5, 6, 640), (9, 3, 576)]
+}
+
 test "traffic with no messages needs two filters of a bit" {
   expect outline(request([0, 0], max_count, 1000)) == [(2, max_count, 2)]
 }
@@ -47,14 +53,26 @@ test "a tie goes to the shorter period" {
 type Few = Int where 0 <= it <= 3
 type Steps = List<Few> where 1 <= it.size <= 4
 type Remember = Int where 1 <= it <= 40
+type WordBits = Int where 1 <= it <= 64
 
-test "ruling out many generations at once loses no plan" (steps: Steps, remember: Remember) {
-  wanted = request(steps.map(count => Messages(count)), remember, 100)
+fn plans_by_scanning(wanted: Request) -> List<Plan> {
   var scanned = List<Plan>()
-  for generations in 2..=remember + 1 {
+  for generations in 2..=wanted.remember + 1 {
     best = wanted.best_with(generations, max_count) else continue
     if scanned.all(plan => best.total_bits() < plan.total_bits()) { scanned.push(best) }
   }
 
-  expect wanted.plans() == scanned
+  scanned
+}
+
+test "ruling out many generations at once loses no plan" (
+  steps: Steps,
+  remember: Remember,
+  word_bits: WordBits,
+) {
+  wanted = request(steps.map(count => Messages(count)), remember, 100)
+  expect wanted.plans() == plans_by_scanning(wanted)
+
+  in_words = Request { ..wanted, word_bits }
+  expect in_words.plans() == plans_by_scanning(in_words)
 }

@@ -57,7 +57,7 @@ fn list_note(name: Str, parts: Str, counts: [Messages]) -> Text {
 }
 
 // The last of the plans is the recommendation.
-pub fn plans(traffic: Traffic, found: [Plan], with_fractions: Bool) -> Text {
+pub fn plans(traffic: Traffic, found: [Plan], word_bits: Count?, with_fractions: Bool) -> Text {
   require not found.is_empty()
 
   var lines: List<List<Text>> = [["generations", "period"]], designs = List<Design>()
@@ -78,7 +78,9 @@ pub fn plans(traffic: Traffic, found: [Plan], with_fractions: Bool) -> Text {
 
   best = found[found.size - 1]
   paragraphs([
-    recommendation(best.filter, best.generations) + rotation_note(best),
+    recommendation(best.filter, best.generations)
+      + words_note(best.filter, word_bits)
+      + rotation_note(best),
     unicode.format_table(lines, [:right, :right, :left, :right, :right, :right]),
     list_note("traffic", "steps", traffic.steps),
     if with_fractions { fractions(designs.last_items(1)) } else { "" },
