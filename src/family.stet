@@ -1,6 +1,6 @@
 // A quick floor under the exact odds of many filters at once, so that a search can skip them all.
 import ./chance { Chance }
-import ./filter { Count, Filter, Layout, Messages }
+import ./filter { Count, Filter, Layout, Messages, can_build }
 import ./occupancy { fill_ratio }
 import ./ratio { Ratio }
 import ./rounding
@@ -20,6 +20,36 @@ pub fn Family.halves(self) -> (Family, Family)? {
   if @fewest_marks == @most_marks { return none }
   middle = (@fewest_marks + @most_marks) / 2
   (Family { ..self, most_marks: middle }, Family { ..self, fewest_marks: middle + 1 })
+}
+
+// Whether a member has all of the family's bits, which takes marks that cut them into equal
+// sections.
+pub fn Family.can_use_all_bits(self) -> Bool {
+  claim if not result {
+    every filter: Filter { not (@has(filter) and filter.bits == @most_bits) }
+  }
+
+  claim if result and @fewest_marks == @most_marks { can_build(@layout, @most_bits, @most_marks) }
+
+  if @layout is :plain { return true }
+
+  // The number of sections and their width both divide the bits, so try whichever has fewer values.
+  (narrowest, widest) = (@most_bits.ceil_div(@most_marks), @most_bits / @fewest_marks)
+  if widest - narrowest < @most_marks - @fewest_marks {
+    has_divisor(@most_bits, narrowest, widest)
+  } else {
+    has_divisor(@most_bits, @fewest_marks, @most_marks)
+  }
+}
+
+fn has_divisor(number: Count, low: Count, high: Count) -> Bool {
+  claim result == any divisor in low..high + 1 { number % divisor == 0 }
+
+  for divisor in low..high + 1 {
+    if number % divisor == 0 { return true }
+  }
+
+  false
 }
 
 // Every filter of the family has at least these odds, when it holds this many messages. More

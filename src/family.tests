@@ -1,4 +1,3 @@
-import ./filter { can_build }
 import ./notation { rounded }
 
 test "no member's odds are below the floor" {
@@ -15,6 +14,19 @@ test "no member's odds are below the floor" {
     for marks in family.fewest_marks..=family.most_marks {
       if not can_build(family.layout, bits, marks) { continue }
       expect floor.is_at_most(Filter { layout: family.layout, bits, marks }.false_match(messages))
+    }
+  }
+}
+
+test "a family can use all its bits just if some number of its marks makes equal sections" {
+  most_bits = each(1..=40)
+  for most_marks in 1..=most_bits {
+    for fewest_marks in 1..=most_marks {
+      family = Family { layout: :sectioned, most_bits, fewest_marks, most_marks }
+      var divisors = 0
+      for marks in fewest_marks..=most_marks { divisors += Int(most_bits % marks == 0) }
+      expect family.can_use_all_bits() == (divisors > 0)
+      expect Family { ..family, layout: :plain }.can_use_all_bits()
     }
   }
 }

@@ -4,7 +4,7 @@
 import ./chance { Chance, ratios }
 import ./close
 import ./family { Family }
-import ./filter { Count, Filter, Layout, can_build }
+import ./filter { Count, Filter, Layout }
 import ./rotation { Design, Schedule }
 import ./rounding
 
@@ -185,12 +185,11 @@ fn Goal.fewest_marks(self, family: Family) -> Filter? {
 
   claim if result is some(filter) { filter.bits == family.most_bits }
 
-  if @floor_is_too_high(family) { return none }
+  // In a large word, millions of numbers of marks may pass the floor, but make no equal sections.
+  if not family.can_use_all_bits() or @floor_is_too_high(family) { return none }
   if family.halves() is some((fewer, more)) { return @fewest_marks(fewer) else @fewest_marks(more) }
 
-  (layout, bits, marks) = (family.layout, family.most_bits, family.most_marks)
-  if not can_build(layout, bits, marks) { return none }
-  filter = Filter { layout, bits, marks }
+  filter = Filter { layout: family.layout, bits: family.most_bits, marks: family.most_marks }
   if @check(filter) { filter } else { none }
 }
 

@@ -39,6 +39,9 @@ expect_text out '17      75  plain    2605     24       44285'
 # The longest that may be asked for, in the most memory.
 expect_exit 1 timeout 90 "$PROGRAM" plan --target 1e-6 --max-bits 100000000 --remember 100000000
 expect_text out 'The most that fits is --remember 2716158.'
+expect_exit 1 timeout 90 "$PROGRAM" plan --target 1e-6 --max-bits 100000000 --remember 100000000 \
+  --word-bits 4096
+expect_text out 'The most that fits is --remember 2715824.'
 
 expect_exit 0 "$PROGRAM" occupancy --bits 4096 --marks 7 --messages 400
 expect_text out 'total  1'

@@ -57,3 +57,11 @@ level_day="999$(printf ',1000%.0s' $(seq 23))"
 expect_soon '17 plain filters of 21,664 bits' $plan --remember 10000
 expect_soon '13 plain filters of 48,273 bits' $plan --remember 24 --messages "$(periods 24 200)"
 expect_soon '13 plain filters of 68,196 bits' $plan --remember 24 --messages "$level_day"
+
+# Whole words: usual ones, the largest, and large primes, which can't be cut into sections.
+expect_soon '4,494 words of 64 bits' $design --messages 10000 --word-bits 64
+expect_soon '16 plain filters of 23,040 bits' $plan --remember 10000 --word-bits 64
+expect_soon '1 word of 100,000,000 bits' $design --messages 10000 --word-bits 100000000
+strict='--target 1e-15 --max-bits 100000000'
+expect_soon 'No sectioned design' design $strict --messages 1 --word-bits 99999989
+expect_soon '2 plain filters of 49,999,991 bits' plan $strict --remember 1 --word-bits 49999991
