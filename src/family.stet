@@ -35,6 +35,14 @@ pub fn Family.can_use_all_bits(self) -> Bool {
 
   // The number of sections and their width both divide the bits, so try whichever has fewer values.
   (narrowest, widest) = (@most_bits.ceil_div(@most_marks), @most_bits / @fewest_marks)
+  prove every filter: Filter {
+    if @has(filter) and filter.bits == @most_bits {
+      narrowest <= filter.width() <= widest
+        and @most_bits % filter.width() == 0
+        and @most_bits % filter.marks == 0
+    }
+  }
+
   if widest - narrowest < @most_marks - @fewest_marks {
     has_divisor(@most_bits, narrowest, widest)
   } else {
