@@ -140,6 +140,8 @@ fn Request.plans_between(self, fewest: Generations, most: Generations, limit: Co
   } by {
     // More generations take shorter periods.
     periods_shrink(self, fewest, other.generations)
+
+    // So the most generations take the shortest of all.
     periods_shrink(self, other.generations, most)
   }
 

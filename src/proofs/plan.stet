@@ -160,7 +160,6 @@ proof fn period_end_is_reached(plan: Plan, traffic: Traffic, last: Int) {
   claim plan.odds_after(history) == any_ratio(plan.full_singles(traffic, last))
 
   held = plan.held_after(history.arrivals)
-  prove plan.next_rotation(history.arrivals.size) == plan.generations * plan.period
   prove every age in 0..held.size { held[age] == plan.most_held(traffic, last, age) } by {
     held_by_age(plan, history.arrivals, age)
     arrivals_fill_window(history, traffic, plan.period, (plan.generations - age) * plan.period)
@@ -290,8 +289,10 @@ pub proof fn shorter_pair_meets(pair: Plan, plan: Plan, traffic: Traffic, target
 
   extra = plan.period - pair.period
   prove every last in 0..traffic.steps.size { is_lighter(pair, plan, traffic, last, extra) } by {
-    // The newer period ends later, and the older one begins earlier.
+    // The newer period ends later.
     windows_join(traffic, extra, pair.period, last + extra)
+
+    // The older one begins earlier.
     windows_join(traffic, pair.period, extra, last - pair.period)
   }
 
