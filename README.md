@@ -48,6 +48,24 @@ If you know how long a message must be remembered, but not how to rotate:
 - When traffic comes in bursts, the best period may be longer than remembering needs.
 - If nothing fits, it gives the largest `--remember` that would.
 
+## Round up to whole words
+If your filters are arrays of bytes or of 64-bit words, give `design` or `plan` the bits in a word:
+
+    $ smallfilter design --target 1e-6 --max-bits 256 --messages 2 --generations 3 --word-bits 8
+    Recommended: 3 plain filters of 72 bits, with 13 marks for each message.
+    Each filter is 9 words of 8 bits.
+
+    layout     bits  marks  total bits  exact odds  approximation  exact/approx
+    plain        72     13         216  8.51986e-7  5.46650e-7     1.559
+    sectioned    80     16         240  2.38760e-7  5.84254e-8     4.087
+
+- `--word-bits` is 1 to 100,000,000, and needn't be a power of two.
+- Each generation is an array of its own, and has the fewest marks that meet the target at its size.
+- A section needn't be whole words, but the sections are equal and fill the array. So a sectioned
+  filter may take more words than rounding alone would give it, or many more marks.
+- `--max-bits` limits the rounded sizes, and `plan` compares rotations by them. It may then choose
+  another rotation than it does without the option.
+
 ## Check a filter that you have
 The approximation, (1 - e^(-kn/m))^k, says that 63 bits would meet that target. They don't:
 
@@ -81,7 +99,8 @@ for a week of hourly periods, with up to 1,000 messages each and 24 generations,
 for the last 10,000 messages takes about two, and one for a day of hours with up to 1,000 messages
 each, five to ten. These take about a minute or more: a million messages a period, a plan that
 remembers 200,000 messages, a target of 1e-100, or the occupancies of 7,000 marks on 10,000 bits.
-Far larger inputs are accepted, and may run out of memory.
+Far larger inputs are accepted, and may run out of memory. So may a word of millions of bits that's a
+prime, if the smallest sectioned design then has millions of sections.
 
 ## What's proved
 These hold for every input, and they start and stop at numbers. Getting those from the command line,
@@ -108,6 +127,8 @@ and printing them, is only tested.
   best plan for just those numbers of generations that need fewer bits than any smaller number does.
 - A plan is recommended whenever one qualifies. Otherwise the `--remember` that's given fits, and no
   larger one does. "Not even 1" is said only if that's so.
+- With `--word-bits`, every design and every plan in the table has filters of whole words. The
+  statements above all hold, with only such filters counted as rivals, or as fitting.
 - Those statements leave one right answer, and are about exact odds alone, so the approximation
   can't affect it.
 - A chance is rounded to `0` or `1` only if it's exactly that, and the approximation is never 1.
@@ -124,9 +145,11 @@ that their chances multiply. They also rely on the claims of Stet's library of b
   Large filters are tried on a few fixed command lines.
 - The step that a plan's "fullest at" names, and the number of steps that it's said to remember. The
   model plays every start, step by step, and follows a message from each step of a period.
+- The line that says how many words each filter is, and that a plain design of whole words is the
+  smallest plain design rounded up.
 - That multiplying the sections' chances is right, by a trial of every placement in tiny filters.
 - That a plain filter with more marks than bits is never the smallest. For `design`, the model tries
-  up to three more, on filters of up to 32 bits.
+  up to three more, on filters of up to 32 bits, or 39 with `--word-bits`.
 - Reading the target, rounding to the nearest, reducing fractions, the approximation's value, the
   exit codes and the refusal of wrong command lines.
 - That large rotations, plans and long fractions take seconds, on some fixed command lines.
