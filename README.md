@@ -99,8 +99,8 @@ for a week of hourly periods, with up to 1,000 messages each and 24 generations,
 for the last 10,000 messages takes about two, and one for a day of hours with up to 1,000 messages
 each, five to ten. These take about a minute or more: a million messages a period, a plan that
 remembers 200,000 messages, a target of 1e-100, or the occupancies of 7,000 marks on 10,000 bits.
-Far larger inputs are accepted, and may run out of memory. So may a word of millions of bits that's a
-prime, if the smallest sectioned design then has millions of sections.
+Far larger inputs are accepted, and may run out of memory. So may a prime `--word-bits` in the
+millions, if the smallest sectioned design then has as many sections.
 
 ## What's proved
 These hold for every input, and they start and stop at numbers. Getting those from the command line,
