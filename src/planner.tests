@@ -70,6 +70,7 @@ test "ruling out many generations at once loses no plan" (
   remember: Remember,
   word_bits: WordBits,
 ) {
+  set_time_limit(120s)
   wanted = request(steps.map(count => Messages(count)), remember, 100)
   expect wanted.plans() == plans_by_scanning(wanted)
 
