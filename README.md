@@ -103,40 +103,51 @@ Far larger inputs are accepted, and may run out of memory. So may a prime `--wor
 millions, if the smallest sectioned design then has as many sections.
 
 ## What's proved
-These hold for every input, and they start and stop at numbers. Getting those from the command line,
-and printing them, is only tested.
+These are proved of the numbers that the program works out, for every input. Reading the command
+line and printing the answer are only tested.
+
+The proofs assume ideal placement, and that no period or step brings more messages than you said.
+They take it as given that separate sections, and separate generations, are independent, so that
+their chances multiply. They also rely on the claims of Stet's library of big numbers.
+
+Where a rule says "smallest" or "nothing fits", it's among plain filters with no more marks than
+bits, and sectioned ones with equal sections. With `--word-bits`, only those of whole words count.
+
+Odds
 - The occupancy counts are those that trying every bit for every mark would give, so two marks on
-  the same bit are counted correctly. Their chances total exactly one.
+  the same bit are counted correctly. Their exact chances total one.
 - A plain filter's odds are those that trying every placement and every lookup would give. So are
   the odds of each section of a sectioned filter.
-- A recommended design fits the memory limit, and meets the target at every moment of a rotation
-  that starts empty and runs for any length of time, as long as no period brings more messages than
-  planned.
-- The odds that are given for a rotation are its worst. No moment is above them, and a rotation with
+- The odds that are shown for a rotation are its worst. No moment is above them, and a rotation with
   all the planned messages reaches them, at the end of the period that's named.
-- No design of either layout meets the target with fewer bits, or with as many bits and fewer marks,
-  and a tie goes to the plain filter. None is recommended only if none fits. The design shown for
-  each layout is its smallest. That covers every plain filter with no more marks than bits, and
-  every sectioned one with equal sections.
-- Every plan in the table keeps a message through the steps that were asked for, wherever in a
-  period it arrived. It keeps the limits on memory and generations, and meets the target at every
-  moment, whichever step it starts on, as long as no step brings more messages than planned.
-- The odds that are given for a plan are its worst over all starts, and some start reaches them.
-- No qualifying plan beats the recommended one, on total bits and then on generations, marks, layout
-  and period. That covers periods of any length, with the same filters as above. The table has the
-  best plan for just those numbers of generations that need fewer bits than any smaller number does.
-- A plan is recommended whenever one qualifies. Otherwise the `--remember` that's given fits, and no
-  larger one does. "Not even 1" is said only if that's so.
-- With `--word-bits`, every design and every plan in the table has filters of whole words. The
-  statements above all hold, with only such filters counted as rivals, or as fitting.
-- Those statements leave one right answer, and are about exact odds alone, so the approximation
-  can't affect it.
-- A chance is rounded to `0` or `1` only if it's exactly that, and the approximation is never 1.
+- A chance is written as a bare `0` or `1` only if it's exactly that, and the approximation is never
+  exactly 1. A chance just short of 1 may still be written as `1.00000`.
+
+Designs
+- A recommended design fits the memory limit. It meets the target at every moment, from empty
+  filters on, however long it runs.
+- It's the smallest that does: it has the fewest bits, and then the fewest marks, and a tie goes to
+  the plain filter. The design that's shown for each layout is the smallest of that layout.
+- You're told that nothing fits only when nothing does.
+
+Plans
+- Every plan in the table *qualifies*. It remembers a message for the steps that you asked for,
+  wherever in a period it arrived. It keeps the limits on memory and generations, and meets the
+  target at every moment, whichever step it starts on.
+- The odds that are shown for a plan are its worst over all starts, and some start reaches them.
+- The recommended plan is the smallest that qualifies, with a period of any length. It has the
+  fewest total bits. Ties go to fewer generations, fewer marks, plain, and then the shorter period.
+- The table has the best plan for each number of generations that needs fewer total bits than every
+  smaller number does, and no other rows.
+- You're told that nothing fits only when no plan qualifies. The `--remember` that's then suggested
+  fits, and no larger one does. "Not even 1" is said only if that's so.
+
+Throughout
+- With `--word-bits`, every design and every plan in the table has filters of whole words.
+- These rules leave one right answer, and use exact odds alone, so the approximation can't affect
+  what's recommended.
 - The searches, the exact odds and the occupancy counts finish without a panic, unless memory or the
   stack runs out. Nothing is proved about how long they take.
-
-The proofs take it as given that separate sections, and separate generations, are independent, so
-that their chances multiply. They also rely on the claims of Stet's library of big numbers.
 
 ## What's only tested
 - That the commands print what was proved. Drawn command lines for all four, on small filters, are
