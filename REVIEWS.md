@@ -53,3 +53,58 @@ These gaps are all named in README.md or NOTES.md, so I don't count them as bugs
 4. **Should inputs that can't finish soon be refused, or warned of?** I stopped `occupancy --bits
    16384 --marks 7 --messages 1700`, an ordinary 2 KB filter, after 150 s. I stopped `design
    --target 1e-6 --max-bits 100000000 --messages 0 --generations 100000000` after 70 s, at 7 GB.
+
+## 2027-01-09, a second look, at larger inputs
+Two more bugs, both of speed. I found no wrong answer and no panic. The code is as it was for the
+review above, so its bug and its four questions are still open.
+
+### What I tried
+- That review checked answers on small filters. I ran about 11,000 drawn command lines for `odds`,
+  `design` and `plan`, with up to 3,000 messages a period, targets down to 1e-12 and words of up to
+  512 bits, against a separate model in 150 digits. It checked the odds, the approximation, their
+  ratio and "fullest at", and that neither fewer marks nor the next size down would do. It didn't
+  check which rotation `plan` chose. One line differed, at odds of 5.7e-140, and exact fractions
+  showed that the program was right.
+- 150 occupancy tables with up to 110 messages, and 300 long fractions from `odds`, against exact
+  arithmetic. All agreed, to the last digit.
+- 60 designs for 51 to 130 messages, with their own exact odds as the target, and then a hair less.
+  Each was kept at the tie, and replaced below it.
+- About 90 command lines for time and memory: overloaded filters, one burst in a quiet schedule,
+  long schedules, many generations, and targets from 1e-77 to nearly 1.
+- The help of each command, and 18 odd targets and lists, including one that isn't UTF-8.
+
+Both bugs use this list of uneven hours, which is the one in test/speed.sh:
+
+    hours() { seq 0 $(($1 - 1)) | awk -v n=$2 '{ print n + $1 * 371 % (4 * n) }' | paste -sd, -; }
+
+### Bug 1: `odds` takes minutes to say that a filter is overloaded
+A week of hours with 2,000 to 10,000 messages each, kept for three days in filters of 2 KB:
+
+    smallfilter odds --bits 16384 --marks 16 --generations 72 --messages "$(hours 168 2000)"
+
+- **Right answer:** odds of 1.00000 for both layouts, at the end of period 108, in seconds. Finding
+  that a filter is too small is one of the things that `odds` is for. The same line takes 6 s with
+  `--bits 32768`, and 7 s with `--bits 262144`, though their exact numbers are longer. README.md
+  doesn't name overloaded filters among the slow inputs. The model gave the same answer in 0.2 s.
+- **What it did:** it gave that answer after 3 min 55 s, and printed nothing until then.
+- A month of hours with under 1,000 messages each does it too. `--bits 2048 --marks 16
+  --generations 168 --messages "$(hours 720 200)"` took 1 min 49 s. With `--bits 32768`, it's 1.3 s.
+
+### Bug 2: `design` takes minutes on a long schedule, even with few messages in each period
+This is like the bug in `plan` above, but here the rotation is given, so mending `plan`'s choice of
+rotation would leave it. A year of hours with 20 to 99 messages each, kept for 30 days:
+
+    smallfilter design --target 1e-9 --max-bits 100000000 --generations 720 \
+      --messages "$(hours 8760 20)"
+
+- **Right answer:** 720 plain filters of 5,036 bits, with 36 marks, in seconds. `odds` checks that
+  design on the same list in 1.7 s, and `design` with `--messages 99` takes 1.3 s. A short Python
+  search in rounded numbers found the same two rows in 5 s. README.md doesn't name long lists among
+  the slow inputs.
+- **What it did:** it gave that answer after 2 min 21 s. A year of random counts took 2 min 25 s.
+
+### For the owner to decide
+- **More for question 4 above, on inputs that can't finish soon.** A small filter is no protection:
+  `occupancy --bits 256 --marks 7 --messages 10000` took 2 min, and I stopped `occupancy --bits 64
+  --marks 4 --messages 100000` after 4 min 40 s. NOTES.md allows that, and README.md's only slow
+  occupancy has 10,000 bits.
