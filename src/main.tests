@@ -442,6 +442,33 @@ test "a word has 1 to 100,000,000 bits, and odds and occupancy don't take one" w
   })
 }
 
+test "a table of odds says what they assume, after any other notes" with scenarios {
+  with_tool(() => {
+    alone = run_command("design --target 1e-6 --max-bits 256 --messages 2 --generations 3")
+    expect alone == prints("""
+      Recommended: 3 plain filters of 67 bits, with 17 marks for each message.
+
+      layout     bits  marks  total bits  exact odds  approximation  exact/approx
+      plain        67     17         201  9.78210e-7  4.72869e-7     2.069
+      sectioned    75     15         225  6.63222e-7  1.77219e-7     3.742
+
+      These odds assume that every mark is hashed independently. Double hashing can be far worse.
+      """)
+
+    last = run_command("odds --bits 10 --marks 3 --messages 1,2 --generations 2 --fractions")
+    expect last == prints("""
+      layout  bits  marks  total bits  exact odds  approximation  exact/approx  fullest at
+      plain     10      3          20  0.131285    0.107660       1.219         end of period 1
+
+      The schedule has 2 periods that repeat, and the busiest has 2 messages.
+      There's no sectioned filter, as 10 bits don't make 3 equal sections.
+      These odds assume that every mark is hashed independently. Double hashing can be far worse.
+
+      plain: 1312851023767/10000000000000
+      """)
+  })
+}
+
 // The tests below draw a command line, and check all that's printed against the model.
 
 type Bits = Int where 1 <= it <= 40
