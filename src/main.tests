@@ -520,7 +520,23 @@ fn expect_fraction(output: Str, shape: Shape, worst: Instant, with_fractions: Bo
 fn output_of(command: Str, with_fractions: Bool) -> Text {
   result = run_command(if with_fractions { "{command} --fractions" } else { "{command}" })
   expect result.exit_code == 0 and result.stderr == ""
+  expect_assumption(result.stdout, with_fractions)
   result.stdout
+}
+
+const assumption =
+  "These odds assume that every mark is hashed independently. Double hashing can be far worse."
+
+// Whatever shows odds of a false match ends the paragraph below them with what they assume, and
+// only fractions follow. Nothing else mentions it.
+fn expect_assumption(output: Str, with_fractions: Bool) {
+  paragraphs = output.trim_end().split_text("\n\n").list()
+  table = paragraphs.find_where(paragraph => paragraph.contains("exact odds"))
+  expect output.count(assumption) == Int(table is not none)
+  if table is some(at) {
+    expect paragraphs.size == at + 2 + Int(with_fractions)
+    expect paragraphs[at + 1].lines().last() == assumption
+  }
 }
 
 test "odds prints the model's odds" (
