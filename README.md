@@ -13,6 +13,8 @@ examples call `smallfilter`.
     plain        67     17         201  9.78210e-7  4.72869e-7     2.069
     sectioned    75     15         225  6.63222e-7  1.77219e-7     3.742
 
+    These odds assume that every mark is hashed independently. Double hashing can be far worse.
+
 - `--generations` filters are in use at once. A message is marked in the newest and looked up in
   all of them, and each rotation clears the oldest. So with 3, a message is remembered for at least
   2 whole periods, and with 1 it may be forgotten at once.
@@ -38,6 +40,8 @@ If you know how long a message must be remembered, but not how to rotate:
               5       6  plain    110     11         550  0.000957258  0.000788442    1.214
               7       4  plain     77     11         539  0.000982095  0.000743765    1.320
 
+    These odds assume that every mark is hashed independently. Double hashing can be far worse.
+
 - Time passes in steps, such as hours. A message is remembered through the `--remember` steps after
   its own, and the *period* is the number of steps between rotations.
 - `--messages` is the most that arrive in a step, and is 1 unless you give it. So this example
@@ -59,6 +63,8 @@ If your filters are arrays of bytes or of 64-bit words, give `design` or `plan` 
     plain        72     13         216  8.51986e-7  5.46650e-7     1.559
     sectioned    80     16         240  2.38760e-7  5.84254e-8     4.087
 
+    These odds assume that every mark is hashed independently. Double hashing can be far worse.
+
 - `--word-bits` is 1 to 100,000,000, and needn't be a power of two.
 - Each generation is an array of its own, and has the fewest marks that meet the target at its size.
 - A section needn't be whole words, but the sections are equal and fill the array. So a sectioned
@@ -73,6 +79,8 @@ The approximation, (1 - e^(-kn/m))^k, says that 63 bits would meet that target. 
     layout     bits  marks  total bits  exact odds  approximation  exact/approx
     plain        63     21         189  2.29449e-6  8.08006e-7     2.840
     sectioned    63     21         189  1.30736e-5  8.08006e-7     16.18
+
+    These odds assume that every mark is hashed independently. Double hashing can be far worse.
 
 ## See how it fills
 
@@ -92,7 +100,7 @@ A pipe that closes early, as with `| head`, ends it quietly with 141.
 ## What it assumes
 Placement is ideal: every mark is uniform and independent of the others, even in other generations.
 Deriving a message's marks from two hashes, as many libraries do, isn't ideal, and on a small filter
-its odds can be much worse than these.
+its odds can be much worse than these. So every table of odds has a line below it that says so.
 
 Exact numbers get long. A design for 10,000 messages a period at 1e-6 takes under a second, and one
 for a week of hourly periods, with up to 1,000 messages each and 24 generations, about three. A plan

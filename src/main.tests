@@ -17,11 +17,15 @@ test "odds compares both layouts with the approximation" with scenarios {
       layout     bits  marks  total bits  exact odds  approximation  exact/approx
       plain        64      8          64  0.00260362  0.00217605     1.196
       sectioned    64      8          64  0.00316870  0.00217605     1.456
+
+      These odds assume that every mark is hashed independently. Double hashing can be far worse.
       """)
     expect run_command("odds --bits 4 --marks 2 --messages 1 --fractions") == prints("""
       layout     bits  marks  total bits  exact odds  approximation  exact/approx
       plain         4      2           4  0.203125    0.154818       1.312
       sectioned     4      2           4  0.250000    0.154818       1.615
+
+      These odds assume that every mark is hashed independently. Double hashing can be far worse.
 
       plain: 13/64
       sectioned: 1/4
@@ -30,6 +34,8 @@ test "odds compares both layouts with the approximation" with scenarios {
       layout     bits  marks  total bits  exact odds  approximation  exact/approx
       plain         8      2           8  0           0              -
       sectioned     8      2           8  0           0              -
+
+      These odds assume that every mark is hashed independently. Double hashing can be far worse.
       """)
   })
 }
@@ -40,6 +46,8 @@ test "a flooded filter's approximation isn't printed as a certainty" with scenar
       layout     bits  marks  total bits  exact odds  approximation  exact/approx
       plain         8      1           8  1.00000     1.00000        1.000
       sectioned     8      1           8  1.00000     1.00000        1.000
+
+      These odds assume that every mark is hashed independently. Double hashing can be far worse.
       """)
 
     // Sections of one bit really are certain to match.
@@ -47,6 +55,8 @@ test "a flooded filter's approximation isn't printed as a certainty" with scenar
       layout     bits  marks  total bits  exact odds  approximation  exact/approx
       plain         8      8           8  1.00000     1.00000        1.000
       sectioned     8      8           8  1           1.00000        1.000
+
+      These odds assume that every mark is hashed independently. Double hashing can be far worse.
       """)
 
     // These odds are 1 - 2^-80, which happens to be what stands in for the approximation.
@@ -54,6 +64,8 @@ test "a flooded filter's approximation isn't printed as a certainty" with scenar
       layout     bits  marks  total bits  exact odds  approximation  exact/approx
       plain         2      1           2  1.00000     1.00000        1.000
       sectioned     2      1           2  1.00000     1.00000        1.000
+
+      These odds assume that every mark is hashed independently. Double hashing can be far worse.
       """)
   })
 }
@@ -67,6 +79,7 @@ test "odds names the fullest moment, and a layout that can't be built" with scen
 
       The schedule has 5 periods that repeat, and the busiest has 16 messages.
       There's no sectioned filter, as 256 bits don't make 3 equal sections.
+      These odds assume that every mark is hashed independently. Double hashing can be far worse.
       """)
   })
 }
@@ -139,6 +152,7 @@ test "design sizes both layouts for the fullest moment" with scenarios {
       sectioned   870     10        1740  0.000981617  0.000943067    1.041         end of period 1
 
       The schedule has 3 periods that repeat, and the busiest has 60 messages.
+      These odds assume that every mark is hashed independently. Double hashing can be far worse.
       """)
     expect run_command("design --target 13/64 --max-bits 4 --messages 1 --fractions") == prints("""
       Recommended: 1 plain filter of 4 bits, with 2 marks for each message.
@@ -147,6 +161,7 @@ test "design sizes both layouts for the fullest moment" with scenarios {
       plain      4      2           4  0.203125    0.154818       1.312
 
       No sectioned design meets the target within the memory limit.
+      These odds assume that every mark is hashed independently. Double hashing can be far worse.
 
       plain: 13/64
       """)
@@ -194,6 +209,8 @@ test "plan lists each number of generations that saves bits, within the limits" 
                 4       8  plain    141     12         564  0.000996753  0.000840783    1.186
                 5       6  plain    110     11         550  0.000957258  0.000788442    1.214
                 7       4  plain     77     11         539  0.000982095  0.000743765    1.320
+
+      These odds assume that every mark is hashed independently. Double hashing can be far worse.
       """)
 
     limited = run_command("plan --target 1e-3 --max-bits 660 --remember 25 --max-generations 4")
@@ -204,6 +221,8 @@ test "plan lists each number of generations that saves bits, within the limits" 
       generations  period  layout  bits  marks  total bits  exact odds   approximation  exact/approx
                 3      13  plain    220     11         660  0.000981017  0.000891747    1.100
                 4       9  plain    159     11         636  0.000968812  0.000847633    1.143
+
+      These odds assume that every mark is hashed independently. Double hashing can be far worse.
       """)
   })
 }
@@ -220,6 +239,7 @@ test "plan sizes uneven traffic for its worst start, and names the step" with sc
                 3       2  plain     86      7         258  0.00961018  0.00864812     1.111         end of step 1
 
       The traffic has 6 steps that repeat, and the busiest has 5 messages.
+      These odds assume that every mark is hashed independently. Double hashing can be far worse.
       """)
 
     long = run_command("plan --target 0.01 --max-bits 2000 --remember 9 --messages 3,5,3,5,0,2")
@@ -233,6 +253,7 @@ test "plan sizes uneven traffic for its worst start, and names the step" with sc
                 4       3  plain    146      7         584  0.00985394  0.00925430     1.065         end of step 1
 
       The traffic has 6 steps that repeat, and the busiest has 5 messages.
+      These odds assume that every mark is hashed independently. Double hashing can be far worse.
       """)
   })
 }
@@ -247,6 +268,8 @@ test "plan gives the fraction of the recommendation alone" with scenarios {
       generations  period  layout  bits  marks  total bits  exact odds  approximation  exact/approx
                 2       2  plain     14      3          28  0.0965541   0.0829033      1.165
                 3       1  plain      9      3          27  0.0841459   0.0667893      1.260
+
+      These odds assume that every mark is hashed independently. Double hashing can be far worse.
 
       plain: 17324887931065/205891132094649
       """)
@@ -314,6 +337,8 @@ test "design rounds each filter up to whole words, and gives it the fewest marks
       layout     bits  marks  total bits  exact odds  approximation  exact/approx
       plain        72     13         216  8.51986e-7  5.46650e-7     1.559
       sectioned    80     16         240  2.38760e-7  5.84254e-8     4.087
+
+      These odds assume that every mark is hashed independently. Double hashing can be far worse.
       """)
 
     one_word = run_command(
@@ -326,6 +351,8 @@ test "design rounds each filter up to whole words, and gives it the fewest marks
       layout     bits  marks  total bits  exact odds  approximation  exact/approx
       plain        64      3         128  0.00469669  0.00451015     1.041
       sectioned    64      4         128  0.00191921  0.00170818     1.124
+
+      These odds assume that every mark is hashed independently. Double hashing can be far worse.
 
       plain: 25571226429301481653095886265315787727/5444517870735015415413993718908291383296
       sectioned: 152055565458443254985059711/79228162514264337593543950336
@@ -347,6 +374,7 @@ test "design says how many words a filter is, even if they're of one bit" with s
       sectioned  1184      8        2368  0.000943426  0.000924351    1.021         end of period 1
 
       The schedule has 3 periods that repeat, and the busiest has 80 messages.
+      These odds assume that every mark is hashed independently. Double hashing can be far worse.
       """)
 
     single_bits = run_command("design --target 1/10 --max-bits 100 --messages 2 --word-bits 1")
@@ -357,6 +385,8 @@ test "design says how many words a filter is, even if they're of one bit" with s
       layout     bits  marks  total bits  exact odds  approximation  exact/approx
       plain        11      3          11  0.0895611   0.0743114      1.205
       sectioned    12      2          12  0.0933642   0.0803545      1.162
+
+      These odds assume that every mark is hashed independently. Double hashing can be far worse.
       """)
 
     grouped = run_command("design --target 1% --max-bits 9999 --messages 1 --word-bits 1024")
@@ -372,7 +402,7 @@ test "the memory limit is for the rounded filters" with scenarios {
     expect run_command("{design} --max-bits 215")
       == CommandResult { exit_code: 1, stdout: "No design meets the target within 215 bits.\n" }
     expect run_command("{design} --max-bits 216").stdout
-      .ends_with("No sectioned design meets the target within the memory limit.\n")
+      .ends_with("No sectioned design meets the target within the memory limit.\n{assumption}\n")
 
     // Even a filter that holds nothing takes a word.
     empty = "design --target 1% --messages 0 --generations 2 --word-bits 64"
@@ -405,6 +435,8 @@ test "plan rounds the filter of every row up to whole words" with scenarios {
                 2      24  plain    384     10         768  0.000984761  0.000939756    1.048
                 3      12  plain    208      9         624  0.000948620  0.000879632    1.078
                 4       8  plain    144     10         576  0.000900370  0.000791663    1.137
+
+      These odds assume that every mark is hashed independently. Double hashing can be far worse.
       """)
 
     uneven = run_command(
@@ -420,6 +452,7 @@ test "plan rounds the filter of every row up to whole words" with scenarios {
                 3       2  plain     96      5         288  0.00768686  0.00724429     1.061         end of step 1
 
       The traffic has 6 steps that repeat, and the busiest has 5 messages.
+      These odds assume that every mark is hashed independently. Double hashing can be far worse.
       """)
   })
 }
@@ -783,8 +816,7 @@ fn expect_plan(wish: Wish, remember: Int, with_fractions: Bool) -> Int? {
   expect_fraction(output, shape, shape.worst_of(rotation.step_ends(wish.steps)), with_fractions)
 
   has_list = wish.steps.size > 1
-  expect output.lines().size
-    == 4 + word_lines + rows.size + 2 * (Int(has_list) + Int(with_fractions))
+  expect output.lines().size == 6 + word_lines + rows.size + Int(has_list) + 2 * Int(with_fractions)
   for row in rows {
     worst = row.shape.worst_of(row.rotation.step_ends(wish.steps))
     cells = line_of(output, "{row.rotation.generations}") else panic("a row is missing")

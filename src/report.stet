@@ -11,6 +11,9 @@ import ./rotation { Design, Schedule }
 import ./search { Advice, Goal }
 import ./traffic { Traffic }
 
+const assumption =
+  "These odds assume that every mark is hashed independently. Double hashing can be far worse.\n"
+
 pub fn advice(goal: Goal, found: Advice, word_bits: Count?, with_fractions: Bool) -> Text {
   best = found.recommended
     else return "No design meets the target within {goal.max_bits.with_noun("bit", "bits")}.\n"
@@ -26,7 +29,7 @@ pub fn advice(goal: Goal, found: Advice, word_bits: Count?, with_fractions: Bool
   paragraphs([
     recommendation(best.filter, goal.schedule.generations) + words_note(best.filter, word_bits),
     comparison(designs, goal.schedule),
-    notes,
+    notes + assumption,
     if with_fractions { fractions(designs) } else { "" },
   ])
 }
@@ -82,7 +85,7 @@ pub fn plans(traffic: Traffic, found: [Plan], word_bits: Count?, with_fractions:
       + words_note(best.filter, word_bits)
       + rotation_note(best),
     unicode.format_table(lines, [:right, :right, :left, :right, :right, :right]),
-    list_note("traffic", "steps", traffic.steps),
+    list_note("traffic", "steps", traffic.steps) + assumption,
     if with_fractions { fractions(designs.last_items(1)) } else { "" },
   ])
 }
@@ -114,7 +117,7 @@ pub fn odds(bits: Count, marks: Count, schedule: Schedule, with_fractions: Bool)
 
   paragraphs([
     comparison(designs, schedule),
-    notes,
+    notes + assumption,
     if with_fractions { fractions(designs) } else { "" },
   ])
 }
