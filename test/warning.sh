@@ -1,0 +1,25 @@
+#!/bin/sh
+# Tests that $PROGRAM warns before a long count of occupancies, and otherwise keeps nobody waiting.
+set -e
+
+fail() { echo "$1"; exit 1; }
+
+# Succeeds if the count warns, and then stops it. One that doesn't has to answer in good time.
+warns() {
+  rm -f out err
+  timeout 60 "$PROGRAM" occupancy "$@" > out 2> err &
+  until [ -s err ] || ! kill -0 $! 2> /dev/null; do sleep 0.1; done
+  if [ -s err ]; then
+    kill $! 2> /dev/null || true
+    wait $! 2> /dev/null || true
+    [ "$(wc -l < err)" = 1 ] && grep -qF 'may take minutes' err || fail "$*: wrote $(cat err)"
+    return 0
+  fi
+
+  wait $! || fail "$*: failed, or took over 60 s with no warning"
+  return 1
+}
+
+warns --bits 16384 --marks 7 --messages 1700 || fail 'no warning for an ordinary 2 KB filter'
+warns --bits 256 --marks 7 --messages 10000 || fail 'no warning for a flooded filter'
+! warns --bits 1024 --marks 7 --messages 100 || fail 'a warning for a short count'
