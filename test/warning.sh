@@ -23,3 +23,13 @@ warns() {
 warns --bits 16384 --marks 7 --messages 1700 || fail 'no warning for an ordinary 2 KB filter'
 warns --bits 256 --marks 7 --messages 10000 || fail 'no warning for a flooded filter'
 ! warns --bits 1024 --marks 7 --messages 100 || fail 'a warning for a short count'
+
+# Every shape of filter is filled until it warns.
+for layout in plain sectioned; do
+  for bits in 8 256 16384 100000000; do
+    messages=10
+    until warns --layout $layout --bits $bits --marks 4 --messages $messages; do
+      messages=$((messages * 3))
+    done
+  done
+done
