@@ -28,7 +28,9 @@ None.
 - The smallest design has the fewest bits, with no rounding unless `--word-bits` asks for it. A tie
   goes to fewer marks, and then to the plain filter.
 - Sections are equal, with one for each mark. A plain filter has no more marks than bits.
-- Occupancies are exact, however long that takes.
+- A warning that can't be written changes neither the answer nor the exit code.
+- The line on what the odds assume is the last sentence below a table of odds, and comes before any
+  fractions. It isn't printed by `occupancy`, or when nothing fits.
 - Commas separate periods or steps, so `--messages 1,500` is two of them, and the output says so.
 - Odds that equal the target meet it. A target has to be above 0 and below 1.
 - Bits, marks, messages and generations are each at most 100,000,000, so that their products can't

@@ -93,6 +93,11 @@ The approximation, (1 - e^(-kn/m))^k, says that 63 bits would meet that target. 
            3  0.375000        24/64
        total  1               64/64
 
+Occupancies are exact, however long they take. Before a long count, a line on standard error says
+that it "may take minutes". A count is long if marks x marks x the smaller of marks and bits is above
+100 billion. That's all the marks in the filter and all its bits, or those of one section if it's
+sectioned.
+
 Chances are printed to six digits, and every command takes `--fractions` to print them exactly.
 The exit code is 1 if nothing fits, 2 for a wrong command line, and 3 if an answer was lost.
 A pipe that closes early, as with `| head`, ends it quietly with 141.

@@ -2,6 +2,7 @@
 import cli
 import io
 import ./filter { Filter }
+import ./occupancy { is_long_count }
 import ./options { Command }
 import ./report
 import ./rotation { Schedule }
@@ -35,6 +36,10 @@ fn main() -> u8 {
     }
     :occupancy(given) => {
       filter = Filter { layout: given.layout, bits: given.bits, marks: given.marks }
+      if is_long_count(filter.width(), filter.load(given.messages)) {
+        io.print_error("smallfilter: counting these occupancies exactly may take minutes")
+      }
+
       report.occupancies(filter, given.messages, given.fractions)
     }
   }

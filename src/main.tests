@@ -132,6 +132,17 @@ test "occupancy lists each chance, and their total" with scenarios {
   })
 }
 
+test "occupancy warns by the section that it counts, and carries on" with scenarios {
+  with_tool(() => {
+    sectioned = "occupancy --layout sectioned"
+    expect run_command("{sectioned} --bits 20000 --marks 5000 --messages 10").stderr == ""
+
+    long = run_command("{sectioned} --bits 2 --marks 2 --messages 320000")
+    expect long.stderr == "smallfilter: counting these occupancies exactly may take minutes\n"
+    expect long.exit_code == 0 and line_of(long.stdout, "total") == ["1"]
+  })
+}
+
 test "occupancy refuses a filter that can't be built" with scenarios {
   with_tool(() => {
     expect run_command("occupancy --bits 2 --marks 3 --messages 1")

@@ -41,6 +41,18 @@ pub fn count_placements(bits: Size, marks: Size) -> List<Nat> {
   counts
 }
 
+const most_quick_work = 100_000_000_000
+
+// Whether `count_placements` may take minutes. Each mark goes over every occupancy, and each of
+// their counts grows as long as the marks.
+pub fn is_long_count(bits: Size, marks: Size) -> Bool {
+  require bits >= 1
+  claim result == (marks * marks * min(bits, marks) > most_quick_work)
+
+  // The product itself could overflow.
+  marks > 0 and min(bits, marks) > most_quick_work / marks / marks
+}
+
 fn add_mark(edit counts: [Nat], bits: Size, placed: Size) {
   require min(placed + 1, bits) < counts.size <= bits + 1
   proved require every set, count in counts { count.value() == ways(bits, placed, set) }

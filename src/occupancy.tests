@@ -14,3 +14,9 @@ test "the counts match a list of every placement" {
     expect count == nat(placements.count(mask => u64(mask).count_ones() == set))
   }
 }
+
+test "a count is long from just above the limit, up to the most marks that can be asked for" {
+  expect not is_long_count(10, 100_000) and is_long_count(11, 100_000)
+  expect not is_long_count(100_000_000, 4641) and is_long_count(100_000_000, 4642)
+  expect not is_long_count(1, 0) and is_long_count(100_000_000, 100_000_000 * 100_000_000)
+}

@@ -33,3 +33,25 @@ for layout in plain sectioned; do
     done
   done
 done
+
+# A warning that can't be written changes nothing. This count warns, though it's quick.
+count() { "$PROGRAM" occupancy --bits 1 --marks 1 --messages 400000 > out; }
+expect_answer() { cmp -s out answer || fail "$1 changed the answer"; }
+count 2> err
+grep -qF 'may take minutes' err || fail 'this count should warn'
+mv out answer
+
+count 2>&- || fail 'a closed standard error changed the exit code'
+expect_answer 'a closed standard error'
+
+if [ -w /dev/full ]; then
+  count 2> /dev/full || fail 'a full disk changed the exit code'
+  expect_answer 'a full disk'
+fi
+
+mkfifo pipe
+true < pipe &
+exec 3> pipe
+wait $!
+count 2>&3 || fail 'a pipe with no reader changed the exit code'
+expect_answer 'a pipe with no reader'
