@@ -25,3 +25,29 @@ expect '^sectioned .* 1\.00000  *1\.00000 .* end of period 108$'
 ask odds --bits 2048 --marks 16 --generations 168 --messages "$(hours 720 200)"
 expect '^plain .* end of period 210$'
 expect '^sectioned .* end of period 210$'
+
+# Prints a list of $2 counts in the shape $1, most of which are about $3. It draws its own numbers,
+# since each awk has a different rand.
+draw() {
+  awk -v shape="$1" -v size="$2" -v usual="$3" 'BEGIN {
+    seed = size + usual
+    for (at = 0; at < size; at++) {
+      seed = seed * 16807 % 2147483647
+      if (shape == "random") print seed % (2 * usual + 1)
+      if (shape == "level") print usual + (seed % 50 == 0)
+      if (shape == "repeats") print usual + at * 3 % 7
+      if (shape == "shifts") print (at % int(size / 5) < size / 15 ? 3 * usual : 0)
+      if (shape == "burst") print (at == int(size / 3) ? 100 * usual : 1 + seed % 3)
+    }
+  }' | paste -sd, -
+}
+
+shapes='random level repeats shifts burst'
+
+# From flooded filters to nearly empty ones, where periods tie or all but tie.
+for shape in $shapes; do
+  for filter in '64 --marks 4' '2048 --marks 1' '2048 --marks 16' '300000 --marks 40'; do
+    ask odds --bits $filter --generations 168 --messages "$(draw $shape 720 1000)"
+    expect '^plain .* end of period'
+  done
+done
