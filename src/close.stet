@@ -5,10 +5,7 @@ import ./chance { Chance, nat, power }
 import ./filter { Count, Filter, Messages }
 import ./occupancy { match_ratio, matches }
 import ./ratio { Ratio }
-import ./rounding { Side, lies }
-
-// Half of a Size's range, which leaves room to add a place for each probe.
-pub type Places = Int where 0 <= it <= 1 << 55
+import ./rounding { Places, Side, lies }
 
 // More binary `places` bring it closer.
 pub fn false_match(filter: Filter, messages: Messages, side: Side, places: Places) -> Chance {
@@ -96,10 +93,8 @@ fn share_avoiding(bits: Size, marks: Size, fewer: Size, first: Side, places: Siz
   side = side_of(first, fewer)
   once = Chance(nat(bits - fewer), nat(bits))
   always = rounding.repeated(once, marks, side, places)
-  rounded = rounding.round(always, side, places)
-  prove rounding.lies(side, rounded.ratio(), once.ratio().repeated(marks))
   proof occupancy.ways_total(bits - fewer, marks)
-  rounded.hits
+  always.hits
 }
 
 fn add_probe(

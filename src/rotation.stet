@@ -3,10 +3,9 @@
 part proofs/rotation
 
 import ./chance { Chance, any_of, find_likeliest, ratios }
-import ./close { Places }
 import ./filter { Count, Filter, Messages, max_count, messages_raise_odds }
 import ./ratio { Ratio, any_ratio }
-import ./rounding { Side, lies, round }
+import ./rounding { Places, Side, lies, round }
 import ./singles { Singles }
 
 // `periods` has the number of messages in each period, and repeats forever. `generations` is the

@@ -1,5 +1,5 @@
 // Short stand-ins for long chances, each known to lie on one side of the real one.
-import big
+import big { Nat }
 import ./chance { Chance, nat }
 import ./ratio { Ratio }
 
@@ -8,59 +8,194 @@ pub type Side = below | above
 // The binary places to keep beyond those of the chance that a stand-in is compared with.
 pub const spare_places = 96
 
+// Half of a Size's range, which leaves room to add two.
+const max_places = 1 << 55
+
+pub type Places = Int where 0 <= it <= max_places
+
 pub spec fn lies(side: Side, rough: Ratio, exact: Ratio) -> Bool {
   if side is :below { rough.is_at_most(exact) } else { exact.is_at_most(rough) }
+}
+
+// A chance of `hits` in `2^places`. Like a float, it stays short however small it gets. What makes
+// one is given the number of binary `digits` to keep.
+pub type Rough { hits: Nat, places: Places }
+  claim @hits.value() <= big.power(2, @places)
+
+pub spec fn Rough.ratio(self) -> Ratio {
+  claim result.is_chance()
+
+  Ratio { hits: @hits.value(), total: big.power(2, @places) }
+}
+
+pub fn Rough.certain() -> Rough {
+  claim result.ratio() == Ratio { hits: 1, total: 1 }
+
+  Rough { hits: nat(1), places: 0 }
+}
+
+pub fn Rough.of(exact: Chance, side: Side, digits: Size) -> Rough {
+  claim lies(side, result.ratio(), exact.ratio())
+
+  places = min(exact.leading_zeros() + digits, max_places)
+  division = exact.hits.shl(places).div_rem(exact.total) else panic("a total is never zero")
+  goes_up = side is :above and not division.remainder.is_zero()
+  Rough { hits: if goes_up { division.quotient.add(one) } else { division.quotient }, places }
+}
+
+const one: Nat = nat(1)
+
+// The chance that this and an independent event both happen.
+pub fn Rough.both(self, other: Rough, side: Side, digits: Size) -> Rough {
+  claim lies(side, result.ratio(), @ratio().both(other.ratio()))
+
+  (hits, places) = (@hits.mul(other.hits), @places + other.places)
+  kept = (places - hits.bit_length() + digits).clamp(0, min(places, max_places))
+  proof big.exponents_add(2, @places, other.places)
+  shorten(hits, places, side, kept)
+}
+
+// Like `Chance.repeated`, but it rounds at each step, so it's quick for any number of trials.
+pub fn Rough.repeated(self, trials: Size, side: Side, digits: Size) -> Rough {
+  decreases trials
+  claim lies(side, result.ratio(), @ratio().repeated(trials))
+
+  if trials == 0 { return Rough.certain() }
+  if trials == 1 { return copy self }
+
+  half = @repeated(trials / 2, side, digits)
+  even = half.both(half, side, digits)
+  proof trials_keep_side(
+    side,
+    @ratio(),
+    half.ratio(),
+    trials / 2,
+    half.ratio(),
+    trials / 2,
+    even.ratio(),
+  )
+  if trials % 2 == 0 { return even }
+
+  odd = even.both(self, side, digits)
+  proof trials_keep_side(side, @ratio(), even.ratio(), trials - 1, @ratio(), 1, odd.ratio())
+  odd
+}
+
+// Rounds to exactly this many binary places.
+pub fn Rough.round(self, side: Side, places: Size) -> Chance {
+  claim lies(side, result.ratio(), @ratio())
+  claim result.total.value() == big.power(2, places)
+
+  if places < @places {
+    return Chance(shorten(@hits, @places, side, places).hits, one.shl(places))
+  }
+
+  proof big.exponents_add(2, @places, places - @places)
+  Chance(@hits.shl(places - @places), one.shl(places))
+}
+
+// Rounds `hits / 2^places` to fewer places.
+fn shorten(hits: Nat, places: Size, side: Side, kept: Places) -> Rough {
+  require kept <= places
+  proved require hits.value() <= big.power(2, places)
+  claim result.places == kept
+  claim lies(side, result.ratio(), Ratio { hits: hits.value(), total: big.power(2, places) })
+
+  proof big.exponents_add(2, kept, places - kept)
+  if side is :above and hits.checked_sub(one) is some(fewer) {
+    return Rough { hits: fewer.shr(places - kept).add(one), places: kept }
+  }
+
+  Rough { hits: hits.shr(places - kept), places: kept }
 }
 
 // Rounds to this many binary places.
 pub fn round(exact: Chance, side: Side, places: Size) -> Chance {
   claim lies(side, result.ratio(), exact.ratio())
-  claim result.total.value() == big.power(2, places)
 
-  match side {
-    :below => round_down(exact, places)
-    :above => round_down(exact.opposite(), places).opposite()
-  }
+  Rough.of(exact, side, places).round(side, places)
 }
 
-fn round_down(exact: Chance, places: Size) -> Chance {
-  claim result.ratio().is_at_most(exact.ratio())
-
-  total = nat(1).shl(places)
-  division = exact.hits.mul(total).div_rem(exact.total) else panic("a total is never zero")
-  Chance(division.quotient, total)
-}
-
-// Like `Chance.repeated`, but it rounds at each step, so it's quick for any number of trials.
+// A power of a chance, rounded to exactly this many binary places.
 pub fn repeated(chance: Chance, trials: Size, side: Side, places: Size) -> Chance {
   claim lies(side, result.ratio(), chance.ratio().repeated(trials))
+  claim result.total.value() == big.power(2, places)
 
-  if trials <= 1 { return chance.repeated(trials) }
-
-  half = repeated(chance, trials / 2, side, places)
-  whole = half.both(half).both(chance.repeated(trials % 2))
-  rounded = round(whole, side, places)
-  proof doubling_keeps_side(chance.ratio(), trials, side, half.ratio(), rounded.ratio())
+  once = Rough.of(chance, side, places)
+  always = once.repeated(trials, side, places)
+  rounded = always.round(side, places)
+  proof power_keeps_side(side, once.ratio(), chance.ratio(), trials, always.ratio())
+  proof side_is_kept(side, rounded.ratio(), always.ratio(), chance.ratio().repeated(trials))
   rounded
 }
 
-proof fn doubling_keeps_side(chance: Ratio, trials: Int, side: Side, half: Ratio, rounded: Ratio) {
-  require chance.is_chance(), half.is_chance(), rounded.is_chance(), trials >= 0
-  require lies(side, half, chance.repeated(trials / 2))
-  require lies(side, rounded, half.both(half).both(chance.repeated(trials % 2)))
-  claim lies(side, rounded, chance.repeated(trials))
+pub proof fn side_is_kept(side: Side, rougher: Ratio, rough: Ratio, exact: Ratio) {
+  require rougher.is_chance(), rough.is_chance(), exact.is_chance()
+  require lies(side, rougher, rough), lies(side, rough, exact)
+  claim lies(side, rougher, exact)
+}
 
-  exact = chance.repeated(trials / 2)
-  odd = chance.repeated(trials % 2)
+pub proof fn both_keep_side(
+  side: Side,
+  rough_a: Ratio,
+  rough_b: Ratio,
+  a: Ratio,
+  b: Ratio,
+  rounded: Ratio,
+) {
+  require rough_a.is_chance(), rough_b.is_chance(), a.is_chance(), b.is_chance()
+  require lies(side, rough_a, a), lies(side, rough_b, b)
+  require rounded.is_chance(), lies(side, rounded, rough_a.both(rough_b))
+  claim lies(side, rounded, a.both(b))
 
-  // The trials are two halves, and perhaps one more.
-  ratio.trials_add(chance, trials / 2, trials / 2)
-  ratio.trials_add(chance, trials / 2 + trials / 2, trials % 2)
+  // On both sides, likelier events make it likelier that both happen.
   if side is :below {
-    ratio.both_grows(half.both(half), odd, exact.both(exact), odd)
+    ratio.both_grows(rough_a, rough_b, a, b)
   } else {
-    ratio.both_grows(exact.both(exact), odd, half.both(half), odd)
+    ratio.both_grows(a, b, rough_a, rough_b)
   }
+
+  side_is_kept(side, rounded, rough_a.both(rough_b), a.both(b))
+}
+
+pub proof fn power_keeps_side(side: Side, rough: Ratio, exact: Ratio, trials: Int, rounded: Ratio) {
+  require rough.is_chance(), exact.is_chance(), rounded.is_chance()
+  require lies(side, rough, exact), lies(side, rounded, rough.repeated(trials))
+  claim lies(side, rounded, exact.repeated(trials))
+
+  if side is :below {
+    ratio.repeated_grows(rough, exact, trials)
+  } else {
+    ratio.repeated_grows(exact, rough, trials)
+  }
+
+  side_is_kept(side, rounded, rough.repeated(trials), exact.repeated(trials))
+}
+
+proof fn trials_keep_side(
+  side: Side,
+  chance: Ratio,
+  first: Ratio,
+  first_trials: Int,
+  second: Ratio,
+  second_trials: Int,
+  rounded: Ratio,
+) {
+  require chance.is_chance(), first.is_chance(), second.is_chance(), rounded.is_chance()
+  require first_trials >= 0, lies(side, first, chance.repeated(first_trials))
+  require second_trials >= 0, lies(side, second, chance.repeated(second_trials))
+  require lies(side, rounded, first.both(second))
+  claim lies(side, rounded, chance.repeated(first_trials + second_trials))
+
+  ratio.trials_add(chance, first_trials, second_trials)
+  both_keep_side(
+    side,
+    first,
+    second,
+    chance.repeated(first_trials),
+    chance.repeated(second_trials),
+    rounded,
+  )
 }
 
 pub proof fn either_keeps_side(

@@ -266,4 +266,4 @@ fn Goal.period_above_target(self, singles: [Chance]) -> Size? {
 }
 
 // Rounding has to stay far below the target. Too few places would cost time, and nothing else.
-fn Goal.places(self) -> close.Places { @target.total.bit_length() + rounding.spare_places }
+fn Goal.places(self) -> rounding.Places { @target.total.bit_length() + rounding.spare_places }

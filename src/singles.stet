@@ -1,9 +1,9 @@
 // The odds of a single filter for various numbers of messages. Exact odds are slow, so each is
 // worked out only when it's needed, and only once.
 import ./chance { Chance, ratios }
-import ./close { Places }
+import ./close
 import ./filter { Filter, Messages }
-import ./rounding { Side, lies }
+import ./rounding { Places, Side, lies }
 
 pub type Singles { pub readonly filter: Filter, known: Map<Messages, Chance> }
   claim every messages, chance in @known { chance.ratio() == @filter.false_match_ratio(messages) }
