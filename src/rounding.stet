@@ -5,11 +5,15 @@ import ./ratio { Ratio }
 
 pub type Side = below | above
 
+pub fn Side.other(self) -> Side {
+  if self is :below { :above } else { :below }
+}
+
 // The binary places to keep beyond those of the chance that a stand-in is compared with.
 pub const spare_places = 96
 
 // Half of a Size's range, which leaves room to add two.
-const max_places = 1 << 55
+pub const max_places = 1 << 55
 
 pub type Places = Int where 0 <= it <= max_places
 
@@ -79,6 +83,17 @@ pub fn Rough.repeated(self, trials: Size, side: Side, digits: Size) -> Rough {
   odd = even.both(self, side, digits)
   proof trials_keep_side(side, @ratio(), even.ratio(), trials - 1, @ratio(), 1, odd.ratio())
   odd
+}
+
+pub fn Rough.is_at_most(self, other: Rough) -> Bool {
+  claim result == @ratio().is_at_most(other.ratio())
+
+  // This drops places and adds none, since one may have vastly more than the other.
+  if @places >= other.places {
+    shorten(@hits, @places, :above, other.places).hits.compare(other.hits) <= 0
+  } else {
+    @hits.compare(shorten(other.hits, other.places, :below, @places).hits) <= 0
+  }
 }
 
 // Rounds to exactly this many binary places.

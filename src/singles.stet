@@ -1,17 +1,26 @@
-// The odds of a single filter for various numbers of messages. Exact odds are slow, so each is
-// worked out only when it's needed, and only once.
+// The odds of a single filter for various numbers of messages. They're slow to work out, so each is
+// done only when it's needed, and only once.
 import ./chance { Chance, ratios }
 import ./close
 import ./filter { Filter, Messages }
-import ./rounding { Places, Side, lies }
+import ./rounding { Places, Rough, Side, lies, max_places }
 
-pub type Singles { pub readonly filter: Filter, known: Map<Messages, Chance> }
+data Question { messages: Messages, side: Side, digits: Places }
+
+pub type Singles {
+  pub readonly filter: Filter,
+  known: Map<Messages, Chance>,
+  misses: Map<Question, Rough>,
+}
   claim every messages, chance in @known { chance.ratio() == @filter.false_match_ratio(messages) }
+  claim every asked, miss in @misses {
+    lies(asked.side, miss.ratio(), @filter.false_match_ratio(asked.messages).opposite())
+  }
 
 pub fn Singles.new(filter: Filter) -> Singles {
   claim result.filter == filter
 
-  Singles { filter, known: Map() }
+  Singles { filter, known: Map(), misses: Map() }
 }
 
 pub fn Singles.exact(edit self, messages: Messages) -> Chance {
@@ -22,6 +31,37 @@ pub fn Singles.exact(edit self, messages: Messages) -> Chance {
   chance = @filter.false_match(messages)
   @known[messages] = chance
   chance
+}
+
+// Exact odds are as quick as close ones, up to about this many times their length.
+const quick_length = 32
+
+// The chance that the filter doesn't match, on one side of the exact one. More binary `digits`
+// bring it closer, however flooded the filter is.
+pub fn Singles.miss(edit self, messages: Messages, side: Side, digits: Places) -> Rough {
+  claim @filter == old @filter
+  claim lies(side, result.ratio(), @filter.false_match_ratio(messages).opposite())
+
+  asked = Question { messages, side, digits }
+  if @misses.get(asked) is some(found) { return found }
+
+  // A bit's chance of staying clear loses at most two places for each mark that the bit can expect.
+  places = min(digits + 2 * @filter.load(messages) / @filter.width(), max_places)
+  odds = if @filter.exact_length(messages) <= quick_length * places {
+    @exact(messages)
+  } else {
+    close.false_match(@filter, messages, side.other(), places)
+  }
+
+  miss = Rough.of(odds.opposite(), side, digits)
+  proof rounding.side_is_kept(
+    side,
+    miss.ratio(),
+    odds.ratio().opposite(),
+    @filter.false_match_ratio(messages).opposite(),
+  )
+  @misses[asked] = miss
+  miss
 }
 
 pub fn Singles.exact_for_each(edit self, counts: [Messages]) -> List<Chance> {

@@ -1,0 +1,135 @@
+// What the filters of a rotation hold at one moment, and the odds that this gives. It doesn't
+// matter which filter holds which count, so equal counts are worked out together.
+part proofs/contents
+
+import big { Nat }
+import ./chance { Chance, any_of, nat, ratios }
+import ./filter { Filter, Messages, max_count }
+import ./ratio { Ratio, any_ratio }
+import ./rounding { Places, Rough, Side, lies, max_places }
+import ./singles { Singles }
+
+// Some filters that each hold this many messages.
+pub data Group { messages: Messages, filters: Size }
+
+// The chance that one of the group's filters matches a new message.
+pub spec fn Group.odds(self, filter: Filter) -> Ratio {
+  claim result.is_chance()
+
+  filter.false_match_ratio(@messages).opposite().repeated(@filters).opposite()
+}
+
+pub spec fn odds_of(groups: [Group], filter: Filter) -> Ratio {
+  claim result.is_chance()
+
+  any_ratio(groups.map(group => group.odds(filter)))
+}
+
+// There's one group for each number of messages, and the fullest comes first.
+pub type Contents { pub readonly groups: List<Group> }
+  claim @groups.size >= 1
+
+pub Contents is Equal
+
+pub spec fn Contents.odds(self, filter: Filter) -> Ratio {
+  claim result.is_chance()
+
+  odds_of(@groups, filter)
+}
+
+pub fn Contents.new(groups: [Group]) -> Contents {
+  require 1 <= groups.size <= max_count
+  proved require every group in groups { group.filters <= max_count }
+  claim every filter: Filter { result.odds(filter) == odds_of(groups, filter) }
+
+  sorted = groups.sorted_by(group => -group.messages)
+  var merged = List<Group>()
+  for at, group in sorted {
+    invariant every filter: Filter { odds_of(merged, filter) == odds_of(sorted[..at], filter) }
+    invariant every made in merged { made.filters <= at * max_count }
+
+    if edit merged.last() is some(last) and last.messages == group.messages {
+      last.filters += group.filters
+    } else {
+      merged.push(group)
+    }
+  }
+
+  Contents { groups: merged }
+}
+
+// The exact chance that a new message looks like a duplicate. Its numbers grow with all the marks
+// in all the filters, so it can take minutes.
+pub fn Contents.exact_odds(self, filter: Filter) -> Chance {
+  claim terminates
+  claim never panics except ["deep recursion"]
+  claim result.ratio() == @odds(filter)
+
+  each_group = @groups.map(
+    group => filter.false_match(group.messages).opposite().repeated(group.filters).opposite()
+  )
+  prove ratios(each_group) == @groups.map(group => group.odds(filter))
+  any_of(each_group)
+}
+
+// The chance that no filter matches, on one side of the exact one.
+fn Contents.miss(self, edit singles: Singles, side: Side, digits: Places) -> Rough {
+  claim singles.filter == old singles.filter
+  claim lies(side, result.ratio(), @odds(singles.filter).opposite())
+
+  var miss = Rough.certain()
+  for at, group in @groups {
+    invariant lies(side, miss.ratio(), odds_of(@groups[..at], singles.filter).opposite())
+
+    single = singles.miss(group.messages, side, digits)
+    miss = miss.both(single.repeated(group.filters, side, digits), side, digits)
+  }
+
+  miss
+}
+
+// Whether the exact odds are at most those of `other`. It seldom has to work them out.
+pub fn Contents.is_no_worse(self, other: Contents, edit singles: Singles) -> Bool {
+  claim singles.filter == old singles.filter
+  claim result == @odds(singles.filter).is_at_most(other.odds(singles.filter))
+
+  // Bounds can't tell equal odds apart. With one mark, it doesn't matter where a message is held.
+  filter = singles.filter
+  if self == other { return true }
+  if filter.marks == 1 and @messages() == other.messages() { return true }
+
+  most = max(@groups[0].messages, other.groups[0].messages)
+  var digits = digits_for(filter, most)
+  while digits < min(filter.exact_length(most), max_places / 4) {
+    decreases max_places - digits
+
+    (floor, ceiling) = (@miss(edit singles, :below, digits), @miss(edit singles, :above, digits))
+    if other.miss(edit singles, :above, digits).is_at_most(floor) { return true }
+    if not other.miss(edit singles, :below, digits).is_at_most(ceiling) { return false }
+    digits *= 4
+  }
+
+  @exact_odds(filter).is_at_most(other.exact_odds(filter))
+}
+
+// The number of messages in all the filters.
+fn Contents.messages(self) -> Nat {
+  claim result.value() == messages_in(@groups)
+
+  var total = Nat.zero()
+  for at, group in @groups {
+    invariant total.value() == messages_in(@groups[..at])
+
+    total = total.add(nat(group.messages).mul(nat(group.filters)))
+  }
+
+  total
+}
+
+// Enough digits for a miss to reach well past the first digit of the odds, if the fullest filter
+// has this many messages. Too few would cost time, and nothing else.
+pub fn digits_for(filter: Filter, messages: Messages) -> Places {
+  claim result >= 1
+
+  filter.leading_zeros(messages) + rounding.spare_places
+}
