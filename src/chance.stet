@@ -97,19 +97,6 @@ pub fn any_of(chances: [Chance]) -> Chance {
   any_of(chances[..half]).either(any_of(chances[half..]))
 }
 
-// Returns the position of the highest chance.
-pub fn find_likeliest(chances: [Chance]) -> Size {
-  require chances.size >= 1
-  claim result < chances.size
-
-  var likeliest = 0
-  for at, chance in chances {
-    if not chance.is_at_most(chances[likeliest]) { likeliest = at }
-  }
-
-  likeliest
-}
-
 pub fn nat(number: Size) -> Nat {
   claim result.value() == number
 

@@ -2,10 +2,11 @@
 // them. At the end of each period, the oldest is cleared and becomes the newest.
 part proofs/rotation
 
-import ./chance { Chance, any_of, find_likeliest, ratios }
+import ./chance { Chance, any_of, ratios }
+import ./contents { Contents, Group }
 import ./filter { Count, Filter, Messages, max_count, messages_raise_odds }
 import ./ratio { Ratio, any_ratio }
-import ./rounding { Places, Side, lies, round }
+import ./rounding { Places, Rough, Side, lies, round }
 import ./singles { Singles }
 
 // `periods` has the number of messages in each period, and repeats forever. `generations` is the
@@ -140,69 +141,67 @@ pub fn Schedule.fullest(self, filter: Filter) -> Peak {
 fn Schedule.peak(self, filter: Filter) -> Peak {
   claim @is_peak(@singles(filter), result)
 
-  // Exact chances are long, so bounds pick out the periods that may be the worst. Too few places
-  // would cost time, and nothing else.
+  // Bounds pick out the periods that may be the worst, where a new message is least likely to miss.
   var singles = Singles(filter)
   most = @periods.max() else panic("a schedule has a period")
-  places = singles.exact(most).leading_zeros() + rounding.spare_places
-  floors = @close_bounds(edit singles, :below, places)
-  ceilings = @close_bounds(edit singles, :above, places)
-  bar = floors[find_likeliest(floors)]
+  digits = contents.digits_for(filter, most)
+  floors = @close_misses(edit singles, :below, digits)
+  ceilings = @close_misses(edit singles, :above, digits)
+  bar = ceilings[rounding.find_least(ceilings)]
 
-  var worst: Peak? = none
+  var worst: (Size, Contents)? = none
   for period in 0..@periods.size {
-    invariant if worst is some(peak) { @leads(@singles(filter), bar, peak, period) }
-    invariant if worst is none {
-      every earlier in 0..period {
-        not bar.ratio().is_at_most(@combined(@singles(filter), earlier))
-      }
-    }
-
-    if not bar.is_at_most(ceilings[period]) { continue }
+    if not floors[period].is_at_most(bar) { continue }
     if @only_refills(period) {
       proof refilling_is_no_worse(self, filter, period)
       continue
     }
 
-    // Bounds can't tell equal odds apart, and it doesn't matter which filter holds which count.
-    held = @held_at(period)
-    if worst is some(peak) and is_reordered(held, @held_at(peak.period)) {
-      proof same_counts_tie(self, filter, period, peak.period)
-      continue
-    }
-
-    chance = any_of(singles.exact_for_each(held))
-    proof held_counts_give_odds(self, filter, period)
-    if worst is some(peak) and chance.is_at_most(peak.chance) { continue }
-    worst = Peak { period, chance }
+    held = @contents_at(period)
+    if worst is some(peak) and held.is_no_worse(peak.1, edit singles) { continue }
+    worst = (period, held)
   }
 
-  worst else panic("some period reaches the bar")
+  (period, held) = worst else panic("some period reaches the bar")
+  Peak { period, chance: held.exact_odds(filter) }
 }
 
-// Bounds for the end of each period, from odds that are close and not exact.
-fn Schedule.close_bounds(self, edit singles: Singles, side: Side, places: Places) -> List<Chance> {
+// The chance that no filter matches at the end of each period, on one side of the exact one.
+fn Schedule.close_misses(self, edit singles: Singles, side: Side, digits: Places) -> List<Rough> {
   claim singles.filter == old singles.filter
-  claim result.size == @periods.size
-  claim every period, bound in result {
-    lies(side, bound.ratio(), @combined(@singles(singles.filter), period))
-  }
+  claim @are_misses(result, side, singles.filter)
 
-  rough = singles.close_for_each(@periods, side, places)
-  bounds = @bounds(rough, side, places)
-  prove every period, bound in bounds {
-    lies(side, bound.ratio(), @combined(@singles(singles.filter), period))
-  } by {
-    combining_keeps_side(self, singles.filter, side, ratios(rough), period, bound.ratio())
-  }
-
-  bounds
+  var each_filter = List<Rough>()
+  for messages in @periods { each_filter.push(singles.miss(messages, side, digits)) }
+  @misses(each_filter, side, digits, proof_only(singles.filter))
 }
 
-fn is_reordered(counts: [Messages], others: [Messages]) -> Bool {
-  claim if result { is_permutation(counts, others) }
+// Combines the misses of single filters. It doubles the generations at each step, so it's quick for
+// any number of them.
+fn Schedule.misses(
+  self,
+  each_filter: [Rough],
+  side: Side,
+  digits: Places,
+  filter: ProofOnly<Filter>,
+) -> List<Rough> {
+  proved require @keeping(1).are_misses(each_filter, side, filter)
+  decreases @generations
+  claim @are_misses(result, side, filter)
 
-  counts.sorted() == others.sorted()
+  if @generations == 1 { return copy each_filter }
+
+  is_even = @generations % 2 == 0
+  split = if is_even { @generations / 2 } else { @generations - 1 }
+  newer = @keeping(split).misses(each_filter, side, digits, filter)
+  older = if is_even { newer[..] } else { each_filter }
+  var misses = List<Rough>()
+  for period in 0..@periods.size {
+    earlier = @source(period, split)
+    misses.push(newer[period].both(older[earlier], side, digits))
+  }
+
+  misses
 }
 
 // Whether a period follows one that's earlier in the list, and puts back no more than its rotation
@@ -213,11 +212,17 @@ fn Schedule.only_refills(self, period: Size) -> Bool {
   @source(period, 1) < period and @periods[period] <= @periods[@source(period, @generations)]
 }
 
-// The number of messages in each filter at the end of `period`, newest first.
-fn Schedule.held_at(self, period: Size) -> List<Messages> {
-  claim result == @counts_at(period)
+// What the filters hold at the end of `period`. It's quick for any number of generations, since
+// those that are a whole list apart hold the same.
+pub fn Schedule.contents_at(self, period: Size) -> Contents {
+  claim every filter: Filter { result.odds(filter) == @combined(@singles(filter), period) }
 
-  List.filled_by(@generations, age => @periods[@source(period, age)])
+  (rounds, rest) = (@generations / @periods.size, @generations % @periods.size)
+  groups = List.filled_by(min(@generations, @periods.size), age => {
+    Group { messages: @periods[@source(period, age)], filters: rounds + Int(age < rest) }
+  })
+
+  Contents(groups)
 }
 
 // The chance that any filter matches at the end of `period`.

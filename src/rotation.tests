@@ -82,8 +82,25 @@ test "skipping periods by close odds finds what the exact odds of every period d
 ) {
   filter = Filter { layout, bits: 900, marks: 3 }
   schedule = Schedule { periods: crowds.map(crowd => Messages(crowd * 30)), generations, stride }
+  expect_first_worst(schedule, filter)
+}
+
+fn expect_first_worst(schedule: Schedule, filter: Filter) {
   exact = schedule.periods.map(messages => filter.false_match(messages))
-  chances = List.filled_by(crowds.size, period => schedule.chance_at(exact, period))
-  period = find_likeliest(chances)
+  chances = List.filled_by(exact.size, period => schedule.chance_at(exact, period))
+  period = chances.find_where(chance => chances.all(other => other.is_at_most(chance)))
+    else panic("one is the highest")
   expect schedule.fullest(filter) == Peak { period, chance: chances[period] }
+}
+
+test "the worst period of a flooded filter is the first that exact odds find" (
+  layout: Layout,
+  crowds: Crowds,
+  generations: Generations,
+  has_one_mark: Bool,
+) {
+  // The counts are so close that many periods have as many messages in all.
+  filter = Filter { layout, bits: 12, marks: if has_one_mark { 1 } else { 3 } }
+  schedule = Schedule { periods: crowds.map(crowd => Messages(900 + crowd % 3)), generations }
+  expect_first_worst(schedule, filter)
 }

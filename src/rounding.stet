@@ -96,6 +96,19 @@ pub fn Rough.is_at_most(self, other: Rough) -> Bool {
   }
 }
 
+// Returns the position of the lowest chance.
+pub fn find_least(chances: [Rough]) -> Size {
+  require chances.size >= 1
+  claim result < chances.size
+
+  var least = 0
+  for at, chance in chances {
+    if not chances[least].is_at_most(chance) { least = at }
+  }
+
+  least
+}
+
 // Rounds to exactly this many binary places.
 pub fn Rough.round(self, side: Side, places: Size) -> Chance {
   claim lies(side, result.ratio(), @ratio())

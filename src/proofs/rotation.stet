@@ -169,42 +169,9 @@ proof fn combining_keeps_side(
   if side is :below { ratio.any_grows(near, exact) } else { ratio.any_grows(exact, near) }
 }
 
-// Whether `peak` is the first of the worst periods before `end`, leaving out any below the bar.
-spec fn Schedule.leads(self, singles: [Ratio], bar: Chance, peak: Peak, end: Size) -> Bool {
-  singles.size == @periods.size
-    and peak.period < end
-    and peak.chance.ratio() == @combined(singles, peak.period)
-    and every earlier in 0..end {
-      @combined(singles, earlier).is_at_most(peak.chance.ratio())
-        or not bar.ratio().is_at_most(@combined(singles, earlier))
-    }
-    and every earlier in 0..peak.period {
-      not peak.chance.ratio().is_at_most(@combined(singles, earlier))
-        or not bar.ratio().is_at_most(@combined(singles, earlier))
-    }
-}
-
-spec fn Schedule.counts_at(self, period: Size) -> [Messages] {
-  range_list(0, @generations).map(age => @periods[@source(period, age)])
-}
-
-proof fn held_counts_give_odds(schedule: Schedule, filter: Filter, period: Size) {
-  claim schedule.counts_at(period).map(messages => filter.false_match_ratio(messages))
-    == schedule.live(schedule.singles(filter), period)
-}
-
-proof fn same_counts_tie(schedule: Schedule, filter: Filter, period: Size, other: Size) {
-  require is_permutation(schedule.counts_at(period), schedule.counts_at(other))
-
-  spec singles = schedule.singles(filter)
-  claim schedule.combined(singles, period) == schedule.combined(singles, other)
-
-  // The odds at both ends come from their counts alone.
-  held_counts_give_odds(schedule, filter, period)
-  held_counts_give_odds(schedule, filter, other)
-  permutation_map(schedule.counts_at(period), schedule.counts_at(other), messages => {
-    filter.false_match_ratio(messages)
-  })
-
-  ratio.any_ignores_order(schedule.live(singles, period), schedule.live(singles, other))
+// Whether each is on one side of the chance that no filter matches at the end of its period.
+spec fn Schedule.are_misses(self, misses: [Rough], side: Side, filter: Filter) -> Bool {
+  misses.size == @periods.size and every period, miss in misses {
+    lies(side, miss.ratio(), @combined(@singles(filter), period).opposite())
+  }
 }
