@@ -72,6 +72,17 @@ pub fn Contents.exact_odds(self, filter: Filter) -> Chance {
   any_of(each_group)
 }
 
+// A short chance, on one side of the exact odds. It's close, however near they are to 0 or to 1.
+pub fn Contents.close_odds(self, filter: Filter, side: Side) -> Chance {
+  claim terminates
+  claim never panics except ["deep recursion"]
+  claim lies(side, result.ratio(), @odds(filter))
+
+  var singles = Singles(filter)
+  miss = @miss(edit singles, side.other(), digits_for(filter, @groups[0].messages))
+  miss.chance().opposite()
+}
+
 // The chance that no filter matches, on one side of the exact one.
 fn Contents.miss(self, edit singles: Singles, side: Side, digits: Places) -> Rough {
   claim singles.filter == old singles.filter
@@ -100,12 +111,13 @@ pub fn Contents.is_no_worse(self, other: Contents, edit singles: Singles) -> Boo
 
   most = max(@groups[0].messages, other.groups[0].messages)
   var digits = digits_for(filter, most)
-  while digits < min(filter.exact_length(most), max_places / 4) {
+  loop {
     decreases max_places - digits
 
     (floor, ceiling) = (@miss(edit singles, :below, digits), @miss(edit singles, :above, digits))
     if other.miss(edit singles, :above, digits).is_at_most(floor) { return true }
     if not other.miss(edit singles, :below, digits).is_at_most(ceiling) { return false }
+    if digits >= min(filter.exact_length(most), max_places / 4) { break }
     digits *= 4
   }
 

@@ -1,5 +1,5 @@
 import ./filter { Layout }
-import ./helpers { is_same }
+import ./helpers { fraction, is_same }
 
 fn holding(counts: [Messages]) -> Contents {
   Contents(counts.map(messages => Group { messages, filters: 1 }))
@@ -48,4 +48,23 @@ test "flooded filters with as many messages in all tie only if they have one mar
   expect uneven.is_no_worse(even, edit singles) == (marks == 1)
   expect uneven.exact_odds(singles.filter).is_at_most(even.exact_odds(singles.filter))
     == (marks == 1)
+}
+
+test "close odds are just to either side of the exact ones" (
+  layout: Layout,
+  width: Width,
+  marks: Marks,
+  scale: u8,
+  counts: Counts,
+) {
+  filter = Filter { layout, bits: width * marks, marks }
+  scaled = counts.map(count => Messages(count * scale))
+  exact = plain_odds(scaled, filter)
+  floor = holding(scaled).close_odds(filter, :below)
+  ceiling = holding(scaled).close_odds(filter, :above)
+  expect floor.is_at_most(exact) and exact.is_at_most(ceiling)
+
+  // A ceiling of 1 would be true as well, but then the exact odds would have to be worked out.
+  expect (ceiling.hits == ceiling.total) == (exact.hits == exact.total)
+  expect ceiling.both(fraction((1 << 40) - 1, 1 << 40)).is_at_most(floor)
 }

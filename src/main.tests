@@ -70,6 +70,13 @@ test "a flooded filter's approximation isn't printed as a certainty" with scenar
   })
 }
 
+test "odds that are halfway between two printed figures go up" with scenarios {
+  with_tool(() => {
+    // They're 0.0001953125, so the floor prints as 0.000195312, however close it is.
+    expect run_command("odds --bits 5120 --marks 1 --messages 1").stdout.contains(" 0.000195313 ")
+  })
+}
+
 test "odds names the fullest moment, and a layout that can't be built" with scenarios {
   with_tool(() => {
     result = run_command("odds --bits 256 --marks 3 --messages 10,10,0,16,0 --generations 2")

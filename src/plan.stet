@@ -77,14 +77,23 @@ pub fn Plan.fullest(self, traffic: Traffic) -> Peak {
   require @period <= max_count, can_count(traffic.steps, @period)
   claim terminates
   claim never panics except ["deep recursion"]
-  claim @meets(traffic, result.chance)
+
+  // The plan meets just the targets that this moment does.
+  spec odds = result.contents.odds(@filter)
+  claim every target: Chance { @meets(traffic, target) == odds.is_at_most(target.ratio()) }
 
   spec worst = @busiest(traffic, result.period)
-  claim worst.follows(traffic) and result.chance.ratio() == @odds_after(worst)
+  claim worst.follows(traffic) and odds == @odds_after(worst)
 
   schedule = traffic.schedule(@generations, @period)
   peak = schedule.fullest(@filter)
-  proof schedule_decides(self, traffic, schedule, peak.chance)
+  prove every target: Chance {
+    @meets(traffic, target) == peak.contents.odds(@filter).is_at_most(target.ratio())
+  } by {
+    schedule_decides(self, traffic, schedule, target)
+    rotation.peak_decides(schedule, @filter, peak, target)
+  }
+
   proof rotation.period_end_is_reached(schedule, @filter, peak.period)
   proof schedule_agrees(self, traffic, schedule, peak.period)
   proof period_end_is_reached(self, traffic, peak.period)

@@ -168,15 +168,29 @@ const design_headings: List<Text> = [
 fn design_cells(design: Design, schedule: Schedule) -> List<Text> {
   Design { filter, peak } = design
   estimate = approximation.estimate(filter, schedule, peak.period)
+  (odds, times) = exact_figures(design, estimate)
   [
     filter.layout.name,
     "{filter.bits}",
     "{filter.marks}",
     "{filter.bits * schedule.generations}",
-    notation.rounded(peak.chance),
+    odds,
     notation.rounded(estimate),
-    times_as_likely(peak.chance, estimate),
+    times,
   ]
+}
+
+// The exact odds as they're printed, and as a multiple of the estimate. They can take minutes to
+// work out, but whatever lies between two chances that print the same prints that way too.
+fn exact_figures(design: Design, estimate: Chance) -> (Text, Text) {
+  (filter, held) = (design.filter, design.peak.contents)
+  floor = figures(held.close_odds(filter, :below), estimate)
+  if floor == figures(held.close_odds(filter, :above), estimate) { return floor }
+  figures(held.exact_odds(filter), estimate)
+}
+
+fn figures(odds: Chance, estimate: Chance) -> (Text, Text) {
+  (notation.rounded(odds), times_as_likely(odds, estimate))
 }
 
 fn times_as_likely(exact: Chance, estimate: Chance) -> Text {
@@ -187,8 +201,10 @@ fn times_as_likely(exact: Chance, estimate: Chance) -> Text {
 fn fractions(designs: [Design]) -> Text {
   var lines = ""
   for design in designs {
+    odds = design.peak.contents.exact_odds(design.filter)
+
     // The total counts the ways to choose bits, so it's a power of the number to choose from.
-    fraction = notation.in_lowest_terms(design.peak.chance, nat(design.filter.width()))
+    fraction = notation.in_lowest_terms(odds, nat(design.filter.width()))
     lines.add("{design.filter.layout.name}: {fraction}\n")
   }
 

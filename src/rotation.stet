@@ -16,7 +16,7 @@ pub data Schedule { periods: List<Messages>, generations: Count, stride: Count =
   where periods.size >= 1
 
 // The worst moment of a rotation, which is the end of the period with this index.
-pub data Peak { period: Size, chance: Chance }
+pub data Peak { period: Size, contents: Contents }
 
 // A filter, and its fullest moment.
 pub data Design { filter: Filter, peak: Peak }
@@ -67,15 +67,18 @@ pub spec fn Schedule.meets(self, filter: Filter, target: Chance) -> Bool {
   }
 }
 
-// Whether a run reaches the peak's chance at the end of its period and of no earlier one, and no
+// Whether a run reaches the peak's odds at the end of its period and of no earlier one, and no
 // run ever goes above it.
 pub spec fn Schedule.is_fullest(self, filter: Filter, peak: Peak) -> Bool {
+  odds = peak.contents.odds(filter)
   peak.period < @periods.size
     and @allows(@busiest(peak.period))
-    and peak.chance.ratio() == @odds_after(filter, @busiest(peak.period))
-    and @meets(filter, peak.chance)
+    and odds == @odds_after(filter, @busiest(peak.period))
+    and every run: Run {
+      if @allows(run) { @odds_after(filter, run).is_at_most(odds) }
+    }
     and every earlier in 0..peak.period {
-      not peak.chance.ratio().is_at_most(@odds_after(filter, @busiest(earlier)))
+      not odds.is_at_most(@odds_after(filter, @busiest(earlier)))
     }
 }
 
@@ -113,17 +116,13 @@ pub spec fn Schedule.singles(self, filter: Filter) -> [Ratio] {
   @periods.map(messages => filter.false_match_ratio(messages))
 }
 
-// Whether `peak` has the chance at the end of its period, and is the first of the highest.
-pub spec fn Schedule.is_peak(self, singles: [Ratio], peak: Peak) -> Bool {
-  singles.size == @periods.size
-    and peak.period < @periods.size
-    and peak.chance.ratio() == @combined(singles, peak.period)
-    and every period in 0..@periods.size {
-      @combined(singles, period).is_at_most(peak.chance.ratio())
-    }
-    and every earlier in 0..peak.period {
-      not peak.chance.ratio().is_at_most(@combined(singles, earlier))
-    }
+// Whether `peak` has the odds at the end of its period, and is the first of the highest.
+pub spec fn Schedule.is_peak(self, filter: Filter, peak: Peak) -> Bool {
+  (singles, odds) = (@singles(filter), peak.contents.odds(filter))
+  peak.period < @periods.size
+    and odds == @combined(singles, peak.period)
+    and every period in 0..@periods.size { @combined(singles, period).is_at_most(odds) }
+    and every earlier in 0..peak.period { not odds.is_at_most(@combined(singles, earlier)) }
 }
 
 // The moment at which a new message is likeliest to look like a duplicate. Of equally bad periods,
@@ -139,7 +138,7 @@ pub fn Schedule.fullest(self, filter: Filter) -> Peak {
 }
 
 fn Schedule.peak(self, filter: Filter) -> Peak {
-  claim @is_peak(@singles(filter), result)
+  claim @is_peak(filter, result)
 
   // Bounds pick out the periods that may be the worst, where a new message is least likely to miss.
   var singles = Singles(filter)
@@ -149,7 +148,7 @@ fn Schedule.peak(self, filter: Filter) -> Peak {
   ceilings = @close_misses(edit singles, :above, digits)
   bar = ceilings[rounding.find_least(ceilings)]
 
-  var worst: (Size, Contents)? = none
+  var worst: Peak? = none
   for period in 0..@periods.size {
     if not floors[period].is_at_most(bar) { continue }
     if @only_refills(period) {
@@ -158,12 +157,11 @@ fn Schedule.peak(self, filter: Filter) -> Peak {
     }
 
     held = @contents_at(period)
-    if worst is some(peak) and held.is_no_worse(peak.1, edit singles) { continue }
-    worst = (period, held)
+    if worst is some(peak) and held.is_no_worse(peak.contents, edit singles) { continue }
+    worst = Peak { period, contents: held }
   }
 
-  (period, held) = worst else panic("some period reaches the bar")
-  Peak { period, chance: held.exact_odds(filter) }
+  worst else panic("some period reaches the bar")
 }
 
 // The chance that no filter matches at the end of each period, on one side of the exact one.
@@ -346,5 +344,5 @@ pub proof fn period_ends_decide(schedule: Schedule, filter: Filter, target: Chan
 // The fullest moment alone decides whether a filter meets a target.
 pub proof fn peak_decides(schedule: Schedule, filter: Filter, peak: Peak, target: Chance) {
   require schedule.is_fullest(filter, peak)
-  claim schedule.meets(filter, target) == peak.chance.ratio().is_at_most(target.ratio())
+  claim schedule.meets(filter, target) == peak.contents.odds(filter).is_at_most(target.ratio())
 }

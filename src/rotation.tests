@@ -3,7 +3,8 @@ import ./helpers { enumerated_false_match, every_moment, fraction, is_same }
 
 test "every generation is looked up" {
   filter = Filter { layout: :plain, bits: 2, marks: 1 }
-  expect is_same(Schedule { periods: [1], generations: 3 }.fullest(filter).chance, fraction(7, 8))
+  peak = Schedule { periods: [1], generations: 3 }.fullest(filter)
+  expect is_same(peak.contents.exact_odds(filter), fraction(7, 8))
 }
 
 test "the fullest moment may span the end of the schedule" {
@@ -44,7 +45,7 @@ test "the fullest moment is the worst of a rotation that's played out" (
     if worst.is_at_most(chance) { worst = chance }
   }
 
-  expect is_same(schedule.fullest(filter).chance, worst)
+  expect is_same(schedule.fullest(filter).contents.exact_odds(filter), worst)
 }
 
 type ManyGenerations = Int where 1 <= it <= 100
@@ -90,7 +91,8 @@ fn expect_first_worst(schedule: Schedule, filter: Filter) {
   chances = List.filled_by(exact.size, period => schedule.chance_at(exact, period))
   period = chances.find_where(chance => chances.all(other => other.is_at_most(chance)))
     else panic("one is the highest")
-  expect schedule.fullest(filter) == Peak { period, chance: chances[period] }
+  peak = schedule.fullest(filter)
+  expect peak.period == period and peak.contents.exact_odds(filter) == chances[period]
 }
 
 test "the worst period of a flooded filter is the first that exact odds find" (

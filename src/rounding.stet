@@ -32,6 +32,12 @@ pub spec fn Rough.ratio(self) -> Ratio {
   Ratio { hits: @hits.value(), total: big.power(2, @places) }
 }
 
+pub fn Rough.chance(self) -> Chance {
+  claim result.ratio() == @ratio()
+
+  Chance(@hits, one.shl(@places))
+}
+
 pub fn Rough.certain() -> Rough {
   claim result.ratio() == Ratio { hits: 1, total: 1 }
 

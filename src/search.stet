@@ -222,7 +222,7 @@ fn Goal.check(self, filter: Filter) -> Bool {
 
   // Checking this one moment is checking them all.
   proof rotation.peak_decides(@schedule, filter, peak, @target)
-  peak.chance.is_at_most(@target)
+  peak.contents.exact_odds(filter).is_at_most(@target)
 }
 
 // Whether floors alone rule out the whole family. A narrower family has a closer floor.

@@ -42,8 +42,9 @@ fn first_by_scanning(wanted: Goal, layout: Layout) -> (Int, Int)? {
     for marks in 1..=bits {
       // This doesn't ask `can_build`, so that a filter which it wrongly refuses fails the test.
       if layout is :sectioned and bits % marks != 0 { continue }
-      peak = wanted.schedule.fullest(Filter { layout, bits, marks })
-      if peak.chance.is_at_most(wanted.target) { return (bits, marks) }
+      filter = Filter { layout, bits, marks }
+      odds = wanted.schedule.fullest(filter).contents.exact_odds(filter)
+      if odds.is_at_most(wanted.target) { return (bits, marks) }
     }
   }
 

@@ -81,19 +81,20 @@ pub proof fn period_end_is_reached(schedule: Schedule, filter: Filter, period: S
 }
 
 proof fn peak_is_fullest(schedule: Schedule, filter: Filter, peak: Peak) {
-  require schedule.is_peak(schedule.singles(filter), peak)
+  require schedule.is_peak(filter, peak)
   claim schedule.is_fullest(filter, peak)
 
   period_end_is_reached(schedule, filter, peak.period)
   prove every earlier in 0..peak.period {
-    not peak.chance.ratio().is_at_most(schedule.odds_after(filter, schedule.busiest(earlier)))
+    not peak.contents.odds(filter)
+      .is_at_most(schedule.odds_after(filter, schedule.busiest(earlier)))
   } by {
     period_end_is_reached(schedule, filter, earlier)
   }
 
   prove every run: Run {
     if schedule.allows(run) {
-      schedule.odds_after(filter, run).is_at_most(peak.chance.ratio())
+      schedule.odds_after(filter, run).is_at_most(peak.contents.odds(filter))
     }
   } by {
     if schedule.allows(run) {
