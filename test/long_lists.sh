@@ -26,6 +26,15 @@ ask odds --bits 2048 --marks 16 --generations 168 --messages "$(hours 720 200)"
 expect '^plain .* end of period 210$'
 expect '^sectioned .* end of period 210$'
 
+year=$(hours 8760 20)
+ask design --target 1e-9 --max-bits 100000000 --generations 720 --messages "$year"
+expect '720 plain filters of 5,036 bits, with 36 marks'
+ask design --target 1e-9 --max-bits 100000000 --generations 720 --messages "$year" --word-bits 64
+expect '720 plain filters of 5,056 bits'
+ask design --target 1e-9 --max-bits 100000000 --generations 168 --messages "$(hours 2160 20)"
+expect '^plain  *4759  *34  *799512  *9.95946e-10  *9.58058e-10  *1.040  *end of period 77$'
+expect '^sectioned  *4785  *33  *803880  *9.26052e-10  *8.54436e-10  *1.084  *end of period 77$'
+
 # Prints a list of $2 counts in the shape $1, most of which are about $3. It draws its own numbers,
 # since each awk has a different rand.
 draw() {
