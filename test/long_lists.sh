@@ -60,3 +60,16 @@ for shape in $shapes; do
     expect '^plain .* end of period'
   done
 done
+
+# Rotations that are far shorter than the list, and longer than it.
+for shape in $shapes; do
+  year=$(draw $shape 8760 60)
+  for goal in \
+    '--target 1e-9 --generations 720' \
+    '--target 1e-6 --generations 24 --word-bits 64' \
+    '--target 1% --generations 10000 --word-bits 8' \
+    '--target 0.99 --generations 168'
+  do
+    ask design $goal --max-bits 100000000 --messages "$year"
+  done
+done
