@@ -4,6 +4,7 @@ part proofs/contents
 
 import big { Nat }
 import ./chance { Chance, any_of, nat, ratios }
+import ./family { Family }
 import ./filter { Filter, Messages, max_count }
 import ./ratio { Ratio, any_ratio }
 import ./rounding { Places, Rough, Side, lies, max_places }
@@ -98,6 +99,52 @@ fn Contents.miss(self, edit singles: Singles, side: Side, digits: Places) -> Rou
 
   miss
 }
+
+// Whether the exact odds meet the target. It seldom has to work them out.
+pub fn Contents.meets(self, filter: Filter, target: Chance) -> Bool {
+  claim result == @odds(filter).is_at_most(target.ratio())
+
+  var singles = Singles(filter)
+  digits = digits_to_meet(target)
+  least = target.opposite()
+  if not Rough.of(least, :below, digits).is_at_most(@miss(edit singles, :above, digits)) {
+    return false
+  }
+
+  if Rough.of(least, :above, digits).is_at_most(@miss(edit singles, :below, digits)) { return true }
+  @exact_odds(filter).is_at_most(target)
+}
+
+// Whether a floor under the odds of the whole family is above the target.
+pub fn Contents.rules_out(self, family: Family, target: Chance) -> Bool {
+  claim if result {
+    every filter: Filter {
+      if family.has(filter) { not @odds(filter).is_at_most(target.ratio()) }
+    }
+  }
+
+  digits = digits_to_meet(target)
+  least = Rough.of(target.opposite(), :below, digits)
+  var miss = Rough.certain()
+  for at, group in @groups {
+    invariant every filter: Filter {
+      if family.has(filter) {
+        lies(:above, miss.ratio(), odds_of(@groups[..at], filter).opposite())
+      }
+    }
+
+    single = Rough.of(family.floor(group.messages, digits).opposite(), :above, digits)
+    miss = miss.both(single.repeated(group.filters, :above, digits), :above, digits)
+
+    // The other filters can only add to the odds.
+    if not least.is_at_most(miss) { return true }
+  }
+
+  false
+}
+
+// Rounding has to stay far below the target. Too few digits would cost time, and nothing else.
+fn digits_to_meet(target: Chance) -> Places { target.total.bit_length() + rounding.spare_places }
 
 // Whether the exact odds are at most those of `other`. It seldom has to work them out.
 pub fn Contents.is_no_worse(self, other: Contents, edit singles: Singles) -> Bool {

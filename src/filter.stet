@@ -43,17 +43,15 @@ pub fn Filter.load(self, messages: Messages) -> Size {
 
 // About how many binary digits the exact odds take. It only ever decides how to work them out.
 pub fn Filter.exact_length(self, messages: Messages) -> Int {
-  messages * @marks * binary_digits(@width() - 1)
+  messages * @marks * (@width() - 1).bit_width()
 }
 
 // About how many binary places come before the first 1 of the odds, or somewhat more.
 pub fn Filter.leading_zeros(self, messages: Messages) -> Size {
   claim result <= 65 * max_count
 
-  @marks * (binary_digits(@width() / max(@load(messages), 1)) + 1)
+  @marks * ((@width() / max(@load(messages), 1)).bit_width() + 1)
 }
-
-fn binary_digits(number: Size) -> Int { 64 - u64(number).leading_zeros() }
 
 pub spec fn Filter.false_match_ratio(self, messages: Int) -> Ratio {
   claim if messages >= 0 { result.is_chance() }

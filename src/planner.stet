@@ -186,7 +186,7 @@ fn Request.is_ruled_out(self, generations: Count, period: Count, limit: Count) -
     quieter_schedule_meets(plan, @traffic, @target, goal.schedule, period)
   }
 
-  goal.is_ruled_out()
+  goal.first_demand().is_ruled_out()
 }
 
 // The shortest period is usually the best, but a longer one can spread bursts over the filters more
@@ -248,8 +248,8 @@ fn Request.improve(
     schedule_decides(other, @traffic, goal.schedule, @target)
   }
 
-  filter = goal.smallest_filter(layout) else return best
-  found = Plan { filter, generations, period }
+  design = goal.smallest(layout) else return best
+  found = Plan { filter: design.filter, generations, period }
   if best is some(plan) and rank(plan) <= rank(found) { best } else { found }
 }
 

@@ -6,7 +6,7 @@ import ./chance { Chance, any_of, ratios }
 import ./contents { Contents, Group }
 import ./filter { Count, Filter, Messages, max_count, messages_raise_odds }
 import ./ratio { Ratio, any_ratio }
-import ./rounding { Places, Rough, Side, lies, round }
+import ./rounding { Places, Rough, Side, lies }
 import ./singles { Singles }
 
 // `periods` has the number of messages in each period, and repeats forever. `generations` is the
@@ -196,6 +196,7 @@ fn Schedule.misses(
   var misses = List<Rough>()
   for period in 0..@periods.size {
     earlier = @source(period, split)
+    proof generations_split(self, @singles(filter), period, split)
     misses.push(newer[period].both(older[earlier], side, digits))
   }
 
@@ -233,89 +234,7 @@ pub fn Schedule.chance_at(self, singles: [Chance], period: Size) -> Chance {
   any_of(live)
 }
 
-// A short chance for the end of each period, on one side of what `chance_at` would give. It doubles
-// the generations at each step, so it's quick for any number of them.
-pub fn Schedule.bounds(self, singles: [Chance], side: Side, places: Size) -> List<Chance> {
-  require singles.size == @periods.size
-  decreases @generations
-  claim result.size == @periods.size
-  claim every period, bound in result {
-    lies(side, bound.ratio(), @combined(ratios(singles), period))
-  }
-
-  if @generations == 1 { return singles.map(single => round(single, side, places)) }
-
-  is_even = @generations % 2 == 0
-  split = if is_even { @generations / 2 } else { @generations - 1 }
-  newer = @keeping(split).bounds(singles, side, places)
-  older = if is_even { copy newer } else { @keeping(1).bounds(singles, side, places) }
-  var bounds = List<Chance>()
-  for period in 0..@periods.size {
-    invariant every at, bound in bounds {
-      lies(side, bound.ratio(), @combined(ratios(singles), at))
-    }
-
-    earlier = @source(period, split)
-    bound = round(newer[period].either(older[earlier]), side, places)
-    proof generations_split(self, ratios(singles), period, split)
-    proof rounding.either_keeps_side(
-      side,
-      newer[period].ratio(),
-      older[earlier].ratio(),
-      @keeping(split).combined(ratios(singles), period),
-      @keeping(@generations - split).combined(ratios(singles), earlier),
-      bound.ratio(),
-    )
-    bounds.push(bound)
-  }
-
-  bounds
-}
-
 fn Schedule.keeping(self, generations: Count) -> Schedule { Schedule { ..self, generations } }
-
-// If a filter meets the target, then so do any floors under its odds.
-pub proof fn floors_meet(
-  schedule: Schedule,
-  filter: Filter,
-  target: Chance,
-  floors: [Ratio],
-  period: Size,
-) {
-  require schedule.meets(filter, target), period < floors.size, floors.size == schedule.periods.size
-  require every at, floor in floors {
-    floor.is_chance() and floor.is_at_most(filter.false_match_ratio(schedule.periods[at]))
-  }
-
-  claim schedule.combined(floors, period).is_at_most(target.ratio())
-
-  (low, high) = (schedule.live(floors, period), schedule.live(schedule.singles(filter), period))
-  period_end_is_reached(schedule, filter, period)
-  ratio.any_grows(low, high)
-  ratio.order_is_transitive(any_ratio(low), any_ratio(high), target.ratio())
-}
-
-// If ceilings over a filter's odds meet the target, then so does the filter.
-pub proof fn ceilings_meet(schedule: Schedule, filter: Filter, target: Chance, ceilings: [Ratio]) {
-  require ceilings.size == schedule.periods.size
-  require every at, ceiling in ceilings {
-    ceiling.is_chance() and filter.false_match_ratio(schedule.periods[at]).is_at_most(ceiling)
-  }
-
-  require every period in 0..ceilings.size {
-    schedule.combined(ceilings, period).is_at_most(target.ratio())
-  }
-
-  claim schedule.meets(filter, target)
-
-  prove every period in 0..ceilings.size {
-    schedule.combined(schedule.singles(filter), period).is_at_most(target.ratio())
-  } by {
-    combining_keeps_side(schedule, filter, :above, ceilings, period, target.ratio())
-  }
-
-  period_ends_decide(schedule, filter, target)
-}
 
 pub proof fn period_ends_decide(schedule: Schedule, filter: Filter, target: Chance) {
   spec ends_meet = every period in 0..schedule.periods.size {

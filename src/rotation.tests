@@ -56,11 +56,13 @@ test "the bounds of each period are close to its chance, on the side that was as
   generations: ManyGenerations,
   stride: Stride,
 ) {
-  singles = hits.map(count => fraction(count, 3000))
+  filter = Filter { layout: :plain, bits: 3000, marks: 1 }
   schedule = Schedule { periods: hits.map(count => Messages(count)), generations, stride }
-  (low, high) = (schedule.bounds(singles, :below, 64), schedule.bounds(singles, :above, 64))
-  for period in 0..singles.size {
-    exact = schedule.chance_at(singles, period)
+  var singles = Singles(filter)
+  low = schedule.close_misses(edit singles, :above, 64).map(miss => miss.chance().opposite())
+  high = schedule.close_misses(edit singles, :below, 64).map(miss => miss.chance().opposite())
+  for period in 0..hits.size {
+    exact = schedule.chance_at(schedule.periods.map(count => filter.false_match(count)), period)
     expect low[period].is_at_most(exact) and exact.is_at_most(high[period])
     expect high[period].is_at_most(low[period].either(fraction(1, 1 << 40)))
   }

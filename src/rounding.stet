@@ -143,13 +143,6 @@ fn shorten(hits: Nat, places: Size, side: Side, kept: Places) -> Rough {
   Rough { hits: hits.shr(places - kept), places: kept }
 }
 
-// Rounds to this many binary places.
-pub fn round(exact: Chance, side: Side, places: Size) -> Chance {
-  claim lies(side, result.ratio(), exact.ratio())
-
-  Rough.of(exact, side, places).round(side, places)
-}
-
 // A power of a chance, rounded to exactly this many binary places.
 pub fn repeated(chance: Chance, trials: Size, side: Side, places: Size) -> Chance {
   claim lies(side, result.ratio(), chance.ratio().repeated(trials))
@@ -230,30 +223,4 @@ proof fn trials_keep_side(
     chance.repeated(second_trials),
     rounded,
   )
-}
-
-pub proof fn either_keeps_side(
-  side: Side,
-  rough_a: Ratio,
-  rough_b: Ratio,
-  a: Ratio,
-  b: Ratio,
-  rounded: Ratio,
-) {
-  require rough_a.is_chance(),
-    rough_b.is_chance(),
-    a.is_chance(),
-    b.is_chance(),
-    rounded.is_chance()
-  require lies(side, rough_a, a),
-    lies(side, rough_b, b),
-    lies(side, rounded, rough_a.either(rough_b))
-  claim lies(side, rounded, a.either(b))
-
-  // On both sides, likelier events make it likelier that one of them happens.
-  if side is :below {
-    ratio.either_grows(rough_a, rough_b, a, b)
-  } else {
-    ratio.either_grows(a, b, rough_a, rough_b)
-  }
 }

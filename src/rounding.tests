@@ -2,8 +2,8 @@ import ./helpers { fraction, is_same }
 import ./notation
 
 test "a third lies between 5/16 and 6/16" {
-  expect is_same(round(fraction(1, 3), :below, 4), fraction(5, 16))
-  expect is_same(round(fraction(1, 3), :above, 4), fraction(6, 16))
+  expect is_same(Rough.of(fraction(1, 3), :below, 4).round(:below, 4), fraction(5, 16))
+  expect is_same(Rough.of(fraction(1, 3), :above, 4).round(:above, 4), fraction(6, 16))
 }
 
 test "a rough power is close to the exact one, on the side that was asked for" (

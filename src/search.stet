@@ -1,12 +1,9 @@
-// Finds the smallest filter that meets a target. A filter is accepted by its exact odds, or a
-// proved ceiling over them. Others are skipped only when a proved floor is already above the
-// target.
-import ./chance { Chance, ratios }
-import ./close
-import ./family { Family }
+// Finds the smallest filter that meets a target at every moment of a rotation.
+import ./chance { Chance }
+import ./demand { Demand, is_no_larger }
 import ./filter { Count, Filter, Layout }
+import ./guess
 import ./rotation { Design, Schedule }
-import ./rounding
 
 // `max_bits` is for all the generations together, and each is a whole number of words.
 pub data Goal { schedule: Schedule, target: Chance, max_bits: Count, word_bits: Count = 1 }
@@ -37,10 +34,6 @@ pub spec fn Goal.is_met_by(self, design: Design) -> Bool {
 // Whether there's a design, and it has fewer bits than `other`, or as many and no more marks.
 pub spec fn is_as_small(found: Design?, other: Filter) -> Bool {
   found is some(design) and is_no_larger(design.filter, other)
-}
-
-pub spec fn is_no_larger(filter: Filter, other: Filter) -> Bool {
-  filter.bits < other.bits or (filter.bits == other.bits and filter.marks <= other.marks)
 }
 
 // Whether `found` is the smallest design of this layout that meets the goal, or none if none does.
@@ -114,156 +107,48 @@ fn smaller(take first: Design?, take second: Design?) -> Design? {
   if (b.filter.bits, b.filter.marks) < (a.filter.bits, a.filter.marks) { b } else { a }
 }
 
+// A long schedule has too many moments to try each filter on, and few of them matter. So this sizes
+// a filter for one, and adds that filter's fullest moment to the demand for as long as it fails.
 pub fn Goal.smallest(self, layout: Layout) -> Design? {
   claim @is_smallest(layout, result)
 
-  filter = try @smallest_filter(layout)
-  Design { filter, peak: @schedule.fullest(filter) }
-}
+  var demand = @first_demand()
+  var filter = try demand.smallest(layout)
+  loop {
+    invariant @needs(demand)
+    decreases (@max_bits - filter.bits, filter.bits - filter.marks)
 
-// This is far quicker than `smallest`, as it seldom needs exact odds.
-pub fn Goal.smallest_filter(self, layout: Layout) -> Filter? {
-  claim if result is some(filter) { filter.layout == layout and @accepts(filter) }
-  claim every other: Filter {
-    if other.layout == layout and @accepts(other) {
-      result is some(filter) and is_no_larger(filter, other)
-    }
-  }
+    peak = @schedule.fullest(filter)
 
-  @fewest_words(layout, 1, try @most_words())
-}
-
-// The most words that each filter has room for, or none if there's no room for one.
-fn Goal.most_words(self) -> Count? { Count.of(@max_bits / @schedule.generations / @word_bits) }
-
-// Whether floors alone show that no filter meets the goal. It's far quicker than a search.
-pub fn Goal.is_ruled_out(self) -> Bool {
-  claim if result {
-    every filter: Filter { not @accepts(filter) }
-  }
-
-  most_words = @most_words() else return true
-  most_bits = most_words * @word_bits
-  Layout.all.all(layout => {
-    @is_hopeless(Family { layout, most_bits, fewest_marks: 1, most_marks: most_bits })
-  })
-}
-
-// Searches the sizes from `low` to `high` words.
-fn Goal.fewest_words(self, layout: Layout, low: Count, high: Count) -> Filter? {
-  require low <= high, high * @word_bits * @schedule.generations <= @max_bits
-  decreases high - low
-  claim if result is some(filter) {
-    filter.layout == layout and filter.bits <= high * @word_bits and @accepts(filter)
-  }
-
-  claim every other: Filter {
-    if other.layout == layout and low <= other.bits / @word_bits <= high and @accepts(other) {
-      result is some(filter) and is_no_larger(filter, other)
-    }
-  }
-
-  most_bits = high * @word_bits
-  family = Family { layout, most_bits, fewest_marks: 1, most_marks: most_bits }
-  if low == high { return @fewest_marks(family) }
-  if @is_hopeless(family) { return none }
-
-  middle = (low + high) / 2
-  @fewest_words(layout, low, middle) else @fewest_words(layout, middle + 1, high)
-}
-
-// Searches the members that have all of the family's bits.
-fn Goal.fewest_marks(self, family: Family) -> Filter? {
-  require family.most_bits % @word_bits == 0, family.most_bits * @schedule.generations <= @max_bits
-  decreases family.most_marks - family.fewest_marks
-  claim if result is some(filter) { family.has(filter) and @accepts(filter) }
-  claim every other: Filter {
-    if family.has(other) and other.bits == family.most_bits and @accepts(other) {
-      result is some(filter) and is_no_larger(filter, other)
-    }
-  }
-
-  claim if result is some(filter) { filter.bits == family.most_bits }
-
-  // In a large word, millions of numbers of marks may pass the floor, but make no equal sections.
-  if not family.can_use_all_bits() or @floor_is_too_high(family) { return none }
-  if family.halves() is some((fewer, more)) { return @fewest_marks(fewer) else @fewest_marks(more) }
-
-  filter = Filter { layout: family.layout, bits: family.most_bits, marks: family.most_marks }
-  if @check(filter) { filter } else { none }
-}
-
-// Whether the filter's exact odds meet the target.
-fn Goal.check(self, filter: Filter) -> Bool {
-  require filter.bits % @word_bits == 0, filter.bits * @schedule.generations <= @max_bits
-  claim result == @accepts(filter)
-
-  // Exact odds are slow, and a floor that's this close turns away nearly all that would fail.
-  floors = @schedule.periods.map(messages => close.false_match(filter, messages, :below, @places()))
-  if @period_above_target(floors) is some(period) {
-    prove not @accepts(filter) by {
-      if @accepts(filter) {
-        rotation.floors_meet(@schedule, filter, @target, ratios(floors), period)
-      }
+    // Checking this one moment is checking them all.
+    proof rotation.peak_decides(@schedule, filter, peak, @target)
+    if demand.moments.has(peak.contents) or peak.contents.meets(filter, @target) {
+      return Design { filter, peak }
     }
 
-    return false
+    demand.moments.push(peak.contents)
+    filter = try demand.smallest(layout)
   }
-
-  // A ceiling that's as close lets through nearly all that would pass.
-  ceilings =
-    @schedule.periods.map(messages => close.false_match(filter, messages, :above, @places()))
-  if @schedule.bounds(ceilings, :above, @places()).all(bound => bound.is_at_most(@target)) {
-    proof rotation.ceilings_meet(@schedule, filter, @target, ratios(ceilings))
-    return true
-  }
-
-  peak = @schedule.fullest(filter)
-
-  // Checking this one moment is checking them all.
-  proof rotation.peak_decides(@schedule, filter, peak, @target)
-  peak.contents.exact_odds(filter).is_at_most(@target)
 }
 
-// Whether floors alone rule out the whole family. A narrower family has a closer floor.
-fn Goal.is_hopeless(self, family: Family) -> Bool {
-  decreases family.most_marks - family.fewest_marks
-  claim if result {
-    every filter: Filter { not (family.has(filter) and @accepts(filter)) }
-  }
-
-  if @floor_is_too_high(family) { return true }
-  (fewer, more) = family.halves() else return false
-  @is_hopeless(fewer) and @is_hopeless(more)
-}
-
-fn Goal.floor_is_too_high(self, family: Family) -> Bool {
-  claim if result {
-    every filter: Filter { not (family.has(filter) and @accepts(filter)) }
-  }
-
-  floors = @schedule.periods.map(messages => family.floor(messages, @places()))
-  period = @period_above_target(floors) else return false
-
-  prove every filter: Filter { not (family.has(filter) and @accepts(filter)) } by {
-    if family.has(filter) and @accepts(filter) {
-      rotation.floors_meet(@schedule, filter, @target, ratios(floors), period)
+// Whether the demand has the goal's limits, and asks nothing that the goal doesn't.
+pub spec fn Goal.needs(self, demand: Demand) -> Bool {
+  demand.target == @target
+    and demand.word_bits == @word_bits
+    and demand.max_bits == @max_bits / @schedule.generations
+    and every filter: Filter {
+      if @accepts(filter) { demand.accepts(filter) }
     }
-  }
-
-  true
 }
 
-// Looks for a period that ends above the target, when each filter has the odds in `singles`.
-fn Goal.period_above_target(self, singles: [Chance]) -> Size? {
-  require singles.size == @schedule.periods.size
-  claim if result is some(period) {
-    period < singles.size
-      and not @schedule.combined(ratios(singles), period).is_at_most(@target.ratio())
+// The goal at just one moment, which is likely to be its fullest.
+pub fn Goal.first_demand(self) -> Demand {
+  claim @needs(result)
+
+  Demand {
+    moments: [@schedule.contents_at(guess.fullest_period(@schedule, @target))],
+    target: @target,
+    max_bits: @max_bits / @schedule.generations,
+    word_bits: @word_bits,
   }
-
-  @schedule.bounds(singles, :below, @places()).find_where(bound => not bound.is_at_most(@target))
 }
-
-// Rounding has to stay far below the target. Too few places would cost time, and nothing else.
-fn Goal.places(self) -> rounding.Places { @target.total.bit_length() + rounding.spare_places }

@@ -61,8 +61,8 @@ test "a plain filter of whole words is the smallest one, rounded up, with no mor
   odds_against: u16,
 ) {
   wanted = goal([messages], generations, fraction(1, Int(odds_against) + 2), 100_000)
-  exact = wanted.smallest_filter(:plain) else panic("there's room")
-  rounded = Goal { ..wanted, word_bits }.smallest_filter(:plain) else panic("there's room")
+  exact = wanted.smallest(:plain)?.filter else panic("there's room")
+  rounded = Goal { ..wanted, word_bits }.smallest(:plain)?.filter else panic("there's room")
   expect rounded.bits == exact.bits.round_up(word_bits) and rounded.marks <= exact.marks
 }
 
@@ -75,4 +75,12 @@ test "the search finds what a scan of every filter does" (
   target = fraction(1, Int(odds_against) + 2)
   wanted = goal(periods.map(count => Messages(count)), generations, target, 30 * generations)
   expect size_of(wanted.smallest(layout)) == first_by_scanning(wanted, layout)
+}
+
+test "a filter that's sized for the guessed moment grows if another is fuller" {
+  wanted = goal([10, 10, 0, 13, 0], 2, fraction(1, 2), 100)
+  layout = each(Layout.all)
+  found = wanted.smallest(layout)
+  expect wanted.first_demand().smallest(layout) != found?.filter
+  expect found is not none and size_of(found) == first_by_scanning(wanted, layout)
 }

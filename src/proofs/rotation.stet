@@ -150,26 +150,6 @@ proof fn refilling_is_no_worse(schedule: Schedule, filter: Filter, period: Size)
   ratio.either_grows(any_ratio(kept), singles[period], any_ratio(kept), singles[oldest])
 }
 
-proof fn combining_keeps_side(
-  schedule: Schedule,
-  filter: Filter,
-  side: Side,
-  rough: [Ratio],
-  period: Size,
-  bound: Ratio,
-) {
-  require rough.size == schedule.periods.size, bound.is_chance()
-  require every at, single in rough {
-    single.is_chance() and lies(side, single, filter.false_match_ratio(schedule.periods[at]))
-  }
-
-  require lies(side, bound, schedule.combined(rough, period))
-  claim lies(side, bound, schedule.combined(schedule.singles(filter), period))
-
-  (near, exact) = (schedule.live(rough, period), schedule.live(schedule.singles(filter), period))
-  if side is :below { ratio.any_grows(near, exact) } else { ratio.any_grows(exact, near) }
-}
-
 // Whether each is on one side of the chance that no filter matches at the end of its period.
 spec fn Schedule.are_misses(self, misses: [Rough], side: Side, filter: Filter) -> Bool {
   misses.size == @periods.size and every period, miss in misses {

@@ -1,0 +1,32 @@
+// Guesses at a schedule's fullest moment, before there's a filter to work it out for. A bad guess
+// costs time, and nothing else.
+import ./chance { Chance }
+import ./filter { Count }
+import ./rotation { Schedule }
+
+pub fn fullest_period(schedule: Schedule, target: Chance) -> Size {
+  claim result < schedule.periods.size
+
+  // The best filter is about half full. Its odds then go as a power of its messages, which is the
+  // natural logarithm of the odds against a match.
+  power = 1 + min(target.leading_zeros() + schedule.generations.bit_width(), 10_000) * 7 / 10
+  most = schedule.periods.max() else panic("a schedule has a period")
+  weights = schedule.periods.map(messages => (F64(messages) / F64(max(most, 1))).powi(power))
+  totals(schedule, weights, schedule.generations).find_max_by(total => total)
+    else panic("a schedule has a period")
+}
+
+// Adds up the weights of the newest filters at the end of each period, doubling them at each step.
+fn totals(schedule: Schedule, weights: [F64], filters: Count) -> List<F64> {
+  require weights.size == schedule.periods.size
+  decreases filters
+  claim result.size == weights.size
+
+  if filters == 1 { return copy weights }
+
+  is_even = filters % 2 == 0
+  split = if is_even { filters / 2 } else { filters - 1 }
+  newer = totals(schedule, weights, split)
+  older = if is_even { newer[..] } else { weights }
+  List.filled_by(weights.size, period => newer[period] + older[schedule.source(period, split)])
+}
