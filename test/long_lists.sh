@@ -35,6 +35,29 @@ ask design --target 1e-9 --max-bits 100000000 --generations 168 --messages "$(ho
 expect '^plain  *4759  *34  *799512  *9.95946e-10  *9.58058e-10  *1.040  *end of period 77$'
 expect '^sectioned  *4785  *33  *803880  *9.26052e-10  *8.54436e-10  *1.084  *end of period 77$'
 
+# Prints the list $2, $1 times over.
+times_over() { yes "$2" | head -"$1" | paste -sd, -; }
+
+plan='plan --target 1e-3 --max-bits 100000'
+ask $plan --remember 1440 --messages "$(times_over 480 0),$(times_over 960 1)"
+expect '11 plain filters of 2,658 bits, with 13 marks'
+expect 'Rotate every 144 steps'
+ask $plan --remember 1440 --messages "$(times_over 360 1,4,3,2)"
+expect '10 plain filters of 7,672 bits, with 13 marks'
+expect 'Rotate every 160 steps'
+ask $plan --remember 288 --messages "$(times_over 96 0),$(times_over 192 1)"
+expect '^ *2  *288  plain  *3041  *11  *6082  0.000997779  *0.000991029  *1.007  *end of step 1$'
+expect '^ *5  *72  plain  *1205  *12  *6025  0.000997180  *0.000977545  *1.020  *end of step 168$'
+expect '^ *7  *48  plain  *854  *12  *5978  0.000999513  *0.000971110  *1.029  *end of step 144$'
+expect '^ *9  *36  plain  *656  *12  *5904  0.000989096  *0.000952311  *1.039  *end of step 132$'
+
+office_day="$(times_over 9 0),$(times_over 8 5),$(times_over 7 0)"
+office_week="$(times_over 5 "$office_day"),$(times_over 48 0)"
+ask plan --target 1e-6 --max-bits 16384 --remember 720 --messages "$office_week"
+expect 'The most that fits is --remember 264\.'
+ask plan --target 1e-6 --max-bits 8192 --remember 336 --messages "$office_week"
+expect 'The most that fits is --remember 120\.'
+
 # Prints a list of $2 counts in the shape $1, most of which are about $3. It draws its own numbers,
 # since each awk has a different rand.
 draw() {
