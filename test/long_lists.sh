@@ -96,3 +96,18 @@ for shape in $shapes; do
     ask design $goal --max-bits 100000000 --messages "$year"
   done
 done
+
+# Days in minutes that are remembered for a day or for several, and where far less would fit.
+for shape in $shapes; do
+  day=$(draw $shape 1440 5)
+  for request in \
+    '--target 1e-3 --max-bits 100000000 --remember 1440' \
+    '--target 1e-3 --max-bits 100000000 --remember 1440 --word-bits 4096' \
+    '--target 1e-9 --max-bits 100000000 --remember 5000 --word-bits 64' \
+    '--target 1e-6 --max-bits 60000 --remember 5000'
+  do
+    ask plan $request --messages "$day"
+  done
+done
+
+ask plan --target 1e-3 --max-bits 100000000 --remember 720 --messages "$(hours 8760 20)"
