@@ -34,7 +34,16 @@ pub fn Traffic.schedule(self, generations: Count, period: Count) -> Schedule {
   claim result.generations == generations and result.stride == period
   claim @has_periods(result.periods, period)
 
-  periods = List.filled_by(@steps.size, last => @messages_in(period, last))
+  // Each period is the one before, with a step gained and a step lost.
+  var periods: List<Messages> = [@messages_in(period, 0)]
+  for last in 1..@steps.size {
+    invariant every at, messages in periods { messages == @window(period, at) }
+
+    proof window_slides(self, period, last)
+    proof windows_fit(self, period, last)
+    periods.push(periods[last - 1] + @steps[last] - @steps[(last - period).floor_mod(@steps.size)])
+  }
+
   Schedule { periods, generations, stride: period }
 }
 

@@ -51,3 +51,11 @@ proof fn window_is_at_most(traffic: Traffic, length: Int, last: Int, most: Int) 
 
   if length > 0 { window_is_at_most(traffic, length - 1, last, most) }
 }
+
+proof fn window_slides(traffic: Traffic, length: Int, last: Int) {
+  require length >= 0
+  claim traffic.window(length, last)
+    == traffic.window(length, last - 1) + traffic.at(last) - traffic.at(last - length)
+
+  windows_join(traffic, 1, length, last)
+}
