@@ -26,8 +26,9 @@ pub spec fn odds_of(groups: [Group], filter: Filter) -> Ratio {
   any_ratio(groups.map(group => group.odds(filter)))
 }
 
-// There's one group for each number of messages, and the fullest comes first.
-pub type Contents { pub readonly groups: List<Group> }
+// There's one group for each number of messages, and the fullest comes first. `filters` counts
+// those of all the groups.
+pub type Contents { pub readonly groups: List<Group>, filters: Size }
   claim @groups.size >= 1
 
 pub Contents is Equal
@@ -56,7 +57,7 @@ pub fn Contents.new(groups: [Group]) -> Contents {
     }
   }
 
-  Contents { groups: merged }
+  Contents { groups: merged, filters: groups.sum(group => group.filters) }
 }
 
 // The exact chance that a new message looks like a duplicate. Its numbers grow with all the marks
@@ -138,6 +139,9 @@ pub fn Contents.rules_out(self, family: Family, target: Chance) -> Bool {
 
     // The other filters can only add to the odds.
     if not least.is_at_most(miss) { return true }
+
+    // Most floors are so low that it wouldn't help if every filter were as full as the first.
+    if at == 0 and least.is_at_most(single.repeated(@filters, :above, digits)) { return false }
   }
 
   false

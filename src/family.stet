@@ -15,10 +15,11 @@ pub spec fn Family.has(self, filter: Filter) -> Bool {
     and @fewest_marks <= filter.marks <= @most_marks
 }
 
-// Splits the range of marks in two, unless it's a single number.
+// Splits the range of marks in two, unless it's a single number. A floor is as close as the ends of
+// its range are in ratio, so that's what the halves share.
 pub fn Family.halves(self) -> (Family, Family)? {
   if @fewest_marks == @most_marks { return none }
-  middle = (@fewest_marks + @most_marks) / 2
+  middle = (@fewest_marks * @most_marks).isqrt()
   (Family { ..self, most_marks: middle }, Family { ..self, fewest_marks: middle + 1 })
 }
 
