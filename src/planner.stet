@@ -2,7 +2,10 @@
 part proofs/planner
 
 import ./chance { Chance }
+import ./contents { Contents, Group }
+import ./demand { Demand }
 import ./filter { Count, Layout, max_count }
+import ./guess
 import ./plan {
   Plan, quieter_schedule_meets, reach_is_remembered, schedule_decides, shorter_pair_meets,
   trimmed_meets,
@@ -200,19 +203,76 @@ fn Request.best_with(self, generations: Generations, limit: Count) -> Plan? {
     }
   }
 
-  var best: Plan? = none
-  for period in @shortest_period(generations)..@longest_period(generations) + 1 {
-    invariant every other: Plan {
-      if @is_candidate(other, generations, generations, limit) and other.period < period {
-        best is some(plan) and is_as_good(plan, other)
-      }
-    }
+  (shortest, longest) = (@shortest_period(generations), @longest_period(generations))
+  if shortest > longest { return none }
+  @improve_between(none, generations, shortest, longest, limit)
+}
 
-    best = @improve(best, generations, period, :plain, limit)
-    best = @improve(best, generations, period, :sectioned, limit)
+// Returns the smallest plan with a period from `shortest` to `longest`, unless `best` is as good.
+fn Request.improve_between(
+  self,
+  best: Plan?,
+  generations: Generations,
+  shortest: Count,
+  longest: Count,
+  limit: Count,
+) -> Plan? {
+  require generations <= @max_generations, limit <= @max_bits
+  require @shortest_period(generations) <= shortest <= longest <= @longest_period(generations)
+  proved require if best is some(plan) { @is_candidate(plan, generations, generations, limit) }
+  decreases longest - shortest
+  claim if result is some(plan) { @is_candidate(plan, generations, generations, limit) }
+  claim if best is some(other) { result is some(plan) and is_as_good(plan, other) }
+  claim every other: Plan {
+    if @is_candidate(other, generations, generations, limit)
+        and shortest <= other.period <= longest {
+      result is some(plan) and is_as_good(plan, other)
+    }
   }
 
-  best
+  if shortest == longest {
+    plain = @improve(best, generations, shortest, :plain, limit)
+    return @improve(plain, generations, shortest, :sectioned, limit)
+  }
+
+  max_bits = if best is some(plan) { plan.total_bits() } else { limit }
+  if @shared_demand(generations, shortest, longest, max_bits).is_ruled_out() { return best }
+
+  middle = (shortest + longest) / 2
+  earlier = @improve_between(best, generations, shortest, middle, limit)
+  @improve_between(earlier, generations, middle + 1, longest, limit)
+}
+
+// A demand that every plan with a period from `shortest` to `longest` has to meet. If all of those
+// rotate on the same step, each filter has a stretch of steps that it holds whatever the period.
+fn Request.shared_demand(
+  self,
+  generations: Count,
+  shortest: Count,
+  longest: Count,
+  limit: Count,
+) -> Demand {
+  require shortest <= longest, shortest <= @remember
+  claim every plan: Plan {
+    if plan.generations == generations
+        and shortest <= plan.period <= longest
+        and plan.total_bits() <= limit
+        and @allows(plan) {
+      result.accepts(plan.filter)
+    }
+  }
+
+  last = guess.fullest_period(@traffic.schedule(generations, shortest), @target)
+  groups = List.filled_by(generations, age => {
+    Group { messages: @traffic.always_held(shortest, longest, last, age), filters: 1 }
+  })
+
+  Demand {
+    moments: [Contents(groups)],
+    target: @target,
+    max_bits: limit / generations,
+    word_bits: @word_bits,
+  }
 }
 
 // Returns the smallest plan with this period and layout, unless `best` is as good.

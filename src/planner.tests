@@ -77,3 +77,26 @@ test "ruling out many generations at once loses no plan" (
   in_words = Request { ..wanted, word_bits }
   expect in_words.plans() == plans_by_scanning(in_words)
 }
+
+type Length = Int where 1 <= it <= 8
+type Stretches = List<(Length, Few)> where 1 <= it.size <= 4
+type FewGenerations = Int where 3 <= it <= 5
+
+test "ruling out many periods at once loses no plan" (
+  stretches: Stretches,
+  remember: Remember,
+  generations: FewGenerations,
+  word_bits: WordBits,
+) {
+  set_time_limit(120s)
+  steps = stretches.flat_map(((length, count)) => List.filled(length, Messages(count)))
+  wanted = Request { ..request(steps, 20 + remember, 100), word_bits }
+  var scanned: Plan? = none
+  for period in wanted.shortest_period(generations)..=wanted.longest_period(generations) {
+    for layout in Layout.all {
+      scanned = wanted.improve(scanned, generations, period, layout, max_count)
+    }
+  }
+
+  expect wanted.best_with(generations, max_count) == scanned
+}

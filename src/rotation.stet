@@ -85,7 +85,7 @@ pub spec fn Schedule.is_fullest(self, filter: Filter, peak: Peak) -> Bool {
 // The definitions above play a rotation out. The rest of this file takes a shortcut through
 // `source`, which they mustn't use, or a slip in it would change the claims along with the code.
 
-type Age = Int where 0 <= it <= max_count
+pub type Age = Int where 0 <= it <= max_count
 
 // The period that filled the filter which is `age` rotations old during `period`.
 pub fn Schedule.source(self, period: Size, age: Age) -> Size {

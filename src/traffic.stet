@@ -2,7 +2,7 @@
 part proofs/traffic
 
 import ./filter { Count, Messages, max_count }
-import ./rotation { Schedule }
+import ./rotation { Age, Schedule }
 
 // `steps` has the most messages that arrive in each step, and repeats forever.
 pub data Traffic { steps: List<Messages> } where steps.size >= 1
@@ -45,6 +45,23 @@ pub fn Traffic.schedule(self, generations: Count, period: Count) -> Schedule {
   }
 
   Schedule { periods, generations, stride: period }
+}
+
+// Some messages that a filter of this age holds when a period ends with step `last`, whatever the
+// period from `shortest` to `longest`. They come after the shortest one's begins, and before the
+// longest one's ends.
+pub fn Traffic.always_held(
+  self,
+  shortest: Count,
+  longest: Count,
+  last: Size,
+  age: Age,
+) -> Messages {
+  require shortest <= longest, can_count(@steps, shortest)
+  claim every period in shortest..longest + 1 { result <= @window(period, last - age * period) }
+
+  length = Count.of(shortest - age * (longest - shortest)) else return 0
+  @messages_in(length, (last - age * longest).floor_mod(@steps.size))
 }
 
 fn Traffic.messages_in(self, length: Count, last: Size) -> Messages {

@@ -21,3 +21,9 @@ test "the filters are already full before the empty steps that end a period" {
   expect traffic.first_as_full(2, 5) == 4
   expect traffic.first_as_full(6, 1) == 0
 }
+
+test "an older filter has fewer steps that it holds whatever the period" {
+  // With periods of 3 or 4 that end on the last step, these are steps 7 to 9, 4 and 5, and 1.
+  traffic = Traffic { steps: [1, 2, 4, 8, 16, 32, 64, 128, 256] }
+  expect List.filled_by(4, age => Int(traffic.always_held(3, 4, 8, age))) == [448, 24, 1, 0]
+}
