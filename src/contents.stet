@@ -60,29 +60,15 @@ pub fn Contents.new(groups: [Group]) -> Contents {
   Contents { groups: merged, filters: groups.sum(group => group.filters) }
 }
 
-// The exact chance that a new message looks like a duplicate. Its numbers grow with all the marks
-// in all the filters, so it can take minutes.
-pub fn Contents.exact_odds(self, filter: Filter) -> Chance {
-  claim terminates
-  claim never panics except ["deep recursion"]
-  claim result.ratio() == @odds(filter)
+// The exact chance that a new message looks like a duplicate.
+pub fn Contents.exact_odds(self, singles: Singles) -> Chance {
+  claim result.ratio() == @odds(singles.filter)
 
   each_group = @groups.map(
-    group => filter.false_match(group.messages).opposite().repeated(group.filters).opposite()
+    group => singles.exact(group.messages).opposite().repeated(group.filters).opposite()
   )
-  prove ratios(each_group) == @groups.map(group => group.odds(filter))
+  prove ratios(each_group) == @groups.map(group => group.odds(singles.filter))
   any_of(each_group)
-}
-
-// A short chance, on one side of the exact odds. It's close, however near they are to 0 or to 1.
-pub fn Contents.close_odds(self, filter: Filter, side: Side) -> Chance {
-  claim terminates
-  claim never panics except ["deep recursion"]
-  claim lies(side, result.ratio(), @odds(filter))
-
-  var singles = Singles(filter)
-  miss = @miss(edit singles, side.other(), digits_for(filter, @groups[0].messages))
-  miss.chance().opposite()
 }
 
 // The chance that no filter matches, on one side of the exact one.
@@ -113,7 +99,7 @@ pub fn Contents.meets(self, filter: Filter, target: Chance) -> Bool {
   }
 
   if Rough.of(least, :above, digits).is_at_most(@miss(edit singles, :below, digits)) { return true }
-  @exact_odds(filter).is_at_most(target)
+  @exact_odds(singles).is_at_most(target)
 }
 
 // Whether a floor under the odds of the whole family is above the target.
@@ -172,7 +158,7 @@ pub fn Contents.is_no_worse(self, other: Contents, edit singles: Singles) -> Boo
     digits *= 4
   }
 
-  @exact_odds(filter).is_at_most(other.exact_odds(filter))
+  @exact_odds(singles).is_at_most(other.exact_odds(singles))
 }
 
 // The number of messages in all the filters.

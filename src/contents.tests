@@ -1,5 +1,5 @@
 import ./filter { Layout }
-import ./helpers { fraction, is_same }
+import ./helpers { is_same }
 
 fn holding(counts: [Messages]) -> Contents {
   Contents(counts.map(messages => Group { messages, filters: 1 }))
@@ -35,7 +35,7 @@ test "two moments compare as their exact odds do, from empty filters to flooded 
   (odds, other_odds) = (plain_odds(scaled[0], filter), plain_odds(scaled[1], filter))
   (contents, other) = (holding(scaled[0]), holding(scaled[1]))
   var singles = Singles(filter)
-  expect is_same(contents.exact_odds(filter), odds)
+  expect is_same(contents.exact_odds(singles), odds)
   expect contents.is_no_worse(other, edit singles) == odds.is_at_most(other_odds)
   expect other.is_no_worse(contents, edit singles) == other_odds.is_at_most(odds)
 }
@@ -46,25 +46,5 @@ test "flooded filters with as many messages in all tie only if they have one mar
   var singles = Singles(Filter { layout: each(Layout.all), bits: 64, marks })
   expect even.is_no_worse(uneven, edit singles)
   expect uneven.is_no_worse(even, edit singles) == (marks == 1)
-  expect uneven.exact_odds(singles.filter).is_at_most(even.exact_odds(singles.filter))
-    == (marks == 1)
-}
-
-test "close odds are just to either side of the exact ones" (
-  layout: Layout,
-  width: Width,
-  marks: Marks,
-  scale: u8,
-  counts: Counts,
-) {
-  filter = Filter { layout, bits: width * marks, marks }
-  scaled = counts.map(count => Messages(count * scale))
-  exact = plain_odds(scaled, filter)
-  floor = holding(scaled).close_odds(filter, :below)
-  ceiling = holding(scaled).close_odds(filter, :above)
-  expect floor.is_at_most(exact) and exact.is_at_most(ceiling)
-
-  // A ceiling of 1 would be true as well, but then the exact odds would have to be worked out.
-  expect (ceiling.hits == ceiling.total) == (exact.hits == exact.total)
-  expect ceiling.both(fraction((1 << 40) - 1, 1 << 40)).is_at_most(floor)
+  expect uneven.exact_odds(singles).is_at_most(even.exact_odds(singles)) == (marks == 1)
 }

@@ -79,7 +79,7 @@ pub fn Plan.fullest(self, traffic: Traffic) -> Peak {
   claim never panics except ["deep recursion"]
 
   // The plan meets just the targets that this moment does.
-  spec odds = result.contents.odds(@filter)
+  spec odds = result.odds.ratio()
   claim every target: Chance { @meets(traffic, target) == odds.is_at_most(target.ratio()) }
 
   spec worst = @busiest(traffic, result.period)
@@ -88,7 +88,7 @@ pub fn Plan.fullest(self, traffic: Traffic) -> Peak {
   schedule = traffic.schedule(@generations, @period)
   peak = schedule.fullest(@filter)
   prove every target: Chance {
-    @meets(traffic, target) == peak.contents.odds(@filter).is_at_most(target.ratio())
+    @meets(traffic, target) == peak.odds.ratio().is_at_most(target.ratio())
   } by {
     schedule_decides(self, traffic, schedule, target)
     rotation.peak_decides(schedule, @filter, peak, target)

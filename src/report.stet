@@ -6,6 +6,7 @@ import ./chance { Chance, nat }
 import ./filter { Count, Filter, Layout, Messages, can_build }
 import ./notation
 import ./occupancy { count_placements }
+import ./odds { Odds }
 import ./plan { Plan }
 import ./rotation { Design, Schedule }
 import ./search { Advice, Goal }
@@ -168,7 +169,7 @@ const design_headings: List<Text> = [
 fn design_cells(design: Design, schedule: Schedule) -> List<Text> {
   Design { filter, peak } = design
   estimate = approximation.estimate(filter, schedule, peak.period)
-  (odds, times) = exact_figures(design, estimate)
+  (odds, times) = exact_figures(peak.odds, estimate)
   [
     filter.layout.name,
     "{filter.bits}",
@@ -182,11 +183,10 @@ fn design_cells(design: Design, schedule: Schedule) -> List<Text> {
 
 // The exact odds as they're printed, and as a multiple of the estimate. They can take minutes to
 // work out, but whatever lies between two chances that print the same prints that way too.
-fn exact_figures(design: Design, estimate: Chance) -> (Text, Text) {
-  (filter, held) = (design.filter, design.peak.contents)
-  floor = figures(held.close_odds(filter, :below), estimate)
-  if floor == figures(held.close_odds(filter, :above), estimate) { return floor }
-  figures(held.exact_odds(filter), estimate)
+fn exact_figures(odds: Odds, estimate: Chance) -> (Text, Text) {
+  floor = figures(odds.floor, estimate)
+  if odds.floor == odds.ceiling or floor == figures(odds.ceiling, estimate) { return floor }
+  figures(odds.exact(), estimate)
 }
 
 fn figures(odds: Chance, estimate: Chance) -> (Text, Text) {
@@ -201,10 +201,8 @@ fn times_as_likely(exact: Chance, estimate: Chance) -> Text {
 fn fractions(designs: [Design]) -> Text {
   var lines = ""
   for design in designs {
-    odds = design.peak.contents.exact_odds(design.filter)
-
     // The total counts the ways to choose bits, so it's a power of the number to choose from.
-    fraction = notation.in_lowest_terms(odds, nat(design.filter.width()))
+    fraction = notation.in_lowest_terms(design.peak.odds.exact(), nat(design.filter.width()))
     lines.add("{design.filter.layout.name}: {fraction}\n")
   }
 

@@ -5,6 +5,7 @@ part proofs/rotation
 import ./chance { Chance, any_of, ratios }
 import ./contents { Contents, Group }
 import ./filter { Count, Filter, Messages, max_count, messages_raise_odds }
+import ./odds { Odds }
 import ./ratio { Ratio, any_ratio }
 import ./rounding { Places, Rough, Side, lies }
 import ./singles { Singles }
@@ -16,7 +17,7 @@ pub data Schedule { periods: List<Messages>, generations: Count, stride: Count =
   where periods.size >= 1
 
 // The worst moment of a rotation, which is the end of the period with this index.
-pub data Peak { period: Size, contents: Contents }
+pub data Peak { period: Size, odds: Odds }
 
 // A filter, and its fullest moment.
 pub data Design { filter: Filter, peak: Peak }
@@ -70,8 +71,9 @@ pub spec fn Schedule.meets(self, filter: Filter, target: Chance) -> Bool {
 // Whether a run reaches the peak's odds at the end of its period and of no earlier one, and no
 // run ever goes above it.
 pub spec fn Schedule.is_fullest(self, filter: Filter, peak: Peak) -> Bool {
-  odds = peak.contents.odds(filter)
+  odds = peak.odds.ratio()
   peak.period < @periods.size
+    and peak.odds.contents.odds(filter) == odds
     and @allows(@busiest(peak.period))
     and odds == @odds_after(filter, @busiest(peak.period))
     and every run: Run {
@@ -118,8 +120,9 @@ pub spec fn Schedule.singles(self, filter: Filter) -> [Ratio] {
 
 // Whether `peak` has the odds at the end of its period, and is the first of the highest.
 pub spec fn Schedule.is_peak(self, filter: Filter, peak: Peak) -> Bool {
-  (singles, odds) = (@singles(filter), peak.contents.odds(filter))
+  (singles, odds) = (@singles(filter), peak.odds.ratio())
   peak.period < @periods.size
+    and peak.odds.contents.odds(filter) == odds
     and odds == @combined(singles, peak.period)
     and every period in 0..@periods.size { @combined(singles, period).is_at_most(odds) }
     and every earlier in 0..peak.period { not odds.is_at_most(@combined(singles, earlier)) }
@@ -144,24 +147,27 @@ fn Schedule.peak(self, filter: Filter) -> Peak {
   var singles = Singles(filter)
   most = @periods.max() else panic("a schedule has a period")
   digits = contents.digits_for(filter, most)
-  floors = @close_misses(edit singles, :below, digits)
-  ceilings = @close_misses(edit singles, :above, digits)
-  bar = ceilings[rounding.find_least(ceilings)]
+  least_misses = @close_misses(edit singles, :below, digits)
+  most_misses = @close_misses(edit singles, :above, digits)
+  bar = most_misses[rounding.find_least(most_misses)]
 
-  var worst: Peak? = none
+  var worst: (Size, Contents)? = none
   for period in 0..@periods.size {
-    if not floors[period].is_at_most(bar) { continue }
+    if not least_misses[period].is_at_most(bar) { continue }
     if @only_refills(period) {
       proof refilling_is_no_worse(self, filter, period)
       continue
     }
 
     held = @contents_at(period)
-    if worst is some(peak) and held.is_no_worse(peak.contents, edit singles) { continue }
-    worst = Peak { period, contents: held }
+    if worst is some((_, fullest)) and held.is_no_worse(fullest, edit singles) { continue }
+    worst = (period, held)
   }
 
-  worst else panic("some period reaches the bar")
+  (period, held) = worst else panic("some period reaches the bar")
+  (floor, ceiling) =
+    (most_misses[period].chance().opposite(), least_misses[period].chance().opposite())
+  Peak { period, odds: Odds(floor, ceiling, held, singles) }
 }
 
 // The chance that no filter matches at the end of each period, on one side of the exact one.
@@ -263,5 +269,5 @@ pub proof fn period_ends_decide(schedule: Schedule, filter: Filter, target: Chan
 // The fullest moment alone decides whether a filter meets a target.
 pub proof fn peak_decides(schedule: Schedule, filter: Filter, peak: Peak, target: Chance) {
   require schedule.is_fullest(filter, peak)
-  claim schedule.meets(filter, target) == peak.contents.odds(filter).is_at_most(target.ratio())
+  claim schedule.meets(filter, target) == peak.odds.ratio().is_at_most(target.ratio())
 }

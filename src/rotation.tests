@@ -4,7 +4,7 @@ import ./helpers { enumerated_false_match, every_moment, fraction, is_same }
 test "every generation is looked up" {
   filter = Filter { layout: :plain, bits: 2, marks: 1 }
   peak = Schedule { periods: [1], generations: 3 }.fullest(filter)
-  expect is_same(peak.contents.exact_odds(filter), fraction(7, 8))
+  expect is_same(peak.odds.exact(), fraction(7, 8))
 }
 
 test "the fullest moment may span the end of the schedule" {
@@ -45,7 +45,7 @@ test "the fullest moment is the worst of a rotation that's played out" (
     if worst.is_at_most(chance) { worst = chance }
   }
 
-  expect is_same(schedule.fullest(filter).contents.exact_odds(filter), worst)
+  expect is_same(schedule.fullest(filter).odds.exact(), worst)
 }
 
 type ManyGenerations = Int where 1 <= it <= 100
@@ -94,7 +94,7 @@ fn expect_first_worst(schedule: Schedule, filter: Filter) {
   period = chances.find_where(chance => chances.all(other => other.is_at_most(chance)))
     else panic("one is the highest")
   peak = schedule.fullest(filter)
-  expect peak.period == period and peak.contents.exact_odds(filter) == chances[period]
+  expect peak.period == period and peak.odds.exact() == chances[period]
 }
 
 test "the worst period of a flooded filter is the first that exact odds find" (
@@ -107,4 +107,25 @@ test "the worst period of a flooded filter is the first that exact odds find" (
   filter = Filter { layout, bits: 12, marks: if has_one_mark { 1 } else { 3 } }
   schedule = Schedule { periods: crowds.map(crowd => Messages(900 + crowd % 3)), generations }
   expect_first_worst(schedule, filter)
+}
+
+type Marks = Int where 1 <= it <= 4
+type Width = Int where 1 <= it <= 40
+
+test "a peak's floor and ceiling are just to either side of its exact odds" (
+  layout: Layout,
+  width: Width,
+  marks: Marks,
+  scale: u8,
+  periods: Periods,
+  generations: Generations,
+) {
+  schedule = Schedule { periods: periods.map(count => Messages(2 * count * scale)), generations }
+  odds = schedule.fullest(Filter { layout, bits: width * marks, marks }).odds
+  exact = odds.exact()
+  expect odds.floor.is_at_most(exact) and exact.is_at_most(odds.ceiling)
+
+  // A ceiling of 1 would be true as well, but then the exact odds would have to be worked out.
+  expect (odds.ceiling.hits == odds.ceiling.total) == (exact.hits == exact.total)
+  expect odds.ceiling.both(fraction((1 << 40) - 1, 1 << 40)).is_at_most(odds.floor)
 }

@@ -122,11 +122,10 @@ pub fn Goal.smallest(self, layout: Layout) -> Design? {
 
     // Checking this one moment is checking them all.
     proof rotation.peak_decides(@schedule, filter, peak, @target)
-    if demand.moments.has(peak.contents) or peak.contents.meets(filter, @target) {
-      return Design { filter, peak }
-    }
+    held = peak.odds.contents
+    if demand.moments.has(held) or held.meets(filter, @target) { return Design { filter, peak } }
 
-    demand.moments.push(peak.contents)
+    demand.moments.push(held)
     filter = try demand.smallest(layout)
   }
 }

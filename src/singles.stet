@@ -1,5 +1,5 @@
-// The odds of a single filter for various numbers of messages. They're slow to work out, so each is
-// done only when it's needed, and only once.
+// The odds of a single filter for various numbers of messages. They're slow to work out, so the
+// bounds are kept, along with any exact odds that they came from.
 import ./chance { Chance }
 import ./close
 import ./filter { Filter, Messages }
@@ -23,14 +23,11 @@ pub fn Singles.new(filter: Filter) -> Singles {
   Singles { filter, known: Map(), misses: Map() }
 }
 
-fn Singles.exact(edit self, messages: Messages) -> Chance {
-  claim @filter == old @filter
+pub fn Singles.exact(self, messages: Messages) -> Chance {
   claim result.ratio() == @filter.false_match_ratio(messages)
 
   if @known.get(messages) is some(found) { return found }
-  chance = @filter.false_match(messages)
-  @known[messages] = chance
-  chance
+  @filter.false_match(messages)
 }
 
 // Exact odds are as quick as close ones, up to about this many times their length.
@@ -48,7 +45,9 @@ pub fn Singles.miss(edit self, messages: Messages, side: Side, digits: Places) -
   // A bit's chance of staying clear loses at most two places for each mark that the bit can expect.
   places = min(digits + 2 * @filter.load(messages) / @filter.width(), max_places)
   odds = if @filter.exact_length(messages) <= quick_length * places {
-    @exact(messages)
+    exact = @exact(messages)
+    @known[messages] = exact
+    exact
   } else {
     close.false_match(@filter, messages, side.other(), places)
   }

@@ -86,15 +86,14 @@ proof fn peak_is_fullest(schedule: Schedule, filter: Filter, peak: Peak) {
 
   period_end_is_reached(schedule, filter, peak.period)
   prove every earlier in 0..peak.period {
-    not peak.contents.odds(filter)
-      .is_at_most(schedule.odds_after(filter, schedule.busiest(earlier)))
+    not peak.odds.ratio().is_at_most(schedule.odds_after(filter, schedule.busiest(earlier)))
   } by {
     period_end_is_reached(schedule, filter, earlier)
   }
 
   prove every run: Run {
     if schedule.allows(run) {
-      schedule.odds_after(filter, run).is_at_most(peak.contents.odds(filter))
+      schedule.odds_after(filter, run).is_at_most(peak.odds.ratio())
     }
   } by {
     if schedule.allows(run) {
