@@ -6,6 +6,7 @@ import big { Nat }
 import ./chance { Chance, any_of, nat, ratios }
 import ./family { Family }
 import ./filter { Filter, Messages, max_count }
+import ./occupancy
 import ./ratio { Ratio, any_ratio }
 import ./rounding { Places, Rough, Side, lies, max_places }
 import ./singles { Singles }
@@ -50,11 +51,21 @@ pub fn Contents.new(groups: [Group]) -> Contents {
     invariant every filter: Filter { odds_of(merged, filter) == odds_of(sorted[..at], filter) }
     invariant every made in merged { made.filters <= at * max_count }
 
+    spec before = merged
     if edit merged.last() is some(last) and last.messages == group.messages {
       last.filters += group.filters
     } else {
       merged.push(group)
     }
+
+    prove every filter: Filter { odds_of(merged, filter) == odds_of(sorted[..at + 1], filter) } by {
+      filters_add(before, group, merged.size - 1, merged, filter)
+      last_group_adds(sorted[..at + 1], filter)
+    }
+  }
+
+  prove every filter: Filter { odds_of(sorted, filter) == odds_of(groups, filter) } by {
+    order_is_ignored(sorted, groups, filter)
   }
 
   Contents { groups: merged, filters: groups.sum(group => group.filters) }
@@ -81,7 +92,19 @@ fn Contents.miss(self, edit singles: Singles, side: Side, digits: Places) -> Rou
     invariant lies(side, miss.ratio(), odds_of(@groups[..at], singles.filter).opposite())
 
     single = singles.miss(group.messages, side, digits)
-    miss = miss.both(single.repeated(group.filters, side, digits), side, digits)
+    whole = single.repeated(group.filters, side, digits)
+    spec before = miss.ratio()
+    miss = miss.both(whole, side, digits)
+    proof group_keeps_side(
+      @groups,
+      at,
+      singles.filter,
+      side,
+      before,
+      single.ratio(),
+      whole.ratio(),
+      miss.ratio(),
+    )
   }
 
   miss
@@ -93,12 +116,17 @@ pub fn Contents.meets(self, filter: Filter, target: Chance) -> Bool {
 
   var singles = Singles(filter)
   digits = digits_to_meet(target)
-  least = target.opposite()
-  if not Rough.of(least, :below, digits).is_at_most(@miss(edit singles, :above, digits)) {
-    return false
-  }
+  needed = target.opposite()
+  spec exact = @odds(filter).opposite()
 
-  if Rough.of(least, :above, digits).is_at_most(@miss(edit singles, :below, digits)) { return true }
+  (least, ceiling) = (Rough.of(needed, :below, digits), @miss(edit singles, :above, digits))
+  proof ratio.order_widens(least.ratio(), needed.ratio(), exact, ceiling.ratio())
+  if not least.is_at_most(ceiling) { return false }
+
+  (enough, floor) = (Rough.of(needed, :above, digits), @miss(edit singles, :below, digits))
+  proof ratio.order_widens(needed.ratio(), enough.ratio(), floor.ratio(), exact)
+  if enough.is_at_most(floor) { return true }
+
   @exact_odds(singles).is_at_most(target)
 }
 
@@ -120,11 +148,51 @@ pub fn Contents.rules_out(self, family: Family, target: Chance) -> Bool {
       }
     }
 
-    single = Rough.of(family.floor(group.messages, digits).opposite(), :above, digits)
-    miss = miss.both(single.repeated(group.filters, :above, digits), :above, digits)
+    floor = family.floor(group.messages, digits)
+    single = Rough.of(floor.opposite(), :above, digits)
+    whole = single.repeated(group.filters, :above, digits)
+    spec before = miss.ratio()
+    miss = miss.both(whole, :above, digits)
+    prove every filter: Filter {
+      if family.has(filter) {
+        lies(:above, miss.ratio(), odds_of(@groups[..at + 1], filter).opposite())
+      }
+    } by {
+      if family.has(filter) {
+        exact = filter.false_match_ratio(group.messages)
+        ratio.opposite_shrinks(floor.ratio(), exact)
+        ratio.order_is_transitive(exact.opposite(), floor.ratio().opposite(), single.ratio())
+        group_keeps_side(
+          @groups,
+          at,
+          filter,
+          :above,
+          before,
+          single.ratio(),
+          whole.ratio(),
+          miss.ratio(),
+        )
+      }
+    }
 
     // The other filters can only add to the odds.
-    if not least.is_at_most(miss) { return true }
+    if not least.is_at_most(miss) {
+      prove every filter: Filter {
+        if family.has(filter) { not @odds(filter).is_at_most(target.ratio()) }
+      } by {
+        if family.has(filter) {
+          more_groups_miss_less(@groups, at + 1, filter, miss.ratio())
+          ratio.order_widens(
+            least.ratio(),
+            target.ratio().opposite(),
+            @odds(filter).opposite(),
+            miss.ratio(),
+          )
+        }
+      }
+
+      return true
+    }
 
     // Most floors are so low that it wouldn't help if every filter were as full as the first.
     if at == 0 and least.is_at_most(single.repeated(@filters, :above, digits)) { return false }
@@ -144,16 +212,27 @@ pub fn Contents.is_no_worse(self, other: Contents, edit singles: Singles) -> Boo
   // Bounds can't tell equal odds apart. With one mark, it doesn't matter where a message is held.
   filter = singles.filter
   if self == other { return true }
-  if filter.marks == 1 and @messages() == other.messages() { return true }
+  if filter.marks == 1 and @messages() == other.messages() {
+    proof one_mark_ties(@groups, other.groups, filter)
+    return true
+  }
 
   most = max(@groups[0].messages, other.groups[0].messages)
   var digits = digits_for(filter, most)
   loop {
     decreases max_places - digits
 
-    (floor, ceiling) = (@miss(edit singles, :below, digits), @miss(edit singles, :above, digits))
-    if other.miss(edit singles, :above, digits).is_at_most(floor) { return true }
-    if not other.miss(edit singles, :below, digits).is_at_most(ceiling) { return false }
+    spec (exact, other_exact) = (@odds(filter).opposite(), other.odds(filter).opposite())
+    (floor, other_ceiling) =
+      (@miss(edit singles, :below, digits), other.miss(edit singles, :above, digits))
+    proof ratio.order_widens(other_exact, other_ceiling.ratio(), floor.ratio(), exact)
+    if other_ceiling.is_at_most(floor) { return true }
+
+    (ceiling, other_floor) =
+      (@miss(edit singles, :above, digits), other.miss(edit singles, :below, digits))
+    proof ratio.order_widens(other_floor.ratio(), other_exact, exact, ceiling.ratio())
+    if not other_floor.is_at_most(ceiling) { return false }
+
     if digits >= min(filter.exact_length(most), max_places / 4) { break }
     digits *= 4
   }

@@ -2,6 +2,7 @@
 part proofs/plan
 
 import ./chance { Chance }
+import ./contents { Group, odds_of }
 import ./filter { Count, Filter, max_count, messages_raise_odds }
 import ./ratio { Ratio, any_ratio }
 import ./rotation { Peak, Schedule }

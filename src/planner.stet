@@ -2,13 +2,13 @@
 part proofs/planner
 
 import ./chance { Chance }
-import ./contents { Contents, Group }
+import ./contents { Contents, Group, odds_of }
 import ./demand { Demand }
 import ./filter { Count, Layout, max_count }
 import ./guess
 import ./plan {
-  Plan, quieter_schedule_meets, reach_is_remembered, schedule_decides, shorter_pair_meets,
-  trimmed_meets,
+  Plan, emptier_groups_meet, quieter_schedule_meets, reach_is_remembered, schedule_decides,
+  shorter_pair_meets, trimmed_meets,
 }
 import ./rotation { Schedule }
 import ./search { Goal }
@@ -266,6 +266,14 @@ fn Request.shared_demand(
   groups = List.filled_by(generations, age => {
     Group { messages: @traffic.always_held(shortest, longest, last, age), filters: 1 }
   })
+
+  prove every plan: Plan {
+    if plan.generations == generations and shortest <= plan.period <= longest and @allows(plan) {
+      odds_of(groups, plan.filter).is_at_most(@target.ratio())
+    }
+  } by {
+    emptier_groups_meet(plan, @traffic, last, @target, groups)
+  }
 
   Demand {
     moments: [Contents(groups)],

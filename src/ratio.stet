@@ -85,6 +85,18 @@ pub proof fn order_is_transitive(a: Ratio, b: Ratio, c: Ratio) {
   claim a.is_at_most(c)
 }
 
+// Two chances keep their order when they're moved apart.
+pub proof fn order_widens(lower: Ratio, low: Ratio, high: Ratio, higher: Ratio) {
+  require lower.is_chance(), low.is_chance(), high.is_chance(), higher.is_chance()
+  require lower.is_at_most(low), high.is_at_most(higher)
+  claim if low.is_at_most(high) { lower.is_at_most(higher) }
+
+  if low.is_at_most(high) {
+    order_is_transitive(lower, low, high)
+    order_is_transitive(lower, high, higher)
+  }
+}
+
 pub proof fn both_grows(a: Ratio, b: Ratio, high_a: Ratio, high_b: Ratio) {
   require a.is_chance(), b.is_chance(), high_a.is_chance(), high_b.is_chance()
   require a.is_at_most(high_a), b.is_at_most(high_b)

@@ -3,7 +3,7 @@
 part proofs/rotation
 
 import ./chance { Chance, any_of, ratios }
-import ./contents { Contents, Group }
+import ./contents { Contents, Group, odds_of }
 import ./filter { Count, Filter, Messages, max_count, messages_raise_odds }
 import ./odds { Odds }
 import ./ratio { Ratio, any_ratio }
@@ -73,7 +73,6 @@ pub spec fn Schedule.meets(self, filter: Filter, target: Chance) -> Bool {
 pub spec fn Schedule.is_fullest(self, filter: Filter, peak: Peak) -> Bool {
   odds = peak.odds.ratio()
   peak.period < @periods.size
-    and peak.odds.contents.odds(filter) == odds
     and @allows(@busiest(peak.period))
     and odds == @odds_after(filter, @busiest(peak.period))
     and every run: Run {
@@ -118,11 +117,16 @@ pub spec fn Schedule.singles(self, filter: Filter) -> [Ratio] {
   @periods.map(messages => filter.false_match_ratio(messages))
 }
 
+// Whether these are what the filters hold at the end of `period`, as far as any odds can tell.
+pub spec fn Schedule.holds(self, held: Contents, period: Size) -> Bool {
+  period < @periods.size
+    and every filter: Filter { held.odds(filter) == @combined(@singles(filter), period) }
+}
+
 // Whether `peak` has the odds at the end of its period, and is the first of the highest.
 pub spec fn Schedule.is_peak(self, filter: Filter, peak: Peak) -> Bool {
   (singles, odds) = (@singles(filter), peak.odds.ratio())
   peak.period < @periods.size
-    and peak.odds.contents.odds(filter) == odds
     and odds == @combined(singles, peak.period)
     and every period in 0..@periods.size { @combined(singles, period).is_at_most(odds) }
     and every earlier in 0..peak.period { not odds.is_at_most(@combined(singles, earlier)) }
@@ -134,6 +138,8 @@ pub fn Schedule.fullest(self, filter: Filter) -> Peak {
   claim terminates
   claim never panics except ["deep recursion"]
   claim @is_fullest(filter, result)
+  claim @holds(result.odds.contents, result.period)
+  claim result.odds.contents.odds(filter) == result.odds.ratio()
 
   peak = @peak(filter)
   proof peak_is_fullest(self, filter, peak)
@@ -142,6 +148,7 @@ pub fn Schedule.fullest(self, filter: Filter) -> Peak {
 
 fn Schedule.peak(self, filter: Filter) -> Peak {
   claim @is_peak(filter, result)
+  claim @holds(result.odds.contents, result.period)
 
   // Bounds pick out the periods that may be the worst, where a new message is least likely to miss.
   var singles = Singles(filter)
@@ -149,11 +156,28 @@ fn Schedule.peak(self, filter: Filter) -> Peak {
   digits = contents.digits_for(filter, most)
   least_misses = @close_misses(edit singles, :below, digits)
   most_misses = @close_misses(edit singles, :above, digits)
-  bar = most_misses[rounding.find_least(most_misses)]
+  likeliest = rounding.find_least(most_misses)
+  bar = most_misses[likeliest]
+  spec exact = @singles(filter)
+  spec least_odds = bar.ratio().opposite()
+  prove least_odds.is_at_most(@combined(exact, likeliest))
 
   var worst: (Size, Contents)? = none
   for period in 0..@periods.size {
-    if not least_misses[period].is_at_most(bar) { continue }
+    invariant singles.filter == filter
+    invariant if worst is some((at, fullest)) {
+      @holds(fullest, at) and @leads(exact, least_odds, at, period)
+    }
+
+    invariant if worst is none {
+      every earlier in 0..period { not least_odds.is_at_most(@combined(exact, earlier)) }
+    }
+
+    if not least_misses[period].is_at_most(bar) {
+      proof below_the_bar(least_misses[period].ratio(), @combined(exact, period), bar.ratio())
+      continue
+    }
+
     if @only_refills(period) {
       proof refilling_is_no_worse(self, filter, period)
       continue
@@ -201,9 +225,22 @@ fn Schedule.misses(
   older = if is_even { newer[..] } else { each_filter }
   var misses = List<Rough>()
   for period in 0..@periods.size {
+    invariant every at, miss in misses {
+      lies(side, miss.ratio(), @combined(@singles(filter), at).opposite())
+    }
+
     earlier = @source(period, split)
+    miss = newer[period].both(older[earlier], side, digits)
     proof generations_split(self, @singles(filter), period, split)
-    misses.push(newer[period].both(older[earlier], side, digits))
+    proof rounding.both_keep_side(
+      side,
+      newer[period].ratio(),
+      older[earlier].ratio(),
+      @keeping(split).combined(@singles(filter), period).opposite(),
+      @keeping(@generations - split).combined(@singles(filter), earlier).opposite(),
+      miss.ratio(),
+    )
+    misses.push(miss)
   }
 
   misses
@@ -220,12 +257,20 @@ fn Schedule.only_refills(self, period: Size) -> Bool {
 // What the filters hold at the end of `period`. It's quick for any number of generations, since
 // those that are a whole list apart hold the same.
 pub fn Schedule.contents_at(self, period: Size) -> Contents {
-  claim every filter: Filter { result.odds(filter) == @combined(@singles(filter), period) }
+  require period < @periods.size
+  claim @holds(result, period)
 
   (rounds, rest) = (@generations / @periods.size, @generations % @periods.size)
   groups = List.filled_by(min(@generations, @periods.size), age => {
     Group { messages: @periods[@source(period, age)], filters: rounds + Int(age < rest) }
   })
+
+  prove groups == @groups_at(period)
+  prove every filter: Filter {
+    odds_of(groups, filter) == @combined(@singles(filter), period)
+  } by {
+    groups_give_odds(self, period, filter)
+  }
 
   Contents(groups)
 }
@@ -264,6 +309,20 @@ pub proof fn period_ends_decide(schedule: Schedule, filter: Filter, target: Chan
       period_end_is_reached(schedule, filter, period)
     }
   }
+}
+
+// A filter that meets a target does so at each moment.
+pub proof fn moment_meets(
+  schedule: Schedule,
+  held: Contents,
+  period: Size,
+  filter: Filter,
+  target: Chance,
+) {
+  require schedule.holds(held, period)
+  claim if schedule.meets(filter, target) { held.odds(filter).is_at_most(target.ratio()) }
+
+  period_ends_decide(schedule, filter, target)
 }
 
 // The fullest moment alone decides whether a filter meets a target.

@@ -96,8 +96,10 @@ pub fn Rough.is_at_most(self, other: Rough) -> Bool {
 
   // This drops places and adds none, since one may have vastly more than the other.
   if @places >= other.places {
+    proof places_cancel(@hits.value(), @places, other.hits.value(), other.places)
     shorten(@hits, @places, :above, other.places).hits.compare(other.hits) <= 0
   } else {
+    proof places_cancel(other.hits.value(), other.places, @hits.value(), @places)
     @hits.compare(shorten(other.hits, other.places, :below, @places).hits) <= 0
   }
 }
@@ -133,6 +135,10 @@ fn shorten(hits: Nat, places: Size, side: Side, kept: Places) -> Rough {
   require kept <= places
   proved require hits.value() <= big.power(2, places)
   claim result.places == kept
+
+  spec unit = big.power(2, places - kept)
+  claim result.hits.value()
+    == if side is :below { hits.value() / unit } else { hits.value().ceil_div(unit) }
   claim lies(side, result.ratio(), Ratio { hits: hits.value(), total: big.power(2, places) })
 
   proof big.exponents_add(2, kept, places - kept)
@@ -154,6 +160,19 @@ pub fn repeated(chance: Chance, trials: Size, side: Side, places: Size) -> Chanc
   proof power_keeps_side(side, once.ratio(), chance.ratio(), trials, always.ratio())
   proof side_is_kept(side, rounded.ratio(), always.ratio(), chance.ratio().repeated(trials))
   rounded
+}
+
+proof fn places_cancel(long: Int, more: Int, short: Int, fewer: Int) {
+  require long >= 0, short >= 0, 0 <= fewer <= more
+
+  spec unit = big.power(2, more - fewer)
+  spec gap = long * big.power(2, fewer) - short * big.power(2, more)
+  claim (gap <= 0) == (long.ceil_div(unit) <= short)
+  claim (gap >= 0) == (long / unit >= short)
+
+  big.exponents_add(2, fewer, more - fewer)
+  prove gap == (long - short * unit) * big.power(2, fewer)
+  prove (gap <= 0) == (long <= short * unit) and (gap >= 0) == (long >= short * unit)
 }
 
 pub proof fn side_is_kept(side: Side, rougher: Ratio, rough: Ratio, exact: Ratio) {

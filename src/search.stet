@@ -115,7 +115,11 @@ pub fn Goal.smallest(self, layout: Layout) -> Design? {
   var demand = @first_demand()
   var filter = try demand.smallest(layout)
   loop {
-    invariant @needs(demand)
+    invariant @needs(demand) and filter.layout == layout and demand.accepts(filter)
+    invariant every other: Filter {
+      if other.layout == layout and demand.accepts(other) { is_no_larger(filter, other) }
+    }
+
     decreases (@max_bits - filter.bits, filter.bits - filter.marks)
 
     peak = @schedule.fullest(filter)
@@ -126,6 +130,12 @@ pub fn Goal.smallest(self, layout: Layout) -> Design? {
     if demand.moments.has(held) or held.meets(filter, @target) { return Design { filter, peak } }
 
     demand.moments.push(held)
+    prove every other: Filter {
+      if @accepts(other) { demand.accepts(other) }
+    } by {
+      rotation.moment_meets(@schedule, held, peak.period, other, @target)
+    }
+
     filter = try demand.smallest(layout)
   }
 }
@@ -144,8 +154,16 @@ pub spec fn Goal.needs(self, demand: Demand) -> Bool {
 pub fn Goal.first_demand(self) -> Demand {
   claim @needs(result)
 
+  period = guess.fullest_period(@schedule, @target)
+  held = @schedule.contents_at(period)
+  prove every filter: Filter {
+    if @accepts(filter) { held.odds(filter).is_at_most(@target.ratio()) }
+  } by {
+    rotation.moment_meets(@schedule, held, period, filter, @target)
+  }
+
   Demand {
-    moments: [@schedule.contents_at(guess.fullest_period(@schedule, @target))],
+    moments: [held],
     target: @target,
     max_bits: @max_bits / @schedule.generations,
     word_bits: @word_bits,

@@ -61,6 +61,13 @@ pub fn Traffic.always_held(
   claim every period in shortest..longest + 1 { result <= @window(period, last - age * period) }
 
   length = Count.of(shortest - age * (longest - shortest)) else return 0
+  prove every period in shortest..longest + 1 {
+    @window(length, last - age * longest) <= @window(period, last - age * period)
+  } by {
+    window_is_inside(self, length, age * (longest - period), period, last - age * period)
+  }
+
+  proof windows_wrap(self, length, last - age * longest, 0)
   @messages_in(length, (last - age * longest).floor_mod(@steps.size))
 }
 

@@ -323,3 +323,25 @@ pub proof fn quieter_schedule_meets(
     == level.live(level.singles(plan.filter), 0)
   rotation.period_ends_decide(level, plan.filter, target)
 }
+
+// A plan's filter also meets the target when its filters hold less than at the end of a period.
+pub proof fn emptier_groups_meet(
+  plan: Plan,
+  traffic: Traffic,
+  last: Int,
+  target: Chance,
+  groups: [Group],
+) {
+  require plan.meets(traffic, target), groups.size == plan.generations
+  require every age, group in groups {
+    group.filters == 1 and group.messages <= traffic.window(plan.period, last - age * plan.period)
+  }
+
+  claim odds_of(groups, plan.filter).is_at_most(target.ratio())
+
+  held = groups.map(group => Int(group.messages))
+  every_end_meets(plan, traffic, last, target)
+  emptier_meets(plan, traffic, last, target, held)
+  prove held.map(messages => plan.filter.false_match_ratio(messages))
+    == groups.map(group => group.odds(plan.filter))
+}

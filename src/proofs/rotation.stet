@@ -155,3 +155,71 @@ spec fn Schedule.are_misses(self, misses: [Rough], side: Side, filter: Filter) -
     lies(side, miss.ratio(), @combined(@singles(filter), period).opposite())
   }
 }
+
+proof fn below_the_bar(least_miss: Ratio, odds: Ratio, bar: Ratio) {
+  require least_miss.is_chance(), odds.is_chance(), bar.is_chance()
+  require least_miss.is_at_most(odds.opposite()), not least_miss.is_at_most(bar)
+  claim not bar.opposite().is_at_most(odds)
+
+  ratio.order_widens(least_miss, odds.opposite(), bar, bar)
+}
+
+// Whether `worst` is the first of the worst periods before `end`, leaving out any below the bar.
+spec fn Schedule.leads(self, singles: [Ratio], bar: Ratio, worst: Size, end: Size) -> Bool {
+  singles.size == @periods.size
+    and worst < end
+    and every earlier in 0..end {
+      @combined(singles, earlier).is_at_most(@combined(singles, worst))
+        or not bar.is_at_most(@combined(singles, earlier))
+    }
+    and every earlier in 0..worst {
+      not @combined(singles, worst).is_at_most(@combined(singles, earlier))
+        or not bar.is_at_most(@combined(singles, earlier))
+    }
+}
+
+spec fn Schedule.groups_at(self, period: Size) -> [Group] {
+  size = @periods.size
+  range_list(0, min(@generations, size)).map(age => Group {
+    messages: @periods[@source(period, age)],
+    filters: @generations / size + Int(age < @generations % size),
+  })
+}
+
+// The oldest filter joins the group of the one that's some whole lists newer, if there is one.
+proof fn groups_give_odds(schedule: Schedule, period: Size, filter: Filter) {
+  decreases schedule.generations
+  claim odds_of(schedule.groups_at(period), filter)
+    == schedule.combined(schedule.singles(filter), period)
+
+  (age, size) = (schedule.generations - 1, schedule.periods.size)
+  oldest = Group { messages: schedule.periods[schedule.source(period, age)], filters: 1 }
+  prove oldest.odds(filter) == schedule.singles(filter)[schedule.source(period, age)]
+  if age == 0 {
+    prove schedule.groups_at(period) == [oldest]
+  } else {
+    newer = schedule.keeping(age)
+    groups_give_odds(newer, period, filter)
+    rounds_vanish(period - age * schedule.stride, age / size * schedule.stride, size)
+    prove schedule.source(period, age % size) == schedule.source(period, age)
+    one_more_in_rounds(age, size)
+    contents.filters_add(
+      newer.groups_at(period),
+      oldest,
+      age % size,
+      schedule.groups_at(period),
+      filter,
+    )
+    prove schedule.live(schedule.singles(filter), period)[..age]
+      == newer.live(newer.singles(filter), period)
+  }
+}
+
+proof fn one_more_in_rounds(count: Int, size: Int) {
+  require count >= 0, size >= 1
+  claim if count % size == size - 1 {
+    (count + 1) / size == count / size + 1 and (count + 1) % size == 0
+  } else {
+    (count + 1) / size == count / size and (count + 1) % size == count % size + 1
+  }
+}

@@ -59,3 +59,11 @@ proof fn window_slides(traffic: Traffic, length: Int, last: Int) {
 
   windows_join(traffic, 1, length, last)
 }
+
+proof fn window_is_inside(traffic: Traffic, length: Int, back: Int, whole: Int, last: Int) {
+  require length >= 0, back >= 0, back + length <= whole
+  claim traffic.window(length, last - back) <= traffic.window(whole, last)
+
+  windows_join(traffic, back, length, last)
+  windows_join(traffic, back + length, whole - back - length, last)
+}
