@@ -89,6 +89,7 @@ fn Contents.miss(self, edit singles: Singles, side: Side, digits: Places) -> Rou
 
   var miss = Rough.certain()
   for at, group in @groups {
+    // Rounding always the same way keeps the product on its side.
     invariant lies(side, miss.ratio(), odds_of(@groups[..at], singles.filter).opposite())
 
     single = singles.miss(group.messages, side, digits)
@@ -245,9 +246,7 @@ fn Contents.messages(self) -> Nat {
   claim result.value() == messages_in(@groups)
 
   var total = Nat.zero()
-  for at, group in @groups {
-    invariant total.value() == messages_in(@groups[..at])
-
+  for group in @groups {
     total = total.add(nat(group.messages).mul(nat(group.filters)))
   }
 

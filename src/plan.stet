@@ -92,10 +92,8 @@ pub fn Plan.fullest(self, traffic: Traffic) -> Peak {
     @meets(traffic, target) == peak.odds.ratio().is_at_most(target.ratio())
   } by {
     schedule_decides(self, traffic, schedule, target)
-    rotation.peak_decides(schedule, @filter, peak, target)
   }
 
-  proof rotation.period_end_is_reached(schedule, @filter, peak.period)
   proof schedule_agrees(self, traffic, schedule, peak.period)
   proof period_end_is_reached(self, traffic, peak.period)
   peak

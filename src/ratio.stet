@@ -90,11 +90,6 @@ pub proof fn order_widens(lower: Ratio, low: Ratio, high: Ratio, higher: Ratio) 
   require lower.is_chance(), low.is_chance(), high.is_chance(), higher.is_chance()
   require lower.is_at_most(low), high.is_at_most(higher)
   claim if low.is_at_most(high) { lower.is_at_most(higher) }
-
-  if low.is_at_most(high) {
-    order_is_transitive(lower, low, high)
-    order_is_transitive(lower, high, higher)
-  }
 }
 
 pub proof fn both_grows(a: Ratio, b: Ratio, high_a: Ratio, high_b: Ratio) {

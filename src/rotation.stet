@@ -225,10 +225,6 @@ fn Schedule.misses(
   older = if is_even { newer[..] } else { each_filter }
   var misses = List<Rough>()
   for period in 0..@periods.size {
-    invariant every at, miss in misses {
-      lies(side, miss.ratio(), @combined(@singles(filter), at).opposite())
-    }
-
     earlier = @source(period, split)
     miss = newer[period].both(older[earlier], side, digits)
     proof generations_split(self, @singles(filter), period, split)

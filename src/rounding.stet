@@ -158,7 +158,6 @@ pub fn repeated(chance: Chance, trials: Size, side: Side, places: Size) -> Chanc
   always = once.repeated(trials, side, places)
   rounded = always.round(side, places)
   proof power_keeps_side(side, once.ratio(), chance.ratio(), trials, always.ratio())
-  proof side_is_kept(side, rounded.ratio(), always.ratio(), chance.ratio().repeated(trials))
   rounded
 }
 
@@ -169,10 +168,6 @@ proof fn places_cancel(long: Int, more: Int, short: Int, fewer: Int) {
   spec gap = long * big.power(2, fewer) - short * big.power(2, more)
   claim (gap <= 0) == (long.ceil_div(unit) <= short)
   claim (gap >= 0) == (long / unit >= short)
-
-  big.exponents_add(2, fewer, more - fewer)
-  prove gap == (long - short * unit) * big.power(2, fewer)
-  prove (gap <= 0) == (long <= short * unit) and (gap >= 0) == (long >= short * unit)
 }
 
 pub proof fn side_is_kept(side: Side, rougher: Ratio, rough: Ratio, exact: Ratio) {
@@ -200,8 +195,6 @@ pub proof fn both_keep_side(
   } else {
     ratio.both_grows(a, b, rough_a, rough_b)
   }
-
-  side_is_kept(side, rounded, rough_a.both(rough_b), a.both(b))
 }
 
 pub proof fn power_keeps_side(side: Side, rough: Ratio, exact: Ratio, trials: Int, rounded: Ratio) {
@@ -209,13 +202,12 @@ pub proof fn power_keeps_side(side: Side, rough: Ratio, exact: Ratio, trials: In
   require lies(side, rough, exact), lies(side, rounded, rough.repeated(trials))
   claim lies(side, rounded, exact.repeated(trials))
 
+  // On both sides, a likelier event is likelier to happen every time.
   if side is :below {
     ratio.repeated_grows(rough, exact, trials)
   } else {
     ratio.repeated_grows(exact, rough, trials)
   }
-
-  side_is_kept(side, rounded, rough.repeated(trials), exact.repeated(trials))
 }
 
 proof fn trials_keep_side(

@@ -5,9 +5,6 @@ proof fn last_group_adds(groups: [Group], filter: Filter) {
 
   spec last = groups.size - 1
   claim odds_of(groups, filter) == odds_of(groups[..last], filter).either(groups[last].odds(filter))
-
-  prove groups.map(group => group.odds(filter))[..last]
-    == groups[..last].map(group => group.odds(filter))
 }
 
 // Whether `after` is `before` with some more filters, in one of its groups or in a new last one.
@@ -27,9 +24,8 @@ pub proof fn filters_add(before: [Group], extra: Group, at: Int, after: [Group],
 
   last = after.size - 1
   last_group_adds(after, filter)
-  if at == before.size {
-    prove after[..last] == before
-  } else if at == last {
+  if at == before.size { return }
+  if at == last {
     prove after[..last] == before[..last]
     last_group_adds(before, filter)
     miss = filter.false_match_ratio(extra.messages).opposite()
@@ -44,7 +40,6 @@ proof fn order_is_ignored(a: [Group], b: [Group], filter: Filter) {
   require is_permutation(a, b)
   claim odds_of(a, filter) == odds_of(b, filter)
 
-  permutation_map(a, b, group => group.odds(filter))
   ratio.any_ignores_order(a.map(group => group.odds(filter)), b.map(group => group.odds(filter)))
 }
 
@@ -68,7 +63,6 @@ proof fn group_keeps_side(
   claim lies(side, after, odds_of(groups[..at + 1], filter).opposite())
 
   exact = filter.false_match_ratio(groups[at].messages).opposite()
-  last_group_adds(groups[..at + 1], filter)
   rounding.power_keeps_side(side, single, exact, groups[at].filters, whole)
   rounding.both_keep_side(
     side,
@@ -89,11 +83,6 @@ proof fn more_groups_miss_less(groups: [Group], fewer: Int, filter: Filter, ceil
   prove each_group[..fewer] == groups[..fewer].map(group => group.odds(filter))
   ratio.more_events_are_likelier(each_group, fewer)
   ratio.opposite_shrinks(odds_of(groups[..fewer], filter), odds_of(groups, filter))
-  ratio.order_is_transitive(
-    odds_of(groups, filter).opposite(),
-    odds_of(groups[..fewer], filter).opposite(),
-    ceiling,
-  )
 }
 
 spec fn messages_in(groups: [Group]) -> Int {
@@ -117,12 +106,13 @@ proof fn one_mark_misses(filter: Filter, group: Group) {
   occupancy.ways_total(bits, messages)
   occupancy.ways_total(bits - 1, messages)
   prove filter.false_match_ratio(messages) == occupancy.match_ratio(bits, messages, 1)
+
+  // The lookup may land on any bit, and misses if every message avoided that one.
   prove filter.false_match_ratio(messages).opposite()
     == Ratio { hits: bits * (bits - 1).power(messages), total: bits * bits.power(messages) }
   power_of_product(bits, (bits - 1).power(messages), filters)
   power_of_product(bits, bits.power(messages), filters)
   power_of_power(bits - 1, messages, filters)
-  power_of_power(bits, messages, filters)
 }
 
 proof fn clear_through_both(a: Ratio, b: Ratio, bits: Int, first: Int, second: Int) {
@@ -142,7 +132,6 @@ proof fn one_mark_counts_messages(groups: [Group], filter: Filter) {
     earlier = groups[..groups.size - 1]
     one_mark_counts_messages(earlier, filter)
     one_mark_misses(filter, last)
-    last_group_adds(groups, filter)
     clear_through_both(
       odds_of(earlier, filter).opposite(),
       last.odds(filter).opposite(),

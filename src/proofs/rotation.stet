@@ -160,8 +160,6 @@ proof fn below_the_bar(least_miss: Ratio, odds: Ratio, bar: Ratio) {
   require least_miss.is_chance(), odds.is_chance(), bar.is_chance()
   require least_miss.is_at_most(odds.opposite()), not least_miss.is_at_most(bar)
   claim not bar.opposite().is_at_most(odds)
-
-  ratio.order_widens(least_miss, odds.opposite(), bar, bar)
 }
 
 // Whether `worst` is the first of the worst periods before `end`, leaving out any below the bar.

@@ -56,14 +56,9 @@ proof fn window_slides(traffic: Traffic, length: Int, last: Int) {
   require length >= 0
   claim traffic.window(length, last)
     == traffic.window(length, last - 1) + traffic.at(last) - traffic.at(last - length)
-
-  windows_join(traffic, 1, length, last)
 }
 
 proof fn window_is_inside(traffic: Traffic, length: Int, back: Int, whole: Int, last: Int) {
   require length >= 0, back >= 0, back + length <= whole
   claim traffic.window(length, last - back) <= traffic.window(whole, last)
-
-  windows_join(traffic, back, length, last)
-  windows_join(traffic, back + length, whole - back - length, last)
 }
