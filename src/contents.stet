@@ -90,33 +90,53 @@ fn Contents.miss(self, edit singles: Singles, side: Side, digits: Places) -> Rou
   var miss = Rough.certain()
   for at, group in @groups {
     // Rounding always the same way keeps the product on its side.
-    invariant lies(side, miss.ratio(), odds_of(@groups[..at], singles.filter).opposite())
+    invariant @misses_up_to(at, singles.filter, side, miss)
 
     single = singles.miss(group.messages, side, digits)
-    whole = single.repeated(group.filters, side, digits)
-    spec before = miss.ratio()
-    miss = miss.both(whole, side, digits)
-    proof group_keeps_side(
-      @groups,
-      at,
-      singles.filter,
-      side,
-      before,
-      single.ratio(),
-      whole.ratio(),
-      miss.ratio(),
-    )
+    miss = @with_group(at, miss, single, side, digits)
   }
 
   miss
+}
+
+// Adds a group to a bound on the misses of those before it, given a bound for one of its filters.
+fn Contents.with_group(
+  self,
+  at: Size,
+  before: Rough,
+  single: Rough,
+  side: Side,
+  digits: Places,
+) -> Rough {
+  require at < @groups.size
+  claim every filter: Filter {
+    if @misses_up_to(at, filter, side, before)
+        and lies(side, single.ratio(), filter.false_match_ratio(@groups[at].messages).opposite()) {
+      @misses_up_to(at + 1, filter, side, result)
+    }
+  }
+
+  whole = single.repeated(@groups[at].filters, side, digits)
+  after = before.both(whole, side, digits)
+  prove every filter: Filter {
+    if @misses_up_to(at, filter, side, before)
+        and lies(side, single.ratio(), filter.false_match_ratio(@groups[at].messages).opposite()) {
+      @misses_up_to(at + 1, filter, side, after)
+    }
+  } by {
+    group_keeps_side(self, at, filter, side, before, single, whole, after)
+  }
+
+  after
 }
 
 // Whether the exact odds meet the target. It seldom has to work them out.
 pub fn Contents.meets(self, filter: Filter, target: Chance) -> Bool {
   claim result == @odds(filter).is_at_most(target.ratio())
 
+  // Rounding has to stay far below the target. Too few digits would cost time, and nothing else.
+  digits = target.total.bit_length() + rounding.spare_places
   var singles = Singles(filter)
-  digits = digits_to_meet(target)
   needed = target.opposite()
   spec exact = @odds(filter).opposite()
 
@@ -139,57 +159,25 @@ pub fn Contents.rules_out(self, family: Family, target: Chance) -> Bool {
     }
   }
 
-  digits = digits_to_meet(target)
-  least = Rough.of(target.opposite(), :below, digits)
+  // A floor only has to come close, so it needn't be as long as the target.
+  needed = target.opposite()
+  digits = max(target.leading_zeros(), needed.leading_zeros()) + rounding.spare_places
+  least = Rough.of(needed, :below, digits)
   var miss = Rough.certain()
   for at, group in @groups {
     invariant every filter: Filter {
-      if family.has(filter) {
-        lies(:above, miss.ratio(), odds_of(@groups[..at], filter).opposite())
-      }
+      if family.has(filter) { @misses_up_to(at, filter, :above, miss) }
     }
 
-    floor = family.floor(group.messages, digits)
-    single = Rough.of(floor.opposite(), :above, digits)
-    whole = single.repeated(group.filters, :above, digits)
-    spec before = miss.ratio()
-    miss = miss.both(whole, :above, digits)
-    prove every filter: Filter {
-      if family.has(filter) {
-        lies(:above, miss.ratio(), odds_of(@groups[..at + 1], filter).opposite())
-      }
-    } by {
-      if family.has(filter) {
-        exact = filter.false_match_ratio(group.messages)
-        ratio.opposite_shrinks(floor.ratio(), exact)
-        ratio.order_is_transitive(exact.opposite(), floor.ratio().opposite(), single.ratio())
-        group_keeps_side(
-          @groups,
-          at,
-          filter,
-          :above,
-          before,
-          single.ratio(),
-          whole.ratio(),
-          miss.ratio(),
-        )
-      }
-    }
+    single = family.most_miss(group.messages, digits)
+    miss = @with_group(at, miss, single, :above, digits)
 
     // The other filters can only add to the odds.
     if not least.is_at_most(miss) {
       prove every filter: Filter {
         if family.has(filter) { not @odds(filter).is_at_most(target.ratio()) }
       } by {
-        if family.has(filter) {
-          more_groups_miss_less(@groups, at + 1, filter, miss.ratio())
-          ratio.order_widens(
-            least.ratio(),
-            target.ratio().opposite(),
-            @odds(filter).opposite(),
-            miss.ratio(),
-          )
-        }
+        some_groups_decide(self, at + 1, filter, miss, least, target)
       }
 
       return true
@@ -201,9 +189,6 @@ pub fn Contents.rules_out(self, family: Family, target: Chance) -> Bool {
 
   false
 }
-
-// Rounding has to stay far below the target. Too few digits would cost time, and nothing else.
-fn digits_to_meet(target: Chance) -> Places { target.total.bit_length() + rounding.spare_places }
 
 // Whether the exact odds are at most those of `other`. It seldom has to work them out.
 pub fn Contents.is_no_worse(self, other: Contents, edit singles: Singles) -> Bool {

@@ -3,7 +3,7 @@ import ./chance { Chance }
 import ./filter { Count, Filter, Layout, Messages, can_build }
 import ./occupancy { fill_ratio }
 import ./ratio { Ratio }
-import ./rounding
+import ./rounding { Rough }
 
 // The filters of one layout that have at most `most_bits` bits, and marks in a range.
 pub data Family { layout: Layout, most_bits: Count, fewest_marks: Count, most_marks: Count }
@@ -63,7 +63,7 @@ fn has_divisor(number: Count, low: Count, high: Count) -> Bool {
 
 // Every filter of the family has at least these odds, when it holds this many messages. More
 // binary `places` bring the floor closer.
-pub fn Family.floor(self, messages: Messages, places: Size) -> Chance {
+fn Family.floor(self, messages: Messages, places: Size) -> Chance {
   claim every filter: Filter {
     if @has(filter) {
       result.ratio().is_at_most(filter.false_match_ratio(messages))
@@ -100,6 +100,17 @@ pub fn Family.floor(self, messages: Messages, places: Size) -> Chance {
   }
 
   floor
+}
+
+// No filter of the family is likelier than this not to match.
+pub fn Family.most_miss(self, messages: Messages, digits: Size) -> Rough {
+  claim every filter: Filter {
+    if @has(filter) {
+      filter.false_match_ratio(messages).opposite().is_at_most(result.ratio())
+    }
+  }
+
+  Rough.of(@floor(messages, digits).opposite(), :above, digits)
 }
 
 proof fn below_member(

@@ -184,7 +184,11 @@ fn Schedule.peak(self, filter: Filter) -> Peak {
     }
 
     held = @contents_at(period)
-    if worst is some((_, fullest)) and held.is_no_worse(fullest, edit singles) { continue }
+    if worst is some((at, fullest)) {
+      proof lead_passes(self, filter, least_odds, at, period)
+      if held.is_no_worse(fullest, edit singles) { continue }
+    }
+
     worst = (period, held)
   }
 

@@ -43,46 +43,68 @@ proof fn order_is_ignored(a: [Group], b: [Group], filter: Filter) {
   ratio.any_ignores_order(a.map(group => group.odds(filter)), b.map(group => group.odds(filter)))
 }
 
-// One more group joins a bound on the chance that no filter matches.
+// Whether `miss` is on one side of the chance that no filter in the groups before `end` matches.
+spec fn Contents.misses_up_to(self, end: Int, filter: Filter, side: Side, miss: Rough) -> Bool {
+  0 <= end <= @groups.size and lies(side, miss.ratio(), odds_of(@groups[..end], filter).opposite())
+}
+
 proof fn group_keeps_side(
-  groups: [Group],
+  held: Contents,
   at: Int,
   filter: Filter,
   side: Side,
-  before: Ratio,
-  single: Ratio,
-  whole: Ratio,
-  after: Ratio,
+  before: Rough,
+  single: Rough,
+  whole: Rough,
+  after: Rough,
 ) {
-  require 0 <= at < groups.size
-  require before.is_chance(), single.is_chance(), whole.is_chance(), after.is_chance()
-  require lies(side, before, odds_of(groups[..at], filter).opposite())
-  require lies(side, single, filter.false_match_ratio(groups[at].messages).opposite())
-  require lies(side, whole, single.repeated(groups[at].filters))
-  require lies(side, after, before.both(whole))
-  claim lies(side, after, odds_of(groups[..at + 1], filter).opposite())
+  require 0 <= at < held.groups.size
 
-  exact = filter.false_match_ratio(groups[at].messages).opposite()
-  rounding.power_keeps_side(side, single, exact, groups[at].filters, whole)
+  spec group = held.groups[at]
+  spec exact = filter.false_match_ratio(group.messages).opposite()
+
+  require held.misses_up_to(at, filter, side, before), lies(side, single.ratio(), exact)
+  require lies(side, whole.ratio(), single.ratio().repeated(group.filters))
+  require lies(side, after.ratio(), before.ratio().both(whole.ratio()))
+
+  claim held.misses_up_to(at + 1, filter, side, after)
+
+  rounding.power_keeps_side(side, single.ratio(), exact, group.filters, whole.ratio())
   rounding.both_keep_side(
     side,
-    before,
-    whole,
-    odds_of(groups[..at], filter).opposite(),
-    exact.repeated(groups[at].filters),
-    after,
+    before.ratio(),
+    whole.ratio(),
+    odds_of(held.groups[..at], filter).opposite(),
+    exact.repeated(group.filters),
+    after.ratio(),
   )
 }
 
-proof fn more_groups_miss_less(groups: [Group], fewer: Int, filter: Filter, ceiling: Ratio) {
-  require 0 <= fewer <= groups.size, ceiling.is_chance()
-  require odds_of(groups[..fewer], filter).opposite().is_at_most(ceiling)
-  claim odds_of(groups, filter).opposite().is_at_most(ceiling)
+// If the groups before `end` already miss too seldom for the target, then so do they all.
+proof fn some_groups_decide(
+  held: Contents,
+  end: Int,
+  filter: Filter,
+  ceiling: Rough,
+  least: Rough,
+  target: Chance,
+) {
+  require held.misses_up_to(end, filter, :above, ceiling)
+  require least.ratio().is_at_most(target.ratio().opposite())
+  require not least.ratio().is_at_most(ceiling.ratio())
+  claim not held.odds(filter).is_at_most(target.ratio())
 
-  each_group = groups.map(group => group.odds(filter))
-  prove each_group[..fewer] == groups[..fewer].map(group => group.odds(filter))
-  ratio.more_events_are_likelier(each_group, fewer)
-  ratio.opposite_shrinks(odds_of(groups[..fewer], filter), odds_of(groups, filter))
+  some_odds = odds_of(held.groups[..end], filter)
+  each_group = held.groups.map(group => group.odds(filter))
+  prove each_group[..end] == held.groups[..end].map(group => group.odds(filter))
+  ratio.more_events_are_likelier(each_group, end)
+  ratio.order_widens(
+    least.ratio(),
+    target.ratio().opposite(),
+    some_odds.opposite(),
+    ceiling.ratio(),
+  )
+  ratio.order_widens(some_odds, held.odds(filter), target.ratio(), target.ratio())
 }
 
 spec fn messages_in(groups: [Group]) -> Int {

@@ -176,6 +176,16 @@ spec fn Schedule.leads(self, singles: [Ratio], bar: Ratio, worst: Size, end: Siz
     }
 }
 
+// The next period takes the lead just if it's worse.
+proof fn lead_passes(schedule: Schedule, filter: Filter, bar: Ratio, worst: Size, next: Size) {
+  spec singles = schedule.singles(filter)
+
+  require next < schedule.periods.size, schedule.leads(singles, bar, worst, next)
+
+  spec is_no_worse = schedule.combined(singles, next).is_at_most(schedule.combined(singles, worst))
+  claim schedule.leads(singles, bar, if is_no_worse { worst } else { next }, next + 1)
+}
+
 spec fn Schedule.groups_at(self, period: Size) -> [Group] {
   size = @periods.size
   range_list(0, min(@generations, size)).map(age => Group {
