@@ -1,3 +1,4 @@
+import random
 import ./filter { Messages }
 import ./helpers { fraction }
 
@@ -83,4 +84,33 @@ test "a filter that's sized for the guessed moment grows if another is fuller" {
   found = wanted.smallest(layout)
   expect wanted.first_demand().smallest(layout) != found?.filter
   expect found is not none and size_of(found) == first_by_scanning(wanted, layout)
+}
+
+type Seed = Int where 0 <= it <= 1000
+type ManyGenerations = Int where 1 <= it <= 12
+
+test "on a long list, a design is kept at a tie with the target, and replaced a hair below it" (
+  layout: Layout,
+  seed: Seed,
+  generations: ManyGenerations,
+  odds_against: u8,
+) {
+  set_time_limit(120s)
+  var rng = random.new(seed)
+  periods = List.filled_by(60, _ => Messages(rng.below(30)))
+  wanted = goal(periods, generations, fraction(1, Int(odds_against) + 2), 100_000)
+  design = wanted.smallest(layout) else panic("there's room")
+
+  // These odds come from every period in turn, with no bounds or guesses.
+  singles = periods.map(messages => design.filter.false_match(messages))
+  var worst = fraction(0, 1)
+  for period in 0..periods.size {
+    odds = wanted.schedule.chance_at(singles, period)
+    if worst.is_at_most(odds) { worst = odds }
+  }
+
+  just_below = worst.both(fraction(1, 2).repeated(3000).opposite())
+  expect Goal { ..wanted, target: worst }.smallest(layout)?.filter == design.filter
+  larger = Goal { ..wanted, target: just_below }.smallest(layout) else panic("there's room")
+  expect (larger.filter.bits, larger.filter.marks) > (design.filter.bits, design.filter.marks)
 }
