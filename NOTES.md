@@ -17,7 +17,10 @@ None.
    fits when nothing does.
 9. With `--word-bits`, every filter that I'm shown is a whole number of words. I can build no
    others, so rules 4 and 8 are then about those filters alone.
-10. Without `--word-bits`, every answer is as it was before that option, and no slower.
+10. Neither `--word-bits`, when I leave it out, nor a quicker way to an answer changes that answer,
+    or slows another down.
+11. However long my list, the odds are exact, the moment that's named is the first of the worst, and
+    the recommendation is the smallest that meets my target, even at a tie.
 
 ## Other rules
 - A rotation schedule is a number of equal filters, called generations, and the number of messages
@@ -28,6 +31,8 @@ None.
 - The smallest design has the fewest bits, with no rounding unless `--word-bits` asks for it. A tie
   goes to fewer marks, and then to the plain filter.
 - Sections are equal, with one for each mark. A plain filter has no more marks than bits.
+- `design`, `plan` and `odds` answer in about ten seconds or less on lists such as a year of hours
+  or a day of minutes, with or without `--word-bits`. Far larger inputs are slow, and never refused.
 - A warning that can't be written changes neither the answer nor the exit code.
 - The line on what the odds assume is the last sentence below a table of odds, and comes before any
   fractions. It isn't printed by `occupancy`, or when nothing fits.
@@ -71,6 +76,7 @@ None.
   size. Its sections needn't be whole words, but they fill it, with no bits left over.
 - If no filter of a layout meets the target at the rounded size, as when it can't be cut into enough
   equal sections, that layout gets the next whole number of words at which one does.
+  Its row is shown even if a huge prime word makes it slow and of no use.
 - `--max-bits` limits the rounded sizes. They also decide the layout, the rotation, the table's rows
   and the largest `--remember` that fits, so these may differ from those without the option.
 - The "Each filter is" line goes with a recommendation, so it isn't printed when nothing fits.

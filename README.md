@@ -94,9 +94,9 @@ The approximation, (1 - e^(-kn/m))^k, says that 63 bits would meet that target. 
        total  1               64/64
 
 Occupancies are exact, however long they take. Before a long count, a line on standard error says
-that it "may take minutes". A count is long if marks x marks x the smaller of marks and bits is above
-100 billion. That's all the marks in the filter and all its bits, or those of one section if it's
-sectioned.
+that it "may take minutes". Counting M marks on B bits is long if M x M x min(M, B) is above 100
+billion. M and B are the numbers in the output's first line, so a sectioned filter goes by one
+section.
 
 Chances are printed to six digits, and every command takes `--fractions` to print them exactly.
 The exit code is 1 if nothing fits, 2 for a wrong command line, and 3 if an answer was lost.
@@ -107,11 +107,17 @@ Placement is ideal: every mark is uniform and independent of the others, even in
 Deriving a message's marks from two hashes, as many libraries do, isn't ideal, and on a small filter
 its odds can be much worse than these. So every table of odds has a line below it that says so.
 
-Exact numbers get long. A design for 10,000 messages a period at 1e-6 takes under a second, and one
-for a week of hourly periods, with up to 1,000 messages each and 24 generations, about three. A plan
-for the last 10,000 messages takes about two, and one for a day of hours with up to 1,000 messages
-each, five to ten. These take about a minute or more: a million messages a period, a plan that
-remembers 200,000 messages, a target of 1e-100, or the occupancies of 7,000 marks on 10,000 bits.
+## How long it takes
+Long lists take a few seconds at most, whatever their shape: a design for a year of hours, a plan
+that remembers a week from a day of minutes, or the odds of an overloaded filter. So do a million
+messages a period, and a plan that remembers as many.
+
+But exact numbers get long. These take from ten seconds to minutes:
+- `--fractions`, if the filters hold millions of marks in all.
+- A target of 1e-100, or 100,000 generations.
+- A year of hours that each put thousands of messages in a filter of 64 bits.
+- The occupancies of 7,000 marks on 10,000 bits, or of 70,000 on 256.
+
 Far larger inputs are accepted, and may run out of memory. So may a prime `--word-bits` in the
 millions, if the smallest sectioned design then has as many sections.
 
@@ -132,7 +138,9 @@ Odds
 - A plain filter's odds are those that trying every placement and every lookup would give. So are
   the odds of each section of a sectioned filter.
 - The odds that are shown for a rotation are its worst. No moment is above them, and a rotation with
-  all the planned messages reaches them, at the end of the period that's named.
+  all the planned messages reaches them, at the end of the period that's named and of no earlier
+  one.
+- The exact odds lie between the short floor and ceiling that are used to print them.
 - A chance is written as a bare `0` or `1` only if it's exactly that, and the approximation is never
   exactly 1. A chance just short of 1 may still be written as `1.00000`.
 
@@ -167,6 +175,10 @@ Throughout
   read back and compared with a model that shares no code with the program. A printed design is
   checked against the target and the memory limit as they were typed, also at their very edges.
   Large filters are tried on a few fixed command lines.
+- That the six digits are those of the exact odds. They're taken from the floor and ceiling if both
+  print the same, and otherwise from the exact fraction.
+- The line on what the odds assume, and the warning before a long count, even if it can't be
+  written.
 - The step that a plan's "fullest at" names, and the number of steps that it's said to remember. The
   model plays every start, step by step, and follows a message from each step of a period.
 - The line that says how many words each filter is, and that a plain design of whole words is the
@@ -176,6 +188,7 @@ Throughout
   up to three more, on filters of up to 32 bits, or 39 with `--word-bits`.
 - Reading the target, rounding to the nearest, reducing fractions, the approximation's value, the
   exit codes and the refusal of wrong command lines.
-- That large rotations, plans and long fractions take seconds, on some fixed command lines.
+- That large rotations, plans and long fractions take seconds, on some fixed command lines, and that
+  long lists do, on drawn ones of five shapes.
 - That reading, printing and the approximation finish and don't panic. Their ranges and indexes are
   checked at run time.

@@ -108,3 +108,8 @@ rotation would leave it. A year of hours with 20 to 99 messages each, kept for 3
   `occupancy --bits 256 --marks 7 --messages 10000` took 2 min, and I stopped `occupancy --bits 64
   --marks 4 --messages 100000` after 4 min 40 s. NOTES.md allows that, and README.md's only slow
   occupancy has 10,000 bits.
+
+## Since those reviews
+Their three bugs are fixed, and test/long_lists.sh times their commands. The owner has answered the
+four questions: tables say what they assume, `1,500` stays a list, the sectioned row stays, and
+`occupancy` warns before a long count.
