@@ -180,6 +180,10 @@ fn Schedule.peak(self, filter: Filter) -> Peak {
 
     if @only_refills(period) {
       proof refilling_is_no_worse(self, filter, period)
+      proof if worst is some((at, _)) {
+        lead_survives(self, filter, least_odds, at, @source(period, 1), period)
+      }
+
       continue
     }
 

@@ -186,6 +186,25 @@ proof fn lead_passes(schedule: Schedule, filter: Filter, bar: Ratio, worst: Size
   claim schedule.leads(singles, bar, if is_no_worse { worst } else { next }, next + 1)
 }
 
+// The next period can't take the lead if it's no worse than an earlier one.
+proof fn lead_survives(
+  schedule: Schedule,
+  filter: Filter,
+  bar: Ratio,
+  worst: Size,
+  earlier: Size,
+  next: Size,
+) {
+  spec singles = schedule.singles(filter)
+
+  require earlier < next < schedule.periods.size,
+    bar.is_chance(),
+    schedule.leads(singles, bar, worst, next)
+  require schedule.combined(singles, next).is_at_most(schedule.combined(singles, earlier))
+
+  claim schedule.leads(singles, bar, worst, next + 1)
+}
+
 spec fn Schedule.groups_at(self, period: Size) -> [Group] {
   size = @periods.size
   range_list(0, min(@generations, size)).map(age => Group {
