@@ -108,9 +108,9 @@ Deriving a message's marks from two hashes, as many libraries do, isn't ideal, a
 its odds can be much worse than these. So every table of odds has a line below it that says so.
 
 ## How long it takes
-Long lists take a few seconds at most, whatever their shape: a design for a year of hours, a plan
-that remembers a week from a day of minutes, or the odds of an overloaded filter. So do a million
-messages a period, and a plan that remembers as many.
+A design for a year of hours, a plan that remembers a week from a day of minutes, and the odds of an
+overloaded filter each take a few seconds or less. So do a million messages a period, and a plan
+that remembers as many.
 
 But exact numbers get long. These take from ten seconds to minutes:
 - `--fractions`, if the filters hold millions of marks in all.

@@ -205,7 +205,9 @@ fn Request.best_with(self, generations: Generations, limit: Count) -> Plan? {
 
   (shortest, longest) = (@shortest_period(generations), @longest_period(generations))
   if shortest > longest { return none }
-  @improve_between(none, generations, shortest, longest, limit)
+  usual = @improve_between(none, generations, shortest, shortest, limit)
+  if shortest == longest { return usual }
+  @improve_between(usual, generations, shortest + 1, longest, limit)
 }
 
 // Returns the smallest plan with a period from `shortest` to `longest`, unless `best` is as good.
@@ -230,17 +232,25 @@ fn Request.improve_between(
     }
   }
 
-  if shortest == longest {
-    plain = @improve(best, generations, shortest, :plain, limit)
-    return @improve(plain, generations, shortest, :sectioned, limit)
+  max_bits = if best is some(plan) { plan.total_bits() } else { limit }
+  if shortest < longest
+      and @shared_demand(generations, shortest, longest, max_bits).is_ruled_out() {
+    return best
   }
 
-  max_bits = if best is some(plan) { plan.total_bits() } else { limit }
-  if @shared_demand(generations, shortest, longest, max_bits).is_ruled_out() { return best }
-
+  // Hundreds of periods in a row may each beat the one before, so start in the middle.
   middle = (shortest + longest) / 2
-  earlier = @improve_between(best, generations, shortest, middle, limit)
-  @improve_between(earlier, generations, middle + 1, longest, limit)
+  var found = @improve(best, generations, middle, :plain, limit)
+  found = @improve(found, generations, middle, :sectioned, limit)
+  if shortest < middle {
+    found = @improve_between(found, generations, shortest, middle - 1, limit)
+  }
+
+  if middle < longest {
+    found = @improve_between(found, generations, middle + 1, longest, limit)
+  }
+
+  found
 }
 
 // A demand that every plan with a period from `shortest` to `longest` has to meet. If all of those

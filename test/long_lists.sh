@@ -110,4 +110,9 @@ for shape in $shapes; do
   done
 done
 
+# Here hundreds of periods in a row each need fewer bits than the one before.
+ask plan --target 1e-3 --max-bits 100000000 --remember 10080 \
+  --messages "$(times_over 663 4),$(times_over 96 5),$(times_over 1257 0)"
+expect '6 plain filters of 56,733 bits'
+
 ask plan --target 1e-3 --max-bits 100000000 --remember 720 --messages "$(hours 8760 20)"
