@@ -104,7 +104,6 @@ proof fn some_groups_decide(
     some_odds.opposite(),
     ceiling.ratio(),
   )
-  ratio.order_widens(some_odds, held.odds(filter), target.ratio(), target.ratio())
 }
 
 spec fn messages_in(groups: [Group]) -> Int {
@@ -126,7 +125,6 @@ proof fn one_mark_misses(filter: Filter, group: Group) {
   (bits, messages, filters) = (filter.bits, group.messages, group.filters)
   occupancy.one_more_probe(bits, messages, 0)
   occupancy.ways_total(bits, messages)
-  occupancy.ways_total(bits - 1, messages)
   prove filter.false_match_ratio(messages) == occupancy.match_ratio(bits, messages, 1)
 
   // The lookup may land on any bit, and misses if every message avoided that one.
@@ -168,6 +166,7 @@ proof fn one_mark_ties(a: [Group], b: [Group], filter: Filter) {
   require filter.marks == 1, messages_in(a) == messages_in(b)
   claim odds_of(a, filter).is_at_most(odds_of(b, filter))
 
+  // Both miss just as often as one bit stays clear through all the messages.
   one_mark_counts_messages(a, filter)
   one_mark_counts_messages(b, filter)
   clear = ratio.one_in(filter.bits).opposite().repeated(messages_in(a))
