@@ -1,15 +1,13 @@
 // These tests run the real main on a simulated machine.
 import server/scenarios { CommandResult, run_command }
-import ./fractions { Form, Fraction, read_fraction, whole }
-import ./model { Choice, Few, Instant, Shape, Traffic, Wish }
+import ./commands/output {
+  assumption, expect_figures, expect_fraction, expect_row, expect_words, line_of, output_of, prints,
+  read_recommendation, refuses, word_option,
+}
+import ./fractions { Form, Fraction, whole }
+import ./model { Choice, Few, Shape, Traffic, Wish }
 
 fn with_tool(scene: fn()) { scenarios.run(main, autostart: false, scene) }
-
-fn prints(text: Str) -> CommandResult { CommandResult { stdout: "{text}\n" } }
-
-fn refuses(message: Str) -> CommandResult {
-  CommandResult { exit_code: 2, stderr: "smallfilter: {message} (see --help)\n" }
-}
 
 test "odds compares both layouts with the approximation" with scenarios {
   with_tool(() => {
@@ -520,75 +518,7 @@ test "a table of odds says what they assume, after any other notes" with scenari
   })
 }
 
-// The tests below draw a command line, and check all that's printed against the model.
-
 type Bits = Int where 1 <= it <= 40
-
-// The words of the line that begins with this one, after it.
-fn line_of(output: Str, first_word: Str) -> List<Text>? {
-  found = output.lines().filter(line => line.words().first() == first_word)
-  expect found.size <= 1
-  words: List<Text> = (try found.first()).words().map(word => "{word}")
-  words[1..]
-}
-
-fn number(text: Str) -> F64 { text.to_float() else panic("it isn't a number") }
-
-// Checks a layout's row of the table, and its fraction.
-fn expect_row(output: Str, shape: Shape, traffic: Traffic, with_fractions: Bool) {
-  worst = traffic.worst(shape)
-  cells = line_of(output, shape.layout) else panic("a row is missing")
-  expect_figures(cells, shape, traffic.generations, worst)
-  expect cells[6..].join(" ")
-    == if traffic.periods.size > 1 { "end of period {worst.period}" } else { "" }
-  expect_fraction(output, shape, worst, with_fractions)
-}
-
-// Checks the six cells that follow a row's layout.
-fn expect_figures(cells: [Text], shape: Shape, generations: Int, worst: Instant) {
-  expect cells[..3].join(" ") == "{shape.bits} {shape.marks} {shape.bits * generations}"
-  expect worst.odds.is_printed_as(cells[3])
-  if worst.odds.top.is_zero() {
-    expect cells[4] == "0" and cells[5] == "-"
-  } else {
-    // These allow just for rounding, to six digits and to four.
-    approximation = shape.approximation(worst.held)
-    expect (number(cells[4]) / approximation - 1.0).abs() <= 0.0000051
-    expect (number(cells[5]) * approximation / number(cells[3]) - 1.0).abs() <= 0.00051
-    expect cells[4] != "1" and cells[5] != "1"
-  }
-}
-
-fn expect_fraction(output: Str, shape: Shape, worst: Instant, with_fractions: Bool) {
-  written = line_of(output, "{shape.layout}:")
-  expect (written is not none) == with_fractions
-  if written is some(words) {
-    exact = read_fraction(words.join(" ")) else panic("it isn't a fraction")
-    expect exact.equals(worst.odds) and exact.top.gcd(exact.bottom) == whole(1)
-  }
-}
-
-fn output_of(command: Str, with_fractions: Bool) -> Text {
-  result = run_command(if with_fractions { "{command} --fractions" } else { "{command}" })
-  expect result.exit_code == 0 and result.stderr == ""
-  expect_assumption(result.stdout, with_fractions)
-  result.stdout
-}
-
-const assumption =
-  "These odds assume that every mark is hashed independently. Double hashing can be far worse."
-
-// Whatever shows odds of a false match ends the paragraph below them with what they assume, and
-// only fractions follow. Nothing else mentions it.
-fn expect_assumption(output: Str, with_fractions: Bool) {
-  paragraphs = output.trim_end().split_text("\n\n").list()
-  table = paragraphs.find_where(paragraph => paragraph.contains("exact odds"))
-  expect output.count(assumption) == Int(table is not none)
-  if table is some(at) {
-    expect paragraphs.size == at + 2 + Int(with_fractions)
-    expect paragraphs[at + 1].lines().last() == assumption
-  }
-}
 
 test "odds prints the model's odds" (
   first: Bits,
@@ -673,29 +603,6 @@ test "counts with commas in them are refused, or else the output says how they w
       )
     }
   })
-}
-
-// Reads the first line of design's output, and returns the number of filters and their shape.
-fn read_recommendation(output: Str) -> (Int, Shape)? {
-  words = try line_of(output, "Recommended:")
-  (bits, marks) = (try words[4].to_int(), try words[7].to_int())
-  (try words[0].to_int(), Shape { layout: words[1], bits, marks })
-}
-
-fn word_option(word_bits: Int?) -> Text {
-  if word_bits is some(bits) { " --word-bits {bits}" } else { "" }
-}
-
-// Checks the line below the recommendation, which is there only if words were asked for.
-fn expect_words(output: Str, shape: Shape, word_bits: Int?) {
-  bits = word_bits else {
-    expect line_of(output, "Each") is none
-    return
-  }
-
-  expect shape.bits % bits == 0
-  words = (shape.bits / bits).with_noun("word", "words")
-  expect output.lines()[1] == "Each filter is {words} of {bits.with_noun("bit", "bits")}."
 }
 
 // Runs design with a target that's `typed` as given, and returns the bits that it recommends.
