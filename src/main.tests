@@ -5,157 +5,9 @@ import ./commands/output {
   read_recommendation, refuses, word_option,
 }
 import ./fractions { Form, Fraction, whole }
-import ./model { Choice, Few, Shape, Traffic, Wish }
+import ./model { Choice, Shape, Traffic, Wish }
 
-fn with_tool(scene: fn()) { scenarios.run(main, autostart: false, scene) }
-
-test "odds compares both layouts with the approximation" with scenarios {
-  with_tool(() => {
-    expect run_command("odds --bits 64 --marks 8 --messages 5") == prints("""
-      layout     bits  marks  total bits  exact odds  approximation  exact/approx
-      plain        64      8          64  0.00260362  0.00217605     1.196
-      sectioned    64      8          64  0.00316870  0.00217605     1.456
-
-      These odds assume that every mark is hashed independently. Double hashing can be far worse.
-      """)
-    expect run_command("odds --bits 4 --marks 2 --messages 1 --fractions") == prints("""
-      layout     bits  marks  total bits  exact odds  approximation  exact/approx
-      plain         4      2           4  0.203125    0.154818       1.312
-      sectioned     4      2           4  0.250000    0.154818       1.615
-
-      These odds assume that every mark is hashed independently. Double hashing can be far worse.
-
-      plain: 13/64
-      sectioned: 1/4
-      """)
-    expect run_command("odds --bits 8 --marks 2 --messages 0") == prints("""
-      layout     bits  marks  total bits  exact odds  approximation  exact/approx
-      plain         8      2           8  0           0              -
-      sectioned     8      2           8  0           0              -
-
-      These odds assume that every mark is hashed independently. Double hashing can be far worse.
-      """)
-  })
-}
-
-test "a flooded filter's approximation isn't printed as a certainty" with scenarios {
-  with_tool(() => {
-    expect run_command("odds --bits 8 --marks 1 --messages 1000") == prints("""
-      layout     bits  marks  total bits  exact odds  approximation  exact/approx
-      plain         8      1           8  1.00000     1.00000        1.000
-      sectioned     8      1           8  1.00000     1.00000        1.000
-
-      These odds assume that every mark is hashed independently. Double hashing can be far worse.
-      """)
-
-    // Sections of one bit really are certain to match.
-    expect run_command("odds --bits 8 --marks 8 --messages 40") == prints("""
-      layout     bits  marks  total bits  exact odds  approximation  exact/approx
-      plain         8      8           8  1.00000     1.00000        1.000
-      sectioned     8      8           8  1           1.00000        1.000
-
-      These odds assume that every mark is hashed independently. Double hashing can be far worse.
-      """)
-
-    // These odds are 1 - 2^-80, which happens to be what stands in for the approximation.
-    expect run_command("odds --bits 2 --marks 1 --messages 80") == prints("""
-      layout     bits  marks  total bits  exact odds  approximation  exact/approx
-      plain         2      1           2  1.00000     1.00000        1.000
-      sectioned     2      1           2  1.00000     1.00000        1.000
-
-      These odds assume that every mark is hashed independently. Double hashing can be far worse.
-      """)
-  })
-}
-
-test "odds that are halfway between two printed figures go up" with scenarios {
-  with_tool(() => {
-    // They're 0.0001953125, so the floor prints as 0.000195312, however close it is.
-    expect run_command("odds --bits 5120 --marks 1 --messages 1").stdout.contains(" 0.000195313 ")
-  })
-}
-
-test "odds names the fullest moment, and a layout that can't be built" with scenarios {
-  with_tool(() => {
-    result = run_command("odds --bits 256 --marks 3 --messages 10,10,0,16,0 --generations 2")
-    expect result == prints("""
-      layout  bits  marks  total bits  exact odds  approximation  exact/approx  fullest at
-      plain    256      3         512  0.00504979  0.00499766     1.010         end of period 4
-
-      The schedule has 5 periods that repeat, and the busiest has 16 messages.
-      There's no sectioned filter, as 256 bits don't make 3 equal sections.
-      These odds assume that every mark is hashed independently. Double hashing can be far worse.
-      """)
-  })
-}
-
-test "odds refuses a filter or a schedule that makes no sense" with scenarios {
-  with_tool(() => {
-    expect run_command("odds --bits 2 --marks 3 --messages 1")
-      == refuses("--marks can't be more than --bits")
-    expect run_command("odds --bits 0 --marks 1 --messages 1")
-      == refuses("--bits must be 1 to 100000000")
-    expect run_command("odds --bits 8 --marks 1 --messages 1 --generations 0")
-      == refuses("--generations must be 1 to 100000000")
-    expect run_command("odds --bits 8 --marks 1 --messages 1 --messages 2")
-      == refuses("--messages was given twice")
-    for bad in ["1,,2", "1,", "-1", "x", "100000001", "99999999999999999999"] {
-      expect run_command("odds --bits 8 --marks 2 --messages {bad}") == refuses(
-        "--messages must be counts from 0 to 100000000, with commas between them and none inside one"
-      )
-    }
-  })
-}
-
-test "occupancy lists each chance, and their total" with scenarios {
-  with_tool(() => {
-    expect run_command("occupancy --bits 4 --marks 3 --messages 1 --fractions") == prints("""
-      The filter has 3 marks on 4 bits.
-
-      bits set  chance     placements
-             1  0.0625000        4/64
-             2  0.562500        36/64
-             3  0.375000        24/64
-         total  1               64/64
-      """)
-    expect run_command("occupancy --bits 12 --marks 3 --messages 2 --layout sectioned")
-      == prints("""
-        Each section has 2 marks on 4 bits.
-
-        bits set  chance
-               1  0.250000
-               2  0.750000
-           total  1
-        """)
-    expect run_command("occupancy --bits 100000000 --marks 3 --messages 0") == prints("""
-      The filter has 0 marks on 100,000,000 bits.
-
-      bits set  chance
-             0  1
-         total  1
-      """)
-  })
-}
-
-test "occupancy warns by the section that it counts, and carries on" with scenarios {
-  with_tool(() => {
-    sectioned = "occupancy --layout sectioned"
-    expect run_command("{sectioned} --bits 20000 --marks 5000 --messages 10").stderr == ""
-
-    long = run_command("{sectioned} --bits 2 --marks 2 --messages 320000")
-    expect long.stderr == "smallfilter: counting these occupancies exactly may take minutes\n"
-    expect long.exit_code == 0 and line_of(long.stdout, "total") == ["1"]
-  })
-}
-
-test "occupancy refuses a filter that can't be built" with scenarios {
-  with_tool(() => {
-    expect run_command("occupancy --bits 2 --marks 3 --messages 1")
-      == refuses("--marks can't be more than --bits")
-    expect run_command("occupancy --bits 10 --marks 3 --messages 1 --layout sectioned")
-      == refuses("--bits must be a multiple of --marks for equal sections")
-  })
-}
+pub fn with_tool(scene: fn()) { scenarios.run(main, autostart: false, scene) }
 
 test "design sizes both layouts for the fullest moment" with scenarios {
   with_tool(() => {
@@ -491,7 +343,7 @@ test "a word has 1 to 100,000,000 bits, and odds and occupancy don't take one" w
   })
 }
 
-test "a table of odds says what they assume, after any other notes" with scenarios {
+test "design says what its odds assume" with scenarios {
   with_tool(() => {
     alone = run_command("design --target 1e-6 --max-bits 256 --messages 2 --generations 3")
     expect alone == prints("""
@@ -503,75 +355,6 @@ test "a table of odds says what they assume, after any other notes" with scenari
 
       These odds assume that every mark is hashed independently. Double hashing can be far worse.
       """)
-
-    last = run_command("odds --bits 10 --marks 3 --messages 1,2 --generations 2 --fractions")
-    expect last == prints("""
-      layout  bits  marks  total bits  exact odds  approximation  exact/approx  fullest at
-      plain     10      3          20  0.131285    0.107660       1.219         end of period 1
-
-      The schedule has 2 periods that repeat, and the busiest has 2 messages.
-      There's no sectioned filter, as 10 bits don't make 3 equal sections.
-      These odds assume that every mark is hashed independently. Double hashing can be far worse.
-
-      plain: 1312851023767/10000000000000
-      """)
-  })
-}
-
-type Bits = Int where 1 <= it <= 40
-
-test "odds prints the model's odds" (
-  first: Bits,
-  second: Bits,
-  traffic: Traffic,
-  with_fractions: Bool,
-) with scenarios {
-  (bits, marks) = (max(first, second), min(first, second))
-  with_tool(() => {
-    output = output_of("odds --bits {bits} --marks {marks} {traffic.options()}", with_fractions)
-    expect_row(output, Shape { layout: "plain", bits, marks }, traffic, with_fractions)
-
-    sectioned = Shape { layout: "sectioned", bits, marks }
-    expect output.contains("There's no sectioned filter") == not sectioned.exists()
-    if sectioned.exists() {
-      expect_row(output, sectioned, traffic, with_fractions)
-    } else {
-      expect line_of(output, "sectioned") is none
-    }
-  })
-}
-
-type Marks = Int where 1 <= it <= 12
-
-test "occupancy prints the model's chances, which total one" (
-  is_plain: Bool,
-  width: Bits,
-  marks: Marks,
-  messages: Few,
-) with scenarios {
-  (layout, bits, spread, load) = if is_plain {
-    ("plain", max(width, marks), max(width, marks), messages * marks)
-  } else {
-    ("sectioned", width * marks, width, messages)
-  }
-
-  with_tool(() => {
-    command = "occupancy --bits {bits} --marks {marks} --messages {messages} --layout {layout}"
-    output = output_of(command, true)
-    expect output.contains("has {load.with_noun("mark", "marks")} on {spread} bit")
-
-    bottom = whole(spread).pow(load)
-    var sum = whole(0), rows = 0
-    for set, top in model.placements(spread, load) {
-      if top.is_zero() { continue }
-      cells = line_of(output, "{set}") else panic("a row is missing")
-      expect Fraction { top, bottom }.is_printed_as(cells[0]) and cells[1] == "{top}/{bottom}"
-      sum = sum.add(top)
-      rows += 1
-    }
-
-    expect sum == bottom and output.lines().size == rows + 4
-    expect line_of(output, "total") == ["1", "{bottom}/{bottom}"]
   })
 }
 
