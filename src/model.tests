@@ -51,17 +51,18 @@ pub fn Shape.odds(self, messages: Int) -> Fraction {
 pub type Few = Int where 0 <= it <= 3
 pub type Periods = List<Few> where 1 <= it.size <= 4
 pub type Generations = Int where 1 <= it <= 4
-pub data Traffic { periods: Periods, generations: Generations }
+pub data Schedule { periods: Periods, generations: Generations }
 
-pub fn Traffic.options(self) -> Text {
+pub fn Schedule.options(self) -> Text {
   "--messages {@periods.map(count => "{count}").join(",")} --generations {@generations}"
 }
 
-// The end of a period, which counts from 1, with the number of messages in each filter.
-pub data Instant { period: Int, held: List<Int>, odds: Fraction }
+// The end of a period or of a step, with the number of messages in each filter. `number` is its
+// place in the list of messages, which counts from 1.
+pub data Instant { number: Int, held: List<Int>, odds: Fraction }
 
 // Rotates until the start is forgotten, and returns the first of the next round's worst moments.
-pub fn Traffic.worst(self, shape: Shape) -> Instant {
+pub fn Schedule.worst(self, shape: Shape) -> Instant {
   singles = List.filled_by((@periods.max() else 0) + 1, messages => shape.odds(messages))
   var held = List.filled(@generations, 0), worst: Instant? = none
   for round in 0..=@generations {
@@ -72,7 +73,7 @@ pub fn Traffic.worst(self, shape: Shape) -> Instant {
 
       odds = any_hit(held.map(count => singles[count]))
       if worst is some(earlier) and odds.is_at_most(earlier.odds) { continue }
-      worst = Instant { period: index + 1, held, odds }
+      worst = Instant { number: index + 1, held, odds }
     }
   }
 
@@ -114,7 +115,7 @@ fn sizes(most_bits: Int, word_bits: Int?) -> List<Int> {
 
 // Tries every filter that fits, smallest first. That includes plain ones with a few more marks than
 // bits, which the program doesn't consider.
-pub fn Traffic.smallest(
+pub fn Schedule.smallest(
   self,
   layout: Str,
   target: Fraction,
@@ -173,13 +174,13 @@ pub fn Rotation.remembers(self) -> Int {
   lives.min() else panic("a period has a step")
 }
 
-// The first of the worst moments, whose `period` is its step.
+// The first of the worst moments.
 pub fn Shape.worst_of(self, ends: [StepEnd]) -> Instant {
   var worst: Instant? = none
   for end in ends.sorted_by(each_end => each_end.step) {
     odds = any_hit(end.held.map(count => @odds(count)))
     if worst is some(earlier) and odds.is_at_most(earlier.odds) { continue }
-    worst = Instant { period: end.step, held: end.held, odds }
+    worst = Instant { number: end.step, held: end.held, odds }
   }
 
   worst else panic("there's a step")

@@ -49,19 +49,19 @@ test "the fullest moment is the worst of a rotation that's played out" (
 }
 
 type ManyGenerations = Int where 1 <= it <= 100
-type Hits = List<u8> where 1 <= it.size <= 8
+type Counts = List<u8> where 1 <= it.size <= 8
 
 test "the bounds of each period are close to its chance, on the side that was asked for" (
-  hits: Hits,
+  counts: Counts,
   generations: ManyGenerations,
   stride: Stride,
 ) {
   filter = Filter { layout: :plain, bits: 3000, marks: 1 }
-  schedule = Schedule { periods: hits.map(count => Messages(count)), generations, stride }
+  schedule = Schedule { periods: counts.map(count => Messages(count)), generations, stride }
   var singles = Singles(filter)
   low = schedule.close_misses(edit singles, :above, 64).map(miss => miss.chance().opposite())
   high = schedule.close_misses(edit singles, :below, 64).map(miss => miss.chance().opposite())
-  for period in 0..hits.size {
+  for period in 0..counts.size {
     exact = schedule.chance_at(schedule.periods.map(count => filter.false_match(count)), period)
     expect low[period].is_at_most(exact) and exact.is_at_most(high[period])
     expect high[period].is_at_most(low[period].either(fraction(1, 1 << 40)))

@@ -2,7 +2,7 @@
 import server/scenarios { CommandResult, run_command }
 import ../fractions { Form, Fraction, whole }
 import ../main { with_tool }
-import ../model { Shape, Traffic }
+import ../model { Schedule, Shape }
 import ./output {
   assumption, expect_row, expect_words, line_of, output_of, prints, read_recommendation, refuses,
   word_option,
@@ -178,14 +178,14 @@ fn expect_design(
   typed: Str,
   target: Fraction,
   max_bits: Int,
-  traffic: Traffic,
+  schedule: Schedule,
   with_fractions: Bool,
   word_bits: Int? = none,
 ) -> Int? {
   command =
-    "design --target {typed} --max-bits {max_bits} {traffic.options()}" + word_option(word_bits)
+    "design --target {typed} --max-bits {max_bits} {schedule.options()}" + word_option(word_bits)
   candidates = ["plain", "sectioned"].filter_map(
-    layout => traffic.smallest(layout, target, max_bits, word_bits)
+    layout => schedule.smallest(layout, target, max_bits, word_bits)
   )
   if candidates.is_empty() {
     refusal = "No design meets the target within {max_bits.with_noun("bit", "bits")}.\n"
@@ -195,8 +195,8 @@ fn expect_design(
 
   output = output_of(command, with_fractions)
   (filters, shape) = read_recommendation(output) else panic("nothing was recommended")
-  expect filters == traffic.generations and filters * shape.bits <= max_bits
-  expect shape.exists() and traffic.worst(shape).odds.is_at_most(target)
+  expect filters == schedule.generations and filters * shape.bits <= max_bits
+  expect shape.exists() and schedule.worst(shape).odds.is_at_most(target)
   expect candidates.min_by(other => (other.bits, other.marks, other.layout != "plain")) == shape
   expect_words(output, shape, word_bits)
 
@@ -204,7 +204,7 @@ fn expect_design(
     smallest = candidates.first_where(other => other.layout == layout)
     expect output.contains("No {layout} design meets") == (smallest is none)
     match smallest {
-      some(shown) => expect_row(output, shown, traffic, with_fractions)
+      some(shown) => expect_row(output, shown, schedule, with_fractions)
       none => expect line_of(output, layout) is none
     }
   }
@@ -222,18 +222,18 @@ test "design prints the smallest filters for the target and the memory as they w
   figures: Figures,
   places: Places,
   spare: Memory,
-  traffic: Traffic,
+  schedule: Schedule,
   with_fractions: Bool,
 ) with scenarios {
   typed = form.write(whole(figures), places)
   target = Fraction { top: whole(figures), bottom: whole(10).pow(places) }
   with_tool(() => {
     // Drawn numbers lean small, and this makes the limits lean large, so that most have a design.
-    max_bits = 33 * traffic.generations - spare
-    needed = expect_design(typed, target, max_bits, traffic, with_fractions) else return
-    expect expect_design(typed, target, needed, traffic, with_fractions) == needed
+    max_bits = 33 * schedule.generations - spare
+    needed = expect_design(typed, target, max_bits, schedule, with_fractions) else return
+    expect expect_design(typed, target, needed, schedule, with_fractions) == needed
     if needed > 1 {
-      expect expect_design(typed, target, needed - 1, traffic, false) is none
+      expect expect_design(typed, target, needed - 1, schedule, false) is none
     }
   })
 }
@@ -242,16 +242,16 @@ test "design prints the smallest filters of whole words, also at the very edge o
   word_bits: WordBits,
   figures: Figures,
   spare: Memory,
-  traffic: Traffic,
+  schedule: Schedule,
   with_fractions: Bool,
 ) with scenarios {
   (typed, target) = ("{figures}/200", Fraction { top: whole(figures), bottom: whole(200) })
   with_tool(() => {
-    max_bits = 40 * traffic.generations - spare
-    needed = expect_design(typed, target, max_bits, traffic, with_fractions, word_bits) else return
-    expect expect_design(typed, target, needed, traffic, false, word_bits) == needed
+    max_bits = 40 * schedule.generations - spare
+    needed = expect_design(typed, target, max_bits, schedule, with_fractions, word_bits) else return
+    expect expect_design(typed, target, needed, schedule, false, word_bits) == needed
     if needed > 1 {
-      expect expect_design(typed, target, needed - 1, traffic, false, word_bits) is none
+      expect expect_design(typed, target, needed - 1, schedule, false, word_bits) is none
     }
   })
 }
@@ -261,14 +261,14 @@ type FewBits = Int where 2 <= it <= 20
 test "design tells a filter's own odds from a target that's a hair below them" (
   is_plain: Bool,
   bits: FewBits,
-  traffic: Traffic,
+  schedule: Schedule,
 ) with scenarios {
   // The best filter of its size, since it's the one that the search has to decide on.
   var odds = Fraction { top: whole(1), bottom: whole(1) }
   for marks in 1..=bits {
     shape = Shape { layout: if is_plain { "plain" } else { "sectioned" }, bits, marks }
     if not shape.exists() { continue }
-    worst = traffic.worst(shape).odds
+    worst = schedule.worst(shape).odds
     if worst.is_at_most(odds) { odds = worst }
   }
 
@@ -278,9 +278,9 @@ test "design tells a filter's own odds from a target that's a hair below them" (
     bottom: odds.bottom.shl(200),
   }
 
-  max_bits = bits * traffic.generations
+  max_bits = bits * schedule.generations
   with_tool(() => {
-    expect expect_design("{odds.top}/{odds.bottom}", odds, max_bits, traffic, true) is not none
-    _ = expect_design("{just_below.top}/{just_below.bottom}", just_below, max_bits, traffic, true)
+    expect expect_design("{odds.top}/{odds.bottom}", odds, max_bits, schedule, true) is not none
+    _ = expect_design("{just_below.top}/{just_below.bottom}", just_below, max_bits, schedule, true)
   })
 }

@@ -1,7 +1,7 @@
 // The odds command: first on fixed command lines, and then on drawn ones, against the model.
 import server/scenarios { run_command }
 import ../main { with_tool }
-import ../model { Shape, Traffic }
+import ../model { Schedule, Shape }
 import ./output { expect_row, line_of, output_of, prints, refuses }
 
 test "odds compares both layouts with the approximation" with scenarios {
@@ -123,18 +123,18 @@ type Bits = Int where 1 <= it <= 40
 test "odds prints the model's odds" (
   first: Bits,
   second: Bits,
-  traffic: Traffic,
+  schedule: Schedule,
   with_fractions: Bool,
 ) with scenarios {
   (bits, marks) = (max(first, second), min(first, second))
   with_tool(() => {
-    output = output_of("odds --bits {bits} --marks {marks} {traffic.options()}", with_fractions)
-    expect_row(output, Shape { layout: "plain", bits, marks }, traffic, with_fractions)
+    output = output_of("odds --bits {bits} --marks {marks} {schedule.options()}", with_fractions)
+    expect_row(output, Shape { layout: "plain", bits, marks }, schedule, with_fractions)
 
     sectioned = Shape { layout: "sectioned", bits, marks }
     expect output.contains("There's no sectioned filter") == not sectioned.exists()
     if sectioned.exists() {
-      expect_row(output, sectioned, traffic, with_fractions)
+      expect_row(output, sectioned, schedule, with_fractions)
     } else {
       expect line_of(output, "sectioned") is none
     }

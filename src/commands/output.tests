@@ -2,7 +2,7 @@
 // model.
 import server/scenarios { CommandResult, run_command }
 import ../fractions { read_fraction, whole }
-import ../model { Instant, Shape, Traffic }
+import ../model { Instant, Schedule, Shape }
 
 pub fn prints(text: Str) -> CommandResult { CommandResult { stdout: "{text}\n" } }
 
@@ -75,12 +75,12 @@ pub fn expect_fraction(output: Str, shape: Shape, worst: Instant, with_fractions
 }
 
 // Checks a layout's row of the table, and its fraction.
-pub fn expect_row(output: Str, shape: Shape, traffic: Traffic, with_fractions: Bool) {
-  worst = traffic.worst(shape)
+pub fn expect_row(output: Str, shape: Shape, schedule: Schedule, with_fractions: Bool) {
+  worst = schedule.worst(shape)
   cells = line_of(output, shape.layout) else panic("a row is missing")
-  expect_figures(cells, shape, traffic.generations, worst)
+  expect_figures(cells, shape, schedule.generations, worst)
   expect cells[6..].join(" ")
-    == if traffic.periods.size > 1 { "end of period {worst.period}" } else { "" }
+    == if schedule.periods.size > 1 { "end of period {worst.number}" } else { "" }
   expect_fraction(output, shape, worst, with_fractions)
 }
 

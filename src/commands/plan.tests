@@ -213,7 +213,7 @@ fn expect_plan(wish: Wish, remember: Int, with_fractions: Bool) -> Int? {
     cells = line_of(output, "{row.rotation.generations}") else panic("a row is missing")
     expect cells[..2].join(" ") == "{row.rotation.period} {row.shape.layout}"
     expect_figures(cells[2..], row.shape, row.rotation.generations, worst)
-    expect cells[8..].join(" ") == if has_list { "end of step {worst.period}" } else { "" }
+    expect cells[8..].join(" ") == if has_list { "end of step {worst.number}" } else { "" }
   }
 
   rotation.generations * shape.bits
