@@ -173,15 +173,18 @@ test "ten thousand messages, written with a comma, aren't sized as ten" with sce
   })
 }
 
-// Runs design with a target that's `typed` as given, and returns the bits that it recommends.
-fn expect_design(
-  typed: Str,
+// What design is asked. `typed` is the target as it's written on the command line.
+data Question {
+  typed: Text,
   target: Fraction,
   max_bits: Int,
   schedule: Schedule,
-  with_fractions: Bool,
   word_bits: Int? = none,
-) -> Int? {
+}
+
+// Runs design, and returns the total bits that it recommends.
+fn expect_design(question: Question, with_fractions: Bool) -> Int? {
+  Question { typed, target, max_bits, schedule, word_bits } = question
   command =
     "design --target {typed} --max-bits {max_bits} {schedule.options()}" + word_option(word_bits)
   candidates = ["plain", "sectioned"].filter_map(
@@ -212,47 +215,48 @@ fn expect_design(
   filters * shape.bits
 }
 
+// Asks as it is, then with just the memory that's needed, and then with a bit less.
+fn expect_design_to_the_bit(question: Question, with_fractions: Bool) {
+  needed = expect_design(question, with_fractions) else return
+  expect expect_design(Question { ..question, max_bits: needed }, with_fractions) == needed
+  if needed > 1 {
+    expect expect_design(Question { ..question, max_bits: needed - 1 }, false) is none
+  }
+}
+
 type Figures = Int where 1 <= it <= 99
 type Places = Int where 2 <= it <= 4
 type Memory = Int where 1 <= it <= 32
 type WordBits = Int where 1 <= it <= 13
 
-test "design prints the smallest filters for the target and the memory as they were typed" (
+test "design prints the smallest filters for what was typed, with whole words and without" (
   form: Form,
   figures: Figures,
   places: Places,
   spare: Memory,
   schedule: Schedule,
-  with_fractions: Bool,
-) with scenarios {
-  typed = form.write(whole(figures), places)
-  target = Fraction { top: whole(figures), bottom: whole(10).pow(places) }
-  with_tool(() => {
-    // Drawn numbers lean small, and this makes the limits lean large, so that most have a design.
-    max_bits = 33 * schedule.generations - spare
-    needed = expect_design(typed, target, max_bits, schedule, with_fractions) else return
-    expect expect_design(typed, target, needed, schedule, with_fractions) == needed
-    if needed > 1 {
-      expect expect_design(typed, target, needed - 1, schedule, false) is none
-    }
-  })
-}
-
-test "design prints the smallest filters of whole words, also at the very edge of the memory" (
   word_bits: WordBits,
-  figures: Figures,
-  spare: Memory,
-  schedule: Schedule,
   with_fractions: Bool,
 ) with scenarios {
-  (typed, target) = ("{figures}/200", Fraction { top: whole(figures), bottom: whole(200) })
+  // Drawn numbers lean small, and this makes the limits lean large, so that most have a design.
+  in_bits = Question {
+    typed: form.write(whole(figures), places),
+    target: Fraction { top: whole(figures), bottom: whole(10).pow(places) },
+    max_bits: 33 * schedule.generations - spare,
+    schedule,
+  }
+
+  // Rounding up takes more room, so this has a looser target and more memory.
+  in_words = Question {
+    typed: "{figures}/200",
+    target: Fraction { top: whole(figures), bottom: whole(200) },
+    max_bits: 40 * schedule.generations - spare,
+    schedule,
+    word_bits,
+  }
+
   with_tool(() => {
-    max_bits = 40 * schedule.generations - spare
-    needed = expect_design(typed, target, max_bits, schedule, with_fractions, word_bits) else return
-    expect expect_design(typed, target, needed, schedule, false, word_bits) == needed
-    if needed > 1 {
-      expect expect_design(typed, target, needed - 1, schedule, false, word_bits) is none
-    }
+    for question in [in_bits, in_words] { expect_design_to_the_bit(question, with_fractions) }
   })
 }
 
@@ -279,8 +283,10 @@ test "design tells a filter's own odds from a target that's a hair below them" (
   }
 
   max_bits = bits * schedule.generations
+  tie = Question { typed: "{odds.top}/{odds.bottom}", target: odds, max_bits, schedule }
+  below_tie = Question { ..tie, typed: "{just_below.top}/{just_below.bottom}", target: just_below }
   with_tool(() => {
-    expect expect_design("{odds.top}/{odds.bottom}", odds, max_bits, schedule, true) is not none
-    _ = expect_design("{just_below.top}/{just_below.bottom}", just_below, max_bits, schedule, true)
+    expect expect_design(tie, true) is not none
+    _ = expect_design(below_tie, true)
   })
 }

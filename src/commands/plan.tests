@@ -245,6 +245,13 @@ test "plan names the first step with the worst odds, even inside a period" with 
   with_tool(() => { expect expect_plan(wish, remember, false) is not none })
 }
 
+// Asks as it is, then with just the memory that's needed, and then with a bit less.
+fn expect_plan_to_the_bit(wish: Wish, remember: Int, with_fractions: Bool) {
+  needed = expect_plan(wish, remember, with_fractions) else return
+  expect expect_plan(Wish { ..wish, max_bits: needed }, remember, false) == needed
+  expect expect_plan(Wish { ..wish, max_bits: needed - 1 }, remember, false) is none
+}
+
 type Arrivals = Int where 0 <= it <= 2
 type Steps = List<Arrivals> where 1 <= it.size <= 5
 type Remember = Int where 1 <= it <= 6
@@ -252,45 +259,24 @@ type Spare = Int where 0 <= it <= 5
 type OddsAgainst = Int where 2 <= it <= 12
 type WordBits = Int where 1 <= it <= 13
 
-test "plan prints the model's plans, also at the very edge of the memory" (
+test "plan prints the model's plans, with whole words and without" (
   steps: Steps,
   remember: Remember,
   odds_against: OddsAgainst,
   unused_generations: Spare,
+  word_bits: WordBits,
   with_fractions: Bool,
 ) with scenarios {
-  wish = Wish {
+  in_bits = Wish {
     steps: steps.map(count => Int(count)),
     target: Fraction { top: whole(1), bottom: whole(odds_against) },
     max_bits: 56,
     max_generations: 7 - unused_generations,
   }
 
+  // Rounding up takes more room.
+  in_words = Wish { ..in_bits, max_bits: 72, max_generations: 7, word_bits }
   with_tool(() => {
-    needed = expect_plan(wish, remember, with_fractions) else return
-    expect expect_plan(Wish { ..wish, max_bits: needed }, remember, false) == needed
-    expect expect_plan(Wish { ..wish, max_bits: needed - 1 }, remember, false) is none
-  })
-}
-
-test "plan prints the model's plans of whole words, also at the very edge of the memory" (
-  word_bits: WordBits,
-  steps: Steps,
-  remember: Remember,
-  odds_against: OddsAgainst,
-  with_fractions: Bool,
-) with scenarios {
-  wish = Wish {
-    steps: steps.map(count => Int(count)),
-    target: Fraction { top: whole(1), bottom: whole(odds_against) },
-    max_bits: 72,
-    max_generations: 7,
-    word_bits,
-  }
-
-  with_tool(() => {
-    needed = expect_plan(wish, remember, with_fractions) else return
-    expect expect_plan(Wish { ..wish, max_bits: needed }, remember, false) == needed
-    expect expect_plan(Wish { ..wish, max_bits: needed - 1 }, remember, false) is none
+    for wish in [in_bits, in_words] { expect_plan_to_the_bit(wish, remember, with_fractions) }
   })
 }
