@@ -170,6 +170,9 @@ test "ten thousand messages, written with a comma, aren't sized as ten" with sce
   with_tool(() => {
     result = run_command("design --target 1e-6 --max-bits 1000000 --messages 10,000")
     expect result.exit_code == 2 and result.stdout == ""
+    expect run_command("design --target 1% --max-bits 100000 --messages 10,000") == refuses(
+      "--messages must be counts from 0 to 100000000, with commas between them and none inside one"
+    )
   })
 }
 

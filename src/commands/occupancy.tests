@@ -1,5 +1,5 @@
 // The occupancy command: first on fixed command lines, and then on drawn ones, against the model.
-import server/scenarios { run_command }
+import server/scenarios { CommandResult, run_command }
 import ../fractions { Fraction, whole }
 import ../main { with_tool }
 import ../model { Few }
@@ -43,6 +43,16 @@ test "occupancy warns by the section that it counts, and carries on" with scenar
     long = run_command("{sectioned} --bits 2 --marks 2 --messages 320000")
     expect long.stderr == "smallfilter: counting these occupancies exactly may take minutes\n"
     expect long.exit_code == 0 and line_of(long.stdout, "total") == ["1"]
+
+    one_bit = run_command("{sectioned} --bits 3 --marks 3 --messages 400000")
+    expect one_bit.stderr == long.stderr
+    expect CommandResult { ..one_bit, stderr: "" } == prints("""
+      Each section has 400,000 marks on 1 bit.
+
+      bits set  chance
+             1  1
+         total  1
+      """)
   })
 }
 

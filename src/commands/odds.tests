@@ -81,6 +81,13 @@ test "a flooded filter's approximation isn't printed as a certainty" with scenar
 
       These odds assume that every mark is hashed independently. Double hashing can be far worse.
       """)
+    expect run_command("odds --bits 6 --marks 6 --messages 50") == prints("""
+      layout     bits  marks  total bits  exact odds  approximation  exact/approx
+      plain         6      6           6  1.00000     1.00000        1.000
+      sectioned     6      6           6  1           1.00000        1.000
+
+      These odds assume that every mark is hashed independently. Double hashing can be far worse.
+      """)
 
     // These odds are 1 - 2^-80, which happens to be what stands in for the approximation.
     expect run_command("odds --bits 2 --marks 1 --messages 80") == prints("""
@@ -97,6 +104,13 @@ test "odds that are halfway between two printed figures go up" with scenarios {
   with_tool(() => {
     // They're 0.0001953125, so the floor prints as 0.000195312, however close it is.
     expect run_command("odds --bits 5120 --marks 1 --messages 1").stdout.contains(" 0.000195313 ")
+    expect run_command("odds --bits 51200 --marks 1 --messages 1") == prints("""
+      layout      bits  marks  total bits  exact odds  approximation  exact/approx
+      plain      51200      1       51200  1.95313e-5  1.95311e-5     1.000
+      sectioned  51200      1       51200  1.95313e-5  1.95311e-5     1.000
+
+      These odds assume that every mark is hashed independently. Double hashing can be far worse.
+      """)
   })
 }
 

@@ -106,6 +106,44 @@ test "plan rounds the filter of every row up to whole words" with scenarios {
   })
 }
 
+test "whole words can give plan's table other rotations" with scenarios {
+  with_tool(() => {
+    result = run_command("plan --target 1e-3 --max-bits 2000 --remember 24 --word-bits 64")
+    expect result == prints("""
+      Recommended: 9 plain filters of 64 bits, with 9 marks for each message.
+      Each filter is 1 word of 64 bits.
+      Rotate every 3 steps. A message is remembered for at least 24 more steps.
+
+      generations  period  layout  bits  marks  total bits  exact odds   approximation  exact/approx
+                2      24  plain    384     10         768  0.000984761  0.000939756    1.048
+                5       6  plain    128      7         640  0.000729670  0.000669876    1.089
+                9       3  plain     64      9         576  0.000782032  0.000609875    1.282
+
+      These odds assume that every mark is hashed independently. Double hashing can be far worse.
+      """)
+  })
+}
+
+test "plan says how long a message is remembered, if that's longer than was asked" with scenarios {
+  with_tool(() => {
+    result = run_command(
+      "plan --target 1/4 --max-bits 64 --remember 14 --max-generations 3"
+        + " --messages 1,1,1,1,1,0,0,0,0,0,0,0"
+    )
+    expect result == prints("""
+      Recommended: 3 plain filters of 20 bits, with 3 marks for each message.
+      Rotate every 8 steps. A message is remembered for at least 16 more steps.
+
+      generations  period  layout  bits  marks  total bits  exact odds  approximation  exact/approx  fullest at
+                2      14  plain     31      3          62  0.237721    0.224102       1.061         end of step 4
+                3       8  plain     20      3          60  0.248796    0.227342       1.094         end of step 1
+
+      The traffic has 12 steps that repeat, and the busiest has 1 message.
+      These odds assume that every mark is hashed independently. Double hashing can be far worse.
+      """)
+  })
+}
+
 test "plan gives the fraction of the recommendation alone" with scenarios {
   with_tool(() => {
     result = run_command("plan --target 1/10 --max-bits 100 --remember 2 --fractions")
