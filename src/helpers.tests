@@ -1,5 +1,5 @@
 // What the tests of several modules share.
-import ./chance { Chance, nat }
+import ./chance { Chance, any_of, nat }
 import ./filter { Filter }
 import ./rotation { Schedule }
 
@@ -59,4 +59,25 @@ pub fn every_moment(schedule: Schedule) -> List<List<Int>> {
   }
 
   moments
+}
+
+// The exact odds at the end of every period, with no bounds or guesses.
+pub fn every_period_odds(schedule: Schedule, filter: Filter) -> List<Chance> {
+  alone = schedule.periods.map(messages => filter.false_match(messages))
+  List.filled_by(alone.size, newest => {
+    any_of(List.filled_by(schedule.generations, age => {
+      alone[(newest - age * schedule.stride).floor_mod(alone.size)]
+    }))
+  })
+}
+
+// The position of the first period that ends with the worst odds, and those odds.
+pub fn first_worst(schedule: Schedule, filter: Filter) -> (Size, Chance) {
+  odds = every_period_odds(schedule, filter)
+  var worst = 0
+  for position, chance in odds {
+    if not chance.is_at_most(odds[worst]) { worst = position }
+  }
+
+  (worst, odds[worst])
 }

@@ -1,5 +1,7 @@
 import ./filter { Layout }
-import ./helpers { enumerated_false_match, every_moment, fraction, is_same }
+import ./helpers {
+  enumerated_false_match, every_moment, every_period_odds, first_worst, fraction, is_same,
+}
 
 test "every generation is looked up" {
   filter = Filter { layout: :plain, bits: 2, marks: 1 }
@@ -61,8 +63,7 @@ test "the bounds of each period are close to its chance, on the side that was as
   var singles = Singles(filter)
   low = schedule.close_misses(edit singles, :above, 64).map(miss => miss.chance().opposite())
   high = schedule.close_misses(edit singles, :below, 64).map(miss => miss.chance().opposite())
-  for period in 0..counts.size {
-    exact = schedule.chance_at(schedule.periods.map(count => filter.false_match(count)), period)
+  for period, exact in every_period_odds(schedule, filter) {
     expect low[period].is_at_most(exact) and exact.is_at_most(high[period])
     expect high[period].is_at_most(low[period].either(fraction(1, 1 << 40)))
   }
@@ -72,6 +73,11 @@ test "the worst period is found even when rounding can't tell it from the others
   // Beside 60 messages, one or two add less than 2^-150 of the odds.
   filter = Filter { layout: :plain, bits: 4000, marks: 40 }
   expect Schedule { periods: [1, 60, 1, 60, 2], generations: 2 }.fullest(filter).period == 4
+}
+
+fn expect_first_worst(schedule: Schedule, filter: Filter) {
+  peak = schedule.fullest(filter)
+  expect (peak.period, peak.odds.exact()) == first_worst(schedule, filter)
 }
 
 type Crowd = Int where 0 <= it <= 9
@@ -86,15 +92,6 @@ test "skipping periods by close odds finds what the exact odds of every period d
   filter = Filter { layout, bits: 900, marks: 3 }
   schedule = Schedule { periods: crowds.map(crowd => Messages(crowd * 30)), generations, stride }
   expect_first_worst(schedule, filter)
-}
-
-fn expect_first_worst(schedule: Schedule, filter: Filter) {
-  exact = schedule.periods.map(messages => filter.false_match(messages))
-  chances = List.filled_by(exact.size, period => schedule.chance_at(exact, period))
-  period = chances.find_where(chance => chances.all(other => other.is_at_most(chance)))
-    else panic("one is the highest")
-  peak = schedule.fullest(filter)
-  expect peak.period == period and peak.odds.exact() == chances[period]
 }
 
 test "the worst period of a flooded filter is the first that exact odds find" (

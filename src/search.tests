@@ -1,6 +1,6 @@
 import random
 import ./filter { Messages }
-import ./helpers { fraction }
+import ./helpers { first_worst, fraction }
 
 fn goal(
   take periods: List<Messages>,
@@ -101,14 +101,7 @@ test "on a long list, a design is kept at a tie with the target, and replaced a 
   wanted = goal(periods, generations, fraction(1, Int(odds_against) + 2), 100_000)
   design = wanted.smallest(layout) else panic("there's room")
 
-  // These odds come from every period in turn, with no bounds or guesses.
-  singles = periods.map(messages => design.filter.false_match(messages))
-  var worst = fraction(0, 1)
-  for period in 0..periods.size {
-    odds = wanted.schedule.chance_at(singles, period)
-    if worst.is_at_most(odds) { worst = odds }
-  }
-
+  (_, worst) = first_worst(wanted.schedule, design.filter)
   just_below = worst.both(fraction(1, 2).repeated(3000).opposite())
   expect Goal { ..wanted, target: worst }.smallest(layout)?.filter == design.filter
   larger = Goal { ..wanted, target: just_below }.smallest(layout) else panic("there's room")
