@@ -5,10 +5,10 @@ import ./chance { Chance, nat, power }
 import ./filter { Count, Filter, Messages }
 import ./occupancy { match_ratio, matches }
 import ./ratio { Ratio }
-import ./rounding { Places, Side, lies }
+import ./rounding { Side, lies }
 
 // More binary `places` bring it closer.
-pub fn false_match(filter: Filter, messages: Messages, side: Side, places: Places) -> Chance {
+pub fn false_match(filter: Filter, messages: Messages, side: Side, places: Size) -> Chance {
   claim lies(side, result.ratio(), filter.false_match_ratio(messages))
 
   match filter.layout {
@@ -33,7 +33,7 @@ pub fn false_match(filter: Filter, messages: Messages, side: Side, places: Place
 // This takes the differences that `occupancy.match_chance` does, but of rounded shares of the
 // placements, and not of their counts. Each share is rounded the opposite way to its neighbors, so
 // a difference stays on the side of its first term.
-fn match_chance(bits: Size, marks: Size, probes: Count, side: Side, places: Places) -> Chance {
+fn match_chance(bits: Size, marks: Size, probes: Count, side: Side, places: Size) -> Chance {
   require bits >= 1, probes <= bits
   claim lies(side, result.ratio(), match_ratio(bits, marks, probes))
 

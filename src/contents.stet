@@ -8,7 +8,7 @@ import ./family { Family }
 import ./filter { Filter, Messages, max_count }
 import ./occupancy
 import ./ratio { Ratio, any_ratio }
-import ./rounding { Places, Rough, Side, lies, max_places }
+import ./rounding { Digits, Rough, Side, lies, max_digits }
 import ./singles { Singles }
 
 // Some filters that each hold this many messages.
@@ -83,7 +83,7 @@ pub fn Contents.exact_odds(self, singles: Singles) -> Chance {
 }
 
 // The chance that no filter matches, on one side of the exact one.
-fn Contents.miss(self, edit singles: Singles, side: Side, digits: Places) -> Rough {
+fn Contents.miss(self, edit singles: Singles, side: Side, digits: Digits) -> Rough {
   claim singles.filter == old singles.filter
   claim lies(side, result.ratio(), @odds(singles.filter).opposite())
 
@@ -106,7 +106,7 @@ fn Contents.with_group(
   before: Rough,
   single: Rough,
   side: Side,
-  digits: Places,
+  digits: Digits,
 ) -> Rough {
   require at < @groups.size
   claim every filter: Filter {
@@ -135,7 +135,7 @@ pub fn Contents.meets(self, filter: Filter, target: Chance) -> Bool {
   claim result == @odds(filter).is_at_most(target.ratio())
 
   // Rounding has to stay far below the target. Too few digits would cost time, and nothing else.
-  digits = target.total.bit_length() + rounding.spare_places
+  digits = target.total.bit_length() + rounding.spare_digits
   var singles = Singles(filter)
   needed = target.opposite()
   spec exact = @odds(filter).opposite()
@@ -161,7 +161,7 @@ pub fn Contents.rules_out(self, family: Family, target: Chance) -> Bool {
 
   // A floor only has to come close, so it needn't be as long as the target.
   needed = target.opposite()
-  digits = max(target.leading_zeros(), needed.leading_zeros()) + rounding.spare_places
+  digits = max(target.leading_zeros(), needed.leading_zeros()) + rounding.spare_digits
   least = Rough.of(needed, :below, digits)
   var miss = Rough.certain()
   for at, group in @groups {
@@ -206,7 +206,7 @@ pub fn Contents.is_no_worse(self, other: Contents, edit singles: Singles) -> Boo
   most = max(@groups[0].messages, other.groups[0].messages)
   var digits = digits_for(filter, most)
   loop {
-    decreases max_places - digits
+    decreases max_digits - digits
 
     spec (exact, other_exact) = (@odds(filter).opposite(), other.odds(filter).opposite())
     (floor, other_ceiling) =
@@ -219,7 +219,7 @@ pub fn Contents.is_no_worse(self, other: Contents, edit singles: Singles) -> Boo
     proof ratio.order_widens(other_floor.ratio(), other_exact, exact, ceiling.ratio())
     if not other_floor.is_at_most(ceiling) { return false }
 
-    if digits >= min(filter.exact_length(most), max_places / 4) { break }
+    if digits >= min(filter.exact_length(most), max_digits / 4) { break }
     digits *= 4
   }
 
@@ -240,8 +240,8 @@ fn Contents.messages(self) -> Nat {
 
 // Enough digits for a miss to reach well past the first digit of the odds, if the fullest filter
 // has this many messages. Too few would cost time, and nothing else.
-pub fn digits_for(filter: Filter, messages: Messages) -> Places {
+pub fn digits_for(filter: Filter, messages: Messages) -> Digits {
   claim result >= 1
 
-  filter.leading_zeros(messages) + rounding.spare_places
+  filter.leading_zeros(messages) + rounding.spare_digits
 }

@@ -3,7 +3,7 @@ import ./chance { Chance }
 import ./filter { Count, Filter, Layout, Messages, can_build }
 import ./occupancy { fill_ratio }
 import ./ratio { Ratio }
-import ./rounding { Rough }
+import ./rounding { Digits, Rough }
 
 // The filters of one layout that have at most `most_bits` bits, and marks in a range.
 pub data Family { layout: Layout, most_bits: Count, fewest_marks: Count, most_marks: Count }
@@ -103,7 +103,7 @@ fn Family.floor(self, messages: Messages, places: Size) -> Chance {
 }
 
 // No filter of the family is likelier than this not to match.
-pub fn Family.most_miss(self, messages: Messages, digits: Size) -> Rough {
+pub fn Family.most_miss(self, messages: Messages, digits: Digits) -> Rough {
   claim every filter: Filter {
     if @has(filter) {
       filter.false_match_ratio(messages).opposite().is_at_most(result.ratio())

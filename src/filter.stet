@@ -48,7 +48,9 @@ pub fn Filter.exact_length(self, messages: Messages) -> Int {
 
 // About how many binary places come before the first 1 of the odds, or somewhat more.
 pub fn Filter.leading_zeros(self, messages: Messages) -> Size {
-  claim result <= 65 * max_count
+  // Each mark adds an Int's bit width, which is at most 64, and one more. This limit is only here
+  // to show callers that the result is far too small to overflow.
+  claim result <= (64 + 1) * max_count
 
   @marks * ((@width() / max(@load(messages), 1)).bit_width() + 1)
 }

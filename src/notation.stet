@@ -55,14 +55,17 @@ pub fn in_lowest_terms(chance: Chance, base: Nat) -> Text {
   "{top}/{bottom}"
 }
 
+// The decimal digits in a billion binary ones, which is log10(2) times a billion, rounded up.
+const digits_per_billion_bits = 301_029_996
+
 // Writes `top / bottom` to the nearest `digits` significant digits, as in 0.0123 or 1.23e-7.
 pub fn quotient(top: Nat, bottom: Nat, digits: Digits) -> Text {
   require not top.is_zero(), not bottom.is_zero()
   claim result.size > 1
 
   // The lengths give the leading digit's place to within one or two, so start above that.
-  var exponent =
-    ((top.bit_length() - bottom.bit_length()) * 301_029_996).floor_div(1_000_000_000) + 2
+  extra_bits = top.bit_length() - bottom.bit_length()
+  var exponent = (extra_bits * digits_per_billion_bits).floor_div(1_000_000_000) + 2
   while shifted(top, bottom, -exponent).is_zero() { exponent -= 1 }
 
   with_extra_digit = shifted(top, bottom, digits - exponent)

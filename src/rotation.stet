@@ -7,7 +7,7 @@ import ./contents { Contents, Group, odds_of }
 import ./filter { Count, Filter, Messages, max_count, messages_raise_odds }
 import ./odds { Odds }
 import ./ratio { Ratio, any_ratio }
-import ./rounding { Places, Rough, Side, lies }
+import ./rounding { Digits, Rough, Side, lies }
 import ./singles { Singles }
 
 // `periods` has the number of messages in each period, and repeats forever. `generations` is the
@@ -203,7 +203,7 @@ fn Schedule.peak(self, filter: Filter) -> Peak {
 }
 
 // The chance that no filter matches at the end of each period, on one side of the exact one.
-fn Schedule.close_misses(self, edit singles: Singles, side: Side, digits: Places) -> List<Rough> {
+fn Schedule.close_misses(self, edit singles: Singles, side: Side, digits: Digits) -> List<Rough> {
   claim singles.filter == old singles.filter
   claim @are_misses(result, side, singles.filter)
 
@@ -218,7 +218,7 @@ fn Schedule.misses(
   self,
   each_filter: [Rough],
   side: Side,
-  digits: Places,
+  digits: Digits,
   filter: ProofOnly<Filter>,
 ) -> List<Rough> {
   proved require @keeping(1).are_misses(each_filter, side, filter)

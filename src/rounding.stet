@@ -1,4 +1,5 @@
-// Short stand-ins for long chances, each known to lie on one side of the real one.
+// Short stand-ins for long chances, each known to lie on one side of the real one. Use a Chance
+// where the answer has to be exact, and a Rough where a floor or a ceiling will do.
 import big { Nat }
 import ./chance { Chance, nat }
 import ./ratio { Ratio }
@@ -9,20 +10,24 @@ pub fn Side.other(self) -> Side {
   if self is :below { :above } else { :below }
 }
 
-// The binary places to keep beyond those of the chance that a stand-in is compared with.
-pub const spare_places = 96
-
 // Half of a Size's range, which leaves room to add two.
-pub const max_places = 1 << 55
+const max_places = 1 << 55
+pub const max_digits = max_places
 
-pub type Places = Int where 0 <= it <= max_places
+// A number of binary places after the point.
+type Places = Int where 0 <= it <= max_places
+
+// A number of binary digits to keep, from the first 1 on. More of them bring a bound closer.
+pub type Digits = Int where 0 <= it <= max_digits
+
+// The digits to keep beyond those of the chance that a stand-in is compared with.
+pub const spare_digits = 96
 
 pub spec fn lies(side: Side, rough: Ratio, exact: Ratio) -> Bool {
   if side is :below { rough.is_at_most(exact) } else { exact.is_at_most(rough) }
 }
 
-// A chance of `hits` in `2^places`. Like a float, it stays short however small it gets. What makes
-// one is given the number of binary `digits` to keep.
+// A chance of `hits` in `2^places`. Like a float, it stays short however small it gets.
 pub type Rough { hits: Nat, places: Places }
   claim @hits.value() <= big.power(2, @places)
 
@@ -44,7 +49,7 @@ pub fn Rough.certain() -> Rough {
   Rough { hits: nat(1), places: 0 }
 }
 
-pub fn Rough.of(exact: Chance, side: Side, digits: Size) -> Rough {
+pub fn Rough.of(exact: Chance, side: Side, digits: Digits) -> Rough {
   claim lies(side, result.ratio(), exact.ratio())
 
   places = min(exact.leading_zeros() + digits, max_places)
@@ -56,7 +61,7 @@ pub fn Rough.of(exact: Chance, side: Side, digits: Size) -> Rough {
 const one: Nat = nat(1)
 
 // The chance that this and an independent event both happen.
-pub fn Rough.both(self, other: Rough, side: Side, digits: Size) -> Rough {
+pub fn Rough.both(self, other: Rough, side: Side, digits: Digits) -> Rough {
   claim lies(side, result.ratio(), @ratio().both(other.ratio()))
 
   (hits, places) = (@hits.mul(other.hits), @places + other.places)
@@ -66,7 +71,7 @@ pub fn Rough.both(self, other: Rough, side: Side, digits: Size) -> Rough {
 }
 
 // Like `Chance.repeated`, but it rounds at each step, so it's quick for any number of trials.
-pub fn Rough.repeated(self, trials: Size, side: Side, digits: Size) -> Rough {
+pub fn Rough.repeated(self, trials: Size, side: Side, digits: Digits) -> Rough {
   decreases trials
   claim lies(side, result.ratio(), @ratio().repeated(trials))
 

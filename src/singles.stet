@@ -3,9 +3,9 @@
 import ./chance { Chance }
 import ./close
 import ./filter { Filter, Messages }
-import ./rounding { Places, Rough, Side, lies, max_places }
+import ./rounding { Digits, Rough, Side, lies, max_digits }
 
-data Question { messages: Messages, side: Side, digits: Places }
+data Question { messages: Messages, side: Side, digits: Digits }
 
 pub type Singles {
   pub readonly filter: Filter,
@@ -35,7 +35,7 @@ const quick_length = 32
 
 // The chance that the filter doesn't match, on one side of the exact one. More binary `digits`
 // bring it closer, however flooded the filter is.
-pub fn Singles.miss(edit self, messages: Messages, side: Side, digits: Places) -> Rough {
+pub fn Singles.miss(edit self, messages: Messages, side: Side, digits: Digits) -> Rough {
   claim @filter == old @filter
   claim lies(side, result.ratio(), @filter.false_match_ratio(messages).opposite())
 
@@ -43,7 +43,7 @@ pub fn Singles.miss(edit self, messages: Messages, side: Side, digits: Places) -
   if @misses.get(asked) is some(found) { return found }
 
   // A bit's chance of staying clear loses at most two places for each mark that the bit can expect.
-  places = min(digits + 2 * @filter.load(messages) / @filter.width(), max_places)
+  places = min(digits + 2 * @filter.load(messages) / @filter.width(), max_digits)
   odds = if @filter.exact_length(messages) <= quick_length * places {
     exact = @exact(messages)
     @known[messages] = exact
