@@ -61,9 +61,8 @@ fn has_divisor(number: Count, low: Count, high: Count) -> Bool {
   false
 }
 
-// Every filter of the family has at least these odds, when it holds this many messages. More
-// binary `places` bring the floor closer.
-fn Family.floor(self, messages: Messages, places: Size) -> Chance {
+// Every filter of the family has at least these odds, when it holds this many messages.
+fn Family.floor(self, messages: Messages, digits: Digits) -> Rough {
   claim every filter: Filter {
     if @has(filter) {
       result.ratio().is_at_most(filter.false_match_ratio(messages))
@@ -77,11 +76,8 @@ fn Family.floor(self, messages: Messages, places: Size) -> Chance {
     :sectioned => (@most_bits / @fewest_marks, messages)
   }
 
-  clear = rounding.repeated(Chance.one_in(width).opposite(), load, :above, places)
-  fill = clear.opposite()
-  floor = rounding.repeated(fill, @most_marks, :below, places)
-
-  prove fill.ratio().is_at_most(fill_ratio(width, load))
+  fill = least_fill(width, load, digits)
+  floor = fill.repeated(@most_marks, :below, digits)
   prove every filter: Filter {
     if @has(filter) { floor.ratio().is_at_most(filter.false_match_ratio(messages)) }
   } by {
@@ -102,6 +98,24 @@ fn Family.floor(self, messages: Messages, places: Size) -> Chance {
   floor
 }
 
+// A floor under the chance that a given bit is set.
+fn least_fill(bits: Count, marks: Size, digits: Digits) -> Rough {
+  claim result.ratio().is_at_most(fill_ratio(bits, marks))
+
+  avoided = Chance.one_in(bits).opposite()
+  once = Rough.of(avoided, :above, digits)
+  clear = once.repeated(marks, :above, digits)
+  fill = clear.opposite(:below, digits)
+  proof rounding.power_keeps_side(:above, once.ratio(), avoided.ratio(), marks, clear.ratio())
+  proof rounding.side_is_kept(
+    :below,
+    fill.ratio(),
+    clear.ratio().opposite(),
+    fill_ratio(bits, marks),
+  )
+  fill
+}
+
 // No filter of the family is likelier than this not to match.
 pub fn Family.most_miss(self, messages: Messages, digits: Digits) -> Rough {
   claim every filter: Filter {
@@ -110,23 +124,23 @@ pub fn Family.most_miss(self, messages: Messages, digits: Digits) -> Rough {
     }
   }
 
-  Rough.of(@floor(messages, digits).opposite(), :above, digits)
+  @floor(messages, digits).opposite(:above, digits)
 }
 
 proof fn below_member(
   filter: Filter,
   messages: Messages,
   rough_fill: Ratio,
-  least_fill: Ratio,
+  exact_fill: Ratio,
   most_marks: Int,
   floor: Ratio,
 ) {
   require rough_fill.is_chance(),
-    least_fill.is_chance(),
+    exact_fill.is_chance(),
     floor.is_chance(),
     filter.marks <= most_marks
-  require rough_fill.is_at_most(least_fill), floor.is_at_most(rough_fill.repeated(most_marks))
-  require least_fill.is_at_most(fill_ratio(filter.width(), filter.load(messages)))
+  require rough_fill.is_at_most(exact_fill), floor.is_at_most(rough_fill.repeated(most_marks))
+  require exact_fill.is_at_most(fill_ratio(filter.width(), filter.load(messages)))
   claim floor.is_at_most(filter.false_match_ratio(messages))
 
   fill = fill_ratio(filter.width(), filter.load(messages))

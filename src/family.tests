@@ -9,7 +9,7 @@ test "no member's odds are below the floor" {
   }
 
   messages = each(0, 1, 5)
-  floor = family.floor(messages, 64)
+  floor = family.floor(messages, 64).chance()
   for bits in 1..=family.most_bits {
     for marks in family.fewest_marks..=family.most_marks {
       if not can_build(family.layout, bits, marks) { continue }
@@ -34,6 +34,6 @@ test "a family can use all its bits just if some number of its marks makes equal
 // A floor of zero would be true as well, but a search couldn't skip anything.
 test "the floor is close to the odds of the best member" {
   plain = Family { layout: :plain, most_bits: 64, fewest_marks: 4, most_marks: 4 }
-  expect rounded(plain.floor(11, 64)) == "0.0624451"  // The exact odds are 0.0642325.
-  expect rounded(Family { ..plain, layout: :sectioned }.floor(11, 64)) == "0.0667641"
+  expect rounded(plain.floor(11, 64).chance()) == "0.0624451"  // The exact odds are 0.0642325.
+  expect rounded(Family { ..plain, layout: :sectioned }.floor(11, 64).chance()) == "0.0667641"
 }

@@ -64,10 +64,21 @@ const one: Nat = nat(1)
 pub fn Rough.both(self, other: Rough, side: Side, digits: Digits) -> Rough {
   claim lies(side, result.ratio(), @ratio().both(other.ratio()))
 
-  (hits, places) = (@hits.mul(other.hits), @places + other.places)
-  kept = (places - hits.bit_length() + digits).clamp(0, min(places, max_places))
   proof big.exponents_add(2, @places, other.places)
-  shorten(hits, places, side, kept)
+  keep_digits(@hits.mul(other.hits), @places + other.places, side, digits)
+}
+
+// The chance that this doesn't happen.
+pub fn Rough.opposite(self, side: Side, digits: Digits) -> Rough {
+  claim lies(side, result.ratio(), @ratio().opposite())
+
+  // A tiny chance may have vastly more places than its opposite has any use for.
+  places = min(@places, max(@hits.bit_length(), digits))
+  short = shorten(@hits, @places, side.other(), places)
+  misses = one.shl(places).checked_sub(short.hits) else panic("a chance is at most 1")
+  rounded = keep_digits(misses, places, side, digits)
+  proof side_is_kept(side, rounded.ratio(), short.ratio().opposite(), @ratio().opposite())
+  rounded
 }
 
 // Like `Chance.repeated`, but it rounds at each step, so it's quick for any number of trials.
@@ -133,6 +144,15 @@ pub fn Rough.round(self, side: Side, places: Size) -> Chance {
 
   proof big.exponents_add(2, @places, places - @places)
   Chance(@hits.shl(places - @places), one.shl(places))
+}
+
+// Rounds `hits / 2^places` to this many digits, if it has more.
+fn keep_digits(hits: Nat, places: Size, side: Side, digits: Digits) -> Rough {
+  proved require hits.value() <= big.power(2, places)
+  claim lies(side, result.ratio(), Ratio { hits: hits.value(), total: big.power(2, places) })
+
+  kept = (places - hits.bit_length() + digits).clamp(0, min(places, max_places))
+  shorten(hits, places, side, kept)
 }
 
 // Rounds `hits / 2^places` to fewer places.

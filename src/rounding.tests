@@ -18,6 +18,20 @@ test "a rough power is close to the exact one, on the side that was asked for" (
   expect high.is_at_most(low.either(fraction(1, 1 << 40)))
 }
 
+test "a rough opposite is close to the exact one, however near that is to 0 or to 1" (
+  hits: u8,
+  misses: u8,
+  trials: u8,
+  is_likely: Bool,
+) {
+  small = fraction(hits, Int(hits) + misses + 1).repeated(trials)
+  rough = Rough.of(if is_likely { small.opposite() } else { small }, :below, 3000)
+  exact = rough.chance().opposite()
+  (low, high) = (rough.opposite(:below, 64).chance(), rough.opposite(:above, 64).chance())
+  expect low.is_at_most(exact) and exact.is_at_most(high)
+  expect high.both(fraction((1 << 56) - 1, 1 << 56)).is_at_most(low)
+}
+
 test "a rough chance keeps its digits however small it gets" {
   side = each(Side.all)
   tiny = Rough.of(fraction(1, 3), side, 64).repeated(1000, side, 64)
