@@ -1,44 +1,69 @@
-// A close floor or ceiling for one filter's exact odds, in short numbers, however many messages it
-// holds.
+// A close floor or ceiling for the chance that one filter doesn't match a new message. It's worked
+// out in short numbers, however many messages the filter holds.
 import big { Nat }
 import ./chance { Chance, nat, power }
 import ./filter { Count, Filter, Messages }
 import ./occupancy { match_ratio, matches }
 import ./ratio { Ratio }
-import ./rounding { Side, lies }
+import ./rounding { Digits, Rough, Side, lies, max_digits, power_keeps_side, side_is_kept }
 
-// More binary `places` bring it closer.
-pub fn false_match(filter: Filter, messages: Messages, side: Side, places: Size) -> Chance {
-  claim lies(side, result.ratio(), filter.false_match_ratio(messages))
+pub fn miss(filter: Filter, messages: Messages, side: Side, digits: Digits) -> Rough {
+  spec exact = filter.false_match_ratio(messages)
+  claim lies(side, result.ratio(), exact.opposite())
 
+  (odds_side, working) = (side.other(), working_digits(filter, messages, digits))
   match filter.layout {
-    :plain => match_chance(filter.bits, messages * filter.marks, filter.marks, side, places)
+    :plain => {
+      odds = match_chance(filter.bits, messages * filter.marks, filter.marks, odds_side, working)
+      rough = Rough.of(odds.opposite(), side, digits)
+      proof side_is_kept(side, rough.ratio(), odds.ratio().opposite(), exact.opposite())
+      rough
+    }
     :sectioned => {
-      section = match_chance(filter.bits / filter.marks, messages, 1, side, places)
-      whole = rounding.repeated(section, filter.marks, side, places)
-      spec exact = match_ratio(filter.bits / filter.marks, messages, 1)
-
-      // On both sides, a likelier section makes a likelier filter.
-      proof if side is :below {
-        ratio.repeated_grows(section.ratio(), exact, filter.marks)
-      } else {
-        ratio.repeated_grows(exact, section.ratio(), filter.marks)
-      }
-
-      whole
+      odds = sections_match(filter.width(), messages, filter.marks, odds_side, working)
+      rough = odds.opposite(side, digits)
+      proof side_is_kept(side, rough.ratio(), odds.ratio().opposite(), exact.opposite())
+      rough
     }
   }
+}
+
+// Exact odds are as quick as close ones, up to about this many times their length.
+const quick_length = 32
+
+// Whether `miss` is likely to be quicker than working out the exact odds.
+pub fn is_quicker(filter: Filter, messages: Messages, digits: Digits) -> Bool {
+  filter.exact_length(messages) > quick_length * working_digits(filter, messages, digits)
+}
+
+// A flooded filter's odds begin with a run of ones, and the digits of a miss come after those. The
+// run has at most two for each mark that a bit can expect.
+fn working_digits(filter: Filter, messages: Messages, digits: Digits) -> Digits {
+  min(digits + 2 * filter.load(messages) / filter.width(), max_digits)
+}
+
+// The chance that every section matches. Each is a plain filter with one probe.
+fn sections_match(width: Count, marks: Size, sections: Count, side: Side, digits: Digits) -> Rough {
+  spec exact = match_ratio(width, marks, 1)
+  claim lies(side, result.ratio(), exact.repeated(sections))
+
+  near = match_chance(width, marks, 1, side, digits)
+  section = Rough.of(near, side, digits)
+  whole = section.repeated(sections, side, digits)
+  proof side_is_kept(side, section.ratio(), near.ratio(), exact)
+  proof power_keeps_side(side, section.ratio(), exact, sections, whole.ratio())
+  whole
 }
 
 // This takes the differences that `occupancy.match_chance` does, but of rounded shares of the
 // placements, and not of their counts. Each share is rounded the opposite way to its neighbors, so
 // a difference stays on the side of its first term.
-fn match_chance(bits: Size, marks: Size, probes: Count, side: Side, places: Size) -> Chance {
+fn match_chance(bits: Size, marks: Size, probes: Count, side: Side, digits: Digits) -> Chance {
   require bits >= 1, probes <= bits
   claim lies(side, result.ratio(), match_ratio(bits, marks, probes))
 
   // Each probe may double the error.
-  wide = places + probes
+  wide = min(digits + probes, max_digits)
   spec scale = big.power(2, wide)
   var shares = List<Nat>()
   for fewer in 0..probes + 1 { shares.push(share_avoiding(bits, marks, fewer, side, wide)) }
@@ -85,16 +110,25 @@ spec fn stands_for(
   if (first is :below) == (fewer % 2 == 0) { rough <= exact } else { exact <= rough }
 }
 
-// The share of the placements that avoid the last few bits, out of `2^places`.
-fn share_avoiding(bits: Size, marks: Size, fewer: Size, first: Side, places: Size) -> Nat {
+// The share of the placements that avoid the last few bits, out of `2^digits`.
+fn share_avoiding(bits: Size, marks: Size, fewer: Size, first: Side, digits: Digits) -> Nat {
   require bits >= 1, fewer <= bits
-  claim stands_for(first, result.value(), big.power(2, places), bits, marks, fewer, 0)
+  claim stands_for(first, result.value(), big.power(2, digits), bits, marks, fewer, 0)
 
   side = side_of(first, fewer)
-  once = Chance(nat(bits - fewer), nat(bits))
-  always = rounding.repeated(once, marks, side, places)
+  avoided = Chance(nat(bits - fewer), nat(bits))
+  once = Rough.of(avoided, side, digits)
+  always = once.repeated(marks, side, digits)
+  share = always.parts(side, digits)
+  proof power_keeps_side(side, once.ratio(), avoided.ratio(), marks, always.ratio())
+  proof side_is_kept(
+    side,
+    Ratio { hits: share.value(), total: big.power(2, digits) },
+    always.ratio(),
+    avoided.ratio().repeated(marks),
+  )
   proof occupancy.ways_total(bits - fewer, marks)
-  always.hits
+  share
 }
 
 fn add_probe(
@@ -103,10 +137,10 @@ fn add_probe(
   side: ProofOnly<Side>,
   marks: ProofOnly<Size>,
   done: ProofOnly<Size>,
-  places: ProofOnly<Size>,
+  digits: ProofOnly<Digits>,
 ) {
   require 1 <= shares.size <= bits + 1
-  spec scale = big.power(2, places)
+  spec scale = big.power(2, digits)
   proved require every at, share in shares {
     stands_for(side, share.value(), scale, bits, marks, at, done)
   }

@@ -133,17 +133,15 @@ pub fn find_least(chances: [Rough]) -> Size {
   least
 }
 
-// Rounds to exactly this many binary places.
-pub fn Rough.round(self, side: Side, places: Size) -> Chance {
-  claim lies(side, result.ratio(), @ratio())
-  claim result.total.value() == big.power(2, places)
+// The chance as a whole number of parts in `2^places`, for taking exact differences.
+pub fn Rough.parts(self, side: Side, places: Size) -> Nat {
+  claim lies(side, Ratio { hits: result.value(), total: big.power(2, places) }, @ratio())
+  claim result.value() <= big.power(2, places)
 
-  if places < @places {
-    return Chance(shorten(@hits, @places, side, places).hits, one.shl(places))
-  }
+  if places < @places { return shorten(@hits, @places, side, places).hits }
 
   proof big.exponents_add(2, @places, places - @places)
-  Chance(@hits.shl(places - @places), one.shl(places))
+  @hits.shl(places - @places)
 }
 
 // Rounds `hits / 2^places` to this many digits, if it has more.
@@ -172,18 +170,6 @@ fn shorten(hits: Nat, places: Size, side: Side, kept: Places) -> Rough {
   }
 
   Rough { hits: hits.shr(places - kept), places: kept }
-}
-
-// A power of a chance, rounded to exactly this many binary places.
-pub fn repeated(chance: Chance, trials: Size, side: Side, places: Size) -> Chance {
-  claim lies(side, result.ratio(), chance.ratio().repeated(trials))
-  claim result.total.value() == big.power(2, places)
-
-  once = Rough.of(chance, side, places)
-  always = once.repeated(trials, side, places)
-  rounded = always.round(side, places)
-  proof power_keeps_side(side, once.ratio(), chance.ratio(), trials, always.ratio())
-  rounded
 }
 
 proof fn places_cancel(long: Int, more: Int, short: Int, fewer: Int) {

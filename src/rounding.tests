@@ -1,9 +1,13 @@
-import ./helpers { fraction, is_same }
+import ./helpers { fraction }
 import ./notation
 
 test "a third lies between 5/16 and 6/16" {
-  expect is_same(Rough.of(fraction(1, 3), :below, 4).round(:below, 4), fraction(5, 16))
-  expect is_same(Rough.of(fraction(1, 3), :above, 4).round(:above, 4), fraction(6, 16))
+  expect Rough.of(fraction(1, 3), :below, 4).parts(:below, 4) == nat(5)
+  expect Rough.of(fraction(1, 3), :above, 4).parts(:above, 4) == nat(6)
+}
+
+fn rough_power(chance: Chance, trials: Size, side: Side, digits: Digits) -> Rough {
+  Rough.of(chance, side, digits).repeated(trials, side, digits)
 }
 
 test "a rough power is close to the exact one, on the side that was asked for" (
@@ -12,7 +16,8 @@ test "a rough power is close to the exact one, on the side that was asked for" (
   trials: u8,
 ) {
   chance = fraction(hits, Int(hits) + misses + 1)
-  (low, high) = (repeated(chance, trials, :below, 64), repeated(chance, trials, :above, 64))
+  low = rough_power(chance, trials, :below, 64).chance()
+  high = rough_power(chance, trials, :above, 64).chance()
   exact = chance.repeated(trials)
   expect low.is_at_most(exact) and exact.is_at_most(high)
   expect high.is_at_most(low.either(fraction(1, 1 << 40)))
@@ -34,13 +39,13 @@ test "a rough opposite is close to the exact one, however near that is to 0 or t
 
 test "a rough chance keeps its digits however small it gets" {
   side = each(Side.all)
-  tiny = Rough.of(fraction(1, 3), side, 64).repeated(1000, side, 64)
+  tiny = rough_power(fraction(1, 3), 1000, side, 64)
   expect tiny.hits.bit_length() <= 65
-  expect notation.rounded(tiny.round(side, 2000)) == "7.56389e-478"
+  expect notation.rounded(Chance(tiny.parts(side, 2000), one.shl(2000))) == "7.56389e-478"
 }
 
 test "a power too small for any number of places is still on its side" {
   trials = 1 << 56
-  expect repeated(fraction(1, 4), trials, :below, 8) == fraction(0, 256)
-  expect repeated(fraction(1, 4), trials, :above, 8) == fraction(1, 256)
+  expect rough_power(fraction(1, 4), trials, :below, 8).parts(:below, 8) == nat(0)
+  expect rough_power(fraction(1, 4), trials, :above, 8).parts(:above, 8) == nat(1)
 }

@@ -3,7 +3,7 @@
 import ./chance { Chance }
 import ./close
 import ./filter { Filter, Messages }
-import ./rounding { Digits, Rough, Side, lies, max_digits }
+import ./rounding { Digits, Rough, Side, lies }
 
 data Question { messages: Messages, side: Side, digits: Digits }
 
@@ -30,9 +30,6 @@ pub fn Singles.exact(self, messages: Messages) -> Chance {
   @filter.false_match(messages)
 }
 
-// Exact odds are as quick as close ones, up to about this many times their length.
-const quick_length = 32
-
 // The chance that the filter doesn't match, on one side of the exact one. More binary `digits`
 // bring it closer, however flooded the filter is.
 pub fn Singles.miss(edit self, messages: Messages, side: Side, digits: Digits) -> Rough {
@@ -42,23 +39,14 @@ pub fn Singles.miss(edit self, messages: Messages, side: Side, digits: Digits) -
   asked = Question { messages, side, digits }
   if @misses.get(asked) is some(found) { return found }
 
-  // A bit's chance of staying clear loses at most two places for each mark that the bit can expect.
-  places = min(digits + 2 * @filter.load(messages) / @filter.width(), max_digits)
-  odds = if @filter.exact_length(messages) <= quick_length * places {
+  miss = if close.is_quicker(@filter, messages, digits) {
+    close.miss(@filter, messages, side, digits)
+  } else {
     exact = @exact(messages)
     @known[messages] = exact
-    exact
-  } else {
-    close.false_match(@filter, messages, side.other(), places)
+    Rough.of(exact.opposite(), side, digits)
   }
 
-  miss = Rough.of(odds.opposite(), side, digits)
-  proof rounding.side_is_kept(
-    side,
-    miss.ratio(),
-    odds.ratio().opposite(),
-    @filter.false_match_ratio(messages).opposite(),
-  )
   @misses[asked] = miss
   miss
 }
