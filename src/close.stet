@@ -28,12 +28,24 @@ pub fn miss(filter: Filter, messages: Messages, side: Side, digits: Digits) -> R
   }
 }
 
+// What a caller expects to ask for. Exact odds give both sides for the price of one.
+pub type Needed = one_side | both_sides
+
 // Exact odds are as quick as close ones, up to about this many times their length.
 const quick_length = 32
 
-// Whether `miss` is likely to be quicker than working out the exact odds.
-pub fn is_quicker(filter: Filter, messages: Messages, digits: Digits) -> Bool {
-  filter.exact_length(messages) > quick_length * working_digits(filter, messages, digits)
+// Whether `miss` is likely to be quicker than working out the exact odds. Its numbers come from
+// timing both ways, and a wrong answer would cost time, and nothing else.
+pub fn is_quicker(filter: Filter, messages: Messages, digits: Digits, needed: Needed) -> Bool {
+  // The powers take a step for each mark, and are slower when they're rounded. But a plain filter's
+  // differences take one for each pair of marks, so with many marks, the shorter numbers soon win.
+  times_longer = if needed is :one_side and filter.layout is :plain {
+    min(3 + 256 / filter.marks, quick_length)
+  } else {
+    quick_length
+  }
+
+  filter.exact_length(messages) > times_longer * working_digits(filter, messages, digits)
 }
 
 // A flooded filter's odds begin with a run of ones, and the digits of a miss come after those. The

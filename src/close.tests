@@ -40,3 +40,9 @@ test "with too few digits, the ceiling of a flooded filter is one" {
   ceiling = match_chance(7, 3000, 3, :above, 64)
   expect ceiling.hits == ceiling.total
 }
+
+test "one bound on a filter with many marks comes from short numbers, even for a few messages" {
+  // These are the smallest plain filters for three messages at 1e-39, and at 1e-6.
+  expect is_quicker(Filter { layout: :plain, bits: 587, marks: 116 }, 3, 226, :one_side)
+  expect not is_quicker(Filter { layout: :plain, bits: 91, marks: 17 }, 3, 116, :one_side)
+}

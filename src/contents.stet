@@ -136,7 +136,9 @@ pub fn Contents.meets(self, filter: Filter, target: Chance) -> Bool {
 
   // Rounding has to stay far below the target. Too few digits would cost time, and nothing else.
   digits = target.total.bit_length() + rounding.spare_digits
-  var singles = Singles(filter)
+
+  // Most filters that a search tries are turned away by the first bound.
+  var singles = Singles(filter, :one_side)
   needed = target.opposite()
   spec exact = @odds(filter).opposite()
 

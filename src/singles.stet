@@ -1,7 +1,7 @@
 // The odds of a single filter for various numbers of messages. They're slow to work out, so the
 // bounds are kept, along with any exact odds that they came from.
 import ./chance { Chance }
-import ./close
+import ./close { Needed }
 import ./filter { Filter, Messages }
 import ./rounding { Digits, Rough, Side, lies }
 
@@ -9,6 +9,7 @@ data Question { messages: Messages, side: Side, digits: Digits }
 
 pub type Singles {
   pub readonly filter: Filter,
+  needed: Needed,
   known: Map<Messages, Chance>,
   misses: Map<Question, Rough>,
 }
@@ -17,10 +18,10 @@ pub type Singles {
     lies(asked.side, miss.ratio(), @filter.false_match_ratio(asked.messages).opposite())
   }
 
-pub fn Singles.new(filter: Filter) -> Singles {
+pub fn Singles.new(filter: Filter, needed: Needed = :both_sides) -> Singles {
   claim result.filter == filter
 
-  Singles { filter, known: Map(), misses: Map() }
+  Singles { filter, needed, known: Map(), misses: Map() }
 }
 
 pub fn Singles.exact(self, messages: Messages) -> Chance {
@@ -39,7 +40,7 @@ pub fn Singles.miss(edit self, messages: Messages, side: Side, digits: Digits) -
   asked = Question { messages, side, digits }
   if @misses.get(asked) is some(found) { return found }
 
-  miss = if close.is_quicker(@filter, messages, digits) {
+  miss = if close.is_quicker(@filter, messages, digits, @needed) {
     close.miss(@filter, messages, side, digits)
   } else {
     exact = @exact(messages)

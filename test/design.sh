@@ -27,6 +27,9 @@ expect_text '1 plain filter of 2,875,533 bits'
 answers 45 design --target 1e-30 --max-bits 100000 --messages 10
 expect_text 'plain      1460     94        1460  9.98007e-31'
 expect_text 'sectioned  1488     93        1488  9.51384e-31'
+answers 45 design --target 1e-39 --max-bits 1000000 --messages 3
+expect_text 'plain       587    116         587  9.94696e-40'
+expect_text 'sectioned   624    104         624  9.05972e-40'
 finds_nothing 45 design --target 1e-5000 --max-bits 100000000 --messages 100000000
 expect_text 'No design meets the target'
 
