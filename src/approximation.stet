@@ -1,8 +1,8 @@
 // The familiar formula for false matches, (1 - e^(-kn/m))^k. It's only ever shown for comparison.
 import big { Integer, Nat }
-import ./chance { Chance, nat, ratios }
+import ./chance { Chance, any_of, nat, ratios }
 import ./filter { Filter, Messages }
-import ./ratio
+import ./ratio { any_ratio }
 import ./rotation { Schedule }
 
 // The smallest fill is above 2^-27, so this many binary places keep all 53 bits of any.
@@ -12,13 +12,33 @@ const places = 80
 pub fn estimate(filter: Filter, schedule: Schedule, period: Size) -> Chance {
   claim result.ratio().is_uncertain()
 
-  singles = schedule.periods.map(messages => single(filter, messages))
-  proof ratio.any_stays_uncertain(schedule.live(ratios(singles), period))
-  schedule.chance_at(singles, period)
+  by_period = schedule.periods.map(messages => for_one_filter(filter, messages))
+  chance_at(schedule, by_period, period)
+}
+
+// The chance that any filter matches at the end of `period`, given the chance for a filter that
+// holds each period's messages.
+fn chance_at(schedule: Schedule, by_period: [Chance], period: Size) -> Chance {
+  require by_period.size == schedule.periods.size
+
+  spec each_filter =
+    range_list(0, schedule.generations).map(age => by_period[schedule.source(period, age)].ratio())
+  claim result.ratio() == any_ratio(each_filter)
+  claim if every chance in by_period { chance.ratio().is_uncertain() } {
+    result.ratio().is_uncertain()
+  }
+
+  live = List.filled_by(schedule.generations, age => by_period[schedule.source(period, age)])
+  prove ratios(live) == each_filter
+  proof if every chance in by_period { chance.ratio().is_uncertain() } {
+    ratio.any_stays_uncertain(each_filter)
+  }
+
+  any_of(live)
 }
 
 // Only the fill is worked out as a float, since its power could underflow.
-fn single(filter: Filter, messages: Messages) -> Chance {
+fn for_one_filter(filter: Filter, messages: Messages) -> Chance {
   claim result.ratio().is_uncertain()
 
   fill = -(-F64(filter.marks * messages) / F64(filter.bits)).expm1()

@@ -9,7 +9,7 @@ import ./filter { Filter, Messages, max_count }
 import ./occupancy
 import ./ratio { Ratio, any_ratio }
 import ./rounding { Digits, Rough, Side, lies, max_digits }
-import ./singles { Singles }
+import ./cache { OddsCache }
 
 // Some filters that each hold this many messages.
 pub data Group { messages: Messages, filters: Size }
@@ -72,27 +72,26 @@ pub fn Contents.new(groups: [Group]) -> Contents {
 }
 
 // The exact chance that a new message looks like a duplicate.
-pub fn Contents.exact_odds(self, singles: Singles) -> Chance {
-  claim result.ratio() == @odds(singles.filter)
+pub fn Contents.exact_odds(self, cache: OddsCache) -> Chance {
+  claim result.ratio() == @odds(cache.filter)
 
-  each_group = @groups.map(
-    group => singles.exact(group.messages).opposite().repeated(group.filters).opposite()
-  )
-  prove ratios(each_group) == @groups.map(group => group.odds(singles.filter))
+  each_group =
+    @groups.map(group => cache.exact(group.messages).opposite().repeated(group.filters).opposite())
+  prove ratios(each_group) == @groups.map(group => group.odds(cache.filter))
   any_of(each_group)
 }
 
 // The chance that no filter matches, on one side of the exact one.
-fn Contents.miss(self, edit singles: Singles, side: Side, digits: Digits) -> Rough {
-  claim singles.filter == old singles.filter
-  claim lies(side, result.ratio(), @odds(singles.filter).opposite())
+fn Contents.miss(self, edit cache: OddsCache, side: Side, digits: Digits) -> Rough {
+  claim cache.filter == old cache.filter
+  claim lies(side, result.ratio(), @odds(cache.filter).opposite())
 
   var miss = Rough.certain()
   for at, group in @groups {
     // Rounding always the same way keeps the product on its side.
-    invariant @misses_up_to(at, singles.filter, side, miss)
+    invariant @misses_up_to(at, cache.filter, side, miss)
 
-    single = singles.miss(group.messages, side, digits)
+    single = cache.miss(group.messages, side, digits)
     miss = @with_group(at, miss, single, side, digits)
   }
 
@@ -138,19 +137,19 @@ pub fn Contents.meets(self, filter: Filter, target: Chance) -> Bool {
   digits = target.total.bit_length() + rounding.spare_digits
 
   // Most filters that a search tries are turned away by the first bound.
-  var singles = Singles(filter, :one_side)
+  var cache = OddsCache(filter, :one_side)
   needed = target.opposite()
   spec exact = @odds(filter).opposite()
 
-  (least, ceiling) = (Rough.of(needed, :below, digits), @miss(edit singles, :above, digits))
+  (least, ceiling) = (Rough.of(needed, :below, digits), @miss(edit cache, :above, digits))
   proof ratio.order_widens(least.ratio(), needed.ratio(), exact, ceiling.ratio())
   if not least.is_at_most(ceiling) { return false }
 
-  (enough, floor) = (Rough.of(needed, :above, digits), @miss(edit singles, :below, digits))
+  (enough, floor) = (Rough.of(needed, :above, digits), @miss(edit cache, :below, digits))
   proof ratio.order_widens(needed.ratio(), enough.ratio(), floor.ratio(), exact)
   if enough.is_at_most(floor) { return true }
 
-  @exact_odds(singles).is_at_most(target)
+  @exact_odds(cache).is_at_most(target)
 }
 
 // Whether a floor under the odds of the whole family is above the target.
@@ -193,12 +192,12 @@ pub fn Contents.rules_out(self, family: Family, target: Chance) -> Bool {
 }
 
 // Whether the exact odds are at most those of `other`. It seldom has to work them out.
-pub fn Contents.is_no_worse(self, other: Contents, edit singles: Singles) -> Bool {
-  claim singles.filter == old singles.filter
-  claim result == @odds(singles.filter).is_at_most(other.odds(singles.filter))
+pub fn Contents.is_no_worse(self, other: Contents, edit cache: OddsCache) -> Bool {
+  claim cache.filter == old cache.filter
+  claim result == @odds(cache.filter).is_at_most(other.odds(cache.filter))
 
   // Bounds can't tell equal odds apart. With one mark, it doesn't matter where a message is held.
-  filter = singles.filter
+  filter = cache.filter
   if self == other { return true }
   if filter.marks == 1 and @messages() == other.messages() {
     proof one_mark_ties(@groups, other.groups, filter)
@@ -212,12 +211,12 @@ pub fn Contents.is_no_worse(self, other: Contents, edit singles: Singles) -> Boo
 
     spec (exact, other_exact) = (@odds(filter).opposite(), other.odds(filter).opposite())
     (floor, other_ceiling) =
-      (@miss(edit singles, :below, digits), other.miss(edit singles, :above, digits))
+      (@miss(edit cache, :below, digits), other.miss(edit cache, :above, digits))
     proof ratio.order_widens(other_exact, other_ceiling.ratio(), floor.ratio(), exact)
     if other_ceiling.is_at_most(floor) { return true }
 
     (ceiling, other_floor) =
-      (@miss(edit singles, :above, digits), other.miss(edit singles, :below, digits))
+      (@miss(edit cache, :above, digits), other.miss(edit cache, :below, digits))
     proof ratio.order_widens(other_floor.ratio(), other_exact, exact, ceiling.ratio())
     if not other_floor.is_at_most(ceiling) { return false }
 
@@ -225,7 +224,7 @@ pub fn Contents.is_no_worse(self, other: Contents, edit singles: Singles) -> Boo
     digits *= 4
   }
 
-  @exact_odds(singles).is_at_most(other.exact_odds(singles))
+  @exact_odds(cache).is_at_most(other.exact_odds(cache))
 }
 
 // The number of messages in all the filters.

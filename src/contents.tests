@@ -34,17 +34,17 @@ test "two moments compare as their exact odds do, from empty filters to flooded 
   scaled = [first, second].map(counts => counts.map(count => Messages(count * scale)))
   (odds, other_odds) = (plain_odds(scaled[0], filter), plain_odds(scaled[1], filter))
   (contents, other) = (holding(scaled[0]), holding(scaled[1]))
-  var singles = Singles(filter)
-  expect is_same(contents.exact_odds(singles), odds)
-  expect contents.is_no_worse(other, edit singles) == odds.is_at_most(other_odds)
-  expect other.is_no_worse(contents, edit singles) == other_odds.is_at_most(odds)
+  var cache = OddsCache(filter)
+  expect is_same(contents.exact_odds(cache), odds)
+  expect contents.is_no_worse(other, edit cache) == odds.is_at_most(other_odds)
+  expect other.is_no_worse(contents, edit cache) == other_odds.is_at_most(odds)
 }
 
 test "flooded filters with as many messages in all tie only if they have one mark" {
   (even, uneven) = (holding([3000, 3000]), holding([2999, 3001]))
   marks = each(1, 4)
-  var singles = Singles(Filter { layout: each(Layout.all), bits: 64, marks })
-  expect even.is_no_worse(uneven, edit singles)
-  expect uneven.is_no_worse(even, edit singles) == (marks == 1)
-  expect uneven.exact_odds(singles).is_at_most(even.exact_odds(singles)) == (marks == 1)
+  var cache = OddsCache(Filter { layout: each(Layout.all), bits: 64, marks })
+  expect even.is_no_worse(uneven, edit cache)
+  expect uneven.is_no_worse(even, edit cache) == (marks == 1)
+  expect uneven.exact_odds(cache).is_at_most(even.exact_odds(cache)) == (marks == 1)
 }

@@ -63,7 +63,7 @@ pub data Instant { number: Int, held: List<Int>, odds: Fraction }
 
 // Rotates until the start is forgotten, and returns the first of the next round's worst moments.
 pub fn Schedule.worst(self, shape: Shape) -> Instant {
-  singles = List.filled_by((@periods.max() else 0) + 1, messages => shape.odds(messages))
+  by_count = List.filled_by((@periods.max() else 0) + 1, messages => shape.odds(messages))
   var held = List.filled(@generations, 0), worst: Instant? = none
   for round in 0..=@generations {
     for index, messages in @periods {
@@ -71,7 +71,7 @@ pub fn Schedule.worst(self, shape: Shape) -> Instant {
       held.push(messages)
       if round < @generations { continue }
 
-      odds = any_hit(held.map(count => singles[count]))
+      odds = any_hit(held.map(count => by_count[count]))
       if worst is some(earlier) and odds.is_at_most(earlier.odds) { continue }
       worst = Instant { number: index + 1, held, odds }
     }
@@ -80,11 +80,11 @@ pub fn Schedule.worst(self, shape: Shape) -> Instant {
   worst else panic("there's a period")
 }
 
-fn any_hit(singles: [Fraction]) -> Fraction {
+fn any_hit(chances: [Fraction]) -> Fraction {
   var misses = whole(1), bottom = whole(1)
-  for single in singles {
-    misses = misses.mul(single.bottom.checked_sub(single.top) else panic("it's a chance"))
-    bottom = bottom.mul(single.bottom)
+  for chance in chances {
+    misses = misses.mul(chance.bottom.checked_sub(chance.top) else panic("it's a chance"))
+    bottom = bottom.mul(chance.bottom)
   }
 
   Fraction { top: bottom.checked_sub(misses) else panic("it's a chance"), bottom }
@@ -219,8 +219,8 @@ fn Wish.best(self, generations: Int, remember: Int, limit: Int) -> Choice? {
       for layout in ["plain", "sectioned"] {
         shape = Shape { layout, bits, marks }
         if not shape.exists() { continue }
-        singles = shape.odds_up_to(@target)
-        if played.find_where(ends => ends.all(end => @is_met(singles, end))) is some(at) {
+        by_count = shape.odds_up_to(@target)
+        if played.find_where(ends => ends.all(end => @is_met(by_count, end))) is some(at) {
           return Choice { shape, rotation: rotations[at] }
         }
       }
@@ -232,15 +232,15 @@ fn Wish.best(self, generations: Int, remember: Int, limit: Int) -> Choice? {
 
 // The odds with no messages, then one, and so on for as long as they meet the target.
 fn Shape.odds_up_to(self, target: Fraction) -> List<Fraction> {
-  var singles = List<Fraction>()
+  var by_count = List<Fraction>()
   loop {
-    odds = @odds(singles.size)
-    if not odds.is_at_most(target) { return singles }
-    singles.push(odds)
+    odds = @odds(by_count.size)
+    if not odds.is_at_most(target) { return by_count }
+    by_count.push(odds)
   }
 }
 
-fn Wish.is_met(self, singles: [Fraction], end: StepEnd) -> Bool {
-  end.held.all(count => count < singles.size)
-    and any_hit(end.held.map(count => singles[count])).is_at_most(@target)
+fn Wish.is_met(self, by_count: [Fraction], end: StepEnd) -> Bool {
+  end.held.all(count => count < by_count.size)
+    and any_hit(end.held.map(count => by_count[count])).is_at_most(@target)
 }

@@ -2,13 +2,13 @@
 // them. At the end of each period, the oldest is cleared and becomes the newest.
 part proofs/rotation
 
-import ./chance { Chance, any_of, ratios }
+import ./chance { Chance }
 import ./contents { Contents, Group, odds_of }
 import ./filter { Count, Filter, Messages, max_count, messages_raise_odds }
 import ./odds { Odds }
 import ./ratio { Ratio, any_ratio }
 import ./rounding { Digits, Rough, Side, lies }
-import ./singles { Singles }
+import ./cache { OddsCache }
 
 // `periods` has the number of messages in each period, and repeats forever. `generations` is the
 // number of filters. A rotation moves `stride` places along the list, and may start at any of the
@@ -98,38 +98,33 @@ pub fn Schedule.source(self, period: Size, age: Age) -> Size {
   (period - age * @stride).floor_mod(@periods.size)
 }
 
-// The chance that any filter matches at the end of a period, given the chance for a filter that
-// holds each period's messages.
-pub spec fn Schedule.combined(self, singles: [Ratio], period: Size) -> Ratio {
-  require singles.size == @periods.size
-  claim if every single in singles { single.is_chance() } { result.is_chance() }
+// The chance that each filter matches at the end of a period, newest first.
+pub spec fn Schedule.live_odds(self, filter: Filter, period: Size) -> [Ratio] {
+  claim result.size == @generations
+  claim every odds in result { odds.is_chance() }
 
-  any_ratio(@live(singles, period))
+  range_list(0, @generations).map(age => filter.false_match_ratio(@periods[@source(period, age)]))
 }
 
-pub spec fn Schedule.live(self, singles: [Ratio], period: Size) -> [Ratio] {
-  require singles.size == @periods.size
+// The chance that any of them does.
+pub spec fn Schedule.odds_at(self, filter: Filter, period: Size) -> Ratio {
+  claim result.is_chance()
 
-  range_list(0, @generations).map(age => singles[@source(period, age)])
-}
-
-pub spec fn Schedule.singles(self, filter: Filter) -> [Ratio] {
-  @periods.map(messages => filter.false_match_ratio(messages))
+  any_ratio(@live_odds(filter, period))
 }
 
 // Whether these are what the filters hold at the end of `period`, as far as any odds can tell.
 pub spec fn Schedule.holds(self, held: Contents, period: Size) -> Bool {
-  period < @periods.size
-    and every filter: Filter { held.odds(filter) == @combined(@singles(filter), period) }
+  period < @periods.size and every filter: Filter { held.odds(filter) == @odds_at(filter, period) }
 }
 
 // Whether `peak` has the odds at the end of its period, and is the first of the highest.
 pub spec fn Schedule.is_peak(self, filter: Filter, peak: Peak) -> Bool {
-  (singles, odds) = (@singles(filter), peak.odds.ratio())
+  odds = peak.odds.ratio()
   peak.period < @periods.size
-    and odds == @combined(singles, peak.period)
-    and every period in 0..@periods.size { @combined(singles, period).is_at_most(odds) }
-    and every earlier in 0..peak.period { not odds.is_at_most(@combined(singles, earlier)) }
+    and odds == @odds_at(filter, peak.period)
+    and every period in 0..@periods.size { @odds_at(filter, period).is_at_most(odds) }
+    and every earlier in 0..peak.period { not odds.is_at_most(@odds_at(filter, earlier)) }
 }
 
 // The moment at which a new message is likeliest to look like a duplicate. Of equally bad periods,
@@ -151,30 +146,29 @@ fn Schedule.peak(self, filter: Filter) -> Peak {
   claim @holds(result.odds.contents, result.period)
 
   // Bounds pick out the periods that may be the worst, where a new message is least likely to miss.
-  var singles = Singles(filter)
+  var cache = OddsCache(filter)
   most = @periods.max() else panic("a schedule has a period")
   digits = contents.digits_for(filter, most)
-  least_misses = @close_misses(edit singles, :below, digits)
-  most_misses = @close_misses(edit singles, :above, digits)
+  least_misses = @close_misses(edit cache, :below, digits)
+  most_misses = @close_misses(edit cache, :above, digits)
   likeliest = rounding.find_least(most_misses)
   bar = most_misses[likeliest]
-  spec exact = @singles(filter)
   spec least_odds = bar.ratio().opposite()
-  prove least_odds.is_at_most(@combined(exact, likeliest))
+  prove least_odds.is_at_most(@odds_at(filter, likeliest))
 
   var worst: (Size, Contents)? = none
   for period in 0..@periods.size {
-    invariant singles.filter == filter
+    invariant cache.filter == filter
     invariant if worst is some((at, fullest)) {
-      @holds(fullest, at) and @leads(exact, least_odds, at, period)
+      @holds(fullest, at) and @leads(filter, least_odds, at, period)
     }
 
     invariant if worst is none {
-      every earlier in 0..period { not least_odds.is_at_most(@combined(exact, earlier)) }
+      every earlier in 0..period { not least_odds.is_at_most(@odds_at(filter, earlier)) }
     }
 
     if not least_misses[period].is_at_most(bar) {
-      proof below_the_bar(least_misses[period].ratio(), @combined(exact, period), bar.ratio())
+      proof below_the_bar(least_misses[period].ratio(), @odds_at(filter, period), bar.ratio())
       continue
     }
 
@@ -190,7 +184,7 @@ fn Schedule.peak(self, filter: Filter) -> Peak {
     held = @contents_at(period)
     if worst is some((at, fullest)) {
       proof lead_passes(self, filter, least_odds, at, period)
-      if held.is_no_worse(fullest, edit singles) { continue }
+      if held.is_no_worse(fullest, edit cache) { continue }
     }
 
     worst = (period, held)
@@ -199,17 +193,17 @@ fn Schedule.peak(self, filter: Filter) -> Peak {
   (period, held) = worst else panic("some period reaches the bar")
   (floor, ceiling) =
     (most_misses[period].chance().opposite(), least_misses[period].chance().opposite())
-  Peak { period, odds: Odds(floor, ceiling, held, singles) }
+  Peak { period, odds: Odds(floor, ceiling, held, cache) }
 }
 
 // The chance that no filter matches at the end of each period, on one side of the exact one.
-fn Schedule.close_misses(self, edit singles: Singles, side: Side, digits: Digits) -> List<Rough> {
-  claim singles.filter == old singles.filter
-  claim @are_misses(result, side, singles.filter)
+fn Schedule.close_misses(self, edit cache: OddsCache, side: Side, digits: Digits) -> List<Rough> {
+  claim cache.filter == old cache.filter
+  claim @are_misses(result, side, cache.filter)
 
   var each_filter = List<Rough>()
-  for messages in @periods { each_filter.push(singles.miss(messages, side, digits)) }
-  @misses(each_filter, side, digits, proof_only(singles.filter))
+  for messages in @periods { each_filter.push(cache.miss(messages, side, digits)) }
+  @misses(each_filter, side, digits, proof_only(cache.filter))
 }
 
 // Combines the misses of single filters. It doubles the generations at each step, so it's quick for
@@ -235,13 +229,13 @@ fn Schedule.misses(
   for period in 0..@periods.size {
     earlier = @source(period, split)
     miss = newer[period].both(older[earlier], side, digits)
-    proof generations_split(self, @singles(filter), period, split)
+    proof generations_split(self, filter, period, split)
     proof rounding.both_keep_side(
       side,
       newer[period].ratio(),
       older[earlier].ratio(),
-      @keeping(split).combined(@singles(filter), period).opposite(),
-      @keeping(@generations - split).combined(@singles(filter), earlier).opposite(),
+      @keeping(split).odds_at(filter, period).opposite(),
+      @keeping(@generations - split).odds_at(filter, earlier).opposite(),
       miss.ratio(),
     )
     misses.push(miss)
@@ -270,30 +264,18 @@ pub fn Schedule.contents_at(self, period: Size) -> Contents {
   })
 
   prove groups == @groups_at(period)
-  prove every filter: Filter {
-    odds_of(groups, filter) == @combined(@singles(filter), period)
-  } by {
+  prove every filter: Filter { odds_of(groups, filter) == @odds_at(filter, period) } by {
     groups_give_odds(self, period, filter)
   }
 
   Contents(groups)
 }
 
-// The chance that any filter matches at the end of `period`.
-pub fn Schedule.chance_at(self, singles: [Chance], period: Size) -> Chance {
-  require singles.size == @periods.size
-  claim result.ratio() == @combined(ratios(singles), period)
-
-  live = List.filled_by(@generations, age => singles[@source(period, age)])
-  prove ratios(live) == @live(ratios(singles), period)
-  any_of(live)
-}
-
 fn Schedule.keeping(self, generations: Count) -> Schedule { Schedule { ..self, generations } }
 
 pub proof fn period_ends_decide(schedule: Schedule, filter: Filter, target: Chance) {
   spec ends_meet = every period in 0..schedule.periods.size {
-    schedule.combined(schedule.singles(filter), period).is_at_most(target.ratio())
+    schedule.odds_at(filter, period).is_at_most(target.ratio())
   }
 
   claim schedule.meets(filter, target) == ends_meet
@@ -308,7 +290,7 @@ pub proof fn period_ends_decide(schedule: Schedule, filter: Filter, target: Chan
 
   if schedule.meets(filter, target) {
     prove every period in 0..schedule.periods.size {
-      schedule.combined(schedule.singles(filter), period).is_at_most(target.ratio())
+      schedule.odds_at(filter, period).is_at_most(target.ratio())
     } by {
       period_end_is_reached(schedule, filter, period)
     }

@@ -39,11 +39,11 @@ test "the fullest moment is the worst of a rotation that's played out" (
 ) {
   filter = Filter { layout, bits: 4, marks: 2 }
   schedule = Schedule { periods: periods.map(count => Messages(count)), generations, stride }
-  singles = List.filled_by(3, messages => enumerated_false_match(filter, messages))
+  alone = List.filled_by(3, messages => enumerated_false_match(filter, messages))
   var worst = fraction(0, 1)
   for held in every_moment(schedule) {
     var chance = fraction(0, 1)
-    for messages in held { chance = chance.either(singles[messages]) }
+    for messages in held { chance = chance.either(alone[messages]) }
     if worst.is_at_most(chance) { worst = chance }
   }
 
@@ -60,9 +60,9 @@ test "the bounds of each period are close to its chance, on the side that was as
 ) {
   filter = Filter { layout: :plain, bits: 3000, marks: 1 }
   schedule = Schedule { periods: counts.map(count => Messages(count)), generations, stride }
-  var singles = Singles(filter)
-  low = schedule.close_misses(edit singles, :above, 64).map(miss => miss.chance().opposite())
-  high = schedule.close_misses(edit singles, :below, 64).map(miss => miss.chance().opposite())
+  var cache = OddsCache(filter)
+  low = schedule.close_misses(edit cache, :above, 64).map(miss => miss.chance().opposite())
+  high = schedule.close_misses(edit cache, :below, 64).map(miss => miss.chance().opposite())
   for period, exact in every_period_odds(schedule, filter) {
     expect low[period].is_at_most(exact) and exact.is_at_most(high[period])
     expect high[period].is_at_most(low[period].either(fraction(1, 1 << 40)))

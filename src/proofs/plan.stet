@@ -105,15 +105,15 @@ spec fn Plan.most_held(self, traffic: Traffic, last: Int, age: Int) -> Int {
   traffic.window(@period, last - age * @period)
 }
 
-spec fn Plan.full_singles(self, traffic: Traffic, last: Int) -> [Ratio] {
+spec fn Plan.full_odds(self, traffic: Traffic, last: Int) -> [Ratio] {
   claim result.size == @generations
-  claim every single in result { single.is_chance() }
+  claim every odds in result { odds.is_chance() }
 
   range_list(0, @generations).map(age => @filter.false_match_ratio(@most_held(traffic, last, age)))
 }
 
 spec fn Plan.end_meets(self, traffic: Traffic, last: Int, target: Chance) -> Bool {
-  any_ratio(@full_singles(traffic, last)).is_at_most(target.ratio())
+  any_ratio(@full_odds(traffic, last)).is_at_most(target.ratio())
 }
 
 // Fewer filters, each with no more messages, meet a target that a period's end does.
@@ -121,17 +121,17 @@ proof fn emptier_meets(plan: Plan, traffic: Traffic, last: Int, target: Chance, 
   require plan.end_meets(traffic, last, target), held.size <= plan.generations
   require every age, messages in held { 0 <= messages <= plan.most_held(traffic, last, age) }
 
-  spec singles = held.map(messages => plan.filter.false_match_ratio(messages))
-  claim any_ratio(singles).is_at_most(target.ratio())
+  spec held_odds = held.map(messages => plan.filter.false_match_ratio(messages))
+  claim any_ratio(held_odds).is_at_most(target.ratio())
 
-  full = plan.full_singles(traffic, last)
+  full = plan.full_odds(traffic, last)
   prove every age in 0..held.size {
-    singles[age].is_chance() and singles[age].is_at_most(full[age])
+    held_odds[age].is_chance() and held_odds[age].is_at_most(full[age])
   } by {
     messages_raise_odds(plan.filter, held[age], plan.most_held(traffic, last, age))
   }
 
-  ratio.any_grows(singles, full[..held.size])
+  ratio.any_grows(held_odds, full[..held.size])
   ratio.more_events_are_likelier(full, held.size)
 }
 
@@ -157,7 +157,7 @@ proof fn period_end_is_worst(plan: Plan, traffic: Traffic, history: History, tar
 proof fn period_end_is_reached(plan: Plan, traffic: Traffic, last: Int) {
   spec history = plan.busiest(traffic, last)
   claim history.follows(traffic)
-  claim plan.odds_after(history) == any_ratio(plan.full_singles(traffic, last))
+  claim plan.odds_after(history) == any_ratio(plan.full_odds(traffic, last))
 
   held = plan.held_after(history.arrivals)
   prove every age in 0..held.size { held[age] == plan.most_held(traffic, last, age) } by {
@@ -187,7 +187,7 @@ proof fn listed_ends_decide(plan: Plan, traffic: Traffic, target: Chance) {
 
 proof fn ends_wrap(plan: Plan, traffic: Traffic, last: Int) {
   spec listed = last.floor_mod(traffic.steps.size)
-  claim plan.full_singles(traffic, listed) == plan.full_singles(traffic, last)
+  claim plan.full_odds(traffic, listed) == plan.full_odds(traffic, last)
 
   prove every age in 0..plan.generations {
     plan.most_held(traffic, listed, age) == plan.most_held(traffic, last, age)
@@ -204,7 +204,7 @@ pub spec fn Plan.has_schedule(self, traffic: Traffic, schedule: Schedule) -> Boo
 
 proof fn schedule_agrees(plan: Plan, traffic: Traffic, schedule: Schedule, last: Size) {
   require plan.has_schedule(traffic, schedule)
-  claim schedule.live(schedule.singles(plan.filter), last) == plan.full_singles(traffic, last)
+  claim schedule.live_odds(plan.filter, last) == plan.full_odds(traffic, last)
 
   prove every age in 0..plan.generations {
     schedule.periods[schedule.source(last, age)] == plan.most_held(traffic, last, age)
@@ -226,7 +226,7 @@ pub proof fn schedule_decides(plan: Plan, traffic: Traffic, schedule: Schedule, 
     listed_ends_decide(plan, traffic, target)
   } else if plan.meets(traffic, target) {
     prove every last in 0..traffic.steps.size {
-      schedule.combined(schedule.singles(plan.filter), last).is_at_most(target.ratio())
+      schedule.odds_at(plan.filter, last).is_at_most(target.ratio())
     } by {
       every_end_meets(plan, traffic, last, target)
     }
@@ -251,7 +251,7 @@ proof fn lighter_meets(lighter: Plan, plan: Plan, traffic: Traffic, target: Chan
     every_end_meets(plan, traffic, last + shift, target)
     emptier_meets(plan, traffic, last + shift, target, held)
     prove held.map(messages => plan.filter.false_match_ratio(messages))
-      == lighter.full_singles(traffic, last)
+      == lighter.full_odds(traffic, last)
   }
 
   listed_ends_decide(lighter, traffic, target)
@@ -320,7 +320,7 @@ pub proof fn quieter_schedule_meets(
   every_end_meets(plan, traffic, 0, target)
   emptier_meets(plan, traffic, 0, target, held)
   prove held.map(messages => plan.filter.false_match_ratio(messages))
-    == level.live(level.singles(plan.filter), 0)
+    == level.live_odds(plan.filter, 0)
   rotation.period_ends_decide(level, plan.filter, target)
 }
 

@@ -43,12 +43,11 @@ spec fn Schedule.last_period(self, run: Run) -> Size {
 // No moment is worse than the end of its period in the busiest run.
 proof fn period_end_is_worst(schedule: Schedule, filter: Filter, run: Run, period: Size) {
   require schedule.allows(run), period == schedule.last_period(run)
-  claim schedule.odds_after(filter, run)
-    .is_at_most(schedule.combined(schedule.singles(filter), period))
+  claim schedule.odds_after(filter, run).is_at_most(schedule.odds_at(filter, period))
 
   held = schedule.held_after(run.arrivals)
   now = held.map(messages => filter.false_match_ratio(messages))
-  full = schedule.live(schedule.singles(filter), period)
+  full = schedule.live_odds(filter, period)
   held_by_age(schedule, run.arrivals)
   prove every age in 0..held.size { now[age].is_at_most(full[age]) } by {
     // A filter that's had a turn holds at most what was planned for the period that `source` names.
@@ -62,8 +61,7 @@ proof fn period_end_is_worst(schedule: Schedule, filter: Filter, run: Run, perio
 pub proof fn period_end_is_reached(schedule: Schedule, filter: Filter, period: Size) {
   require period < schedule.periods.size
   claim schedule.allows(schedule.busiest(period))
-  claim schedule.odds_after(filter, schedule.busiest(period))
-    == schedule.combined(schedule.singles(filter), period)
+  claim schedule.odds_after(filter, schedule.busiest(period)) == schedule.odds_at(filter, period)
 
   run = schedule.busiest(period)
   held = schedule.held_after(run.arrivals)
@@ -77,7 +75,7 @@ pub proof fn period_end_is_reached(schedule: Schedule, filter: Filter, period: S
   }
 
   prove held.map(messages => filter.false_match_ratio(messages))
-    == schedule.live(schedule.singles(filter), period)
+    == schedule.live_odds(filter, period)
 }
 
 proof fn peak_is_fullest(schedule: Schedule, filter: Filter, peak: Peak) {
@@ -103,14 +101,14 @@ proof fn peak_is_fullest(schedule: Schedule, filter: Filter, peak: Peak) {
 }
 
 // The older filters are those of a shorter rotation, as it stood that many periods ago.
-proof fn generations_split(schedule: Schedule, singles: [Ratio], period: Size, split: Count) {
-  require singles.size == schedule.periods.size, split < schedule.generations
+proof fn generations_split(schedule: Schedule, filter: Filter, period: Size, split: Count) {
+  require split < schedule.generations
 
   spec newer = schedule.keeping(split)
   spec older = schedule.keeping(schedule.generations - split)
   spec earlier = schedule.source(period, split)
-  claim schedule.combined(singles, period)
-    == newer.combined(singles, period).either(older.combined(singles, earlier))
+  claim schedule.odds_at(filter, period)
+    == newer.odds_at(filter, period).either(older.odds_at(filter, earlier))
 
   prove every age in 0..older.generations {
     older.source(earlier, age) == schedule.source(period, split + age)
@@ -118,41 +116,43 @@ proof fn generations_split(schedule: Schedule, singles: [Ratio], period: Size, s
     sources_add(schedule, period, split, age)
   }
 
-  prove schedule.live(singles, period) == newer.live(singles, period) + older.live(singles, earlier)
-  ratio.any_of_joined(newer.live(singles, period), older.live(singles, earlier))
+  prove schedule.live_odds(filter, period)
+    == newer.live_odds(filter, period) + older.live_odds(filter, earlier)
+  ratio.any_of_joined(newer.live_odds(filter, period), older.live_odds(filter, earlier))
 }
 
 // Two periods in a row share all their filters but one.
 proof fn refilling_is_no_worse(schedule: Schedule, filter: Filter, period: Size) {
   require period < schedule.periods.size
 
-  spec singles = schedule.singles(filter)
   spec previous = schedule.source(period, 1)
   spec oldest = schedule.source(period, schedule.generations)
 
   require schedule.periods[period] <= schedule.periods[oldest]
 
-  claim schedule.combined(singles, period).is_at_most(schedule.combined(singles, previous))
+  claim schedule.odds_at(filter, period).is_at_most(schedule.odds_at(filter, previous))
 
-  (now, before) = (schedule.live(singles, period), schedule.live(singles, previous))
+  (now, before) = (schedule.live_odds(filter, period), schedule.live_odds(filter, previous))
   kept = before[..before.size - 1]
+  gained = filter.false_match_ratio(schedule.periods[period])
+  lost = filter.false_match_ratio(schedule.periods[oldest])
   prove every age in 0..before.size {
     schedule.source(previous, age) == schedule.source(period, age + 1)
   } by {
     sources_add(schedule, period, 1, age)
   }
 
-  prove now == [singles[period]] + kept
-  prove any_ratio(before) == any_ratio(kept).either(singles[oldest])
-  ratio.any_of_joined([singles[period]], kept)
+  prove now == [gained] + kept
+  prove any_ratio(before) == any_ratio(kept).either(lost)
+  ratio.any_of_joined([gained], kept)
   messages_raise_odds(filter, schedule.periods[period], schedule.periods[oldest])
-  ratio.either_grows(any_ratio(kept), singles[period], any_ratio(kept), singles[oldest])
+  ratio.either_grows(any_ratio(kept), gained, any_ratio(kept), lost)
 }
 
 // Whether each is on one side of the chance that no filter matches at the end of its period.
 spec fn Schedule.are_misses(self, misses: [Rough], side: Side, filter: Filter) -> Bool {
   misses.size == @periods.size and every period, miss in misses {
-    lies(side, miss.ratio(), @combined(@singles(filter), period).opposite())
+    lies(side, miss.ratio(), @odds_at(filter, period).opposite())
   }
 }
 
@@ -163,27 +163,24 @@ proof fn below_the_bar(least_miss: Ratio, odds: Ratio, bar: Ratio) {
 }
 
 // Whether `worst` is the first of the worst periods before `end`, leaving out any below the bar.
-spec fn Schedule.leads(self, singles: [Ratio], bar: Ratio, worst: Size, end: Size) -> Bool {
-  singles.size == @periods.size
-    and worst < end
+spec fn Schedule.leads(self, filter: Filter, bar: Ratio, worst: Size, end: Size) -> Bool {
+  worst < end
     and every earlier in 0..end {
-      @combined(singles, earlier).is_at_most(@combined(singles, worst))
-        or not bar.is_at_most(@combined(singles, earlier))
+      @odds_at(filter, earlier).is_at_most(@odds_at(filter, worst))
+        or not bar.is_at_most(@odds_at(filter, earlier))
     }
     and every earlier in 0..worst {
-      not @combined(singles, worst).is_at_most(@combined(singles, earlier))
-        or not bar.is_at_most(@combined(singles, earlier))
+      not @odds_at(filter, worst).is_at_most(@odds_at(filter, earlier))
+        or not bar.is_at_most(@odds_at(filter, earlier))
     }
 }
 
 // The next period takes the lead just if it's worse.
 proof fn lead_passes(schedule: Schedule, filter: Filter, bar: Ratio, worst: Size, next: Size) {
-  spec singles = schedule.singles(filter)
+  require next < schedule.periods.size, schedule.leads(filter, bar, worst, next)
 
-  require next < schedule.periods.size, schedule.leads(singles, bar, worst, next)
-
-  spec is_no_worse = schedule.combined(singles, next).is_at_most(schedule.combined(singles, worst))
-  claim schedule.leads(singles, bar, if is_no_worse { worst } else { next }, next + 1)
+  spec is_no_worse = schedule.odds_at(filter, next).is_at_most(schedule.odds_at(filter, worst))
+  claim schedule.leads(filter, bar, if is_no_worse { worst } else { next }, next + 1)
 }
 
 // The next period can't take the lead if it's no worse than an earlier one.
@@ -195,14 +192,12 @@ proof fn lead_survives(
   earlier: Size,
   next: Size,
 ) {
-  spec singles = schedule.singles(filter)
-
   require earlier < next < schedule.periods.size,
     bar.is_chance(),
-    schedule.leads(singles, bar, worst, next)
-  require schedule.combined(singles, next).is_at_most(schedule.combined(singles, earlier))
+    schedule.leads(filter, bar, worst, next)
+  require schedule.odds_at(filter, next).is_at_most(schedule.odds_at(filter, earlier))
 
-  claim schedule.leads(singles, bar, worst, next + 1)
+  claim schedule.leads(filter, bar, worst, next + 1)
 }
 
 spec fn Schedule.groups_at(self, period: Size) -> [Group] {
@@ -216,12 +211,11 @@ spec fn Schedule.groups_at(self, period: Size) -> [Group] {
 // The oldest filter joins the group of the one that's some whole lists newer, if there is one.
 proof fn groups_give_odds(schedule: Schedule, period: Size, filter: Filter) {
   decreases schedule.generations
-  claim odds_of(schedule.groups_at(period), filter)
-    == schedule.combined(schedule.singles(filter), period)
+  claim odds_of(schedule.groups_at(period), filter) == schedule.odds_at(filter, period)
 
   (age, size) = (schedule.generations - 1, schedule.periods.size)
   oldest = Group { messages: schedule.periods[schedule.source(period, age)], filters: 1 }
-  prove oldest.odds(filter) == schedule.singles(filter)[schedule.source(period, age)]
+  prove oldest.odds(filter) == filter.false_match_ratio(oldest.messages)
   if age == 0 {
     prove schedule.groups_at(period) == [oldest]
   } else {
@@ -237,8 +231,7 @@ proof fn groups_give_odds(schedule: Schedule, period: Size, filter: Filter) {
       schedule.groups_at(period),
       filter,
     )
-    prove schedule.live(schedule.singles(filter), period)[..age]
-      == newer.live(newer.singles(filter), period)
+    prove schedule.live_odds(filter, period)[..age] == newer.live_odds(filter, period)
   }
 }
 

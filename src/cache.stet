@@ -1,4 +1,4 @@
-// The odds of a single filter for various numbers of messages. They're slow to work out, so the
+// The odds of one filter for various numbers of messages. They're slow to work out, so the
 // bounds are kept, along with any exact odds that they came from.
 import ./chance { Chance }
 import ./close { Needed }
@@ -7,7 +7,7 @@ import ./rounding { Digits, Rough, Side, lies }
 
 data Question { messages: Messages, side: Side, digits: Digits }
 
-pub type Singles {
+pub type OddsCache {
   pub readonly filter: Filter,
   needed: Needed,
   known: Map<Messages, Chance>,
@@ -18,13 +18,13 @@ pub type Singles {
     lies(asked.side, miss.ratio(), @filter.false_match_ratio(asked.messages).opposite())
   }
 
-pub fn Singles.new(filter: Filter, needed: Needed = :both_sides) -> Singles {
+pub fn OddsCache.new(filter: Filter, needed: Needed = :both_sides) -> OddsCache {
   claim result.filter == filter
 
-  Singles { filter, needed, known: Map(), misses: Map() }
+  OddsCache { filter, needed, known: Map(), misses: Map() }
 }
 
-pub fn Singles.exact(self, messages: Messages) -> Chance {
+pub fn OddsCache.exact(self, messages: Messages) -> Chance {
   claim result.ratio() == @filter.false_match_ratio(messages)
 
   if @known.get(messages) is some(found) { return found }
@@ -33,7 +33,7 @@ pub fn Singles.exact(self, messages: Messages) -> Chance {
 
 // The chance that the filter doesn't match, on one side of the exact one. More binary `digits`
 // bring it closer, however flooded the filter is.
-pub fn Singles.miss(edit self, messages: Messages, side: Side, digits: Digits) -> Rough {
+pub fn OddsCache.miss(edit self, messages: Messages, side: Side, digits: Digits) -> Rough {
   claim @filter == old @filter
   claim lies(side, result.ratio(), @filter.false_match_ratio(messages).opposite())
 
