@@ -8,27 +8,27 @@ import ./rotation { Schedule }
 // The smallest fill is above 2^-27, so this many binary places keep all 53 bits of any.
 const places = 80
 
-// What the formula says of the end of `period`. It's the same for both layouts.
-pub fn estimate(filter: Filter, schedule: Schedule, period: Size) -> Chance {
+// What the formula says of the end of the period at `position`. It's the same for both layouts.
+pub fn estimate(filter: Filter, schedule: Schedule, position: Size) -> Chance {
   claim result.ratio().is_uncertain()
 
   by_period = schedule.periods.map(messages => for_one_filter(filter, messages))
-  chance_at(schedule, by_period, period)
+  chance_at(schedule, by_period, position)
 }
 
-// The chance that any filter matches at the end of `period`, given the chance for a filter that
-// holds each period's messages.
-fn chance_at(schedule: Schedule, by_period: [Chance], period: Size) -> Chance {
+// The chance that any filter matches at the end of the period at `position`, given the chance for a
+// filter that holds each period's messages.
+fn chance_at(schedule: Schedule, by_period: [Chance], position: Size) -> Chance {
   require by_period.size == schedule.periods.size
 
-  spec each_filter =
-    range_list(0, schedule.generations).map(age => by_period[schedule.source(period, age)].ratio())
+  spec each_filter = range_list(0, schedule.generations)
+    .map(age => by_period[schedule.source(position, age)].ratio())
   claim result.ratio() == any_ratio(each_filter)
   claim if every chance in by_period { chance.ratio().is_uncertain() } {
     result.ratio().is_uncertain()
   }
 
-  live = List.filled_by(schedule.generations, age => by_period[schedule.source(period, age)])
+  live = List.filled_by(schedule.generations, age => by_period[schedule.source(position, age)])
   prove ratios(live) == each_filter
   proof if every chance in by_period { chance.ratio().is_uncertain() } {
     ratio.any_stays_uncertain(each_filter)

@@ -8,7 +8,7 @@ import ./rotation { Schedule }
 // 1e-30 of its weight. A stricter target would change little, and add to the error of the power.
 const max_zeros = 10_000
 
-pub fn fullest_period(schedule: Schedule, target: Chance) -> Size {
+pub fn fullest_position(schedule: Schedule, target: Chance) -> Size {
   claim result < schedule.periods.size
 
   // The best filter is about half full. Its odds then go as a power of its messages, which is the
@@ -32,5 +32,8 @@ fn totals(schedule: Schedule, weights: [F64], filters: Count) -> List<F64> {
   split = if is_even { filters / 2 } else { filters - 1 }
   newer = totals(schedule, weights, split)
   older = if is_even { newer[..] } else { weights }
-  List.filled_by(weights.size, period => newer[period] + older[schedule.source(period, split)])
+  List.filled_by(
+    weights.size,
+    position => newer[position] + older[schedule.source(position, split)],
+  )
 }

@@ -73,7 +73,7 @@ pub spec fn Plan.busiest(self, traffic: Traffic, last: Int) -> History {
   History { start, arrivals: range_list(0, length).map(step => Int(traffic.at(start + step))) }
 }
 
-// The worst moment over all starts. The peak's `period` is the step that ends that period.
+// The worst moment over all starts.
 pub fn Plan.fullest(self, traffic: Traffic) -> Peak {
   require @period <= max_count, can_count(traffic.steps, @period)
   claim terminates
@@ -83,7 +83,7 @@ pub fn Plan.fullest(self, traffic: Traffic) -> Peak {
   spec odds = result.odds.ratio()
   claim every target: Chance { @meets(traffic, target) == odds.is_at_most(target.ratio()) }
 
-  spec worst = @busiest(traffic, result.period)
+  spec worst = @busiest(traffic, result.position)
   claim worst.follows(traffic) and odds == @odds_after(worst)
 
   schedule = traffic.schedule(@generations, @period)
@@ -94,7 +94,7 @@ pub fn Plan.fullest(self, traffic: Traffic) -> Peak {
     schedule_decides(self, traffic, schedule, target)
   }
 
-  proof schedule_agrees(self, traffic, schedule, peak.period)
-  proof period_end_is_reached(self, traffic, peak.period)
+  proof schedule_agrees(self, traffic, schedule, peak.position)
+  proof period_end_is_reached(self, traffic, peak.position)
   peak
 }

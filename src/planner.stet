@@ -272,7 +272,7 @@ fn Request.shared_demand(
     }
   }
 
-  last = guess.fullest_period(@traffic.schedule(generations, shortest), @target)
+  last = guess.fullest_position(@traffic.schedule(generations, shortest), @target)
   groups = List.filled_by(generations, age => {
     Group { messages: @traffic.always_held(shortest, longest, last, age), filters: 1 }
   })

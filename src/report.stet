@@ -74,7 +74,7 @@ pub fn plans(traffic: Traffic, found: [Plan], word_bits: Count?, with_fractions:
     design = Design { filter: plan.filter, peak: plan.fullest(traffic) }
     var cells: List<Text> = ["{plan.generations}", "{plan.period}"]
     cells.append(design_cells(design, schedule))
-    step = traffic.first_as_full(plan.period, design.peak.period)
+    step = traffic.first_as_full(plan.period, design.peak.position)
     if steps_differ { cells.push("end of step {step + 1}") }
     lines.push(cells)
     designs.push(design)
@@ -155,7 +155,7 @@ fn comparison(designs: [Design], schedule: Schedule) -> Text {
 
   for design in designs {
     var cells = design_cells(design, schedule)
-    if periods_differ { cells.push("end of period {design.peak.period + 1}") }
+    if periods_differ { cells.push("end of period {design.peak.position + 1}") }
     lines.push(cells)
   }
 
@@ -168,7 +168,7 @@ const design_headings: List<Text> = [
 
 fn design_cells(design: Design, schedule: Schedule) -> List<Text> {
   Design { filter, peak } = design
-  estimate = approximation.estimate(filter, schedule, peak.period)
+  estimate = approximation.estimate(filter, schedule, peak.position)
   (odds, times) = exact_figures(peak.odds, estimate)
   [
     filter.layout.name,

@@ -11,20 +11,21 @@ import ./rounding { Digits, Rough, Side, lies }
 import ./cache { OddsCache }
 
 // `periods` has the number of messages in each period, and repeats forever. `generations` is the
-// number of filters. A rotation moves `stride` places along the list, and may start at any of the
-// first `stride`, so one schedule can cover several ways for the periods to fall.
+// number of filters. A rotation moves `stride` positions along the list, and may start at any of
+// the first `stride`, so one schedule can cover several ways for the periods to fall. A *position*
+// is an index in `periods`.
 pub data Schedule { periods: List<Messages>, generations: Count, stride: Count = 1 }
   where periods.size >= 1
 
-// The worst moment of a rotation, which is the end of the period with this index.
-pub data Peak { period: Size, odds: Odds }
+// The worst moment of a rotation, which is the end of the period at `position`.
+pub data Peak { position: Size, odds: Odds }
 
 // A filter, and its fullest moment.
 pub data Design { filter: Filter, peak: Peak }
 
 // A rotation from its start, with empty filters, up to some moment. `arrivals` has the number of
 // messages that came in each period so far, and the last period needn't be over. `start` is the
-// place of its first period in the schedule.
+// position of its first period in the schedule.
 pub spec data Run { start: Int, arrivals: [Messages] }
 
 // The number of messages in each filter, newest first.
@@ -54,10 +55,10 @@ pub spec fn Schedule.planned(self, start: Int, turn: Int) -> Messages {
 }
 
 // A run in which every planned message came, for long enough that all the filters are in use, up
-// to the end of `period`.
-pub spec fn Schedule.busiest(self, period: Size) -> Run {
-  start = period % @stride
-  turns = @generations * @periods.size + period / @stride + 1
+// to the end of the period at `position`.
+pub spec fn Schedule.busiest(self, position: Size) -> Run {
+  start = position % @stride
+  turns = @generations * @periods.size + position / @stride + 1
   Run { start, arrivals: range_list(0, turns).map(turn => @planned(start, turn)) }
 }
 
@@ -72,13 +73,13 @@ pub spec fn Schedule.meets(self, filter: Filter, target: Chance) -> Bool {
 // run ever goes above it.
 pub spec fn Schedule.is_fullest(self, filter: Filter, peak: Peak) -> Bool {
   odds = peak.odds.ratio()
-  peak.period < @periods.size
-    and @allows(@busiest(peak.period))
-    and odds == @odds_after(filter, @busiest(peak.period))
+  peak.position < @periods.size
+    and @allows(@busiest(peak.position))
+    and odds == @odds_after(filter, @busiest(peak.position))
     and every run: Run {
       if @allows(run) { @odds_after(filter, run).is_at_most(odds) }
     }
-    and every earlier in 0..peak.period {
+    and every earlier in 0..peak.position {
       not odds.is_at_most(@odds_after(filter, @busiest(earlier)))
     }
 }
@@ -88,43 +89,45 @@ pub spec fn Schedule.is_fullest(self, filter: Filter, peak: Peak) -> Bool {
 
 pub type Age = Int where 0 <= it <= max_count
 
-// The period that filled the filter which is `age` rotations old during `period`.
-pub fn Schedule.source(self, period: Size, age: Age) -> Size {
+// The position of the period that filled the filter which is `age` rotations old at `position`.
+pub fn Schedule.source(self, position: Size, age: Age) -> Size {
   claim result < @periods.size
 
-  // That many rotations later, it's `period`.
-  claim (result + age * @stride) % @periods.size == period % @periods.size
+  // That many rotations later, it's `position`.
+  claim (result + age * @stride) % @periods.size == position % @periods.size
 
-  (period - age * @stride).floor_mod(@periods.size)
+  (position - age * @stride).floor_mod(@periods.size)
 }
 
 // The chance that each filter matches at the end of a period, newest first.
-pub spec fn Schedule.live_odds(self, filter: Filter, period: Size) -> [Ratio] {
+pub spec fn Schedule.live_odds(self, filter: Filter, position: Size) -> [Ratio] {
   claim result.size == @generations
   claim every odds in result { odds.is_chance() }
 
-  range_list(0, @generations).map(age => filter.false_match_ratio(@periods[@source(period, age)]))
+  range_list(0, @generations).map(age => filter.false_match_ratio(@periods[@source(position, age)]))
 }
 
 // The chance that any of them does.
-pub spec fn Schedule.odds_at(self, filter: Filter, period: Size) -> Ratio {
+pub spec fn Schedule.odds_at(self, filter: Filter, position: Size) -> Ratio {
   claim result.is_chance()
 
-  any_ratio(@live_odds(filter, period))
+  any_ratio(@live_odds(filter, position))
 }
 
-// Whether these are what the filters hold at the end of `period`, as far as any odds can tell.
-pub spec fn Schedule.holds(self, held: Contents, period: Size) -> Bool {
-  period < @periods.size and every filter: Filter { held.odds(filter) == @odds_at(filter, period) }
+// Whether these are what the filters hold at the end of the period at `position`, as far as any
+// odds can tell.
+pub spec fn Schedule.holds(self, held: Contents, position: Size) -> Bool {
+  position < @periods.size
+    and every filter: Filter { held.odds(filter) == @odds_at(filter, position) }
 }
 
 // Whether `peak` has the odds at the end of its period, and is the first of the highest.
 pub spec fn Schedule.is_peak(self, filter: Filter, peak: Peak) -> Bool {
   odds = peak.odds.ratio()
-  peak.period < @periods.size
-    and odds == @odds_at(filter, peak.period)
-    and every period in 0..@periods.size { @odds_at(filter, period).is_at_most(odds) }
-    and every earlier in 0..peak.period { not odds.is_at_most(@odds_at(filter, earlier)) }
+  peak.position < @periods.size
+    and odds == @odds_at(filter, peak.position)
+    and every position in 0..@periods.size { @odds_at(filter, position).is_at_most(odds) }
+    and every earlier in 0..peak.position { not odds.is_at_most(@odds_at(filter, earlier)) }
 }
 
 // The moment at which a new message is likeliest to look like a duplicate. Of equally bad periods,
@@ -133,7 +136,7 @@ pub fn Schedule.fullest(self, filter: Filter) -> Peak {
   claim terminates
   claim never panics except ["deep recursion"]
   claim @is_fullest(filter, result)
-  claim @holds(result.odds.contents, result.period)
+  claim @holds(result.odds.contents, result.position)
   claim result.odds.contents.odds(filter) == result.odds.ratio()
 
   peak = @peak(filter)
@@ -143,7 +146,7 @@ pub fn Schedule.fullest(self, filter: Filter) -> Peak {
 
 fn Schedule.peak(self, filter: Filter) -> Peak {
   claim @is_peak(filter, result)
-  claim @holds(result.odds.contents, result.period)
+  claim @holds(result.odds.contents, result.position)
 
   // Bounds pick out the periods that may be the worst, where a new message is least likely to miss.
   var cache = OddsCache(filter)
@@ -157,43 +160,43 @@ fn Schedule.peak(self, filter: Filter) -> Peak {
   prove least_odds.is_at_most(@odds_at(filter, likeliest))
 
   var worst: (Size, Contents)? = none
-  for period in 0..@periods.size {
+  for position in 0..@periods.size {
     invariant cache.filter == filter
     invariant if worst is some((at, fullest)) {
-      @holds(fullest, at) and @leads(filter, least_odds, at, period)
+      @holds(fullest, at) and @leads(filter, least_odds, at, position)
     }
 
     invariant if worst is none {
-      every earlier in 0..period { not least_odds.is_at_most(@odds_at(filter, earlier)) }
+      every earlier in 0..position { not least_odds.is_at_most(@odds_at(filter, earlier)) }
     }
 
-    if not least_misses[period].is_at_most(bar) {
-      proof below_the_bar(least_misses[period].ratio(), @odds_at(filter, period), bar.ratio())
+    if not least_misses[position].is_at_most(bar) {
+      proof below_the_bar(least_misses[position].ratio(), @odds_at(filter, position), bar.ratio())
       continue
     }
 
-    if @only_refills(period) {
-      proof refilling_is_no_worse(self, filter, period)
+    if @only_refills(position) {
+      proof refilling_is_no_worse(self, filter, position)
       proof if worst is some((at, _)) {
-        lead_survives(self, filter, least_odds, at, @source(period, 1), period)
+        lead_survives(self, filter, least_odds, at, @source(position, 1), position)
       }
 
       continue
     }
 
-    held = @contents_at(period)
+    held = @contents_at(position)
     if worst is some((at, fullest)) {
-      proof lead_passes(self, filter, least_odds, at, period)
+      proof lead_passes(self, filter, least_odds, at, position)
       if held.is_no_worse(fullest, edit cache) { continue }
     }
 
-    worst = (period, held)
+    worst = (position, held)
   }
 
-  (period, held) = worst else panic("some period reaches the bar")
+  (position, held) = worst else panic("some period reaches the bar")
   (floor, ceiling) =
-    (most_misses[period].chance().opposite(), least_misses[period].chance().opposite())
-  Peak { period, odds: Odds(floor, ceiling, held, cache) }
+    (most_misses[position].chance().opposite(), least_misses[position].chance().opposite())
+  Peak { position, odds: Odds(floor, ceiling, held, cache) }
 }
 
 // The chance that no filter matches at the end of each period, on one side of the exact one.
@@ -226,15 +229,15 @@ fn Schedule.misses(
   newer = @keeping(split).misses(each_filter, side, digits, filter)
   older = if is_even { newer[..] } else { each_filter }
   var misses = List<Rough>()
-  for period in 0..@periods.size {
-    earlier = @source(period, split)
-    miss = newer[period].both(older[earlier], side, digits)
-    proof generations_split(self, filter, period, split)
+  for position in 0..@periods.size {
+    earlier = @source(position, split)
+    miss = newer[position].both(older[earlier], side, digits)
+    proof generations_split(self, filter, position, split)
     proof rounding.both_keep_side(
       side,
-      newer[period].ratio(),
+      newer[position].ratio(),
       older[earlier].ratio(),
-      @keeping(split).odds_at(filter, period).opposite(),
+      @keeping(split).odds_at(filter, position).opposite(),
       @keeping(@generations - split).odds_at(filter, earlier).opposite(),
       miss.ratio(),
     )
@@ -246,26 +249,27 @@ fn Schedule.misses(
 
 // Whether a period follows one that's earlier in the list, and puts back no more than its rotation
 // cleared. It's then no worse than that one.
-fn Schedule.only_refills(self, period: Size) -> Bool {
-  require period < @periods.size
+fn Schedule.only_refills(self, position: Size) -> Bool {
+  require position < @periods.size
 
-  @source(period, 1) < period and @periods[period] <= @periods[@source(period, @generations)]
+  @source(position, 1) < position
+    and @periods[position] <= @periods[@source(position, @generations)]
 }
 
-// What the filters hold at the end of `period`. It's quick for any number of generations, since
-// those that are a whole list apart hold the same.
-pub fn Schedule.contents_at(self, period: Size) -> Contents {
-  require period < @periods.size
-  claim @holds(result, period)
+// What the filters hold at the end of the period at `position`. It's quick for any number of
+// generations, since those that are a whole list apart hold the same.
+pub fn Schedule.contents_at(self, position: Size) -> Contents {
+  require position < @periods.size
+  claim @holds(result, position)
 
   (rounds, rest) = (@generations / @periods.size, @generations % @periods.size)
   groups = List.filled_by(min(@generations, @periods.size), age => {
-    Group { messages: @periods[@source(period, age)], filters: rounds + Int(age < rest) }
+    Group { messages: @periods[@source(position, age)], filters: rounds + Int(age < rest) }
   })
 
-  prove groups == @groups_at(period)
-  prove every filter: Filter { odds_of(groups, filter) == @odds_at(filter, period) } by {
-    groups_give_odds(self, period, filter)
+  prove groups == @groups_at(position)
+  prove every filter: Filter { odds_of(groups, filter) == @odds_at(filter, position) } by {
+    groups_give_odds(self, position, filter)
   }
 
   Contents(groups)
@@ -274,8 +278,8 @@ pub fn Schedule.contents_at(self, period: Size) -> Contents {
 fn Schedule.keeping(self, generations: Count) -> Schedule { Schedule { ..self, generations } }
 
 pub proof fn period_ends_decide(schedule: Schedule, filter: Filter, target: Chance) {
-  spec ends_meet = every period in 0..schedule.periods.size {
-    schedule.odds_at(filter, period).is_at_most(target.ratio())
+  spec ends_meet = every position in 0..schedule.periods.size {
+    schedule.odds_at(filter, position).is_at_most(target.ratio())
   }
 
   claim schedule.meets(filter, target) == ends_meet
@@ -284,15 +288,15 @@ pub proof fn period_ends_decide(schedule: Schedule, filter: Filter, target: Chan
     prove every run: Run {
       if schedule.allows(run) { schedule.odds_after(filter, run).is_at_most(target.ratio()) }
     } by {
-      period_end_is_worst(schedule, filter, run, schedule.last_period(run))
+      period_end_is_worst(schedule, filter, run, schedule.last_position(run))
     }
   }
 
   if schedule.meets(filter, target) {
-    prove every period in 0..schedule.periods.size {
-      schedule.odds_at(filter, period).is_at_most(target.ratio())
+    prove every position in 0..schedule.periods.size {
+      schedule.odds_at(filter, position).is_at_most(target.ratio())
     } by {
-      period_end_is_reached(schedule, filter, period)
+      period_end_is_reached(schedule, filter, position)
     }
   }
 }
@@ -301,11 +305,11 @@ pub proof fn period_ends_decide(schedule: Schedule, filter: Filter, target: Chan
 pub proof fn moment_meets(
   schedule: Schedule,
   held: Contents,
-  period: Size,
+  position: Size,
   filter: Filter,
   target: Chance,
 ) {
-  require schedule.holds(held, period)
+  require schedule.holds(held, position)
   claim if schedule.meets(filter, target) { held.odds(filter).is_at_most(target.ratio()) }
 
   period_ends_decide(schedule, filter, target)

@@ -11,19 +11,19 @@ test "every generation is looked up" {
 
 test "the fullest moment may span the end of the schedule" {
   filter = Filter { layout: :plain, bits: 64, marks: 2 }
-  expect Schedule { periods: [9, 1, 1, 9], generations: 2 }.fullest(filter).period == 0
+  expect Schedule { periods: [9, 1, 1, 9], generations: 2 }.fullest(filter).position == 0
 }
 
 test "one crowded filter can be worse than more messages spread over two" {
   schedule = Schedule { periods: [10, 10, 0, 16, 0], generations: 2 }
-  expect schedule.fullest(Filter { layout: :plain, bits: 256, marks: 4 }).period == 3
-  expect schedule.fullest(Filter { layout: :plain, bits: 256, marks: 1 }).period == 1
+  expect schedule.fullest(Filter { layout: :plain, bits: 256, marks: 4 }).position == 3
+  expect schedule.fullest(Filter { layout: :plain, bits: 256, marks: 1 }).position == 1
 }
 
 test "with a stride, the filters hold periods that are that far apart in the list" {
   filter = Filter { layout: :plain, bits: 64, marks: 2 }
-  expect Schedule { periods: [1, 9, 1, 9], generations: 2, stride: 2 }.fullest(filter).period == 1
-  expect Schedule { periods: [9, 1, 1, 9], generations: 2, stride: 3 }.fullest(filter).period == 3
+  expect Schedule { periods: [1, 9, 1, 9], generations: 2, stride: 2 }.fullest(filter).position == 1
+  expect Schedule { periods: [9, 1, 1, 9], generations: 2, stride: 3 }.fullest(filter).position == 3
 }
 
 type Stride = Int where 1 <= it <= 5
@@ -63,21 +63,21 @@ test "the bounds of each period are close to its chance, on the side that was as
   var cache = OddsCache(filter)
   low = schedule.close_misses(edit cache, :above, 64).map(miss => miss.chance().opposite())
   high = schedule.close_misses(edit cache, :below, 64).map(miss => miss.chance().opposite())
-  for period, exact in every_period_odds(schedule, filter) {
-    expect low[period].is_at_most(exact) and exact.is_at_most(high[period])
-    expect high[period].is_at_most(low[period].either(fraction(1, 1 << 40)))
+  for position, exact in every_period_odds(schedule, filter) {
+    expect low[position].is_at_most(exact) and exact.is_at_most(high[position])
+    expect high[position].is_at_most(low[position].either(fraction(1, 1 << 40)))
   }
 }
 
 test "the worst period is found even when rounding can't tell it from the others" {
   // Beside 60 messages, one or two add less than 2^-150 of the odds.
   filter = Filter { layout: :plain, bits: 4000, marks: 40 }
-  expect Schedule { periods: [1, 60, 1, 60, 2], generations: 2 }.fullest(filter).period == 4
+  expect Schedule { periods: [1, 60, 1, 60, 2], generations: 2 }.fullest(filter).position == 4
 }
 
 fn expect_first_worst(schedule: Schedule, filter: Filter) {
   peak = schedule.fullest(filter)
-  expect (peak.period, peak.odds.exact()) == first_worst(schedule, filter)
+  expect (peak.position, peak.odds.exact()) == first_worst(schedule, filter)
 }
 
 type Crowd = Int where 0 <= it <= 9

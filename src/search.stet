@@ -133,7 +133,7 @@ pub fn Goal.smallest(self, layout: Layout) -> Design? {
     prove every other: Filter {
       if @accepts(other) { demand.accepts(other) }
     } by {
-      rotation.moment_meets(@schedule, held, peak.period, other, @target)
+      rotation.moment_meets(@schedule, held, peak.position, other, @target)
     }
 
     filter = try demand.smallest(layout)
@@ -154,12 +154,12 @@ pub spec fn Goal.needs(self, demand: Demand) -> Bool {
 pub fn Goal.first_demand(self) -> Demand {
   claim @needs(result)
 
-  period = guess.fullest_period(@schedule, @target)
-  held = @schedule.contents_at(period)
+  position = guess.fullest_position(@schedule, @target)
+  held = @schedule.contents_at(position)
   prove every filter: Filter {
     if @accepts(filter) { held.odds(filter).is_at_most(@target.ratio()) }
   } by {
-    rotation.moment_meets(@schedule, held, period, filter, @target)
+    rotation.moment_meets(@schedule, held, position, filter, @target)
   }
 
   Demand {

@@ -28,7 +28,7 @@ pub fn can_count(steps: [Messages], length: Count) -> Bool {
 }
 
 // The schedule of a rotation that may start on any step. Each of its periods is the one that ends
-// with the step at that index.
+// with the step at that position.
 pub fn Traffic.schedule(self, generations: Count, period: Count) -> Schedule {
   require can_count(@steps, period)
   claim result.generations == generations and result.stride == period
