@@ -4,8 +4,9 @@ part proofs/plan
 import ./chance { Chance }
 import ./contents { Group, odds_of }
 import ./filter { Count, Filter, max_count, messages_raise_odds }
+import ./peak { Peak, fullest }
 import ./ratio { Ratio, any_ratio }
-import ./rotation { Peak, Schedule }
+import ./rotation { Schedule }
 import ./traffic { Traffic, can_count, windows_join, windows_repeat, windows_wrap }
 
 // A number of steps between rotations. It has no upper limit, so that claims cover every one.
@@ -87,7 +88,7 @@ pub fn Plan.fullest(self, traffic: Traffic) -> Peak {
   claim worst.follows(traffic) and odds == @odds_after(worst)
 
   schedule = traffic.schedule(@generations, @period)
-  peak = schedule.fullest(@filter)
+  peak = fullest(schedule, @filter)
   prove every target: Chance {
     @meets(traffic, target) == peak.odds.ratio().is_at_most(target.ratio())
   } by {

@@ -7,8 +7,9 @@ import ./filter { Count, Filter, Layout, Messages, can_build }
 import ./notation
 import ./occupancy { count_placements }
 import ./odds { Odds }
+import ./peak { Design, fullest }
 import ./plan { Plan }
-import ./rotation { Design, Schedule }
+import ./rotation { Schedule }
 import ./search { Advice, Goal }
 import ./traffic { Traffic }
 
@@ -110,7 +111,7 @@ pub fn odds(bits: Count, marks: Count, schedule: Schedule, with_fractions: Bool)
   for layout in Layout.all {
     if can_build(layout, bits, marks) {
       filter = Filter { layout, bits, marks }
-      designs.push(Design { filter, peak: schedule.fullest(filter) })
+      designs.push(Design { filter, peak: fullest(schedule, filter) })
     } else {
       notes.add("There's no sectioned filter, as {bits} bits don't make {marks} equal sections.\n")
     }

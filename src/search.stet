@@ -3,7 +3,8 @@ import ./chance { Chance }
 import ./demand { Demand, is_no_larger }
 import ./filter { Count, Filter, Layout }
 import ./guess
-import ./rotation { Design, Schedule }
+import ./peak { Design, fullest, peak_decides }
+import ./rotation { Schedule }
 
 // `max_bits` is for all the generations together, and each is a whole number of words.
 pub data Goal { schedule: Schedule, target: Chance, max_bits: Count, word_bits: Count = 1 }
@@ -28,7 +29,8 @@ pub spec fn Goal.accepts(self, filter: Filter) -> Bool {
 
 // Whether the goal accepts the design's filter, and its peak is the true one.
 pub spec fn Goal.is_met_by(self, design: Design) -> Bool {
-  @accepts(design.filter) and @schedule.is_fullest(design.filter, design.peak)
+  Design { filter, peak } = design
+  @accepts(filter) and @schedule.is_fullest(filter, peak.position, peak.odds.ratio())
 }
 
 // Whether there's a design, and it has fewer bits than `other`, or as many and no more marks.
@@ -122,10 +124,10 @@ pub fn Goal.smallest(self, layout: Layout) -> Design? {
 
     decreases (@max_bits - filter.bits, filter.bits - filter.marks)
 
-    peak = @schedule.fullest(filter)
+    peak = fullest(@schedule, filter)
 
     // Checking this one moment is checking them all.
-    proof rotation.peak_decides(@schedule, filter, peak, @target)
+    proof peak_decides(@schedule, filter, peak, @target)
     held = peak.odds.contents
     if demand.moments.has(held) or held.meets(filter, @target) { return Design { filter, peak } }
 

@@ -44,7 +44,7 @@ fn first_by_scanning(wanted: Goal, layout: Layout) -> (Int, Int)? {
       // This doesn't ask `can_build`, so that a filter which it wrongly refuses fails the test.
       if layout is :sectioned and bits % marks != 0 { continue }
       filter = Filter { layout, bits, marks }
-      odds = wanted.schedule.fullest(filter).odds.exact()
+      odds = fullest(wanted.schedule, filter).odds.exact()
       if odds.is_at_most(wanted.target) { return (bits, marks) }
     }
   }

@@ -35,14 +35,14 @@ proof fn rounds_vanish(place: Int, rounds: Int, size: Int) {
   claim (place + rounds * size).floor_mod(size) == place.floor_mod(size)
 }
 
-spec fn Schedule.last_position(self, run: Run) -> Size {
+pub spec fn Schedule.last_position(self, run: Run) -> Size {
   claim result < @periods.size
 
   (run.start + (run.arrivals.size - 1) * @stride).floor_mod(@periods.size)
 }
 
 // No moment is worse than the end of its period in the busiest run.
-proof fn period_end_is_worst(schedule: Schedule, filter: Filter, run: Run, position: Size) {
+pub proof fn period_end_is_worst(schedule: Schedule, filter: Filter, run: Run, position: Size) {
   require schedule.allows(run), position == schedule.last_position(run)
   claim schedule.odds_after(filter, run).is_at_most(schedule.odds_at(filter, position))
 
@@ -80,30 +80,8 @@ pub proof fn period_end_is_reached(schedule: Schedule, filter: Filter, position:
     == schedule.live_odds(filter, position)
 }
 
-proof fn peak_is_fullest(schedule: Schedule, filter: Filter, peak: Peak) {
-  require schedule.is_peak(filter, peak)
-  claim schedule.is_fullest(filter, peak)
-
-  period_end_is_reached(schedule, filter, peak.position)
-  prove every earlier in 0..peak.position {
-    not peak.odds.ratio().is_at_most(schedule.odds_after(filter, schedule.busiest(earlier)))
-  } by {
-    period_end_is_reached(schedule, filter, earlier)
-  }
-
-  prove every run: Run {
-    if schedule.allows(run) {
-      schedule.odds_after(filter, run).is_at_most(peak.odds.ratio())
-    }
-  } by {
-    if schedule.allows(run) {
-      period_end_is_worst(schedule, filter, run, schedule.last_position(run))
-    }
-  }
-}
-
 // The older filters are those of a shorter rotation, as it stood that many periods ago.
-proof fn generations_split(schedule: Schedule, filter: Filter, position: Size, split: Count) {
+pub proof fn generations_split(schedule: Schedule, filter: Filter, position: Size, split: Count) {
   require split < schedule.generations
 
   spec newer = schedule.keeping(split)
@@ -124,7 +102,7 @@ proof fn generations_split(schedule: Schedule, filter: Filter, position: Size, s
 }
 
 // Two periods in a row share all their filters but one.
-proof fn refilling_is_no_worse(schedule: Schedule, filter: Filter, position: Size) {
+pub proof fn refilling_is_no_worse(schedule: Schedule, filter: Filter, position: Size) {
   require position < schedule.periods.size
 
   spec previous = schedule.source(position, 1)
@@ -149,57 +127,6 @@ proof fn refilling_is_no_worse(schedule: Schedule, filter: Filter, position: Siz
   ratio.any_of_joined([gained], kept)
   messages_raise_odds(filter, schedule.periods[position], schedule.periods[oldest])
   ratio.either_grows(any_ratio(kept), gained, any_ratio(kept), lost)
-}
-
-// Whether each is on one side of the chance that no filter matches at the end of its period.
-spec fn Schedule.are_misses(self, misses: [Rough], side: Side, filter: Filter) -> Bool {
-  misses.size == @periods.size and every position, miss in misses {
-    lies(side, miss.ratio(), @odds_at(filter, position).opposite())
-  }
-}
-
-proof fn below_the_bar(least_miss: Ratio, odds: Ratio, bar: Ratio) {
-  require least_miss.is_chance(), odds.is_chance(), bar.is_chance()
-  require least_miss.is_at_most(odds.opposite()), not least_miss.is_at_most(bar)
-  claim not bar.opposite().is_at_most(odds)
-}
-
-// Whether `worst` is the first of the worst periods before `end`, leaving out any below the bar.
-spec fn Schedule.leads(self, filter: Filter, bar: Ratio, worst: Size, end: Size) -> Bool {
-  worst < end
-    and every earlier in 0..end {
-      @odds_at(filter, earlier).is_at_most(@odds_at(filter, worst))
-        or not bar.is_at_most(@odds_at(filter, earlier))
-    }
-    and every earlier in 0..worst {
-      not @odds_at(filter, worst).is_at_most(@odds_at(filter, earlier))
-        or not bar.is_at_most(@odds_at(filter, earlier))
-    }
-}
-
-// The next period takes the lead just if it's worse.
-proof fn lead_passes(schedule: Schedule, filter: Filter, bar: Ratio, worst: Size, next: Size) {
-  require next < schedule.periods.size, schedule.leads(filter, bar, worst, next)
-
-  spec is_no_worse = schedule.odds_at(filter, next).is_at_most(schedule.odds_at(filter, worst))
-  claim schedule.leads(filter, bar, if is_no_worse { worst } else { next }, next + 1)
-}
-
-// The next period can't take the lead if it's no worse than an earlier one.
-proof fn lead_survives(
-  schedule: Schedule,
-  filter: Filter,
-  bar: Ratio,
-  worst: Size,
-  earlier: Size,
-  next: Size,
-) {
-  require earlier < next < schedule.periods.size,
-    bar.is_chance(),
-    schedule.leads(filter, bar, worst, next)
-  require schedule.odds_at(filter, next).is_at_most(schedule.odds_at(filter, earlier))
-
-  claim schedule.leads(filter, bar, worst, next + 1)
 }
 
 spec fn Schedule.groups_at(self, position: Size) -> [Group] {

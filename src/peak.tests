@@ -1,29 +1,31 @@
-import ./filter { Layout }
+import ./filter { Layout, Messages }
 import ./helpers {
   enumerated_false_match, every_moment, every_period_odds, first_worst, fraction, is_same,
 }
 
 test "every generation is looked up" {
   filter = Filter { layout: :plain, bits: 2, marks: 1 }
-  peak = Schedule { periods: [1], generations: 3 }.fullest(filter)
+  peak = fullest(Schedule { periods: [1], generations: 3 }, filter)
   expect is_same(peak.odds.exact(), fraction(7, 8))
 }
 
 test "the fullest moment may span the end of the schedule" {
   filter = Filter { layout: :plain, bits: 64, marks: 2 }
-  expect Schedule { periods: [9, 1, 1, 9], generations: 2 }.fullest(filter).position == 0
+  expect fullest(Schedule { periods: [9, 1, 1, 9], generations: 2 }, filter).position == 0
 }
 
 test "one crowded filter can be worse than more messages spread over two" {
   schedule = Schedule { periods: [10, 10, 0, 16, 0], generations: 2 }
-  expect schedule.fullest(Filter { layout: :plain, bits: 256, marks: 4 }).position == 3
-  expect schedule.fullest(Filter { layout: :plain, bits: 256, marks: 1 }).position == 1
+  expect fullest(schedule, Filter { layout: :plain, bits: 256, marks: 4 }).position == 3
+  expect fullest(schedule, Filter { layout: :plain, bits: 256, marks: 1 }).position == 1
 }
 
 test "with a stride, the filters hold periods that are that far apart in the list" {
   filter = Filter { layout: :plain, bits: 64, marks: 2 }
-  expect Schedule { periods: [1, 9, 1, 9], generations: 2, stride: 2 }.fullest(filter).position == 1
-  expect Schedule { periods: [9, 1, 1, 9], generations: 2, stride: 3 }.fullest(filter).position == 3
+  expect fullest(Schedule { periods: [1, 9, 1, 9], generations: 2, stride: 2 }, filter).position
+    == 1
+  expect fullest(Schedule { periods: [9, 1, 1, 9], generations: 2, stride: 3 }, filter).position
+    == 3
 }
 
 type Stride = Int where 1 <= it <= 5
@@ -47,7 +49,7 @@ test "the fullest moment is the worst of a rotation that's played out" (
     if worst.is_at_most(chance) { worst = chance }
   }
 
-  expect is_same(schedule.fullest(filter).odds.exact(), worst)
+  expect is_same(fullest(schedule, filter).odds.exact(), worst)
 }
 
 type ManyGenerations = Int where 1 <= it <= 100
@@ -61,8 +63,8 @@ test "the bounds of each period are close to its chance, on the side that was as
   filter = Filter { layout: :plain, bits: 3000, marks: 1 }
   schedule = Schedule { periods: counts.map(count => Messages(count)), generations, stride }
   var cache = OddsCache(filter)
-  low = schedule.close_misses(edit cache, :above, 64).map(miss => miss.chance().opposite())
-  high = schedule.close_misses(edit cache, :below, 64).map(miss => miss.chance().opposite())
+  low = close_misses(schedule, edit cache, :above, 64).map(miss => miss.chance().opposite())
+  high = close_misses(schedule, edit cache, :below, 64).map(miss => miss.chance().opposite())
   for position, exact in every_period_odds(schedule, filter) {
     expect low[position].is_at_most(exact) and exact.is_at_most(high[position])
     expect high[position].is_at_most(low[position].either(fraction(1, 1 << 40)))
@@ -72,11 +74,11 @@ test "the bounds of each period are close to its chance, on the side that was as
 test "the worst period is found even when rounding can't tell it from the others" {
   // Beside 60 messages, one or two add less than 2^-150 of the odds.
   filter = Filter { layout: :plain, bits: 4000, marks: 40 }
-  expect Schedule { periods: [1, 60, 1, 60, 2], generations: 2 }.fullest(filter).position == 4
+  expect fullest(Schedule { periods: [1, 60, 1, 60, 2], generations: 2 }, filter).position == 4
 }
 
 fn expect_first_worst(schedule: Schedule, filter: Filter) {
-  peak = schedule.fullest(filter)
+  peak = fullest(schedule, filter)
   expect (peak.position, peak.odds.exact()) == first_worst(schedule, filter)
 }
 
@@ -118,7 +120,7 @@ test "a peak's floor and ceiling are just to either side of its exact odds" (
   generations: Generations,
 ) {
   schedule = Schedule { periods: periods.map(count => Messages(2 * count * scale)), generations }
-  odds = schedule.fullest(Filter { layout, bits: width * marks, marks }).odds
+  odds = fullest(schedule, Filter { layout, bits: width * marks, marks }).odds
   exact = odds.exact()
   expect odds.floor.is_at_most(exact) and exact.is_at_most(odds.ceiling)
 
