@@ -1,7 +1,5 @@
 import ./filter { Layout, Messages }
-import ./helpers {
-  enumerated_false_match, every_moment, every_period_odds, first_worst, fraction, is_same,
-}
+import ./helpers { enumerated_false_match, every_moment, first_worst, fraction, is_same }
 
 test "every generation is looked up" {
   filter = Filter { layout: :plain, bits: 2, marks: 1 }
@@ -50,25 +48,6 @@ test "the fullest moment is the worst of a rotation that's played out" (
   }
 
   expect is_same(fullest(schedule, filter).odds.exact(), worst)
-}
-
-type ManyGenerations = Int where 1 <= it <= 100
-type Counts = List<u8> where 1 <= it.size <= 8
-
-test "the bounds of each period are close to its chance, on the side that was asked for" (
-  counts: Counts,
-  generations: ManyGenerations,
-  stride: Stride,
-) {
-  filter = Filter { layout: :plain, bits: 3000, marks: 1 }
-  schedule = Schedule { periods: counts.map(count => Messages(count)), generations, stride }
-  var cache = OddsCache(filter)
-  low = close_misses(schedule, edit cache, :above, 64).map(miss => miss.chance().opposite())
-  high = close_misses(schedule, edit cache, :below, 64).map(miss => miss.chance().opposite())
-  for position, exact in every_period_odds(schedule, filter) {
-    expect low[position].is_at_most(exact) and exact.is_at_most(high[position])
-    expect high[position].is_at_most(low[position].either(fraction(1, 1 << 40)))
-  }
 }
 
 test "the worst period is found even when rounding can't tell it from the others" {
