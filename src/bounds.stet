@@ -1,9 +1,11 @@
 // A close floor and ceiling for the odds at the end of every period of a schedule.
+part proofs/bounds
+
 import ./cache { OddsCache }
 import ./chance { Chance }
 import ./contents
-import ./filter { Filter }
-import ./ratio
+import ./filter { Count, Filter, max_count }
+import ./ratio { Ratio }
 import ./rotation { Schedule, generations_split }
 import ./rounding { Digits, Rough, Side, lies }
 
@@ -16,13 +18,6 @@ pub type Bounds {
 }
   claim are_misses(@schedule, @least_misses, :below, @filter)
   claim are_misses(@schedule, @most_misses, :above, @filter)
-
-// Whether each is on one side of the chance that no filter matches at the end of its period.
-spec fn are_misses(schedule: Schedule, misses: [Rough], side: Side, filter: Filter) -> Bool {
-  misses.size == schedule.periods.size and every position, miss in misses {
-    lies(side, miss.ratio(), schedule.odds_at(filter, position).opposite())
-  }
-}
 
 pub fn Bounds.new(schedule: Schedule, edit cache: OddsCache) -> Bounds {
   claim cache.filter == old cache.filter
@@ -88,43 +83,32 @@ fn close_misses(
 
   var each_filter = List<Rough>()
   for messages in schedule.periods { each_filter.push(cache.miss(messages, side, digits)) }
-  join_misses(schedule, each_filter, side, digits, proof_only(cache.filter))
-}
-
-// Combines the misses of single filters. It doubles the generations at each step, so it's quick for
-// any number of them.
-fn join_misses(
-  schedule: Schedule,
-  each_filter: [Rough],
-  side: Side,
-  digits: Digits,
-  filter: ProofOnly<Filter>,
-) -> List<Rough> {
-  proved require are_misses(schedule.keeping(1), each_filter, side, filter)
-  decreases schedule.generations
-  claim are_misses(schedule, result, side, filter)
-
-  if schedule.generations == 1 { return copy each_filter }
-
-  is_even = schedule.generations % 2 == 0
-  split = if is_even { schedule.generations / 2 } else { schedule.generations - 1 }
-  newer = join_misses(schedule.keeping(split), each_filter, side, digits, filter)
-  older = if is_even { newer[..] } else { each_filter }
-  var misses = List<Rough>()
-  for position in 0..schedule.periods.size {
-    earlier = schedule.source(position, split)
-    miss = newer[position].both(older[earlier], side, digits)
-    proof generations_split(schedule, filter, position, split)
-    proof rounding.both_keep_side(
+  filter = cache.filter
+  prove every newer: Rough, older: Rough, split: Count, rest: Count, position: Size {
+    if newer.both(older, side, digits) returns joined {
+      if split + rest <= max_count
+          and is_miss(schedule, filter, side, newer, split, position)
+          and is_miss(schedule, filter, side, older, rest, schedule.source(position, split)) {
+        is_miss(schedule, filter, side, joined, split + rest, position)
+      }
+    }
+  } by {
+    misses_join(
+      schedule,
+      filter,
       side,
-      newer[position].ratio(),
-      older[earlier].ratio(),
-      schedule.keeping(split).odds_at(filter, position).opposite(),
-      schedule.keeping(schedule.generations - split).odds_at(filter, earlier).opposite(),
-      miss.ratio(),
+      newer,
+      split,
+      older,
+      rest,
+      newer.both(older, side, digits),
+      position,
     )
-    misses.push(miss)
   }
 
-  misses
+  schedule.join_filters(
+    each_filter,
+    (newer, older) => newer.both(older, side, digits),
+    (miss, filters, position) => is_miss(schedule, filter, side, miss, filters, position),
+  )
 }

@@ -1,7 +1,6 @@
 // Guesses at a schedule's fullest moment, before there's a filter to work it out for. A bad guess
 // costs time, and nothing else.
 import ./chance { Chance }
-import ./filter { Count }
 import ./rotation { Schedule }
 
 // At this many binary places, a filter with 1% fewer messages than the fullest already has under
@@ -16,24 +15,6 @@ pub fn fullest_position(schedule: Schedule, target: Chance) -> Size {
   power = 1 + min(target.leading_zeros() + schedule.generations.bit_width(), max_zeros) * 7 / 10
   most = schedule.periods.max() else panic("a schedule has a period")
   weights = schedule.periods.map(messages => (F64(messages) / F64(max(most, 1))).powi(power))
-  totals(schedule, weights, schedule.generations).find_max_by(total => total)
-    else panic("a schedule has a period")
-}
-
-// Adds up the weights of the newest filters at the end of each period, doubling them at each step.
-fn totals(schedule: Schedule, weights: [F64], filters: Count) -> List<F64> {
-  require weights.size == schedule.periods.size
-  decreases filters
-  claim result.size == weights.size
-
-  if filters == 1 { return copy weights }
-
-  is_even = filters % 2 == 0
-  split = if is_even { filters / 2 } else { filters - 1 }
-  newer = totals(schedule, weights, split)
-  older = if is_even { newer[..] } else { weights }
-  List.filled_by(
-    weights.size,
-    position => newer[position] + older[schedule.source(position, split)],
-  )
+  totals = schedule.join_filters(weights, (newer, older) => newer + older)
+  totals.find_max_by(total => total) else panic("a schedule has a period")
 }

@@ -55,6 +55,65 @@ pub fn Schedule.contents_at(self, position: Size) -> Contents {
   Contents(groups)
 }
 
+// Given a value for a filter that holds each period's messages, this returns one for all the
+// filters at the end of each period. It doubles the generations at each step, so it's quick for any
+// number of them.
+//
+// `join` makes the value of some newer filters and the older ones behind them. For a proof,
+// `stands_for` says whether a value is right for that many of the newest filters at a position.
+pub fn Schedule.join_filters<T: Copy + Owned>(
+  self,
+  each_filter: [T],
+  join: fn(T, T) -> T,
+  stands_for: fn(T, Count, Size) -> ProofOnly<Bool> = anything,
+) -> List<T> {
+  require each_filter.size == @periods.size
+  proved require every position, value in each_filter { stands_for(value, 1, position) }
+  proved require every newer: T, older: T, split: Count, rest: Count, position: Size {
+    if join(newer, older) returns both {
+      if split + rest <= max_count
+          and stands_for(newer, split, position)
+          and stands_for(older, rest, @source(position, split)) {
+        stands_for(both, split + rest, position)
+      }
+    }
+  }
+
+  decreases @generations
+  claim result.size == @periods.size
+  claim every position, value in result { stands_for(value, @generations, position) }
+
+  if @generations == 1 { return copy each_filter }
+
+  is_even = @generations % 2 == 0
+  split = if is_even { @generations / 2 } else { @generations - 1 }
+  newer = @keeping(split).join_filters(each_filter, join, stands_for)
+  older = if is_even { newer[..] } else { each_filter }
+  var joined = List<T>()
+  for position in 0..@periods.size {
+    invariant every at, made in joined { stands_for(made, @generations, at) }
+
+    earlier = @source(position, split)
+    prove stands_for(newer[position], split, position)
+    prove stands_for(older[earlier], @generations - split, earlier)
+    value = join(newer[position], older[earlier])
+    prove if join(newer[position], older[earlier]) returns both { identical(both, value) }
+    prove if join(newer[position], older[earlier]) returns both {
+      stands_for(both, split + (@generations - split), position)
+    }
+
+    prove stands_for(value, split + (@generations - split), position)
+    joined.push(value)
+  }
+
+  joined
+}
+
+// Asks nothing of a value, for a caller with nothing to prove.
+pub fn anything<T>(_value: T, _filters: Count, _position: Size) -> ProofOnly<Bool> {
+  proof_only(true)
+}
+
 // The same rotation with only its newest filters.
 pub fn Schedule.keeping(self, generations: Count) -> Schedule { Schedule { ..self, generations } }
 

@@ -9,6 +9,7 @@ spec fn leads(schedule: Schedule, filter: Filter, worst: Size, end: Size) -> Boo
 }
 
 spec fn leader_before(schedule: Schedule, filter: Filter, end: Size) -> Size {
+  require end <= schedule.periods.size
   decreases end
   claim if end >= 1 { leads(schedule, filter, result, end) } by {
     if end > 1 {
@@ -24,7 +25,7 @@ spec fn leader_before(schedule: Schedule, filter: Filter, end: Size) -> Size {
 
 // The next period takes the lead just if it's worse.
 proof fn lead_passes(schedule: Schedule, filter: Filter, worst: Size, next: Size) {
-  require next < 1 << 56, leads(schedule, filter, worst, next)
+  require next < schedule.periods.size, leads(schedule, filter, worst, next)
 
   spec is_no_worse = schedule.odds_at(filter, next).is_at_most(schedule.odds_at(filter, worst))
   claim leads(schedule, filter, if is_no_worse { worst } else { next }, next + 1)
