@@ -6,14 +6,15 @@ import ./contents { Contents }
 import ./family { Family }
 import ./filter { Count, Filter, Layout, max_count }
 
-// `max_bits` is for each filter, which is a whole number of words.
-pub data Demand { moments: List<Contents>, target: Chance, max_bits: Room, word_bits: Count }
+// Each filter is a whole number of words.
+pub data Demand { moments: List<Contents>, target: Chance, max_filter_bits: Room, word_bits: Count }
 
-type Room = Int where 0 <= it <= max_count
+// A limit on memory may leave no room for a filter at all.
+pub type Room = Int where 0 <= it <= max_count
 
 pub spec fn Demand.accepts(self, filter: Filter) -> Bool {
   filter.bits % @word_bits == 0
-    and filter.bits <= @max_bits
+    and filter.bits <= @max_filter_bits
     and every moment in @moments { moment.odds(filter).is_at_most(@target.ratio()) }
 }
 
@@ -33,7 +34,7 @@ pub fn Demand.smallest(self, layout: Layout) -> Filter? {
 }
 
 // The most words that each filter has room for, or none if there's no room for one.
-fn Demand.most_words(self) -> Count? { Count.of(@max_bits / @word_bits) }
+fn Demand.most_words(self) -> Count? { Count.of(@max_filter_bits / @word_bits) }
 
 // Whether floors alone show that no filter is accepted. It's far quicker than a search.
 pub fn Demand.is_ruled_out(self) -> Bool {
@@ -50,7 +51,7 @@ pub fn Demand.is_ruled_out(self) -> Bool {
 
 // Searches the sizes from `low` to `high` words.
 fn Demand.fewest_words(self, layout: Layout, low: Count, high: Count) -> Filter? {
-  require low <= high, high * @word_bits <= @max_bits
+  require low <= high, high * @word_bits <= @max_filter_bits
   decreases high - low
   claim if result is some(filter) {
     filter.layout == layout and filter.bits <= high * @word_bits and @accepts(filter)
@@ -73,7 +74,7 @@ fn Demand.fewest_words(self, layout: Layout, low: Count, high: Count) -> Filter?
 
 // Searches the members that have all of the family's bits.
 fn Demand.fewest_marks(self, family: Family) -> Filter? {
-  require family.most_bits % @word_bits == 0, family.most_bits <= @max_bits
+  require family.most_bits % @word_bits == 0, family.most_bits <= @max_filter_bits
   decreases family.most_marks - family.fewest_marks
   claim if result is some(filter) { family.has(filter) and @accepts(filter) }
   claim every other: Filter {

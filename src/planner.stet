@@ -3,14 +3,13 @@ part proofs/planner
 
 import ./chance { Chance }
 import ./contents { Contents, Group, odds_of }
-import ./demand { Demand }
+import ./demand { Demand, Room }
 import ./filter { Count, Layout, max_count }
 import ./guess
 import ./plan {
-  Plan, emptier_groups_meet, quieter_schedule_meets, reach_is_remembered, schedule_decides,
+  Plan, emptier_groups_meet, quieter_group_meets, reach_is_remembered, schedule_decides,
   shorter_pair_meets, trimmed_meets,
 }
-import ./rotation { Schedule }
 import ./search { Goal }
 import ./traffic { Traffic, can_count }
 
@@ -154,42 +153,12 @@ fn Request.plans_between(self, fewest: Generations, most: Generations, limit: Co
     return [best]
   }
 
-  if @is_ruled_out(fewest, @shortest_period(most), limit) { return [] }
+  if @quietest_demand(fewest, @shortest_period(most), limit).is_ruled_out() { return [] }
 
   middle = (fewest + most) / 2
   earlier = @plans_between(fewest, middle, limit)
   to_beat = if earlier.last() is some(plan) { plan.total_bits() - 1 } else { limit }
   earlier + @plans_between(middle + 1, most, to_beat)
-}
-
-// Whether no plan fits with this many generations or more, and this period or a longer one. Each of
-// their filters comes to hold at least the messages of the quietest such period.
-fn Request.is_ruled_out(self, generations: Count, period: Count, limit: Count) -> Bool {
-  require period <= @remember
-  claim if result {
-    every plan: Plan {
-      if plan.generations >= generations and plan.period >= period and plan.total_bits() <= limit {
-        not @allows(plan)
-      }
-    }
-  }
-
-  periods = @traffic.schedule(generations, period).periods
-  quietest = periods.min() else panic("a schedule has a period")
-  schedule = Schedule { periods: [quietest], generations }
-  goal = Goal { schedule, target: @target, max_bits: limit, word_bits: @word_bits }
-  prove every plan: Plan {
-    if plan.generations >= generations
-        and plan.period >= period
-        and plan.total_bits() <= limit
-        and @allows(plan) {
-      goal.accepts(plan.filter)
-    }
-  } by {
-    quieter_schedule_meets(plan, @traffic, @target, goal.schedule, period)
-  }
-
-  goal.first_demand().is_ruled_out()
 }
 
 // The shortest period is usually the best, but a longer one can spread bursts over the filters more
@@ -253,46 +222,6 @@ fn Request.improve_between(
   found
 }
 
-// A demand that every plan with a period from `shortest` to `longest` has to meet. If all of those
-// rotate on the same step, each filter has a stretch of steps that it holds whatever the period.
-fn Request.shared_demand(
-  self,
-  generations: Count,
-  shortest: Count,
-  longest: Count,
-  limit: Count,
-) -> Demand {
-  require shortest <= longest, shortest <= @remember
-  claim every plan: Plan {
-    if plan.generations == generations
-        and shortest <= plan.period <= longest
-        and plan.total_bits() <= limit
-        and @allows(plan) {
-      result.accepts(plan.filter)
-    }
-  }
-
-  last = guess.fullest_position(@traffic.schedule(generations, shortest), @target)
-  groups = List.filled_by(generations, age => {
-    Group { messages: @traffic.always_held(shortest, longest, last, age), filters: 1 }
-  })
-
-  prove every plan: Plan {
-    if plan.generations == generations and shortest <= plan.period <= longest and @allows(plan) {
-      odds_of(groups, plan.filter).is_at_most(@target.ratio())
-    }
-  } by {
-    emptier_groups_meet(plan, @traffic, last, @target, groups)
-  }
-
-  Demand {
-    moments: [Contents(groups)],
-    target: @target,
-    max_bits: limit / generations,
-    word_bits: @word_bits,
-  }
-}
-
 // Returns the smallest plan with this period and layout, unless `best` is as good.
 fn Request.improve(
   self,
@@ -334,6 +263,77 @@ fn Request.improve(
 // Orders plans that have the same number of generations.
 fn rank(plan: Plan) -> (Int, Int, Bool, Int) {
   (plan.filter.bits, plan.filter.marks, plan.filter.layout is :sectioned, plan.period)
+}
+
+// A demand that every plan has to meet, if it has this many generations or more, and this period or
+// a longer one. Each of its filters comes to hold at least the messages of the quietest such
+// period.
+fn Request.quietest_demand(self, generations: Count, period: Count, limit: Count) -> Demand {
+  require period <= @remember
+  claim every plan: Plan {
+    if plan.generations >= generations
+        and plan.period >= period
+        and plan.total_bits() <= limit
+        and @allows(plan) {
+      result.accepts(plan.filter)
+    }
+  }
+
+  periods = @traffic.schedule(generations, period).periods
+  quietest = periods.min() else panic("a schedule has a period")
+  group = Group { messages: quietest, filters: generations }
+  prove every plan: Plan {
+    if plan.generations >= generations and plan.period >= period and @allows(plan) {
+      odds_of([group], plan.filter).is_at_most(@target.ratio())
+    }
+  } by {
+    quieter_group_meets(plan, @traffic, @target, group, period)
+  }
+
+  @demand([group], limit / generations)
+}
+
+// A demand that every plan with a period from `shortest` to `longest` has to meet. If all of those
+// rotate on the same step, each filter has a stretch of steps that it holds whatever the period.
+fn Request.shared_demand(
+  self,
+  generations: Count,
+  shortest: Count,
+  longest: Count,
+  limit: Count,
+) -> Demand {
+  require shortest <= longest, shortest <= @remember
+  claim every plan: Plan {
+    if plan.generations == generations
+        and shortest <= plan.period <= longest
+        and plan.total_bits() <= limit
+        and @allows(plan) {
+      result.accepts(plan.filter)
+    }
+  }
+
+  last = guess.fullest_position(@traffic.schedule(generations, shortest), @target)
+  groups = List.filled_by(generations, age => {
+    Group { messages: @traffic.always_held(shortest, longest, last, age), filters: 1 }
+  })
+
+  prove every plan: Plan {
+    if plan.generations == generations and shortest <= plan.period <= longest and @allows(plan) {
+      odds_of(groups, plan.filter).is_at_most(@target.ratio())
+    }
+  } by {
+    emptier_groups_meet(plan, @traffic, last, @target, groups)
+  }
+
+  @demand(groups, limit / generations)
+}
+
+// Asks for a filter of whole words that meets the target when the filters hold these groups.
+fn Request.demand(self, groups: [Group], max_filter_bits: Room) -> Demand {
+  require 1 <= groups.size <= max_count
+  proved require every group in groups { group.filters <= max_count }
+
+  Demand { moments: [Contents(groups)], target: @target, max_filter_bits, word_bits: @word_bits }
 }
 
 // The shortest period that remembers for long enough.

@@ -56,6 +56,14 @@ pub proof fn any_of_joined(a: [Ratio], b: [Ratio]) {
   }
 }
 
+pub proof fn any_of_equals(ratios: [Ratio], chance: Ratio) {
+  require every ratio in ratios { ratio == chance }
+  decreases ratios.size
+  claim any_ratio(ratios) == chance.opposite().repeated(ratios.size).opposite()
+
+  if ratios.size > 0 { any_of_equals(ratios[..ratios.size - 1], chance) }
+}
+
 pub proof fn any_ignores_order(a: [Ratio], b: [Ratio]) {
   require is_permutation(a, b)
   decreases a.size

@@ -125,10 +125,13 @@ pub fn Goal.smallest(self, layout: Layout) -> Design? {
     decreases (@max_bits - filter.bits, filter.bits - filter.marks)
 
     peak = fullest(@schedule, filter)
+    held = peak.odds.contents
 
     // Checking this one moment is checking them all.
     proof peak_decides(@schedule, filter, peak, @target)
-    held = peak.odds.contents
+
+    // The filter was sized to meet the target at every moment of the demand. So if the fullest is
+    // one of those, there's no need to check it again, which at a tie would take the exact odds.
     if demand.moments.has(held) or held.meets(filter, @target) { return Design { filter, peak } }
 
     demand.moments.push(held)
@@ -143,17 +146,17 @@ pub fn Goal.smallest(self, layout: Layout) -> Design? {
 }
 
 // Whether the demand has the goal's limits, and asks nothing that the goal doesn't.
-pub spec fn Goal.needs(self, demand: Demand) -> Bool {
+spec fn Goal.needs(self, demand: Demand) -> Bool {
   demand.target == @target
     and demand.word_bits == @word_bits
-    and demand.max_bits == @max_bits / @schedule.generations
+    and demand.max_filter_bits == @max_bits / @schedule.generations
     and every filter: Filter {
       if @accepts(filter) { demand.accepts(filter) }
     }
 }
 
 // The goal at just one moment, which is likely to be its fullest.
-pub fn Goal.first_demand(self) -> Demand {
+fn Goal.first_demand(self) -> Demand {
   claim @needs(result)
 
   position = guess.fullest_position(@schedule, @target)
@@ -167,7 +170,7 @@ pub fn Goal.first_demand(self) -> Demand {
   Demand {
     moments: [held],
     target: @target,
-    max_bits: @max_bits / @schedule.generations,
+    max_filter_bits: @max_bits / @schedule.generations,
     word_bits: @word_bits,
   }
 }

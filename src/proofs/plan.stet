@@ -299,29 +299,29 @@ pub proof fn shorter_pair_meets(pair: Plan, plan: Plan, traffic: Traffic, target
   lighter_meets(pair, plan, traffic, target, extra)
 }
 
-// A plan's filter also meets the target in a level schedule that's nowhere busier.
-pub proof fn quieter_schedule_meets(
+// A plan's filter also meets the target when fewer filters each hold less than any `length` steps.
+pub proof fn quieter_group_meets(
   plan: Plan,
   traffic: Traffic,
   target: Chance,
-  level: Schedule,
+  group: Group,
   length: Int,
 ) {
-  require plan.meets(traffic, target), 0 <= length <= plan.period
-  require level.periods.size == 1, level.generations <= plan.generations
-  require every last in 0..traffic.steps.size { level.periods[0] <= traffic.window(length, last) }
-  claim level.meets(plan.filter, target)
+  require plan.meets(traffic, target), 0 <= length <= plan.period, group.filters <= plan.generations
+  require every last in 0..traffic.steps.size { group.messages <= traffic.window(length, last) }
+  claim odds_of([group], plan.filter).is_at_most(target.ratio())
 
-  held = range_list(0, level.generations).map(_ => Int(level.periods[0]))
+  held = range_list(0, group.filters).map(_ => Int(group.messages))
   prove every age in 0..held.size { held[age] <= plan.most_held(traffic, 0, age) } by {
     windows_wrap(traffic, length, -age * plan.period, 0)
   }
 
   every_end_meets(plan, traffic, 0, target)
   emptier_meets(plan, traffic, 0, target, held)
-  prove held.map(messages => plan.filter.false_match_ratio(messages))
-    == level.live_odds(plan.filter, 0)
-  rotation.period_ends_decide(level, plan.filter, target)
+  ratio.any_of_equals(
+    held.map(messages => plan.filter.false_match_ratio(messages)),
+    plan.filter.false_match_ratio(group.messages),
+  )
 }
 
 // A plan's filter also meets the target when its filters hold less than at the end of a period.
