@@ -174,90 +174,76 @@ fn Request.best_with(self, generations: Generations, limit: Count) -> Plan? {
 
   (shortest, longest) = (@shortest_period(generations), @longest_period(generations))
   if shortest > longest { return none }
-  usual = @improve_between(none, generations, shortest, shortest, limit)
-  if shortest == longest { return usual }
-  @improve_between(usual, generations, shortest + 1, longest, limit)
+  usual = @best_at(generations, shortest, limit)
+  better(usual, @best_between(generations, shortest + 1, longest, to_match(usual, limit)))
 }
 
-// Returns the smallest plan with a period from `shortest` to `longest`, unless `best` is as good.
-fn Request.improve_between(
+// The best plan with a period from `shortest` to `longest`, which may be an empty range.
+fn Request.best_between(
   self,
-  best: Plan?,
   generations: Generations,
-  shortest: Count,
-  longest: Count,
+  shortest: Size,
+  longest: Size,
   limit: Count,
 ) -> Plan? {
-  require generations <= @max_generations, limit <= @max_bits
-  require @shortest_period(generations) <= shortest <= longest <= @longest_period(generations)
-  proved require if best is some(plan) { @is_candidate(plan, generations, generations, limit) }
-  decreases longest - shortest
-  claim if result is some(plan) { @is_candidate(plan, generations, generations, limit) }
-  claim if best is some(other) { result is some(plan) and is_as_good(plan, other) }
-  claim every other: Plan {
-    if @is_candidate(other, generations, generations, limit)
-        and shortest <= other.period <= longest {
-      result is some(plan) and is_as_good(plan, other)
-    }
-  }
+  proved require @may_search(generations, shortest, longest, limit)
+  decreases longest + 1 - shortest
+  claim @is_best(result, generations, shortest, longest, limit)
 
-  max_bits = if best is some(plan) { plan.total_bits() } else { limit }
-  if shortest < longest
-      and @shared_demand(generations, shortest, longest, max_bits).is_ruled_out() {
-    return best
+  if shortest > longest { return none }
+  if shortest < longest and @shared_demand(generations, shortest, longest, limit).is_ruled_out() {
+    return none
   }
 
   // Hundreds of periods in a row may each beat the one before, so start in the middle.
   middle = (shortest + longest) / 2
-  var found = @improve(best, generations, middle, :plain, limit)
-  found = @improve(found, generations, middle, :sectioned, limit)
-  if shortest < middle {
-    found = @improve_between(found, generations, shortest, middle - 1, limit)
-  }
-
-  if middle < longest {
-    found = @improve_between(found, generations, middle + 1, longest, limit)
-  }
-
-  found
+  var best = @best_at(generations, middle, limit)
+  best = better(best, @best_between(generations, shortest, middle - 1, to_match(best, limit)))
+  prove @is_best(best, generations, shortest, middle, limit)
+  better(best, @best_between(generations, middle + 1, longest, to_match(best, limit)))
 }
 
-// Returns the smallest plan with this period and layout, unless `best` is as good.
-fn Request.improve(
-  self,
-  best: Plan?,
-  generations: Generations,
-  period: Count,
-  layout: Layout,
-  limit: Count,
-) -> Plan? {
-  require generations <= @max_generations, limit <= @max_bits
-  require @shortest_period(generations) <= period <= @longest_period(generations)
-  proved require if best is some(plan) { @is_candidate(plan, generations, generations, limit) }
-  claim if result is some(plan) { @is_candidate(plan, generations, generations, limit) }
-  claim if best is some(other) { result is some(plan) and is_as_good(plan, other) }
-  claim every other: Plan {
-    if @is_candidate(other, generations, generations, limit)
-        and other.period == period
-        and other.filter.layout == layout {
-      result is some(plan) and is_as_good(plan, other)
-    }
-  }
+// The best plan with this period, of either layout.
+fn Request.best_at(self, generations: Generations, period: Count, limit: Count) -> Plan? {
+  proved require @may_search(generations, period, period, limit)
+  claim @is_best(result, generations, period, period, limit)
 
-  max_bits = if best is some(plan) { plan.total_bits() } else { limit }
   schedule = @traffic.schedule(generations, period)
-  goal = Goal { schedule, target: @target, max_bits, word_bits: @word_bits }
   prove every other: Plan {
     if other.generations == generations and other.period == period {
-      goal.schedule.meets(other.filter, @target) == other.meets(@traffic, @target)
+      schedule.meets(other.filter, @target) == other.meets(@traffic, @target)
     }
   } by {
-    schedule_decides(other, @traffic, goal.schedule, @target)
+    schedule_decides(other, @traffic, schedule, @target)
   }
 
-  design = goal.smallest(layout) else return best
-  found = Plan { filter: design.filter, generations, period }
-  if best is some(plan) and rank(plan) <= rank(found) { best } else { found }
+  goal = Goal { schedule, target: @target, max_bits: limit, word_bits: @word_bits }
+  plain = smallest_plan(goal, :plain)
+  better(plain, smallest_plan(Goal { ..goal, max_bits: to_match(plain, limit) }, :sectioned))
+}
+
+fn smallest_plan(goal: Goal, layout: Layout) -> Plan? {
+  design = try goal.smallest(layout)
+  Plan {
+    filter: design.filter,
+    generations: goal.schedule.generations,
+    period: goal.schedule.stride,
+  }
+}
+
+// The most total bits that a rival to `best` may have. With as many, it may still win the tie.
+fn to_match(best: Plan?, limit: Count) -> Int {
+  if best is some(plan) { plan.total_bits() } else { limit }
+}
+
+fn better(first: Plan?, second: Plan?) -> Plan? {
+  claim if first is some(a) and second is some(b) and a.generations == b.generations {
+    result is some(plan) and is_as_good(plan, a) and is_as_good(plan, b)
+  }
+
+  a = first else return second
+  b = second else return a
+  if rank(a) <= rank(b) { a } else { b }
 }
 
 // Orders plans that have the same number of generations.

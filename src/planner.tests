@@ -93,9 +93,7 @@ test "ruling out many periods at once loses no plan" (
   wanted = Request { ..request(steps, 20 + remember, 100), word_bits }
   var scanned: Plan? = none
   for period in wanted.shortest_period(generations)..=wanted.longest_period(generations) {
-    for layout in Layout.all {
-      scanned = wanted.improve(scanned, generations, period, layout, max_count)
-    }
+    scanned = better(scanned, wanted.best_at(generations, period, max_count))
   }
 
   expect wanted.best_with(generations, max_count) == scanned

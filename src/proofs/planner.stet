@@ -8,6 +8,42 @@ spec fn Request.is_candidate(self, plan: Plan, fewest: Int, most: Int, limit: In
     and @shortest_period(plan.generations) <= plan.period <= @longest_period(plan.generations)
 }
 
+// Whether this part of the search keeps the request's limits, and has only periods that are tried.
+spec fn Request.may_search(
+  self,
+  generations: Generations,
+  shortest: Int,
+  longest: Int,
+  limit: Int,
+) -> Bool {
+  generations <= @max_generations
+    and limit <= @max_bits
+    and @shortest_period(generations) <= shortest <= longest + 1
+    and longest <= @longest_period(generations)
+}
+
+// Whether `found` is as good as every candidate with a period in the range, or none if there's
+// none.
+spec fn Request.is_best(
+  self,
+  found: Plan?,
+  generations: Int,
+  shortest: Int,
+  longest: Int,
+  limit: Int,
+) -> Bool {
+  if found is some(plan) and not @is_candidate(plan, generations, generations, limit) {
+    return false
+  }
+
+  every other: Plan {
+    if @is_candidate(other, generations, generations, limit)
+        and shortest <= other.period <= longest {
+      found is some(plan) and is_as_good(plan, other)
+    }
+  }
+}
+
 proof fn periods_shrink(request: Request, fewer: Generations, more: Generations) {
   require fewer <= more
   claim request.shortest_period(more) <= request.shortest_period(fewer)
