@@ -14,9 +14,6 @@ import ./rotation {
 // The worst moment of a rotation, which is the end of the period at `position`.
 pub data Peak { position: Size, odds: Odds }
 
-// A filter, and its fullest moment.
-pub data Design { filter: Filter, peak: Peak }
-
 // The moment at which a new message is likeliest to look like a duplicate. Of equally bad periods,
 // this returns the first.
 pub fn fullest(schedule: Schedule, filter: Filter) -> Peak {

@@ -3,8 +3,9 @@ part proofs/plan
 
 import ./chance { Chance }
 import ./contents { Group, odds_of }
+import ./design { Design }
 import ./filter { Count, Filter, max_count, messages_raise_odds }
-import ./peak { Peak, fullest }
+import ./peak { fullest }
 import ./ratio { Ratio, any_ratio }
 import ./rotation { Schedule }
 import ./traffic { Traffic, can_count, windows_join, windows_repeat, windows_wrap }
@@ -74,17 +75,23 @@ pub spec fn Plan.busiest(self, traffic: Traffic, last: Int) -> History {
   History { start, arrivals: range_list(0, length).map(step => Int(traffic.at(start + step))) }
 }
 
-// The worst moment over all starts.
-pub fn Plan.fullest(self, traffic: Traffic) -> Peak {
+// A plan at its worst moment over all starts. `fullest_step` is the position of the first step
+// whose end can have those odds.
+pub data Assessment { plan: Plan, design: Design, fullest_step: Size }
+
+pub fn Plan.assess(self, traffic: Traffic) -> Assessment {
   require @period <= max_count, can_count(traffic.steps, @period)
   claim terminates
   claim never panics except ["deep recursion"]
 
+  claim result.plan == self and result.design.filter == @filter
+  claim @has_schedule(traffic, result.design.schedule)
+
   // The plan meets just the targets that this moment does.
-  spec odds = result.odds.ratio()
+  spec odds = result.design.peak.odds.ratio()
   claim every target: Chance { @meets(traffic, target) == odds.is_at_most(target.ratio()) }
 
-  spec worst = @busiest(traffic, result.position)
+  spec worst = @busiest(traffic, result.design.peak.position)
   claim worst.follows(traffic) and odds == @odds_after(worst)
 
   schedule = traffic.schedule(@generations, @period)
@@ -97,5 +104,6 @@ pub fn Plan.fullest(self, traffic: Traffic) -> Peak {
 
   proof schedule_agrees(self, traffic, schedule, peak.position)
   proof period_end_is_reached(self, traffic, peak.position)
-  peak
+  fullest_step = traffic.first_as_full(@period, peak.position)
+  Assessment { plan: self, design: Design { filter: @filter, schedule, peak }, fullest_step }
 }

@@ -4,6 +4,7 @@ part proofs/planner
 import ./chance { Chance }
 import ./contents { Contents, Group, odds_of }
 import ./demand { Demand, Room }
+import ./design { Design }
 import ./filter { Count, Layout, max_count }
 import ./guess
 import ./plan {
@@ -223,12 +224,8 @@ fn Request.best_at(self, generations: Generations, period: Count, limit: Count) 
 }
 
 fn smallest_plan(goal: Goal, layout: Layout) -> Plan? {
-  design = try goal.smallest(layout)
-  Plan {
-    filter: design.filter,
-    generations: goal.schedule.generations,
-    period: goal.schedule.stride,
-  }
+  Design { filter, schedule, .. } = try goal.smallest(layout)
+  Plan { filter, generations: schedule.generations, period: schedule.stride }
 }
 
 // The most total bits that a rival to `best` may have. With as many, it may still win the tie.

@@ -1,26 +1,26 @@
-// What the commands print.
+// What the commands print. It's handed their answers, and works out only the approximation, which
+// nothing else may use.
 import big { Nat }
 import unicode
 import ./approximation
 import ./chance { Chance, nat }
-import ./filter { Count, Filter, Layout, Messages, can_build }
+import ./design { Design }
+import ./filter { Count, Filter, Layout, Messages }
 import ./notation
-import ./occupancy { count_placements }
 import ./odds { Odds }
-import ./peak { Design, fullest }
-import ./plan { Plan }
+import ./plan { Assessment, Plan }
 import ./rotation { Schedule }
-import ./search { Advice, Goal }
+import ./search { Advice }
 import ./traffic { Traffic }
 
 const assumption =
   "These odds assume that every mark is hashed independently. Double hashing can be far worse.\n"
 
-pub fn advice(goal: Goal, found: Advice, word_bits: Count?, with_fractions: Bool) -> Text {
-  best = found.recommended
-    else return "No design meets the target within {goal.max_bits.with_noun("bit", "bits")}.\n"
+pub fn advice(found: Advice, word_bits: Count?, with_fractions: Bool) -> Text {
+  require found.recommended is not none
 
-  var designs = List<Design>(), notes = schedule_note(goal.schedule)
+  best = found.recommended else never
+  var designs = List<Design>(), notes = schedule_note(best.schedule)
   for layout in Layout.all {
     match found.of_layout(layout) {
       some(design) => designs.push(design)
@@ -29,11 +29,15 @@ pub fn advice(goal: Goal, found: Advice, word_bits: Count?, with_fractions: Bool
   }
 
   paragraphs([
-    recommendation(best.filter, goal.schedule.generations) + words_note(best.filter, word_bits),
-    comparison(designs, goal.schedule),
+    recommendation(best.filter, best.schedule.generations) + words_note(best.filter, word_bits),
+    comparison(designs),
     notes + assumption,
     if with_fractions { fractions(designs) } else { "" },
   ])
+}
+
+pub fn no_design(max_bits: Count) -> Text {
+  "No design meets the target within {max_bits.with_noun("bit", "bits")}.\n"
 }
 
 fn recommendation(filter: Filter, generations: Count) -> Text {
@@ -62,33 +66,28 @@ fn list_note(name: Str, parts: Str, counts: [Messages]) -> Text {
 }
 
 // The last of the plans is the recommendation.
-pub fn plans(traffic: Traffic, found: [Plan], word_bits: Count?, with_fractions: Bool) -> Text {
+pub fn plans(
+  traffic: Traffic,
+  found: [Assessment],
+  word_bits: Count?,
+  with_fractions: Bool,
+) -> Text {
   require not found.is_empty()
 
-  var lines: List<List<Text>> = [["generations", "period"]], designs = List<Design>()
-  lines[0].extend(design_headings)
-  steps_differ = traffic.steps.size > 1
-  if steps_differ { lines[0].push("fullest at") }
+  rows = found.map(assessed => Row {
+    first_cells: ["{assessed.plan.generations}", "{assessed.plan.period}"],
+    design: assessed.design,
+    fullest_at: "end of step {assessed.fullest_step + 1}",
+  })
 
-  for plan in found {
-    schedule = traffic.schedule(plan.generations, plan.period)
-    design = Design { filter: plan.filter, peak: plan.fullest(traffic) }
-    var cells: List<Text> = ["{plan.generations}", "{plan.period}"]
-    cells.append(design_cells(design, schedule))
-    step = traffic.first_as_full(plan.period, design.peak.position)
-    if steps_differ { cells.push("end of step {step + 1}") }
-    lines.push(cells)
-    designs.push(design)
-  }
-
-  best = found[found.size - 1]
+  Assessment { plan: best, design, .. } = found[found.size - 1]
   paragraphs([
     recommendation(best.filter, best.generations)
       + words_note(best.filter, word_bits)
       + rotation_note(best),
-    unicode.format_table(lines, [:right, :right, :left, :right, :right, :right]),
+    odds_table(["generations", "period"], rows),
     list_note("traffic", "steps", traffic.steps) + assumption,
-    if with_fractions { fractions(designs.last_items(1)) } else { "" },
+    if with_fractions { fraction(design) } else { "" },
   ])
 }
 
@@ -104,40 +103,43 @@ pub fn no_plan(max_bits: Count, most_that_fits: Size) -> Text {
   refusal + "The most that fits is --remember {most_that_fits}.\n"
 }
 
-pub fn odds(bits: Count, marks: Count, schedule: Schedule, with_fractions: Bool) -> Text {
-  require marks <= bits
+// The designs are of one size, and the first is plain.
+pub fn odds(designs: [Design], with_fractions: Bool) -> Text {
+  require not designs.is_empty()
 
-  var designs = List<Design>(), notes = schedule_note(schedule)
-  for layout in Layout.all {
-    if can_build(layout, bits, marks) {
-      filter = Filter { layout, bits, marks }
-      designs.push(Design { filter, peak: fullest(schedule, filter) })
-    } else {
-      notes.add("There's no sectioned filter, as {bits} bits don't make {marks} equal sections.\n")
-    }
+  var notes = schedule_note(designs[0].schedule)
+  if not designs.any(design => design.filter.layout is :sectioned) {
+    Filter { bits, marks, .. } = designs[0].filter
+    notes.add("There's no sectioned filter, as {bits} bits don't make {marks} equal sections.\n")
   }
 
   paragraphs([
-    comparison(designs, schedule),
+    comparison(designs),
     notes + assumption,
     if with_fractions { fractions(designs) } else { "" },
   ])
 }
 
-pub fn occupancies(filter: Filter, messages: Messages, with_fractions: Bool) -> Text {
-  (bits, marks) = (filter.width(), filter.load(messages))
+// `counts` has the placements of `marks` marks on `bits` bits that leave each number of them set.
+pub fn occupancies(
+  layout: Layout,
+  bits: Count,
+  marks: Size,
+  counts: [Nat],
+  with_fractions: Bool,
+) -> Text {
   placements = nat(bits).pow(marks)
   var lines: List<List<Text>> = [["bits set", "chance"]], total = Nat.zero()
   if with_fractions { lines[0].push("placements") }
 
-  for set, count in count_placements(bits, marks) {
+  for set, count in counts {
     if count.is_zero() { continue }
     lines.push(occupancy_line("{set}", count, placements, with_fractions))
     total = total.add(count)
   }
 
   lines.push(occupancy_line("total", total, placements, with_fractions))
-  place = if filter.layout is :plain { "The filter" } else { "Each section" }
+  place = if layout is :plain { "The filter" } else { "Each section" }
   heading = "{place} has {marks.with_noun("mark", "marks")} on {bits.with_noun("bit", "bits")}.\n"
   paragraphs([heading, unicode.format_table(lines, [:right, :left, :right])])
 }
@@ -149,26 +151,40 @@ fn occupancy_line(label: Str, count: Nat, placements: Nat, with_fractions: Bool)
   cells
 }
 
-fn comparison(designs: [Design], schedule: Schedule) -> Text {
-  var lines: List<List<Text>> = [design_headings]
-  periods_differ = schedule.periods.size > 1
-  if periods_differ { lines[0].push("fullest at") }
+fn comparison(designs: [Design]) -> Text {
+  rows = designs.map(design => {
+    Row { first_cells: [], design, fullest_at: "end of period {design.peak.position + 1}" }
+  })
 
-  for design in designs {
-    var cells = design_cells(design, schedule)
-    if periods_differ { cells.push("end of period {design.peak.position + 1}") }
+  odds_table([], rows)
+}
+
+// `first_cells` are numbers that come before the design's own cells.
+data Row { first_cells: List<Text>, design: read Design, fullest_at: Text }
+
+// It names the fullest moments only if there's a list of messages for them to be in.
+fn odds_table(first_headings: [Text], rows: [Row]) -> Text {
+  has_list = rows.any(row => row.design.schedule.periods.size > 1)
+  var lines: List<List<Text>> = [first_headings + design_headings]
+  if has_list { lines[0].push("fullest at") }
+
+  for row in rows {
+    var cells = row.first_cells + design_cells(row.design)
+    if has_list { cells.push(row.fullest_at) }
     lines.push(cells)
   }
 
-  unicode.format_table(lines, [:left, :right, :right, :right])
+  alignments =
+    List.filled(first_headings.size, unicode.Align.right) + [:left, :right, :right, :right]
+  unicode.format_table(lines, alignments)
 }
 
 const design_headings: List<Text> = [
   "layout", "bits", "marks", "total bits", "exact odds", "approximation", "exact/approx",
 ]
 
-fn design_cells(design: Design, schedule: Schedule) -> List<Text> {
-  Design { filter, peak } = design
+fn design_cells(design: Design) -> List<Text> {
+  Design { filter, schedule, peak } = design
   estimate = approximation.estimate(filter, schedule, peak.position)
   (odds, times) = exact_figures(peak.odds, estimate)
   [
@@ -199,15 +215,12 @@ fn times_as_likely(exact: Chance, estimate: Chance) -> Text {
   notation.quotient(exact.hits.mul(estimate.total), estimate.hits.mul(exact.total), 4)
 }
 
-fn fractions(designs: [Design]) -> Text {
-  var lines = ""
-  for design in designs {
-    // The total counts the ways to choose bits, so it's a power of the number to choose from.
-    fraction = notation.in_lowest_terms(design.peak.odds.exact(), nat(design.filter.width()))
-    lines.add("{design.filter.layout.name}: {fraction}\n")
-  }
+fn fractions(designs: [Design]) -> Text { designs.map(design => fraction(design)).join("") }
 
-  lines
+fn fraction(design: Design) -> Text {
+  // The total counts the ways to choose bits, so it's a power of the number to choose from.
+  exact = notation.in_lowest_terms(design.peak.odds.exact(), nat(design.filter.width()))
+  "{design.filter.layout.name}: {exact}\n"
 }
 
 // Puts a blank line between the parts that aren't empty.

@@ -1,9 +1,10 @@
 // Finds the smallest filter that meets a target at every moment of a rotation.
 import ./chance { Chance }
 import ./demand { Demand, is_no_larger }
+import ./design { Design }
 import ./filter { Count, Filter, Layout }
 import ./guess
-import ./peak { Design, fullest, peak_decides }
+import ./peak { fullest, peak_decides }
 import ./rotation { Schedule }
 
 // `max_bits` is for all the generations together, and each is a whole number of words.
@@ -27,10 +28,12 @@ pub spec fn Goal.accepts(self, filter: Filter) -> Bool {
     and @schedule.meets(filter, @target)
 }
 
-// Whether the goal accepts the design's filter, and its peak is the true one.
+// Whether the goal accepts the design's filter, and its schedule and peak are the true ones.
 pub spec fn Goal.is_met_by(self, design: Design) -> Bool {
-  Design { filter, peak } = design
-  @accepts(filter) and @schedule.is_fullest(filter, peak.position, peak.odds.ratio())
+  Design { filter, schedule, peak } = design
+  @accepts(filter)
+    and schedule == @schedule
+    and @schedule.is_fullest(filter, peak.position, peak.odds.ratio())
 }
 
 // Whether there's a design, and it has fewer bits than `other`, or as many and no more marks.
@@ -132,7 +135,9 @@ pub fn Goal.smallest(self, layout: Layout) -> Design? {
 
     // The filter was sized to meet the target at every moment of the demand. So if the fullest is
     // one of those, there's no need to check it again, which at a tie would take the exact odds.
-    if demand.moments.has(held) or held.meets(filter, @target) { return Design { filter, peak } }
+    if demand.moments.has(held) or held.meets(filter, @target) {
+      return Design { filter, schedule: @schedule, peak }
+    }
 
     demand.moments.push(held)
     prove every other: Filter {
