@@ -84,28 +84,7 @@ fn close_misses(
   var each_filter = List<Rough>()
   for messages in schedule.periods { each_filter.push(cache.miss(messages, side, digits)) }
   filter = cache.filter
-  prove every newer: Rough, older: Rough, split: Count, rest: Count, position: Size {
-    if newer.both(older, side, digits) returns joined {
-      if split + rest <= max_count
-          and is_miss(schedule, filter, side, newer, split, position)
-          and is_miss(schedule, filter, side, older, rest, schedule.source(position, split)) {
-        is_miss(schedule, filter, side, joined, split + rest, position)
-      }
-    }
-  } by {
-    misses_join(
-      schedule,
-      filter,
-      side,
-      newer,
-      split,
-      older,
-      rest,
-      newer.both(older, side, digits),
-      position,
-    )
-  }
-
+  proof every_join_keeps_side(schedule, filter, side, digits)
   schedule.join_filters(
     each_filter,
     (newer, older) => newer.both(older, side, digits),

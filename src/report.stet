@@ -1,4 +1,4 @@
-// What the commands print. It's handed their answers, and works out only the approximation, which
+// What the commands print. It's handed their answers, and adds the approximation, which
 // nothing else may use.
 import big { Nat }
 import unicode

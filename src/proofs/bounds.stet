@@ -56,3 +56,28 @@ proof fn misses_join(
     joined.ratio(),
   )
 }
+
+// This is what `join_filters` asks of its caller.
+proof fn every_join_keeps_side(schedule: Schedule, filter: Filter, side: Side, digits: Digits) {
+  claim every newer: Rough, older: Rough, split: Count, rest: Count, position: Size {
+    if newer.both(older, side, digits) returns joined {
+      if split + rest <= max_count
+          and is_miss(schedule, filter, side, newer, split, position)
+          and is_miss(schedule, filter, side, older, rest, schedule.source(position, split)) {
+        is_miss(schedule, filter, side, joined, split + rest, position)
+      }
+    }
+  } by {
+    misses_join(
+      schedule,
+      filter,
+      side,
+      newer,
+      split,
+      older,
+      rest,
+      newer.both(older, side, digits),
+      position,
+    )
+  }
+}
