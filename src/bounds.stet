@@ -41,6 +41,8 @@ pub fn Bounds.at(self, position: Size) -> (Chance, Chance) {
   claim result.0.ratio().is_at_most(odds) and odds.is_at_most(result.1.ratio())
 
   (most_miss, least_miss) = (@most_misses[position], @least_misses[position])
+
+  // A ceiling on the misses is a floor under the odds, and the other way round.
   proof ratio.opposite_shrinks(odds.opposite(), most_miss.ratio())
   proof ratio.opposite_shrinks(least_miss.ratio(), odds.opposite())
   (most_miss.chance().opposite(), least_miss.chance().opposite())

@@ -62,7 +62,6 @@ fn sections_match(width: Count, marks: Size, sections: Count, side: Side, digits
   near = match_chance(width, marks, 1, side, digits)
   section = Rough.of(near, side, digits)
   whole = section.repeated(sections, side, digits)
-  proof side_is_kept(side, section.ratio(), near.ratio(), exact)
   proof power_keeps_side(side, section.ratio(), exact, sections, whole.ratio())
   whole
 }
@@ -133,12 +132,6 @@ fn share_avoiding(bits: Size, marks: Size, fewer: Size, first: Side, digits: Dig
   always = once.repeated(marks, side, digits)
   share = always.parts(side, digits)
   proof power_keeps_side(side, once.ratio(), avoided.ratio(), marks, always.ratio())
-  proof side_is_kept(
-    side,
-    Ratio { hits: share.value(), total: big.power(2, digits) },
-    always.ratio(),
-    avoided.ratio().repeated(marks),
-  )
   proof occupancy.ways_total(bits - fewer, marks)
   share
 }

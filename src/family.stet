@@ -82,7 +82,6 @@ fn Family.floor(self, messages: Messages, digits: Digits) -> Rough {
     if @has(filter) { floor.ratio().is_at_most(filter.false_match_ratio(messages)) }
   } by {
     if @has(filter) {
-      prove filter.width() <= width and filter.load(messages) >= load
       occupancy.crowding_raises_fill(width, load, filter.width(), filter.load(messages))
       below_member(
         filter,

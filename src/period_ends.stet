@@ -97,12 +97,9 @@ pub fn Schedule.join_filters<T: Copy + Owned>(
     prove stands_for(newer[position], split, position)
     prove stands_for(older[earlier], @generations - split, earlier)
     value = join(newer[position], older[earlier])
-    prove if join(newer[position], older[earlier]) returns both { identical(both, value) }
-    prove if join(newer[position], older[earlier]) returns both {
-      stands_for(both, split + (@generations - split), position)
-    }
 
-    prove stands_for(value, split + (@generations - split), position)
+    // The caller's promise is about any call of `join` that returns, and this one has.
+    prove if join(newer[position], older[earlier]) returns both { identical(both, value) }
     joined.push(value)
   }
 

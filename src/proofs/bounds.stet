@@ -46,7 +46,6 @@ proof fn misses_join(
   claim lies(side, joined.ratio(), exact_miss(schedule, filter, split + rest, position))
 
   generations_split(schedule.keeping(split + rest), filter, position, split)
-  prove exact_miss(schedule, filter, split + rest, position) == newer_exact.both(older_exact)
   rounding.both_keep_side(
     side,
     newer.ratio(),

@@ -205,5 +205,4 @@ pub proof fn crowding_raises_fill(wide: Int, few: Int, narrow: Int, many: Int) {
 
   (miss_narrow, miss_wide) = (ratio.one_in(narrow).opposite(), ratio.one_in(wide).opposite())
   ratio.trials_lower_odds(miss_narrow, many, miss_wide, few)
-  ratio.opposite_shrinks(miss_narrow.repeated(many), miss_wide.repeated(few))
 }
